@@ -1,0 +1,20 @@
+// The floor of the pen is a grid of small square patches, numbered in rows from the top left.
+// Light, air, smells and puddles are all kept patch by patch.
+
+pub const columns = 64
+pub const rows = 40
+pub const count = columns * rows
+
+pub type Column = Int where 0 <= it < columns
+pub type Row = Int where 0 <= it < rows
+pub type Patch = Int where 0 <= it < count
+
+pub fn at(column: Column, row: Row) -> Patch {
+  claim column_of(result) == column and row_of(result) == row
+
+  row * columns + column
+}
+
+pub fn column_of(patch: Patch) -> Column { patch % columns }
+
+pub fn row_of(patch: Patch) -> Row { patch / columns }
