@@ -1,0 +1,143 @@
+// What a woodlouse decides to do at each tick. It goes by its own needs, its senses and a roll of
+// the dice, and is told nothing else about the world.
+import ./comfort
+import ./senses { Senses, Spot }
+import ./water { microliter }
+
+pub const full_body = 60 * microliter
+pub const thirsty_below = full_body * 45 / 100
+pub const parched_below = full_body * 8 / 100
+pub const revived_at = full_body * 25 / 100
+const refreshed_at = full_body * 97 / 100
+const sips_below = full_body * 80 / 100
+
+// Hunger grows by one at each tick.
+pub const hungry_at = 240 * comfort.ticks_per_second
+
+// A woodlouse that gets up walks on for this many ticks before it will lie down again.
+const leaving_ticks = 35
+
+// `water` is in picoliters.
+pub data Needs { water: Size, hunger: Size }
+
+// Each value is equally likely.
+pub const dice_sides = 1_000_000
+pub type Roll = Int where 0 <= it < dice_sides
+
+// `leaving` and `startled` count down the ticks that they have left.
+pub type Activity =
+  | wandering
+  | resting
+  | leaving(ticks: Size)
+  | foraging
+  | eating
+  | seeking_water
+  | drinking
+  | startled(ticks: Size)
+  | parched
+
+pub fn Activity.is_walking(self) -> Bool {
+  self is :wandering | :leaving(_) | :foraging | :seeking_water
+}
+
+pub fn Activity.is_curled(self) -> Bool { self is :startled(_) | :parched }
+
+pub fn Activity.next(self, needs: Needs, felt: Senses, roll: Roll) -> Activity {
+  // Hunger ends even the snuggest rest.
+  claim if needs.hunger >= hungry_at { result != :resting }
+
+  if needs.water < parched_below { return :parched }
+
+  match self {
+    :parched if needs.water < revived_at => :parched
+    :startled(ticks) if ticks > 0 => :startled(ticks - 1)
+    :startled(_) => :leaving(leaving_ticks)
+    :eating if needs.hunger > 0 and is_at_food(felt) => :eating
+    :drinking if needs.water < refreshed_at and is_at_water(felt) => :drinking
+    :resting => if stays(needs, felt, roll) { :resting } else { :leaving(leaving_ticks) }
+    else => @next_on_foot(needs, felt, roll)
+  }
+}
+
+fn Activity.next_on_foot(self, needs: Needs, felt: Senses, roll: Roll) -> Activity {
+  if needs.water < sips_below and is_at_water(felt) { return :drinking }
+  if needs.hunger > hungry_at / 2 and is_at_food(felt) { return :eating }
+  if needs.water < thirsty_below { return :seeking_water }
+  if needs.hunger >= hungry_at { return :foraging }
+  if self is :leaving(ticks) and ticks > 0 { return :leaving(ticks - 1) }
+  if settles(felt, roll) { :resting } else { :wandering }
+}
+
+fn is_at_food(felt: Senses) -> Bool { felt.here.scent == 100 }
+
+fn is_at_water(felt: Senses) -> Bool {
+  felt.here.is_wet or (felt.left.is_wet and felt.right.is_wet)
+}
+
+// The chance of getting up is one in `patience` at each tick.
+fn stays(needs: Needs, felt: Senses, roll: Roll) -> Bool {
+  needs.water >= thirsty_below
+    and needs.hunger < hungry_at
+    and roll * comfort.patience(felt.here, felt.touching) >= dice_sides
+}
+
+// A place that's good for a long rest is also more tempting to stop at.
+fn settles(felt: Senses, roll: Roll) -> Bool {
+  not felt.here.is_wet and roll < 3000 + 400 * min(comfort.patience(felt.here, felt.touching), 400)
+}
+
+pub type Turn = left | straight | right
+
+// A woodlouse turns toward whichever antenna finds more of what it's after.
+pub fn Activity.turn(self, felt: Senses) -> Turn {
+  preference = @appeal(felt.right) - @appeal(felt.left)
+  if preference > 4 { :right } else if preference < -4 { :left } else { :straight }
+}
+
+fn Activity.appeal(self, spot: Spot) -> Int {
+  wetness = if spot.is_wet { 100 } else { 0 }
+  match self {
+    :foraging | :eating => spot.scent
+    :seeking_water | :drinking => wetness
+    :wandering => spot.dark / 4 + spot.damp - wetness
+    else => 0
+  }
+}
+
+// ## A whole rest, in more company and in less
+
+// One tick of a rest, as it goes for a woodlouse with `fewer` neighbors and for its twin with
+// `more`.
+pub data Tick { felt: Senses, roll: Roll, fewer: Size, more: Size } where fewer <= more
+
+// How many of these ticks a woodlouse rests through. It dries and grows hungry as it does.
+spec fn length_of_rest(ticks: [Tick], needs: Needs, has_more: Bool) -> Int {
+  claim result >= 0
+
+  tick = ticks.first() else return 0
+  felt = Senses { ..tick.felt, touching: if has_more { tick.more } else { tick.fewer } }
+  later = needs.after_tick(felt)
+  if Activity.resting.next(later, felt, tick.roll) != :resting { return 0 }
+  1 + length_of_rest(ticks[1..], later, has_more)
+}
+
+pub fn Needs.after_tick(self, felt: Senses) -> Needs {
+  Needs {
+    water: max(@water - comfort.drying(felt.here, felt.touching), 0),
+    hunger: min(@hunger + 1, hungry_at),
+  }
+}
+
+// However the light, the damp and the dice go, the twin in more company never gets up first.
+pub proof fn company_never_shortens_a_rest(ticks: [Tick], lonely: Needs, snug: Needs) {
+  require snug.hunger == lonely.hunger and snug.water >= lonely.water
+  claim length_of_rest(ticks, snug, true) >= length_of_rest(ticks, lonely, false)
+
+  tick = ticks.first() else return
+  comfort.neighbors_never_harm(tick.felt.here, tick.fewer, tick.more)
+  company_never_shortens_a_rest(
+    ticks[1..],
+    lonely.after_tick(Senses { ..tick.felt, touching: tick.fewer }),
+    snug.after_tick(Senses { ..tick.felt, touching: tick.more }),
+  )
+}

@@ -1,0 +1,51 @@
+// All that a woodlouse can know about the room: the patch under it, the patches under the tips of
+// its two antennae, and who is touching it.
+import ./patches { Column, Patch, Row }
+
+pub type Percent = Int where 0 <= it <= 100
+
+// What one patch of floor is like. `scent` is the smell of food, which is 100 on a crumb.
+pub data Spot { dark: Percent = 0, damp: Percent = 0, scent: Percent = 0, is_wet: Bool = false }
+
+pub type Spots = List<Spot> where it.size == patches.count
+
+// An antenna reaches this many patches from the middle of the body, which is about one body length.
+pub const reach = 2
+
+pub type Stretch = Int where -reach <= it <= reach
+pub data Antenna { across: Stretch, down: Stretch }
+pub data Stance { column: Column, row: Row, left: Antenna, right: Antenna }
+
+// `touching` counts the neighbors against its sides.
+pub data Senses { here: Spot, left: Spot, right: Spot, touching: Size }
+
+pub fn sense(spots: Spots, stance: Stance, touching: Size) -> Senses {
+  claim result.here == spots[patches.at(stance.column, stance.row)]
+  claim result.touching == touching
+
+  Senses {
+    here: spots[patches.at(stance.column, stance.row)],
+    left: spots[stance.patch_under(stance.left)],
+    right: spots[stance.patch_under(stance.right)],
+    touching,
+  }
+}
+
+fn Stance.patch_under(self, antenna: Antenna) -> Patch {
+  patches.at(
+    (@column + antenna.across).clamp(0, patches.columns - 1),
+    (@row + antenna.down).clamp(0, patches.rows - 1),
+  )
+}
+
+// Two floors that are alike within two patches of a woodlouse feel the same to it, whatever
+// shelters lie farther off. The limit is written out so that longer antennae would break the claim.
+pub proof fn nothing_is_sensed_from_afar(one: Spots, other: Spots, stance: Stance, touching: Size) {
+  require every patch in 0..patches.count {
+    (patches.column_of(patch) - stance.column).abs() > 2
+      or (patches.row_of(patch) - stance.row).abs() > 2
+      or one[patch] == other[patch]
+  }
+
+  claim sense(one, stance, touching) == sense(other, stance, touching)
+}
