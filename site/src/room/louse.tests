@@ -1,0 +1,42 @@
+import shading { vec2 }
+import ../rules/comfort
+import ../rules/patches
+import ../rules/senses { Spot }
+
+const facing_right = Louse { id: 4, at: vec2(81, 51), heading: 0, length: 5 }
+const bare_floor: Spots = List.filled(patches.count, Spot { damp: 35 })
+
+fn watered() -> Water {
+  var supply = Water()
+  supply.pour(water.body(4), mind.full_body)
+  supply
+}
+
+test "what a woodlouse loses goes into the air where it lies, and it loses less in company" {
+  touching = each(0, 3)
+  var louse = Louse { ..facing_right, touching }, supply = watered(), rng = random.new(1)
+  louse.live(bare_floor, edit supply, edit rng)
+  lost = comfort.drying(Spot { damp: 35 }, touching)
+  expect supply.held(water.body(4)) == mind.full_body - lost
+  expect supply.held(water.air(patches.at(32, 20))) == lost
+}
+
+test "a hungry woodlouse veers toward a smell on its right" {
+  var spots = bare_floor
+  pen.each_patch(vec2(0, 52.5), pen.size, patch => spots[patch].scent = 50)
+  var louse = Louse { ..facing_right, hunger: mind.hungry_at }
+  var supply = watered(), rng = random.new(1)
+  louse.live(spots, edit supply, edit rng)
+  for _ in 0..30 { louse.walk(1.0 / 60.0) }
+  expect louse.at.y > 52
+}
+
+test "it doesn't lie down on another's back" {
+  snug: Spots = List.filled(patches.count, Spot { dark: 95, damp: 90 })
+  var louse = Louse { ..facing_right, touching: 4, is_climbing: true }
+  var supply = watered(), rng = random.new(1)
+  for _ in 0..100 {
+    louse.live(snug, edit supply, edit rng)
+    expect louse.activity.is_walking()
+  }
+}
