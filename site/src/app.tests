@@ -1,0 +1,25 @@
+import shading { vec2 }
+import test_tabs { open_tab, wait }
+import ./page/looking { brightness, color_on_floor, is_sunny_pine, look, open_room }
+
+with test_tabs
+
+test "the pen has a sunny floor, a window bar's shadow and a fence, in a wide window or a tall one" {
+  set_time_limit(2m)
+  (width, height) = each((900, 600), (400, 760))
+  tab = open_room(width, height)
+  look(tab)
+  sunny = color_on_floor(tab, vec2(80, 8))
+  expect is_sunny_pine(sunny)
+  expect brightness(color_on_floor(tab, vec2(80, 50))) < brightness(sunny) - 40
+
+  // The first block along the top is red, and the third is blue.
+  (red, blue) = (color_on_floor(tab, vec2(3, -2.5)), color_on_floor(tab, vec2(32, -2.5)))
+  expect red.r > Int(red.b) + 80 and blue.b > Int(blue.r) + 60
+}
+
+test "a browser with no GPU is told what it lacks" {
+  tab = open_tab("/")
+  wait(100ms)
+  expect tab.is_visible("This page needs a browser with WebGPU.")
+}

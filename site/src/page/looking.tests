@@ -1,0 +1,45 @@
+// Helpers for the tests that open the page and look at its picture.
+import shading { Vec2, vec2 }
+import test_tabs { BrowserTab, TestColor, css, open_blank_tab, wait }
+import ./viewport { Viewport }
+
+// Drawing is slow without a real GPU, so it stays off until `look` is called.
+pub fn open_room(width: Int = 900, height: Int = 600) -> BrowserTab {
+  tab = open_blank_tab()
+  tab.add_gpu()
+  tab.resize(width, height)
+  tab.set_gpu_drawing(false)
+  tab.visit("/?seed=1")
+  wait(50ms)
+  tab
+}
+
+// Draws the next two frames. They stay on the canvas for `color_on_floor` to read.
+pub fn look(tab: BrowserTab) {
+  tab.set_gpu_drawing(true)
+  wait(35ms)
+}
+
+// Where a place on the floor is in the window, before any zooming.
+pub fn in_window(tab: BrowserTab, on_floor: Vec2) -> (F64, F64) {
+  (canvas, stage) = (tab.bounding_box(css("canvas")), tab.bounding_box(css(".stage")))
+  var viewport = Viewport()
+  viewport.resize(
+    vec2(F32(canvas.width), F32(canvas.height)),
+    vec2(F32(stage.x), F32(stage.y)),
+    vec2(F32(stage.width), F32(stage.height)),
+  )
+  shown = viewport.to_window(on_floor)
+  (F64(shown.x), F64(shown.y))
+}
+
+pub fn color_on_floor(tab: BrowserTab, at: Vec2) -> TestColor {
+  (x, y) = in_window(tab, at)
+  tab.color_at(css("canvas"), x, y)
+}
+
+pub fn brightness(color: TestColor) -> Int { (Int(color.r) + color.g + color.b) / 3 }
+
+pub fn is_sunny_pine(color: TestColor) -> Bool {
+  color.r > 200 and color.r > color.g > color.b > 80
+}

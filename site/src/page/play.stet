@@ -1,0 +1,68 @@
+// The page's state: the world, and the loop that moves it on and draws it.
+import browser
+import gpu
+import graphics
+import page
+import shading { vec2 }
+import ../draw/picture
+import ../world { World }
+import ./viewport { Viewport }
+
+const step_ms = 1000.0 / world.steps_per_second
+
+// The world lives on the CPU, so it's still there if the browser takes its GPU away.
+var room = World.new(first_seed())
+var viewport = Viewport()
+pub var has_gpu: Bool? = none
+
+// An address that ends in ?seed=7 always begins with the same woodlice in the same places.
+fn first_seed() -> Int {
+  address = Window.address()
+  address.cut_text("?seed=").1?.to_int() else Random.below(1_000_000)
+}
+
+// A browser may take its GPU away, as after a long sleep, and then have none for a while.
+task find_gpu {
+  loop {
+    @has_gpu = await gpu.start()
+    if @has_gpu == true {
+      await gpu.lost()
+      @has_gpu = none
+    }
+
+    await sleep(2s)
+  }
+}
+
+pub fn run(canvas: HTMLCanvasElement) {
+  var last_frame = await Window.next_frame(), unspent_ms = step_ms / 4.0
+  loop {
+    now = await Window.next_frame()
+
+    // A hidden tab gets no frames, so the gap is limited.
+    unspent_ms += min(now - last_frame, 100.0)
+    last_frame = now
+    if @has_gpu != true {
+      unspent_ms = 0.0
+      continue
+    }
+
+    while unspent_ms >= step_ms {
+      @room.step()
+      unspent_ms -= step_ms
+    }
+
+    measure(canvas)
+    picture.draw(canvas, @room, @viewport)
+  }
+}
+
+fn measure(canvas: HTMLCanvasElement) {
+  graphics.resize_to_display(canvas)
+  stage = page.rect(".stage") else return
+  @viewport.resize(
+    vec2(F32(canvas.client_width), F32(canvas.client_height)),
+    vec2(F32(stage.x), F32(stage.y)),
+    vec2(F32(stage.width), F32(stage.height)),
+  )
+}

@@ -1,0 +1,51 @@
+// Which part of the floor the window shows. Places in the window are in CSS pixels.
+import shading { Camera2d, Vec2, vec2 }
+import ../room/pen
+
+// The fence and a strip of floor show on every side of the pen.
+const framed_size = pen.size + 14
+
+// The stage is the part of the window that no panel covers, and `focus` is the place on the floor
+// that's at its middle.
+pub type Viewport {
+  window: Vec2 = vec2(1, 1),
+  stage_middle: Vec2 = vec2(0.5, 0.5),
+  stage_size: Vec2 = vec2(1, 1),
+  focus: Vec2 = pen.center,
+}
+
+pub fn Viewport.new() -> Viewport { Viewport {} }
+
+pub fn Viewport.resize(edit self, window: Vec2, stage_corner: Vec2, stage_size: Vec2) {
+  @window = window.max(vec2(1, 1))
+  @stage_size = stage_size.max(vec2(1, 1))
+  @stage_middle = stage_corner + stage_size / 2
+}
+
+// On a tall stage, the pen is turned a quarter turn clockwise to fit.
+pub fn Viewport.is_turned(self) -> Bool { @stage_size.y > @stage_size.x }
+
+fn Viewport.upright(self, size: Vec2) -> Vec2 {
+  if @is_turned() { vec2(size.y, size.x) } else { size }
+}
+
+// Pixels for each unit of floor.
+fn Viewport.scale(self) -> F32 {
+  fit = @upright(@stage_size) / framed_size
+  min(fit.x, fit.y)
+}
+
+pub fn Viewport.to_floor(self, in_window: Vec2) -> Vec2 {
+  offset = (in_window - @stage_middle) / @scale()
+  @focus + (if @is_turned() { vec2(offset.y, -offset.x) } else { offset })
+}
+
+pub fn Viewport.to_window(self, on_floor: Vec2) -> Vec2 {
+  offset = (on_floor - @focus) * @scale()
+  @stage_middle + (if @is_turned() { vec2(-offset.y, offset.x) } else { offset })
+}
+
+pub fn Viewport.camera(self) -> Camera2d {
+  size = @upright(@window) / @scale()
+  Camera2d { top_left: @to_floor(@window / 2) - size / 2, size }
+}

@@ -1,0 +1,22 @@
+fn staged(width: F32, height: F32) -> Viewport {
+  var viewport = Viewport()
+  viewport.resize(vec2(width + 200, height + 50), vec2(0, 50), vec2(width, height))
+  viewport
+}
+
+test "the whole pen is on the stage, whether that's wide or tall" {
+  (width, height) = each((F32(900), F32(500)), (F32(380), F32(640)))
+  viewport = staged(width, height)
+  for corner in [vec2(0, 0), pen.size] {
+    shown = viewport.to_window(corner)
+    expect 0 < shown.x < width and 50 < shown.y < height + 50
+    expect (viewport.to_floor(shown) - corner).length() < 0.01
+  }
+}
+
+test "a tall stage has the pen's left end at its top" {
+  viewport = staged(380, 640)
+
+  // The width decides the scale, which is 380 / 114, and the end is 80 units above the middle.
+  expect (viewport.to_window(vec2(0, 50)) - vec2(190, 103.3)).length() < 0.1
+}
