@@ -1,6 +1,8 @@
 import shading { vec2 }
 import test_tabs { open_tab, wait }
-import ./page/looking { brightness, color_on_floor, is_sunny_pine, look, open_room }
+import ./page/looking {
+  brightness, color_on_floor, is_sunny_pine, look, open_room, pass_time, shows_shell, twin_after,
+}
 
 with test_tabs
 
@@ -16,6 +18,17 @@ test "the pen has a sunny floor, a window bar's shadow and a fence, in a wide wi
   // The first block along the top is red, and the third is blue.
   (red, blue) = (color_on_floor(tab, vec2(3, -2.5)), color_on_floor(tab, vec2(32, -2.5)))
   expect red.r > Int(red.b) + 80 and blue.b > Int(blue.r) + 60
+}
+
+test "woodlice are drawn where they are, and move on from there" {
+  set_time_limit(2m)
+  tab = open_room()
+  look(tab)
+  places = twin_after(0s).lice.filter(louse => louse.id % 24 is not 7 | 14).map(louse => louse.at)
+  expect places.all(at => shows_shell(tab, at))
+
+  pass_time(tab, 2s)
+  expect places.count(at => shows_shell(tab, at)) < places.size / 2
 }
 
 test "a browser with no GPU is told what it lacks" {

@@ -1,6 +1,9 @@
 // Everything in the room, and the order in which it moves. Nothing here needs a GPU.
 import random { Rng }
+import shading { vec2 }
+import ./room/cloth { Pose }
 import ./room/crowd
+import ./room/fort { Covers, Fort }
 import ./room/louse { Louse }
 import ./room/pen
 import ./room/sky { Sky }
@@ -18,6 +21,7 @@ const step_seconds: F32 = 1.0 / steps_per_second
 pub type World {
   pub readonly water: Water,
   pub readonly lice: List<Louse> = [],
+  pub readonly fort: Fort,
   pub readonly spots: Spots,
   steps: Size = 0,
   rng: Rng,
@@ -26,6 +30,7 @@ pub type World {
 pub fn World.new(seed: Int) -> World {
   var world = World {
     water: Water(),
+    fort: twin_cloths(),
     spots: List.filled(patches.count, Spot {}),
     rng: random.new(seed),
   }
@@ -36,8 +41,18 @@ pub fn World.new(seed: Int) -> World {
     world.water.pour(water.body(id), mind.full_body * world.rng.between(75, 100) / 100)
   }
 
-  world.survey()
+  world.survey(world.fort.covers())
   world
+}
+
+// Two identical cloths, each the same way from the middle, so that neither has an advantage.
+fn twin_cloths() -> Fort {
+  var twins = Fort()
+  for offset in [vec2(-39, 0), vec2(39, 0)] {
+    _ = twins.drape(:gingham, Pose { at: pen.center + offset, angle: -0.13 }, lift: 0)
+  }
+
+  twins
 }
 
 pub fn World.seconds(self) -> F64 { F64(@steps) / steps_per_second }
@@ -46,17 +61,20 @@ pub fn World.sky(self) -> Sky { Sky.at(@seconds()) }
 
 pub fn World.step(edit self) {
   @steps += 1
+  @fort.step(step_seconds)
   crowd.step(edit @lice, step_seconds)
   if @steps % steps_per_tick == 0 { @tick() }
 }
 
 fn World.tick(edit self) {
-  @survey()
+  @survey(@fort.covers())
   for edit louse in @lice { louse.live(@spots, edit @water, edit @rng) }
 }
 
 // Notes what each patch is like, for the woodlice to sense.
-fn World.survey(edit self) {
+fn World.survey(edit self, covers: Covers) {
   now = @sky()
-  for patch in 0..patches.count { @spots[patch].dark = now.darkness(pen.middle_of(patch), 1) }
+  for patch in 0..patches.count {
+    @spots[patch].dark = now.darkness(pen.middle_of(patch), fort.sheerness(covers[patch].layers))
+  }
 }

@@ -1,17 +1,39 @@
 // The painted toy blocks that keep the woodlice in.
+import gpu
+import graphics { RenderPass, Texture }
 import shading { Quad, Rgb, Rgba, Vec2, direction, noise, random, smoothstep, srgb, vec2 }
 import ../room/pen
 import ./light { Light, Scene }
+import ./shapes
 
-pub const thickness: F32 = 5
+const thickness: F32 = 5
 const height: F32 = 2.6
 const bare_wood = srgb(0xf0dcb4)
 const paints = [srgb(0xd9503f), srgb(0xf0b93a), srgb(0x4f9a6a), bare_wood, srgb(0x4a86c0)]
 
 // `along` is the direction of its long side, and `half` is half of its length and of its width.
-pub data Block { at: Vec2, along: Vec2, half: Vec2, paint: Rgb }
+data Block { at: Vec2, along: Vec2, half: Vec2, paint: Rgb }
 
-pub fn blocks() -> List<Block> {
+pub fn draw(edit pass: RenderPass, scene: Scene, lights: Texture) {
+  blocks = gpu.Buffer.of(lay_blocks())
+  pass.draw_quads(
+    blocks,
+    :alpha,
+    block => block.quad(),
+    (pixel, block) => block.shadow_at(pixel.position_2d(), scene),
+  )
+  pass.draw_quads(
+    blocks,
+    :alpha,
+    block => block.quad(),
+    (pixel, block) => {
+      at = pixel.position_2d()
+      block.color_at(at, scene, scene.light_at(lights, at))
+    },
+  )
+}
+
+fn lay_blocks() -> List<Block> {
   (near, far) = (-thickness / 2, pen.size + thickness / 2)
   var laid = List<Block>()
   lay_row(edit laid, vec2(-thickness, near), vec2(pen.size.x, near), 11)
@@ -36,7 +58,7 @@ fn lay_row(edit laid: List<Block>, from: Vec2, to: Vec2, count: Size) {
 }
 
 // The quad leaves room for the shadow.
-pub fn Block.quad(self) -> Quad {
+fn Block.quad(self) -> Quad {
   Quad {
     center: @at,
     across: @along * (@half.x + height + 1),
@@ -44,20 +66,17 @@ pub fn Block.quad(self) -> Quad {
   }
 }
 
-fn Block.on_top(self, at: Vec2) -> Vec2 { (at - @at).rotate(vec2(@along.x, -@along.y)) }
+fn Block.on_top(self, at: Vec2) -> Vec2 { shapes.unrotate(at - @at, @along) }
 
-fn Block.distance_to(self, at: Vec2) -> F32 {
-  corner = @on_top(at).abs() - @half + 0.7
-  corner.max(Vec2.zero()).length() + min(max(corner.x, corner.y), 0) - 0.7
-}
+fn Block.distance_to(self, at: Vec2) -> F32 { shapes.to_box(@on_top(at), @half, 0.7) }
 
-pub fn Block.shadow_at(self, at: Vec2, scene: Scene) -> Rgba {
+fn Block.shadow_at(self, at: Vec2, scene: Scene) -> Rgba {
   reach = scene.sky.shadow() * height
   outside = min(@distance_to(at - reach * 0.3), @distance_to(at - reach * 0.8))
   light.shadow_color.with_alpha(smoothstep(0.8, -0.8, outside) * 0.55)
 }
 
-pub fn Block.color_at(self, at: Vec2, scene: Scene, lit: Light) -> Rgba {
+fn Block.color_at(self, at: Vec2, scene: Scene, lit: Light) -> Rgba {
   outside = @distance_to(at)
   outward =
     vec2(@distance_to(at + vec2(0.1, 0)) - outside, @distance_to(at + vec2(0, 0.1)) - outside) * 10

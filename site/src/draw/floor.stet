@@ -1,4 +1,5 @@
 // Waxed pine floorboards.
+import graphics { RenderPass, Texture }
 import shading { Rgb, Vec2, floor, fract, noise, random, smoothstep, srgb, vec2 }
 import ./light { Scene }
 
@@ -8,7 +9,14 @@ const honey_pine = srgb(0xcca06e)
 const dark_grain = srgb(0x9c6537)
 const iron = srgb(0x6b5a4c)
 
-pub fn color_at(at: Vec2, scene: Scene) -> Rgb {
+pub fn draw(edit pass: RenderPass, scene: Scene, lights: Texture) {
+  pass.fill(pixel => {
+    at = pixel.position_2d()
+    scene.light_at(lights, at).on_flat(color_at(at, scene))
+  })
+}
+
+fn color_at(at: Vec2, scene: Scene) -> Rgb {
   // Each row of boards is shifted along, so that the joints don't line up.
   row = floor(at.y / board_size.y + 0.3)
   boards = at / board_size + vec2(row * 0.382 + 0.21, 0.3)

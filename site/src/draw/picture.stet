@@ -1,11 +1,12 @@
 // Draws the world, from the floor up.
 import browser
 import gpu
-import graphics { Frame, RenderPass, Texture }
+import graphics { Frame }
 import shading { black, transparent, vec2 }
 import ../page/viewport { Viewport }
 import ../world { World }
 import ./fence
+import ./figures
 import ./floor
 import ./light { Scene }
 
@@ -20,6 +21,7 @@ pub fn draw(canvas: HTMLCanvasElement, world: World, viewport: Viewport) {
 
   camera = viewport.camera()
   scene = Scene.new(camera, camera.size.x / F32(width), world.seconds())
+  lice = gpu.Buffer.of(figures.of(world.lice, world.water))
 
   // Light has soft edges, so a small picture of it is enough.
   lights = frame.render_to_texture(512, 320, transparent, (edit pass) => {
@@ -29,8 +31,9 @@ pub fn draw(canvas: HTMLCanvasElement, world: World, viewport: Viewport) {
 
   room = frame.render_to_texture(width, height, transparent, (edit pass) => {
     pass.camera = camera
-    draw_floor(edit pass, scene, lights)
-    draw_fence(edit pass, scene, lights)
+    floor.draw(edit pass, scene, lights)
+    figures.draw(edit pass, lice, scene, lights)
+    fence.draw(edit pass, scene, lights)
   })
 
   frame.render_to_screen(black, (edit pass) => pass.fill(pixel => {
@@ -42,29 +45,3 @@ pub fn draw(canvas: HTMLCanvasElement, world: World, viewport: Viewport) {
 
 // Lets bright colors fade gently toward white.
 fn film_curve(amount: F32) -> F32 { amount / (1 + amount.powi(4)).pow(0.25) }
-
-fn draw_floor(edit pass: RenderPass, scene: Scene, lights: Texture) {
-  pass.fill(pixel => {
-    at = pixel.position_2d()
-    scene.light_at(lights, at).on_flat(floor.color_at(at, scene))
-  })
-}
-
-fn draw_fence(edit pass: RenderPass, scene: Scene, lights: Texture) {
-  blocks = gpu.Buffer.of(fence.blocks())
-  pass.draw_quads(
-    blocks,
-    :alpha,
-    block => block.quad(),
-    (pixel, block) => block.shadow_at(pixel.position_2d(), scene),
-  )
-  pass.draw_quads(
-    blocks,
-    :alpha,
-    block => block.quad(),
-    (pixel, block) => {
-      at = pixel.position_2d()
-      block.color_at(at, scene, scene.light_at(lights, at))
-    },
-  )
-}

@@ -1,6 +1,7 @@
 // Helpers for the tests that open the page and look at its picture.
 import shading { Vec2, vec2 }
 import test_tabs { BrowserTab, TestColor, css, open_blank_tab, wait }
+import ../world { World }
 import ./viewport { Viewport }
 
 // Drawing is slow without a real GPU, so it stays off until `look` is called.
@@ -18,6 +19,21 @@ pub fn open_room(width: Int = 900, height: Int = 600) -> BrowserTab {
 pub fn look(tab: BrowserTab) {
   tab.set_gpu_drawing(true)
   wait(35ms)
+}
+
+// Lets the world run unseen, and then looks at it.
+pub fn pass_time(tab: BrowserTab, time: Duration) {
+  tab.set_gpu_drawing(false)
+  wait(time)
+  look(tab)
+}
+
+// What the page's world is like after this long untouched, to within a step or two. The extra steps
+// are those that pass while it's opened and looked at.
+pub fn twin_after(time: Duration) -> World {
+  var twin = World.new(1)
+  for _ in 0..time.ms() * world.steps_per_second / 1000 + 4 { twin.step() }
+  twin
 }
 
 // Where a place on the floor is in the window, before any zooming.
@@ -42,4 +58,14 @@ pub fn brightness(color: TestColor) -> Int { (Int(color.r) + color.g + color.b) 
 
 pub fn is_sunny_pine(color: TestColor) -> Bool {
   color.r > 200 and color.r > color.g > color.b > 80
+}
+
+// How much redder than blue a color is. Pine is warm even in shadow, and a shell is gray.
+pub fn warmth(color: TestColor) -> Int { Int(color.r) - color.b }
+
+// A shell has yellow speckles and a glint, so this tries three points that all lie well inside it.
+pub fn shows_shell(tab: BrowserTab, at: Vec2) -> Bool {
+  [vec2(0.2, 0.4), vec2(-0.4, 0), vec2(0.3, -0.3)].any(
+    offset => warmth(color_on_floor(tab, at + offset)) < 40
+  )
 }

@@ -1,0 +1,77 @@
+// One scrap of cloth. To the rules it's a rectangle that slides and turns as it's pulled. Its
+// ripples and folds are only drawn.
+import shading { Vec2, direction, mix, saturate, vec2 }
+import ../rules/water { ClothId }
+import ./pen
+
+pub table Pattern | label: Str       | width: F32 | height: F32 {
+  gingham         | "Gingham"        | 42         | 42
+  dots            | "Polka dots"     | 36         | 36
+  daisies         | "Daisies"        | 48         | 34
+  stripes         | "Striped ribbon" | 58         | 18
+  stars           | "Stars"          | 40         | 44
+  tartan          | "Tartan"         | 30         | 30
+}
+
+pub fn Pattern.half_size(self) -> Vec2 { vec2(@width, @height) / 2 }
+
+// Where a cloth lies. A point `on_cloth` is measured from its middle, along its weave.
+pub data Pose { at: Vec2, angle: F32 }
+
+pub fn Pose.to_floor(self, on_cloth: Vec2) -> Vec2 { @at + on_cloth.rotate(direction(@angle)) }
+
+pub fn Pose.to_cloth(self, on_floor: Vec2) -> Vec2 { (on_floor - @at).rotate(direction(-@angle)) }
+
+// `lift` runs from 0 on the floor to 1 when it hangs from a hand at `hangs_from`. `wake` follows
+// the pose a moment behind, and `rumple` grows as it's moved, so that its creases shift.
+pub data Cloth {
+  id: ClothId,
+  pattern: Pattern,
+  pose: Pose,
+  wake: Pose,
+  hangs_from: Vec2,
+  lift: F32 = 0,
+  rumple: F32 = 0,
+}
+
+pub fn Cloth.new(id: ClothId, pattern: Pattern, pose: Pose) -> Cloth {
+  Cloth { id, pattern, pose, wake: pose, hangs_from: pose.at, rumple: F32(id) * 17 }
+}
+
+pub fn Cloth.is_down(self) -> Bool { @lift < 0.5 }
+
+pub fn Cloth.is_over(self, at: Vec2) -> Bool {
+  beyond = @pose.to_cloth(at).abs() - @pattern.half_size()
+  max(beyond.x, beyond.y) <= 0
+}
+
+// Half the size of the upright rectangle that holds it.
+pub fn Cloth.extent(self) -> Vec2 {
+  (half, turn) = (@pattern.half_size(), direction(@pose.angle).abs())
+  vec2(half.dot(turn), half.x * turn.y + half.y * turn.x)
+}
+
+// Moves one point of it by `shift`. Pulled by a corner, it swings round to trail behind.
+pub fn Cloth.pull(edit self, on_cloth: Vec2, shift: Vec2) {
+  arm = @pose.to_floor(on_cloth) - @pose.at
+  goal = @pose.at + arm + shift
+  drag = @pattern.half_size().length_squared()
+  @pose.angle += arm.cross(shift) / (drag + arm.length_squared())
+  @pose.at += goal - @pose.to_floor(on_cloth)
+}
+
+// Its corners may ride up on the fence, but no farther.
+pub fn Cloth.keep_inside(edit self) {
+  margin = @extent() - 4
+  @pose.at = @pose.at.max(margin).min(pen.size - margin)
+}
+
+// It's snatched up quickly, and floats down slowly.
+pub fn Cloth.step(edit self, is_lifted: Bool, seconds: F32) {
+  @lift = saturate(@lift + seconds * (if is_lifted { 4 } else { -1.5 }))
+  @rumple += ((@pose.at - @wake.at).length() * 0.12 + @lift * 0.5) * seconds
+  @wake = Pose {
+    at: @wake.at.mix(@pose.at, seconds * 11),
+    angle: mix(@wake.angle, @pose.angle, seconds * 7),
+  }
+}
