@@ -1,7 +1,8 @@
 import shading { vec2 }
 import test_tabs { open_tab, wait }
 import ./page/looking {
-  brightness, color_on_floor, is_sunny_pine, look, open_room, pass_time, shows_shell, twin_after,
+  brightness, color_on_floor, is_sunny_pine, look, open_room, pass_time, shows_gingham, shows_shell,
+  twin_after,
 }
 
 with test_tabs
@@ -24,11 +25,24 @@ test "woodlice are drawn where they are, and move on from there" {
   set_time_limit(2m)
   tab = open_room()
   look(tab)
-  places = twin_after(0s).lice.filter(louse => louse.id % 24 is not 7 | 14).map(louse => louse.at)
+  twin = twin_after(0s)
+
+  // The orange and the spotted ones aren't gray.
+  gray = twin.lice.filter(louse => louse.id % 24 is not 7 | 14).map(louse => louse.at)
+  places = gray.filter(at => twin.fort.cloths.all(cloth => (cloth.pose.at - at).length() > 32))
+  expect places.size > 20
   expect places.all(at => shows_shell(tab, at))
 
   pass_time(tab, 2s)
   expect places.count(at => shows_shell(tab, at)) < places.size / 2
+}
+
+test "two gingham cloths lie on the floor, with a gap between them" {
+  set_time_limit(2m)
+  tab = open_room()
+  look(tab)
+  expect [10, 41, 80, 119, 150].map(x => shows_gingham(tab, vec2(F32(x), 42)))
+    == [false, true, false, true, false]
 }
 
 test "a browser with no GPU is told what it lacks" {

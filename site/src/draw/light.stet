@@ -19,6 +19,9 @@ pub fn Scene.new(camera: Camera2d, pixel: F32, seconds: F64) -> Scene {
   Scene { camera, pixel, time: F32(seconds.floor_mod(3600.0)), sky, sun, ambient }
 }
 
+// Where a place is in a picture that was drawn through the scene's camera.
+pub fn Scene.to_picture(self, at: Vec2) -> Vec2 { (at - @camera.top_left) / @camera.size }
+
 // How much of a pixel lies inside a shape, given its distance outside the outline.
 pub fn Scene.coverage(self, outside: F32) -> F32 { smoothstep(@pixel, -@pixel, outside) }
 
@@ -35,10 +38,10 @@ pub fn Scene.direct_light(self, at: Vec2) -> Rgb {
 // The light that reaches one place.
 pub data Light { direct: Rgb, ambient: Rgb, toward: Vec3 }
 
-// `lights` is a picture of the direct light, seen through the scene's camera.
+// `lights` is a picture of the direct light.
 pub fn Scene.light_at(self, lights: Texture, at: Vec2) -> Light {
   Light {
-    direct: lights.sample((at - @camera.top_left) / @camera.size).rgb(),
+    direct: lights.sample(@to_picture(at)).rgb(),
     ambient: @ambient,
     toward: Vec3.of(@sky.shadow() * -1, 1).normalize_or_zero(),
   }

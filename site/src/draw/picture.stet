@@ -5,6 +5,7 @@ import graphics { Frame }
 import shading { black, transparent, vec2 }
 import ../page/viewport { Viewport }
 import ../world { World }
+import ./drapes
 import ./fence
 import ./figures
 import ./floor
@@ -29,11 +30,17 @@ pub fn draw(canvas: HTMLCanvasElement, world: World, viewport: Viewport) {
     pass.fill(pixel => scene.direct_light(pixel.position_2d()))
   })
 
+  relief = frame.render_to_texture(width, height, transparent, (edit pass) => {
+    pass.camera = camera
+    drapes.draw_relief(edit pass, lice)
+  })
+
   room = frame.render_to_texture(width, height, transparent, (edit pass) => {
     pass.camera = camera
     floor.draw(edit pass, scene, lights)
     figures.draw(edit pass, lice, scene, lights)
     fence.draw(edit pass, scene, lights)
+    drapes.draw(edit pass, world.fort.cloths, scene, lights, relief)
   })
 
   frame.render_to_screen(black, (edit pass) => pass.fill(pixel => {

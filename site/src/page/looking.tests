@@ -69,3 +69,13 @@ pub fn shows_shell(tab: BrowserTab, at: Vec2) -> Bool {
     offset => warmth(color_on_floor(tab, at + offset)) < 40
   )
 }
+
+// Colors from a grid of points a unit apart, which is enough to hold a whole repeat of a pattern.
+pub fn swatch(tab: BrowserTab, middle: Vec2) -> List<TestColor> {
+  List.filled_by(49, k => color_on_floor(tab, middle + vec2(F32(k % 7 - 3), F32(k / 7 - 3))))
+}
+
+pub fn shows_gingham(tab: BrowserTab, at: Vec2) -> Bool {
+  swatch(tab, at).count(color => Int(color.r) > 2 * Int(color.g) and color.g < Int(color.b) + 20)
+    >= 5
+}

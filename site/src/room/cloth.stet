@@ -22,20 +22,21 @@ pub fn Pose.to_floor(self, on_cloth: Vec2) -> Vec2 { @at + on_cloth.rotate(direc
 
 pub fn Pose.to_cloth(self, on_floor: Vec2) -> Vec2 { (on_floor - @at).rotate(direction(-@angle)) }
 
-// `lift` runs from 0 on the floor to 1 when it hangs from a hand at `hangs_from`. `wake` follows
-// the pose a moment behind, and `rumple` grows as it's moved, so that its creases shift.
+// `lift` runs from 0 on the floor to 1 when it hangs in the air, and `pinch` is where it was last
+// held. `wake` follows the pose a moment behind, and `rumple` grows as it's moved, so that its
+// creases shift.
 pub data Cloth {
   id: ClothId,
   pattern: Pattern,
   pose: Pose,
   wake: Pose,
-  hangs_from: Vec2,
+  pinch: Vec2,
   lift: F32 = 0,
   rumple: F32 = 0,
 }
 
 pub fn Cloth.new(id: ClothId, pattern: Pattern, pose: Pose) -> Cloth {
-  Cloth { id, pattern, pose, wake: pose, hangs_from: pose.at, rumple: F32(id) * 17 }
+  Cloth { id, pattern, pose, wake: pose, pinch: pose.at, rumple: F32(id) * 17 }
 }
 
 pub fn Cloth.is_down(self) -> Bool { @lift < 0.5 }
