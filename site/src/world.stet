@@ -1,6 +1,7 @@
 // Everything in the room, and the order in which it moves. Nothing here needs a GPU.
 import random { Rng }
 import shading { vec2 }
+import ./room/air
 import ./room/cloth { Pose }
 import ./room/crowd
 import ./room/fort { Covers, Fort }
@@ -35,6 +36,7 @@ pub fn World.new(seed: Int) -> World {
     rng: random.new(seed),
   }
 
+  air.fill(edit world.water)
   for id in 0..water.most_lice {
     at = pen.random_place(edit world.rng, 4)
     world.lice.push(Louse.new(id, at, edit world.rng))
@@ -67,14 +69,18 @@ pub fn World.step(edit self) {
 }
 
 fn World.tick(edit self) {
-  @survey(@fort.covers())
+  covers = @fort.covers()
+  air.tick(edit @water, covers, @fort.cloths)
+  @survey(covers)
   for edit louse in @lice { louse.live(@spots, edit @water, edit @rng) }
 }
 
 // Notes what each patch is like, for the woodlice to sense.
 fn World.survey(edit self, covers: Covers) {
   now = @sky()
-  for patch in 0..patches.count {
-    @spots[patch].dark = now.darkness(pen.middle_of(patch), fort.sheerness(covers[patch].layers))
+  for patch, cover in covers {
+    edit spot = @spots[patch]
+    spot.dark = now.darkness(pen.middle_of(patch), fort.sheerness(cover.layers))
+    spot.damp = air.damp(@water, patch)
   }
 }

@@ -18,3 +18,11 @@ pub fn at(column: Column, row: Row) -> Patch {
 pub fn column_of(patch: Patch) -> Column { patch % columns }
 
 pub fn row_of(patch: Patch) -> Row { patch / columns }
+
+// Calls `visit` once for each two patches that share a side.
+pub fn each_border(visit: fn(Patch, Patch)) {
+  for patch in 0..count {
+    if column_of(patch) < columns - 1 { visit(patch, patch + 1) }
+    if row_of(patch) < rows - 1 { visit(patch, patch + columns) }
+  }
+}
