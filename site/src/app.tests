@@ -1,48 +1,53 @@
 import shading { vec2 }
 import test_tabs { open_tab, wait }
-import ./page/looking {
-  brightness, color_on_floor, is_sunny_pine, look, open_room, pass_time, shows_gingham, shows_shell,
-  twin_after,
-}
+import ./page/looking { brightness, open_room, twin_after, warmth }
 
 with test_tabs
 
 test "the pen has a sunny floor, a window bar's shadow and a fence, in a wide window or a tall one" {
   set_time_limit(2m)
   (width, height) = each((900, 600), (400, 760))
-  tab = open_room(width, height)
-  look(tab)
-  sunny = color_on_floor(tab, vec2(80, 8))
-  expect is_sunny_pine(sunny)
-  expect brightness(color_on_floor(tab, vec2(80, 50))) < brightness(sunny) - 40
+  room = open_room(width, height)
+  room.look()
+  expect room.shows_sunny_pine(vec2(90, 8))
+  expect brightness(room.color_at(vec2(80, 50))) < brightness(room.color_at(vec2(90, 8))) - 40
 
   // The first block along the top is red, and the third is blue.
-  (red, blue) = (color_on_floor(tab, vec2(3, -2.5)), color_on_floor(tab, vec2(32, -2.5)))
-  expect red.r > Int(red.b) + 80 and blue.b > Int(blue.r) + 60
+  expect warmth(room.color_at(vec2(3, -2.5))) > 80 and warmth(room.color_at(vec2(32, -2.5))) < -60
 }
 
 test "woodlice are drawn where they are, and move on from there" {
   set_time_limit(2m)
-  tab = open_room()
-  look(tab)
+  room = open_room()
+  room.look()
   twin = twin_after(0s)
 
   // The orange and the spotted ones aren't gray.
   gray = twin.lice.filter(louse => louse.id % 24 is not 7 | 14).map(louse => louse.at)
   places = gray.filter(at => twin.fort.cloths.all(cloth => (cloth.pose.at - at).length() > 32))
   expect places.size > 20
-  expect places.all(at => shows_shell(tab, at))
+  expect places.all(at => room.shows_shell(at))
 
-  pass_time(tab, 2s)
-  expect places.count(at => shows_shell(tab, at)) < places.size / 2
+  room.pass_time(2s)
+  room.look()
+  expect places.count(at => room.shows_shell(at)) < places.size / 2
 }
 
 test "two gingham cloths lie on the floor, with a gap between them" {
   set_time_limit(2m)
-  tab = open_room()
-  look(tab)
-  expect [10, 41, 80, 119, 150].map(x => shows_gingham(tab, vec2(F32(x), 42)))
+  room = open_room()
+  room.look()
+  expect [10, 41, 80, 119, 150].map(x => room.shows_gingham(vec2(F32(x), 42)))
     == [false, true, false, true, false]
+}
+
+test "a copper coin lies in a cool puddle" {
+  set_time_limit(2m)
+  room = open_room()
+  room.look()
+  (coin, puddle, dry) = (vec2(74, 12), vec2(78.6, 12), vec2(86, 12))
+  expect room.shows_water(puddle) and not room.shows_water(dry)
+  expect warmth(room.color_at(coin)) > 50
 }
 
 test "a browser with no GPU is told what it lacks" {

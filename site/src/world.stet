@@ -7,6 +7,7 @@ import ./room/crowd
 import ./room/fort { Covers, Fort }
 import ./room/louse { Louse }
 import ./room/pen
+import ./room/puddles
 import ./room/sky { Sky }
 import ./rules/comfort
 import ./rules/mind
@@ -37,6 +38,7 @@ pub fn World.new(seed: Int) -> World {
   }
 
   air.fill(edit world.water)
+  puddles.fill(edit world.water)
   for id in 0..water.most_lice {
     at = pen.random_place(edit world.rng, 4)
     world.lice.push(Louse.new(id, at, edit world.rng))
@@ -71,8 +73,14 @@ pub fn World.step(edit self) {
 fn World.tick(edit self) {
   covers = @fort.covers()
   air.tick(edit @water, covers, @fort.cloths)
+  puddles.tick(edit @water, @spots, covers, @fort.cloths)
+  puddles.form_dew(edit @water, @sky(), edit @rng)
   @survey(covers)
-  for edit louse in @lice { louse.live(@spots, edit @water, edit @rng) }
+  is_night = @sky().hour() == :night
+  for edit louse in @lice {
+    louse.live(@spots, edit @water, edit @rng)
+    louse.drink(edit @water, is_night)
+  }
 }
 
 // Notes what each patch is like, for the woodlice to sense.
@@ -82,5 +90,6 @@ fn World.survey(edit self, covers: Covers) {
     edit spot = @spots[patch]
     spot.dark = now.darkness(pen.middle_of(patch), fort.sheerness(cover.layers))
     spot.damp = air.damp(@water, patch)
+    spot.is_wet = puddles.is_wet(@water, patch)
   }
 }

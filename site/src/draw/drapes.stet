@@ -156,7 +156,7 @@ fn Drape.beside(self, point: Point, offset: Vec2) -> Point {
 
 // Single threads fade out when they're too fine for the pixels, and only their slubs remain.
 fn weave(on_cloth: Vec2, blur: F32) -> F32 {
-  threads = sin(on_cloth.x * 11) * sin(on_cloth.y * 11) * smoothstep(0.2, 0.05, blur)
+  threads = sin(on_cloth.x * 11) * sin(on_cloth.y * 11) * smoothstep(0.12, 0.04, blur)
   slubs = noise(on_cloth * vec2(0.3, 3)) + noise(on_cloth * vec2(3, 0.3))
   0.88 + threads * 0.16 + slubs * 0.12
 }

@@ -10,6 +10,7 @@ import ./fence
 import ./figures
 import ./floor
 import ./light { Scene }
+import ./wetness
 
 pub fn draw(canvas: HTMLCanvasElement, world: World, viewport: Viewport) {
   var frame = Frame.new(canvas)
@@ -30,6 +31,7 @@ pub fn draw(canvas: HTMLCanvasElement, world: World, viewport: Viewport) {
     pass.fill(pixel => scene.direct_light(pixel.position_2d()))
   })
 
+  wet_map = wetness.draw_map(edit frame, world.water)
   relief = frame.render_to_texture(width, height, transparent, (edit pass) => {
     pass.camera = camera
     drapes.draw_relief(edit pass, lice)
@@ -37,7 +39,7 @@ pub fn draw(canvas: HTMLCanvasElement, world: World, viewport: Viewport) {
 
   room = frame.render_to_texture(width, height, transparent, (edit pass) => {
     pass.camera = camera
-    floor.draw(edit pass, scene, lights)
+    floor.draw(edit pass, wet_map, scene, lights)
     figures.draw(edit pass, lice, scene, lights)
     fence.draw(edit pass, scene, lights)
     drapes.draw(edit pass, world.fort.cloths, scene, lights, relief)

@@ -85,6 +85,17 @@ pub fn Louse.live(edit self, spots: Spots, edit supply: Water, edit rng: Rng) {
   }
 }
 
+// A parched one soaks up any water that it's lying in, and the night's dew.
+pub fn Louse.drink(self, edit supply: Water, is_night: Bool) {
+  body = water.body(@id)
+  room_left = max(mind.full_body - supply.held(body), 0)
+  if @activity is :drinking | :parched {
+    supply.move(water.puddle(pen.patch_at(@at)), body, min(room_left, water.microliter))
+  }
+
+  if @activity == :parched and is_night { supply.move(water.room, body, water.microliter / 8) }
+}
+
 // ## Each step
 
 table pace(activity: Activity) -> F32 {

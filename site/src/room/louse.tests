@@ -40,3 +40,30 @@ test "it doesn't lie down on another's back" {
     expect louse.activity.is_walking()
   }
 }
+
+test "it drinks from the puddle that it stands in, until it's full" {
+  var supply = Water()
+  puddle = water.puddle(patches.at(32, 20))
+  supply.pour(puddle, 100 * water.microliter)
+  facing_right.drink(edit supply, false)
+  expect supply.held(water.body(4)) == 0
+
+  for _ in 0..100 {
+    Louse { ..facing_right, activity: :drinking }.drink(edit supply, false)
+  }
+
+  expect (supply.held(water.body(4)), supply.held(puddle))
+    == (mind.full_body, 40 * water.microliter)
+}
+
+test "a night's dew revives a parched woodlouse" {
+  var louse = Louse { ..facing_right, activity: :parched }, supply = Water(), rng = random.new(1)
+  supply.pour(water.room, 100 * water.microliter)
+  is_night = each(false, true)
+  for _ in 0..200 {
+    louse.live(bare_floor, edit supply, edit rng)
+    louse.drink(edit supply, is_night)
+  }
+
+  expect louse.activity.is_walking() == is_night
+}

@@ -53,14 +53,14 @@ pub fn Activity.next(self, needs: Needs, felt: Senses, roll: Roll) -> Activity {
     :startled(ticks) if ticks > 0 => :startled(ticks - 1)
     :startled(_) => :leaving(leaving_ticks)
     :eating if needs.hunger > 0 and is_at_food(felt) => :eating
-    :drinking if needs.water < refreshed_at and is_at_water(felt) => :drinking
+    :drinking if needs.water < refreshed_at and felt.here.is_wet => :drinking
     :resting => if stays(needs, felt, roll) { :resting } else { :leaving(leaving_ticks) }
     else => @next_on_foot(needs, felt, roll)
   }
 }
 
 fn Activity.next_on_foot(self, needs: Needs, felt: Senses, roll: Roll) -> Activity {
-  if needs.water < sips_below and is_at_water(felt) { return :drinking }
+  if needs.water < sips_below and felt.here.is_wet { return :drinking }
   if needs.hunger > hungry_at / 2 and is_at_food(felt) { return :eating }
   if needs.water < thirsty_below { return :seeking_water }
   if needs.hunger >= hungry_at { return :foraging }
@@ -69,10 +69,6 @@ fn Activity.next_on_foot(self, needs: Needs, felt: Senses, roll: Roll) -> Activi
 }
 
 fn is_at_food(felt: Senses) -> Bool { felt.here.scent == 100 }
-
-fn is_at_water(felt: Senses) -> Bool {
-  felt.here.is_wet or (felt.left.is_wet and felt.right.is_wet)
-}
 
 // The chance of getting up is one in `patience` at each tick.
 fn stays(needs: Needs, felt: Senses, roll: Roll) -> Bool {
