@@ -50,6 +50,15 @@ test "a copper coin lies in a cool puddle" {
   expect warmth(room.color_at(coin)) > 50
 }
 
+test "each crumb is drawn where it lies, with a shadow beside it" {
+  set_time_limit(2m)
+  room = open_room()
+  room.look()
+  places = twin_after(0s).crumbs.all.map(crumb => crumb.at)
+  expect places.size == 6 and places.all(at => room.shows_crumb(at))
+  expect not room.shows_crumb(vec2(90, 8))
+}
+
 test "a browser with no GPU is told what it lacks" {
   tab = open_tab("/")
   wait(100ms)

@@ -4,6 +4,7 @@ import shading { vec2 }
 import ./room/air
 import ./room/cloth { Pose }
 import ./room/crowd
+import ./room/crumbs { Crumbs }
 import ./room/fort { Covers, Fort }
 import ./room/louse { Louse }
 import ./room/pen
@@ -24,6 +25,7 @@ pub type World {
   pub readonly water: Water,
   pub readonly lice: List<Louse> = [],
   pub readonly fort: Fort,
+  pub readonly crumbs: Crumbs,
   pub readonly spots: Spots,
   steps: Size = 0,
   rng: Rng,
@@ -33,6 +35,7 @@ pub fn World.new(seed: Int) -> World {
   var world = World {
     water: Water(),
     fort: twin_cloths(),
+    crumbs: Crumbs(),
     spots: List.filled(patches.count, Spot {}),
     rng: random.new(seed),
   }
@@ -45,7 +48,9 @@ pub fn World.new(seed: Int) -> World {
     world.water.pour(water.body(id), mind.full_body * world.rng.between(75, 100) / 100)
   }
 
-  world.survey(world.fort.covers())
+  covers = world.fort.covers()
+  for _ in 0..30 { world.crumbs.replenish(covers, edit world.rng, fall: 0) }
+  world.survey(covers)
   world
 }
 
@@ -66,6 +71,7 @@ pub fn World.sky(self) -> Sky { Sky.at(@seconds()) }
 pub fn World.step(edit self) {
   @steps += 1
   @fort.step(step_seconds)
+  @crumbs.step(step_seconds)
   crowd.step(edit @lice, step_seconds)
   if @steps % steps_per_tick == 0 { @tick() }
 }
@@ -75,16 +81,19 @@ fn World.tick(edit self) {
   air.tick(edit @water, covers, @fort.cloths)
   puddles.tick(edit @water, @spots, covers, @fort.cloths)
   puddles.form_dew(edit @water, @sky(), edit @rng)
+  if @rng.chance(0.05) { @crumbs.replenish(covers, edit @rng) }
   @survey(covers)
   is_night = @sky().hour() == :night
   for edit louse in @lice {
     louse.live(@spots, edit @water, edit @rng)
     louse.drink(edit @water, is_night)
+    @crumbs.feed(edit louse)
   }
 }
 
 // Notes what each patch is like, for the woodlice to sense.
 fn World.survey(edit self, covers: Covers) {
+  @crumbs.spread_scent(edit @spots)
   now = @sky()
   for patch, cover in covers {
     edit spot = @spots[patch]

@@ -5,6 +5,7 @@ import graphics { Frame }
 import shading { black, transparent, vec2 }
 import ../page/viewport { Viewport }
 import ../world { World }
+import ./biscuit
 import ./drapes
 import ./fence
 import ./figures
@@ -41,6 +42,7 @@ pub fn draw(canvas: HTMLCanvasElement, world: World, viewport: Viewport) {
     pass.camera = camera
     floor.draw(edit pass, wet_map, scene, lights)
     figures.draw(edit pass, lice, scene, lights)
+    biscuit.draw(edit pass, world.crumbs.all, scene, lights)
     fence.draw(edit pass, scene, lights)
     drapes.draw(edit pass, world.fort.cloths, scene, lights, relief)
   })

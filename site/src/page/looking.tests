@@ -86,3 +86,9 @@ pub fn Visit.shows_water(self, at: Vec2) -> Bool {
   color = @color_at(at)
   color.g > color.r and brightness(color) > 110
 }
+
+// Bare pine is even in color, but a crumb has a bright side and a shadow.
+pub fn Visit.shows_crumb(self, at: Vec2) -> Bool {
+  levels = List.filled_by(7, k => brightness(@color_at(at + vec2(0.5, 0.6) * F32(k - 2))))
+  levels.any(bright => levels.any(dark => bright > dark * 4 / 3))
+}
