@@ -42,6 +42,12 @@ pub fn World.new(seed: Int) -> World {
 
   air.fill(edit world.water)
   puddles.fill(edit world.water)
+
+  // The twins are both still damp from the wash, so the woodlice soon take to them.
+  for cloth in world.fort.cloths {
+    world.water.pour(water.cloth(cloth.id), air.capacity(cloth) * 7 / 10)
+  }
+
   for id in 0..water.most_lice {
     at = pen.random_place(edit world.rng, 4)
     world.lice.push(Louse.new(id, at, edit world.rng))
@@ -80,7 +86,7 @@ fn World.tick(edit self) {
   covers = @fort.covers()
   air.tick(edit @water, covers, @fort.cloths)
   puddles.tick(edit @water, @spots, covers, @fort.cloths)
-  puddles.form_dew(edit @water, @sky(), edit @rng)
+  puddles.form_dew(edit @water, @sky(), covers, edit @rng)
   if @rng.chance(0.05) { @crumbs.replenish(covers, edit @rng) }
   @survey(covers)
   is_night = @sky().hour() == :night

@@ -78,11 +78,8 @@ pub fn Louse.live(edit self, spots: Spots, edit supply: Water, edit rng: Rng) {
   // It can't lie down on another's back, so it walks on until it has floor under its feet.
   if @is_climbing and @activity is :wandering | :leaving(0) { @activity = :leaving(2) }
   @activity = @activity.next(needs, felt, rng.below(mind.dice_sides))
-  @wanted_swerve = match @activity.turn(felt) {
-    :left => -3
-    :right => 3
-    :straight => @wanted_swerve * 0.7 + rng.normal32_pair().0 * 0.6
-  }
+  whim = rng.normal32_pair().0 * 0.42
+  @wanted_swerve = @wanted_swerve * 0.6 + F32(@activity.turn(felt)) / 60 + whim
 }
 
 // A parched one soaks up any water that it's lying in, and the night's dew.
@@ -99,9 +96,9 @@ pub fn Louse.drink(self, edit supply: Water, is_night: Bool) {
 // ## Each step
 
 table pace(activity: Activity) -> F32 {
-  :wandering                  => 8
+  :wandering                  => 10
   :leaving(_)                 => 7
-  :foraging or :seeking_water => 11
+  :foraging or :seeking_water => 12
   else                        => 0
 }
 

@@ -70,7 +70,7 @@ fn spill(supply: Water, one: Patch, other: Patch) -> Int {
 }
 
 // The air cools at night, and then some dew falls on the open floor too.
-pub fn form_dew(edit supply: Water, sky: Sky, edit rng: Rng) {
+pub fn form_dew(edit supply: Water, sky: Sky, covers: Covers, edit rng: Rng) {
   for coin in coins {
     supply.move(
       water.room,
@@ -80,6 +80,9 @@ pub fn form_dew(edit supply: Water, sky: Sky, edit rng: Rng) {
   }
 
   if sky.hour() == :night and air.room_excess(supply, 26) > 0 and rng.chance(0.12) {
-    supply.move(water.room, water.puddle(rng.below(patches.count)), 25 * microliter)
+    patch = rng.below(patches.count)
+    if covers[patch].layers == 0 {
+      supply.move(water.room, water.puddle(patch), 25 * microliter)
+    }
   }
 }

@@ -42,14 +42,17 @@ test "a cloth soaks up a puddle until it's sodden" {
   _ = shelter.drape(:tartan, Pose { at: middle, angle: 0 }, lift: 0)
   splash(edit supply, middle, 300 * microliter)
   run_for(edit supply, 5, shelter: shelter)
-  expect supply.tally().cloth == 90 and supply.tally().puddles > 200
+  expect supply.tally().cloth == 28 and supply.tally().puddles > 200
 }
 
 test "damp air gives its extra water to the coins" {
   var supply = Water(), rng = random.new(1)
   air.fill(edit supply)
   supply.pour(water.room, 400 * microliter)
-  for _ in 0..600 { form_dew(edit supply, Sky.at(0.0), edit rng) }
+  for _ in 0..600 {
+    form_dew(edit supply, Sky.at(0.0), Fort().covers(), edit rng)
+  }
+
   for coin in coins {
     expect 98 <= supply.held(water.puddle(pen.patch_at(coin))) / microliter <= 101
   }

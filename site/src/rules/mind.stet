@@ -15,7 +15,7 @@ const sips_below = full_body * 80 / 100
 pub const hungry_at = 240 * comfort.ticks_per_second
 
 // A woodlouse that gets up walks on for this many ticks before it will lie down again.
-const leaving_ticks = 35
+const leaving_ticks = 27
 
 // `water` is in picoliters.
 pub data Needs { water: Size, hunger: Size }
@@ -79,23 +79,24 @@ fn stays(needs: Needs, felt: Senses, roll: Roll) -> Bool {
 
 // A place that's good for a long rest is also more tempting to stop at.
 fn settles(felt: Senses, roll: Roll) -> Bool {
-  not felt.here.is_wet and roll < 3000 + 400 * min(comfort.patience(felt.here, felt.touching), 400)
+  not felt.here.is_wet and roll < 1100 + 150 * min(comfort.patience(felt.here, felt.touching), 1500)
 }
 
-pub type Turn = left | straight | right
+// From -100 for hard left to 100 for hard right.
+pub type Turn = Int where -100 <= it <= 100
 
 // A woodlouse turns toward whichever antenna finds more of what it's after.
 pub fn Activity.turn(self, felt: Senses) -> Turn {
-  preference = @appeal(felt.right) - @appeal(felt.left)
-  if preference > 4 { :right } else if preference < -4 { :left } else { :straight }
+  (@appeal(felt.right) - @appeal(felt.left)).clamp(-100, 100)
 }
 
+// Shade alone hardly draws a wanderer, so it walks right through a shelter where nobody lives.
 fn Activity.appeal(self, spot: Spot) -> Int {
   wetness = if spot.is_wet { 100 } else { 0 }
   match self {
-    :foraging | :eating => spot.scent
-    :seeking_water | :drinking => wetness
-    :wandering => spot.dark / 4 + spot.damp - wetness
+    :foraging => spot.scent * 4
+    :seeking_water => wetness
+    :wandering | :leaving(_) => spot.dark / 11 + comfort.mugginess(spot.damp) * 3 - wetness
     else => 0
   }
 }

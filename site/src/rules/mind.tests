@@ -53,8 +53,8 @@ test "a dried-out woodlouse curls up until it's wet again" {
 
 test "it turns toward what it's after" {
   felt = Senses { ..sunshine, left: Spot { dark: 92 }, right: Spot { scent: 60 } }
-  expect Activity.wandering.turn(felt) == :left
-  expect Activity.foraging.turn(felt) == :right
-  expect Activity.seeking_water.turn(felt) == :straight
-  expect Activity.seeking_water.turn(Senses { ..felt, left: Spot { is_wet: true } }) == :left
+  expect Activity.wandering.turn(felt) < 0
+  expect Activity.foraging.turn(felt) > 0
+  expect Activity.seeking_water.turn(felt) == 0
+  expect Activity.seeking_water.turn(Senses { ..felt, left: Spot { is_wet: true } }) < 0
 }

@@ -1,0 +1,72 @@
+import ./room/cloth { Cloth }
+
+fn World.run_for(edit self, seconds: Size) {
+  for _ in 0..seconds * steps_per_second { @step() }
+}
+
+fn World.count_under(self, cloth: Cloth) -> Int { @lice.count(louse => cloth.is_over(louse.at)) }
+
+test "the woodlice crowd into one of two identical shelters, and it isn't always the same one" {
+  set_time_limit(3m)
+  var winners = List<Int>()
+  for seed in 1..=6 {
+    var world = World.new(seed)
+    world.run_for(360)
+    (left, right) =
+      (world.count_under(world.fort.cloths[0]), world.count_under(world.fort.cloths[1]))
+    winners.push(
+      if left >= 40 and right <= 8 { 0 } else if right >= 40 and left <= 8 { 1 } else { -1 }
+    )
+  }
+
+  // A stand-off between two crowds can last for several minutes, though that's rare.
+  expect winners.has(0) and winners.has(1) and winners.count(winner => winner == -1) <= 1
+}
+
+test "through a day and a night, everyone comes out to eat and drink, and no water is added" {
+  set_time_limit(3m)
+  var world = World.new(3), ate = Set<Int>(), drank = Set<Int>()
+  supplied = world.water.supplied
+  for _ in 0..sky.day_seconds * 2 {
+    world.run_for(1)
+    for louse in world.lice {
+      expect pen.contains(louse.at) and louse.needs(world.water).water <= mind.full_body
+      if louse.activity == :eating { _ = ate.add(louse.id) }
+      if louse.activity == :drinking { _ = drank.add(louse.id) }
+    }
+
+    expect world.water.tally().puddles > 1000
+  }
+
+  expect (ate.size, drank.size) == (water.most_lice, water.most_lice)
+  expect world.water.supplied == supplied
+  expect world.lice.count(louse => louse.activity == :parched) <= 3
+}
+
+// One woodlouse at the left end of the pen, with a sodden cloth at the right end or with none.
+fn lone_louse(seed: Int, has_shelter: Bool) -> World {
+  var world = World.new(seed)
+  world.lice = [Louse { ..world.lice[0], at: vec2(20, 50), hunger: 0 }]
+  world.fort = Fort()
+  if has_shelter {
+    _ = world.fort.drape(:gingham, Pose { at: vec2(135, 50), angle: 0 }, lift: 0)
+    world.water.pour(water.cloth(0), air.capacity(world.fort.cloths[0]))
+  }
+
+  world
+}
+
+test "a woodlouse takes the very same path with a shelter across the room as with none" {
+  set_time_limit(2m)
+  seed = each(1..=5)
+  var with_shelter = lone_louse(seed, true), without = lone_louse(seed, false)
+  for _ in 0..30 * steps_per_second {
+    // The hem is at x = 114, and this is three body lengths short of it.
+    if without.lice[0].at.x > 99 { break }
+    with_shelter.step()
+    without.step()
+    expect with_shelter.lice[0].at == without.lice[0].at
+  }
+
+  expect without.seconds() > 6
+}
