@@ -1,6 +1,6 @@
 // Everything in the room, and the order in which it moves. Nothing here needs a GPU.
 import random { Rng }
-import shading { vec2 }
+import shading { Vec2, vec2 }
 import ./room/air
 import ./room/cloth { Pose }
 import ./room/crowd
@@ -73,6 +73,22 @@ fn twin_cloths() -> Fort {
 pub fn World.seconds(self) -> F64 { F64(@steps) / steps_per_second }
 
 pub fn World.sky(self) -> Sky { Sky.at(@seconds()) }
+
+// ## What a child can do
+
+// Returns false if there's no cloth there to take hold of.
+pub fn World.grab(edit self, at: Vec2, is_lifting: Bool) -> Bool { @fort.grab(at, is_lifting) }
+
+pub fn World.move_hand(edit self, to: Vec2) { @fort.move_hand(to) }
+
+// A cloth that's put away is wrung out first, so that its water stays in the room.
+pub fn World.let_go(edit self) {
+  for id in @fort.let_go() {
+    @water.move(water.cloth(id), water.room, @water.held(water.cloth(id)))
+  }
+}
+
+// ## Time passing
 
 pub fn World.step(edit self) {
   @steps += 1

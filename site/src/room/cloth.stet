@@ -61,10 +61,10 @@ pub fn Cloth.pull(edit self, on_cloth: Vec2, shift: Vec2) {
   @pose.at += goal - @pose.to_floor(on_cloth)
 }
 
-// Its corners may ride up on the fence, but no farther.
-pub fn Cloth.keep_inside(edit self) {
+// Its corners may ride up on the fence, but no farther. It goes this share of the way back in.
+pub fn Cloth.keep_inside(edit self, share: F32) {
   margin = @extent() - 4
-  @pose.at = @pose.at.max(margin).min(pen.size - margin)
+  @pose.at += (@pose.at.max(margin).min(pen.size - margin) - @pose.at) * share
 }
 
 // It's snatched up quickly, and floats down slowly.

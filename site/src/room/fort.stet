@@ -1,4 +1,5 @@
 // All the cloths on the floor, and the shelter that they give.
+import shading { Vec2 }
 import ../rules/patches
 import ../rules/water { ClothId }
 import ./cloth { Cloth, Pattern, Pose }
@@ -9,8 +10,14 @@ pub data Cover { layers: Size = 0, lowest: ClothId = 0 }
 
 pub type Covers = List<Cover> where it.size == patches.count
 
+// A point that's fixed in one cloth's weave.
+pub data Stitch { cloth: ClothId, on_cloth: Vec2 }
+
+// Where a child has hold of a cloth, and where her hand is now.
+pub data Grip { stitch: Stitch, hand: Vec2, is_lifting: Bool }
+
 // The cloths are in order from the floor up.
-pub type Fort { pub readonly cloths: List<Cloth> = [] }
+pub type Fort { pub readonly cloths: List<Cloth> = [], pub readonly grip: Grip? = none }
 
 pub fn Fort.new() -> Fort { Fort {} }
 
@@ -21,7 +28,7 @@ pub fn Fort.drape(edit self, pattern: Pattern, pose: Pose, lift: F32 = 1) -> Boo
   for id in 0..water.most_cloths {
     if @find(id) is not none { continue }
     var cloth = Cloth { ..Cloth.new(id, pattern, pose), lift }
-    cloth.keep_inside()
+    cloth.keep_inside(1)
     @cloths.push(cloth)
     return true
   }
@@ -29,9 +36,81 @@ pub fn Fort.drape(edit self, pattern: Pattern, pose: Pose, lift: F32 = 1) -> Boo
   false
 }
 
-pub fn Fort.step(edit self, seconds: F32) {
-  for edit cloth in @cloths { cloth.step(false, seconds) }
+// A stitch in each cloth that lies over a place, from the top down.
+pub fn Fort.stitches_at(self, at: Vec2) -> List<Stitch> {
+  @cloths.reversed()
+    .filter(cloth => cloth.is_over(at))
+    .map(cloth => Stitch { cloth: cloth.id, on_cloth: cloth.pose.to_cloth(at) })
 }
+
+fn Fort.position_of(self, id: ClothId) -> Size {
+  @cloths.find_where(cloth => cloth.id == id) else panic("a stitch is in a missing cloth")
+}
+
+pub fn Fort.place_of(self, stitch: Stitch) -> Vec2 {
+  @cloths[@position_of(stitch.cloth)].pose.to_floor(stitch.on_cloth)
+}
+
+// ## The hand
+
+// Takes hold of the top cloth. Returns false if there's only bare floor there.
+pub fn Fort.grab(edit self, at: Vec2, is_lifting: Bool) -> Bool {
+  stitch = @stitches_at(at).first() else return false
+  @grip = Grip { stitch, hand: at, is_lifting }
+
+  // What's lifted comes down again on top of the rest.
+  held = @held()
+  if is_lifting { @cloths.sort_by(cloth => held.has(cloth.id)) }
+  true
+}
+
+pub fn Fort.move_hand(edit self, to: Vec2) {
+  if edit @grip is some(grip) { grip.hand = to }
+}
+
+// A cloth that has been lifted over the fence is put away, and the result lists any such.
+pub fn Fort.let_go(edit self) -> List<ClothId> {
+  held = @held()
+  grip = @grip.take() else return []
+  if not grip.is_lifting or pen.contains(grip.hand) { return [] }
+
+  @cloths.retain(cloth => not held.has(cloth.id))
+  held
+}
+
+// The cloths that move with the hand.
+pub fn Fort.held(self) -> List<ClothId> {
+  grip = @grip else return []
+  [grip.stitch.cloth]
+}
+
+pub fn Fort.step(edit self, seconds: F32) {
+  held = @held()
+  is_lifting = @grip?.is_lifting == true
+  if @grip is some(grip) {
+    @pull(grip.stitch, (grip.hand - @place_of(grip.stitch)) * (seconds * 20))
+    pinch = @place_of(grip.stitch)
+    for edit cloth in @cloths {
+      if held.has(cloth.id) { cloth.pinch = pinch }
+    }
+  }
+
+  for edit cloth in @cloths {
+    is_lifted = is_lifting and held.has(cloth.id)
+    if not is_lifted {
+      cloth.keep_inside(if cloth.lift > 0 { seconds * 10 } else { 1 })
+    }
+
+    cloth.step(is_lifted, seconds)
+  }
+}
+
+fn Fort.pull(edit self, stitch: Stitch, shift: Vec2) {
+  position = @position_of(stitch.cloth)
+  @cloths[position].pull(stitch.on_cloth, shift)
+}
+
+// ## Shelter
 
 pub fn Fort.covers(self) -> Covers {
   var covers: Covers = List.filled(patches.count, Cover {})

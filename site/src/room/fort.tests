@@ -29,3 +29,45 @@ test "there are only eight cloths" {
   for _ in 0..8 { expect fort.drape(:dots, flat_at(50, 50)) }
   expect not fort.drape(:dots, flat_at(50, 50))
 }
+
+fn two_cloths() -> Fort {
+  var fort = Fort()
+  _ = fort.drape(:tartan, flat_at(50, 50), lift: 0)
+  _ = fort.drape(:dots, flat_at(70, 50), lift: 0)
+  fort
+}
+
+fn covered(fort: Fort, x: F32, y: F32) -> Bool {
+  fort.covers()[pen.patch_at(vec2(x, y))].layers > 0
+}
+
+test "the top cloth slides with the hand, and gives shelter as it goes" {
+  var fort = two_cloths()
+  expect not fort.grab(vec2(120, 50), false) and fort.grab(vec2(60, 50), false)
+  fort.move_hand(vec2(120, 50))
+  run_for(edit fort, 1)
+  expect covered(fort, 40, 50) and not covered(fort, 80, 50) and covered(fort, 120, 50)
+}
+
+test "a lifted cloth gives no shelter, and comes down on top" {
+  var fort = two_cloths()
+  expect fort.grab(vec2(40, 50), true)
+  run_for(edit fort, 1)
+  expect not covered(fort, 40, 50) and covered(fort, 80, 50)
+
+  expect fort.let_go().is_empty()
+  run_for(edit fort, 1)
+  expect covered(fort, 40, 50)
+    and fort.stitches_at(vec2(60, 50)).map(stitch => stitch.cloth) == [0, 1]
+}
+
+test "the fence stops a sliding cloth, but a lifted one can be carried off" {
+  is_lifting = each(false, true)
+  var fort = two_cloths()
+  expect fort.grab(vec2(80, 50), is_lifting)
+  fort.move_hand(vec2(400, 50))
+  run_for(edit fort, 1)
+  expect fort.let_go().size == (if is_lifting { 1 } else { 0 })
+  expect covered(fort, 150, 50) != is_lifting
+    and fort.cloths.all(cloth => pen.contains(cloth.pose.at))
+}

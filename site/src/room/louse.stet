@@ -3,7 +3,7 @@ import math { tau }
 import random { Rng }
 import shading { Vec2, direction, mix, saturate }
 import ../rules/mind { Activity, Needs }
-import ../rules/senses { Antenna, Senses, Spots, Stance }
+import ../rules/senses { Antenna, Percent, Senses, Spots, Stance }
 import ../rules/water { LouseId, Water }
 import ./pen
 
@@ -17,6 +17,7 @@ pub data Louse {
   activity: Activity = :wandering,
   hunger: Size = 0,
   touching: Size = 0,
+  darkness: Percent = 0,
   is_climbing: Bool = false,
   speed: F32 = 0,
   swerve: F32 = 0,
@@ -52,6 +53,7 @@ pub fn Louse.sense(self, spots: Spots) -> Senses {
     row: pen.row_at(@at),
     left: @antenna(-0.65),
     right: @antenna(0.65),
+    was_dark: @darkness,
   }
 
   senses.sense(spots, stance, @touching)
@@ -73,7 +75,7 @@ pub fn Louse.live(edit self, spots: Spots, edit supply: Water, edit rng: Rng) {
   before = @needs(supply)
   needs = before.after_tick(felt)
   supply.move(water.body(@id), water.air(pen.patch_at(@at)), before.water - needs.water)
-  @hunger = needs.hunger
+  (@hunger, @darkness) = (needs.hunger, felt.here.dark)
 
   // It can't lie down on another's back, so it walks on until it has floor under its feet.
   if @is_climbing and @activity is :wandering | :leaving(0) { @activity = :leaving(2) }

@@ -54,6 +54,7 @@ pub fn Activity.next(self, needs: Needs, felt: Senses, roll: Roll) -> Activity {
     :startled(_) => :leaving(leaving_ticks)
     :eating if needs.hunger > 0 and is_at_food(felt) => :eating
     :drinking if needs.water < refreshed_at and felt.here.is_wet => :drinking
+    :resting if felt.glare > 50 and roll % 5 < 2 => :startled(15 + roll % 31)
     :resting => if stays(needs, felt, roll) { :resting } else { :leaving(leaving_ticks) }
     else => @next_on_foot(needs, felt, roll)
   }

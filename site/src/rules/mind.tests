@@ -58,3 +58,13 @@ test "it turns toward what it's after" {
   expect Activity.seeking_water.turn(felt) == 0
   expect Activity.seeking_water.turn(Senses { ..felt, left: Spot { is_wet: true } }) < 0
 }
+
+test "sudden light makes some sleepers curl up, and they soon uncurl and leave" {
+  dazzled = Senses { ..sunshine, touching: 4, glare: 92 }
+  reactions = List.filled_by(100, k => Activity.resting.next(content, dazzled, middling_roll + k))
+  expect reactions.count(activity => activity.is_curled()) == 40
+
+  var activity = reactions[0]
+  for _ in 0..46 { activity = activity.next(content, sunshine, middling_roll) }
+  expect reactions[0].is_curled() and activity.is_walking()
+}

@@ -14,20 +14,25 @@ pub const reach = 2
 
 pub type Stretch = Int where -reach <= it <= reach
 pub data Antenna { across: Stretch, down: Stretch }
-pub data Stance { column: Column, row: Row, left: Antenna, right: Antenna }
 
-// `touching` counts the neighbors against its sides.
-pub data Senses { here: Spot, left: Spot, right: Spot, touching: Size }
+// `was_dark` is the darkness that its eyes are used to.
+pub data Stance { column: Column, row: Row, left: Antenna, right: Antenna, was_dark: Percent = 0 }
+
+// `touching` counts the neighbors against its sides, and `glare` is how much lighter it has just
+// become.
+pub data Senses { here: Spot, left: Spot, right: Spot, touching: Size, glare: Percent = 0 }
 
 pub fn sense(spots: Spots, stance: Stance, touching: Size) -> Senses {
   claim result.here == spots[patches.at(stance.column, stance.row)]
   claim result.touching == touching
 
+  here = spots[patches.at(stance.column, stance.row)]
   Senses {
-    here: spots[patches.at(stance.column, stance.row)],
+    here,
     left: spots[stance.patch_under(stance.left)],
     right: spots[stance.patch_under(stance.right)],
     touching,
+    glare: max(stance.was_dark - here.dark, 0),
   }
 }
 
