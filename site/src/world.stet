@@ -14,7 +14,7 @@ import ./rules/comfort
 import ./rules/mind
 import ./rules/patches
 import ./rules/senses { Spot, Spots }
-import ./rules/water { Water }
+import ./rules/water { ClothId, Water }
 
 // Bodies move at every step, and the rules are applied at every tick.
 pub const steps_per_second = 60
@@ -76,16 +76,27 @@ pub fn World.sky(self) -> Sky { Sky.at(@seconds()) }
 
 // ## What a child can do
 
-// Returns false if there's no cloth there to take hold of.
-pub fn World.grab(edit self, at: Vec2, is_lifting: Bool) -> Bool { @fort.grab(at, is_lifting) }
+pub type Deed = slide(Vec2) | lift(Vec2) | move_hand(Vec2) | let_go
 
-pub fn World.move_hand(edit self, to: Vec2) { @fort.move_hand(to) }
+pub table Refusal | message: Str {
+  no_cloth        | "There's no cloth there."
+}
 
-// A cloth that's put away is wrung out first, so that its water stays in the room.
-pub fn World.let_go(edit self) {
-  for id in @fort.let_go() {
-    @water.move(water.cloth(id), water.room, @water.held(water.cloth(id)))
+// Returns the reason if it can't be done.
+pub fn World.perform(edit self, deed: Deed) -> Refusal? {
+  match deed {
+    :slide(at) => if not @fort.grab(at, false) { return :no_cloth }
+    :lift(at) => if not @fort.grab(at, true) { return :no_cloth }
+    :move_hand(to) => @fort.move_hand(to)
+    :let_go => for id in @fort.let_go() { @wring_out(id) }
   }
+
+  none
+}
+
+// The water of a cloth that's put away stays in the room.
+fn World.wring_out(edit self, id: ClothId) {
+  @water.move(water.cloth(id), water.room, @water.held(water.cloth(id)))
 }
 
 // ## Time passing

@@ -77,17 +77,17 @@ test "a quick peek doesn't move a settled crowd, but taking its cloth away does"
   peeked.run_for(180)
   by_crowd = peeked.fort.cloths.sorted_by(cloth => peeked.count_under(cloth))
   (spare, home) = (copy by_crowd[0], copy by_crowd[1])
-  expect peeked.count_under(home) > 40 and peeked.grab(home.pose.at, true)
+  expect peeked.count_under(home) > 40 and peeked.perform(:lift(home.pose.at)) is none
   peeked.run_for(1)
   expect peeked.lice.count(louse => louse.activity.is_curled()) > 10
 
   var evicted = copy peeked
-  peeked.let_go()
+  _ = peeked.perform(:let_go)
   peeked.run_for(90)
   expect peeked.count_under(home) > 35
 
-  evicted.move_hand(vec2(200, 50))
-  evicted.let_go()
+  _ = evicted.perform(:move_hand(vec2(200, 50)))
+  _ = evicted.perform(:let_go)
   expect evicted.water.held(water.cloth(home.id)) == 0
   evicted.run_for(90)
   expect evicted.count_under(spare) > 35

@@ -11,9 +11,9 @@ pub data Scene { camera: Camera2d, pixel: F32, time: F32, sky: Sky, sun: Rgb, am
 pub fn Scene.new(camera: Camera2d, pixel: F32, seconds: F64) -> Scene {
   sky = Sky.at(seconds)
   low_sun = max(smoothstep(0.58, 0.76, sky.phase), smoothstep(0.12, 0.02, sky.phase))
-  sun = rgb(1.05, 0.88, 0.62).mix(rgb(1.15, 0.5, 0.2), low_sun).mix(rgb(0.1, 0.17, 0.36), sky.night)
+  sun = rgb(0.96, 0.86, 0.64).mix(rgb(1.15, 0.5, 0.2), low_sun).mix(rgb(0.1, 0.17, 0.36), sky.night)
   ambient =
-    rgb(0.43, 0.44, 0.54).mix(rgb(0.33, 0.28, 0.4), low_sun).mix(rgb(0.06, 0.08, 0.19), sky.night)
+    rgb(0.52, 0.46, 0.52).mix(rgb(0.33, 0.28, 0.4), low_sun).mix(rgb(0.06, 0.08, 0.19), sky.night)
 
   // An F32 loses its fractions as it grows, so the clock starts again each hour.
   Scene { camera, pixel, time: F32(seconds.floor_mod(3600.0)), sky, sun, ambient }

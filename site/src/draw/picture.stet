@@ -41,8 +41,8 @@ pub fn draw(canvas: HTMLCanvasElement, world: World, viewport: Viewport) {
   room = frame.render_to_texture(width, height, transparent, (edit pass) => {
     pass.camera = camera
     floor.draw(edit pass, wet_map, scene, lights)
-    figures.draw(edit pass, lice, scene, lights)
     biscuit.draw(edit pass, world.crumbs.all, scene, lights)
+    figures.draw(edit pass, lice, scene, lights)
     fence.draw(edit pass, scene, lights)
     drapes.draw(edit pass, world.fort.cloths, scene, lights, relief)
   })

@@ -46,6 +46,22 @@ pub fn twin_after(time: Duration) -> World {
   twin
 }
 
+// ## The pointer
+
+pub fn Visit.point_at(self, at: Vec2) {
+  shown = @viewport.to_window(at)
+  @tab.point_at(css("canvas"), F64(shown.x), F64(shown.y))
+}
+
+// Presses at one place and moves to another, and is still pressing afterward.
+pub fn Visit.drag(self, from: Vec2, to: Vec2) {
+  @pass_time(0s)
+  @point_at(from)
+  @tab.pointer_down()
+  @point_at(to)
+  wait(700ms)
+}
+
 // ## What shows at a place on the floor
 
 pub fn Visit.color_at(self, at: Vec2) -> TestColor {

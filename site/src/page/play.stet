@@ -4,21 +4,35 @@ import gpu
 import graphics
 import page
 import shading { vec2 }
+import extra/gestures
 import ../draw/picture
-import ../world { World }
+import ../world { Deed, Refusal, World }
 import ./viewport { Viewport }
 
 const step_ms = 1000.0 / world.steps_per_second
+const hurried_speed = 4.0
 
 // The world lives on the CPU, so it's still there if the browser takes its GPU away.
-var room = World.new(first_seed())
-var viewport = Viewport()
+pub var room = World.new(first_seed())
+pub var viewport = Viewport()
+pub var is_hurrying = false
 pub var has_gpu: Bool? = none
 
 // An address that ends in ?seed=7 always begins with the same woodlice in the same places.
 fn first_seed() -> Int {
   address = Window.address()
   address.cut_text("?seed=").1?.to_int() else Random.below(1_000_000)
+}
+
+pub fn perform(deed: Deed) -> Refusal? { @room.perform(deed) }
+
+pub fn start_again() { @room = World.new(Random.below(1_000_000)) }
+
+pub fn toggle_hurry() { @is_hurrying = not @is_hurrying }
+
+pub fn move_view(motion: gestures.Motion) {
+  to = vec2(F32(motion.x), F32(motion.y))
+  @viewport.follow(to - vec2(F32(motion.dx), F32(motion.dy)), to, F32(motion.scale))
 }
 
 // A browser may take its GPU away, as after a long sleep, and then have none for a while.
@@ -40,7 +54,7 @@ pub fn run(canvas: HTMLCanvasElement) {
     now = await Window.next_frame()
 
     // A hidden tab gets no frames, so the gap is limited.
-    unspent_ms += min(now - last_frame, 100.0)
+    unspent_ms += min(now - last_frame, 50.0) * (if @is_hurrying { hurried_speed } else { 1.0 })
     last_frame = now
     if @has_gpu != true {
       unspent_ms = 0.0

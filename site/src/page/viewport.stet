@@ -4,6 +4,7 @@ import ../room/pen
 
 // The fence and a strip of floor show on every side of the pen.
 const framed_size = pen.size + 14
+const most_zoom: F32 = 5
 
 // The stage is the part of the window that no panel covers, and `focus` is the place on the floor
 // that's at its middle.
@@ -12,6 +13,7 @@ pub type Viewport {
   stage_middle: Vec2 = vec2(0.5, 0.5),
   stage_size: Vec2 = vec2(1, 1),
   focus: Vec2 = pen.center,
+  pub readonly zoom: F32 = 1,
 }
 
 pub fn Viewport.new() -> Viewport { Viewport {} }
@@ -32,7 +34,7 @@ fn Viewport.upright(self, size: Vec2) -> Vec2 {
 // Pixels for each unit of floor.
 fn Viewport.scale(self) -> F32 {
   fit = @upright(@stage_size) / framed_size
-  min(fit.x, fit.y)
+  min(fit.x, fit.y) * @zoom
 }
 
 pub fn Viewport.to_floor(self, in_window: Vec2) -> Vec2 {
@@ -48,4 +50,13 @@ pub fn Viewport.to_window(self, on_floor: Vec2) -> Vec2 {
 pub fn Viewport.camera(self) -> Camera2d {
   size = @upright(@window) / @scale()
   Camera2d { top_left: @to_floor(@window / 2) - size / 2, size }
+}
+
+// What was at `from` in the window moves to `to`, and everything grows around it. The view can only
+// stray from the middle of the pen as it's zoomed in.
+pub fn Viewport.follow(edit self, from: Vec2, to: Vec2, growth: F32) {
+  held = @to_floor(from)
+  @zoom = (@zoom * growth).clamp(1, most_zoom)
+  leeway = framed_size / 2 * (1 - 1 / @zoom)
+  @focus = (@focus + held - @to_floor(to)).max(pen.center - leeway).min(pen.center + leeway)
 }

@@ -20,3 +20,14 @@ test "a tall stage has the pen's left end at its top" {
   // The width decides the scale, which is 380 / 114, and the end is 80 units above the middle.
   expect (viewport.to_window(vec2(0, 50)) - vec2(190, 103.3)).length() < 0.1
 }
+
+test "zooming keeps the floor still under the pointer, and zooming out shows the whole pen again" {
+  (width, height) = each((F32(900), F32(500)), (F32(380), F32(640)))
+  var viewport = staged(width, height)
+  pointer = viewport.to_window(vec2(40, 30))
+  viewport.follow(pointer, pointer, 3)
+  expect viewport.zoom == 3 and (viewport.to_floor(pointer) - vec2(40, 30)).length() < 0.01
+
+  viewport.follow(pointer, vec2(0, 0), 0)
+  expect viewport.camera() == staged(width, height).camera()
+}

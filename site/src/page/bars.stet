@@ -1,0 +1,47 @@
+// The bar along the top of the page, and the tools along the bottom.
+import icons { Drawing, Icon }
+import ./hand { Tool }
+import ./play
+
+pub view TopBar() {
+  <header class="top-bar">
+    <h1 class="paper">"Woodlouse " <em>"Blanket Fort"</em></h1>
+    <div class="paper switches" role="group" aria-label="The room">
+      <Switch
+        label="Hurry"
+        icon={icons.fast_forward}
+        is_on={play.is_hurrying}
+        on.toggle={play.toggle_hurry()}
+      />
+      <button class="ghost" aria-label="Start again" on.click={play.start_again()}>
+        <Icon name={icons.rotate_ccw}/><span>"Start again"</span>
+      </button>
+    </div>
+  </header>
+}
+
+view Switch(label: Str, icon: Drawing, is_on: Bool, on.toggle) {
+  <button class="ghost" aria-label={label} aria-pressed={is_on} on.click={on.toggle()}>
+    <Icon name={icon}/><span>{label}</span>
+  </button>
+}
+
+fn icon_of(tool: Tool) -> Drawing {
+  match tool {
+    :slide => icons.move
+    :lift => icons.hand
+  }
+}
+
+pub view ToolBar() {
+  <footer class="tool-bar paper">
+    <div class="tools" role="group" aria-label="Tools">
+      for tool in Tool.all {
+        <button class="ghost" aria-pressed={hand.tool == tool} on.click={hand.choose(tool)}>
+          <Icon name={icon_of(tool)}/>{tool.label}
+        </button>
+      }
+    </div>
+    <p class="hint">{hand.tool.hint}</p>
+  </footer>
+}

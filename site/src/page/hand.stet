@@ -1,0 +1,58 @@
+// What the pointer does. With some tools it holds a cloth, and otherwise it moves the view.
+import shading { Vec2, vec2 }
+import extra/gestures
+import ../world { Deed }
+import ./play
+
+pub table Tool | label: Str | key: Str | hint: Str {
+  slide        | "Slide"    | "1"      | "Drag a cloth along the floor. Go slowly, and the crowd may follow."
+  lift         | "Lift"     | "2"      | "Hold a cloth to lift it. Carry it over the fence to put it away."
+}
+
+pub var tool = Tool.lift
+
+// The pointer that's holding a cloth, and those that are moving the view.
+var holder: Int? = none
+var pointers = gestures.Pointers()
+
+pub fn choose(chosen: Tool) { @tool = chosen }
+
+fn on_floor(event: PointerEvent) -> Vec2 {
+  play.viewport.to_floor(vec2(F32(event.x), F32(event.y)))
+}
+
+pub fn press(event: PointerEvent) {
+  if event.button != 0 or @holder is not none { return }
+  grab: Deed = if @tool == :slide { :slide(on_floor(event)) } else { :lift(on_floor(event)) }
+  if @pointers.count() == 0 and play.perform(grab) is none {
+    @holder = event.id
+  } else {
+    @pointers.press(event)
+  }
+}
+
+pub fn move(event: PointerEvent) {
+  if @holder == event.id {
+    _ = play.perform(:move_hand(on_floor(event)))
+  } else if @pointers.move(event) is some(motion) {
+    play.move_view(motion)
+  }
+}
+
+pub fn release(event: PointerEvent) {
+  if @holder == event.id { let_go() } else { @pointers.lift(event) }
+}
+
+pub fn cancel(event: PointerEvent) {
+  if @holder == event.id { let_go() } else { @pointers.cancel(event) }
+}
+
+fn let_go() {
+  @holder = none
+  _ = play.perform(:let_go)
+}
+
+pub fn turn_wheel(event: PointerEvent) {
+  event.prevent_default()
+  play.move_view(gestures.wheel(event, always_zooms: true))
+}

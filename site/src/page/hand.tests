@@ -1,0 +1,39 @@
+import test_tabs { css }
+import ./looking { open_room, warmth }
+
+with test_tabs
+
+test "a lifted cloth gathers under the hand, and spreads out again when it's let go" {
+  set_time_limit(2m)
+  room = open_room()
+  room.drag(vec2(41, 50), vec2(41, 50))
+  room.look()
+  expect room.shows_gingham(vec2(41, 54)) and not room.shows_gingham(vec2(26, 38))
+
+  room.tab.pointer_up()
+  room.pass_time(1s)
+  room.look()
+  expect room.shows_gingham(vec2(26, 38))
+}
+
+test "a cloth that's slid stays flat, and ends up where it's taken" {
+  set_time_limit(2m)
+  room = open_room()
+  room.tab.click("Slide")
+  room.drag(vec2(41, 50), vec2(71, 70))
+  room.look()
+  expect room.shows_gingham(vec2(58, 58)) and room.shows_gingham(vec2(84, 80))
+  expect not room.shows_gingham(vec2(30, 40))
+}
+
+test "the wheel zooms in" {
+  set_time_limit(2m)
+  room = open_room()
+  room.look()
+  expect warmth(room.color_at(vec2(32, -2.5))) < -60
+
+  // The blue block goes out of sight.
+  room.tab.scroll_by(css("canvas"), 0.0, -400.0)
+  room.look()
+  expect warmth(room.color_at(vec2(32, -2.5))) > 0
+}
