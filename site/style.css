@@ -59,3 +59,5 @@ h1 em { color: var(--primary-text); }
 .tools button { flex-direction: column; gap: 1px; width: 60px; height: 52px; padding: 0; font-size: 0.8rem; }
 .tools svg { width: 22px; height: 22px; }
 .hint { width: 18rem; margin: 0; font-size: 0.85rem; line-height: 1.3; }
+
+.toasts { --toasts-inset: auto 12px 92px auto; }

@@ -1,5 +1,6 @@
 // The page: a canvas that fills the window, and the panels that lie on it.
 import browser
+import widgets/toasts
 import ./page/bars { ToolBar, TopBar }
 import ./page/hand
 import ./page/play
@@ -24,5 +25,6 @@ view Page() {
       }
     </div>
     <ToolBar/>
+    <toasts.ToastList/>
   </main>
 }

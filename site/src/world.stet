@@ -76,10 +76,11 @@ pub fn World.sky(self) -> Sky { Sky.at(@seconds()) }
 
 // ## What a child can do
 
-pub type Deed = slide(Vec2) | lift(Vec2) | move_hand(Vec2) | let_go
+pub type Deed = slide(Vec2) | lift(Vec2) | move_hand(Vec2) | let_go | join(Vec2)
 
 pub table Refusal | message: Str {
   no_cloth        | "There's no cloth there."
+  no_overlap      | "Slide one cloth over another, and then sew where they overlap."
 }
 
 // Returns the reason if it can't be done.
@@ -89,6 +90,7 @@ pub fn World.perform(edit self, deed: Deed) -> Refusal? {
     :lift(at) => if not @fort.grab(at, true) { return :no_cloth }
     :move_hand(to) => @fort.move_hand(to)
     :let_go => for id in @fort.let_go() { @wring_out(id) }
+    :join(at) => if not @fort.toggle_button(at) { return :no_overlap }
   }
 
   none

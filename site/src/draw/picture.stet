@@ -6,6 +6,7 @@ import shading { black, transparent, vec2 }
 import ../page/viewport { Viewport }
 import ../world { World }
 import ./biscuit
+import ./buttons
 import ./drapes
 import ./fence
 import ./figures
@@ -45,6 +46,7 @@ pub fn draw(canvas: HTMLCanvasElement, world: World, viewport: Viewport) {
     figures.draw(edit pass, lice, scene, lights)
     fence.draw(edit pass, scene, lights)
     drapes.draw(edit pass, world.fort.cloths, scene, lights, relief)
+    buttons.draw(edit pass, world.fort, scene, lights)
   })
 
   frame.render_to_screen(black, (edit pass) => pass.fill(pixel => {

@@ -30,6 +30,7 @@ fn icon_of(tool: Tool) -> Drawing {
   match tool {
     :slide => icons.move
     :lift => icons.hand
+    :join => icons.link
   }
 }
 

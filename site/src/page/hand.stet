@@ -1,12 +1,15 @@
 // What the pointer does. With some tools it holds a cloth, and otherwise it moves the view.
 import shading { Vec2, vec2 }
 import extra/gestures
+import widgets/toasts
+import ../room/pen
 import ../world { Deed }
 import ./play
 
 pub table Tool | label: Str | key: Str | hint: Str {
   slide        | "Slide"    | "1"      | "Drag a cloth along the floor. Go slowly, and the crowd may follow."
   lift         | "Lift"     | "2"      | "Hold a cloth to lift it. Carry it over the fence to put it away."
+  join         | "Join"     | "3"      | "Tap where two cloths overlap to button them together. Tap a button to snip it off."
 }
 
 pub var tool = Tool.lift
@@ -21,10 +24,22 @@ fn on_floor(event: PointerEvent) -> Vec2 {
   play.viewport.to_floor(vec2(F32(event.x), F32(event.y)))
 }
 
+fn Tool.deed_at(self, at: Vec2) -> Deed {
+  match self {
+    :slide => :slide(at)
+    :lift => :lift(at)
+    :join => :join(at)
+  }
+}
+
+// The other tools act on a tap.
+fn Tool.holds(self) -> Bool { self is :slide | :lift }
+
 pub fn press(event: PointerEvent) {
   if event.button != 0 or @holder is not none { return }
-  grab: Deed = if @tool == :slide { :slide(on_floor(event)) } else { :lift(on_floor(event)) }
-  if @pointers.count() == 0 and play.perform(grab) is none {
+  if @tool.holds()
+      and @pointers.count() == 0
+      and play.perform(@tool.deed_at(on_floor(event))) is none {
     @holder = event.id
   } else {
     @pointers.press(event)
@@ -40,7 +55,12 @@ pub fn move(event: PointerEvent) {
 }
 
 pub fn release(event: PointerEvent) {
-  if @holder == event.id { let_go() } else { @pointers.lift(event) }
+  if @holder == event.id { let_go() } else if @pointers.lift(event) { tap(on_floor(event)) }
+}
+
+fn tap(at: Vec2) {
+  if @tool.holds() or not pen.contains(at) { return }
+  if play.perform(@tool.deed_at(at)) is some(refusal) { toasts.show(refusal.message) }
 }
 
 pub fn cancel(event: PointerEvent) {

@@ -37,3 +37,23 @@ test "the wheel zooms in" {
   room.look()
   expect warmth(room.color_at(vec2(32, -2.5))) > 0
 }
+
+test "cloths that overlap can be buttoned, and then they move as one" {
+  set_time_limit(3m)
+  advice = "Slide one cloth over another, and then sew where they overlap."
+  room = open_room()
+  room.tap("Join", vec2(41, 50))
+  expect room.tab.is_visible(advice)
+
+  room.tab.click("Slide")
+  room.drag(vec2(41, 50), vec2(90, 50))
+  room.tab.pointer_up()
+  room.tap("Join", vec2(104, 42))
+  room.look()
+  expect warmth(room.color_at(vec2(105.6, 42))) < -30
+
+  room.tab.click("Slide")
+  room.drag(vec2(90, 50), vec2(30, 50))
+  room.look()
+  expect room.shows_gingham(vec2(68, 50)) and not room.shows_gingham(vec2(119, 50))
+}

@@ -53,6 +53,14 @@ pub fn Visit.point_at(self, at: Vec2) {
   @tab.point_at(css("canvas"), F64(shown.x), F64(shown.y))
 }
 
+pub fn Visit.tap(self, tool: Str, at: Vec2) {
+  @pass_time(0s)
+  @tab.click(tool)
+  @point_at(at)
+  @tab.pointer_down()
+  @tab.pointer_up()
+}
+
 // Presses at one place and moves to another, and is still pressing afterward.
 pub fn Visit.drag(self, from: Vec2, to: Vec2) {
   @pass_time(0s)

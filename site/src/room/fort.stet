@@ -16,8 +16,17 @@ pub data Stitch { cloth: ClothId, on_cloth: Vec2 }
 // Where a child has hold of a cloth, and where her hand is now.
 pub data Grip { stitch: Stitch, hand: Vec2, is_lifting: Bool }
 
+// A button is sewn through two cloths, which can still swing about it.
+pub data Button { upper: Stitch, lower: Stitch }
+
+const button_reach: F32 = 4
+
 // The cloths are in order from the floor up.
-pub type Fort { pub readonly cloths: List<Cloth> = [], pub readonly grip: Grip? = none }
+pub type Fort {
+  pub readonly cloths: List<Cloth> = [],
+  pub readonly buttons: List<Button> = [],
+  pub readonly grip: Grip? = none,
+}
 
 pub fn Fort.new() -> Fort { Fort {} }
 
@@ -51,6 +60,45 @@ pub fn Fort.place_of(self, stitch: Stitch) -> Vec2 {
   @cloths[@position_of(stitch.cloth)].pose.to_floor(stitch.on_cloth)
 }
 
+// ## Buttons
+
+// Snips off the button that's there, or else sews one through the top two cloths. Returns false if
+// there's neither.
+pub fn Fort.toggle_button(edit self, at: Vec2) -> Bool {
+  if @buttons.find_where(button => (@place_of(button.upper) - at).length() < button_reach)
+      is some(found) {
+    _ = @buttons.remove(found)
+    return true
+  }
+
+  [upper, lower, ..] = @stitches_at(at) else return false
+  @buttons.push(Button { upper, lower })
+  true
+}
+
+// A cloth and all that are buttoned to it, however indirectly.
+pub fn Fort.quilt_of(self, id: ClothId) -> List<ClothId> {
+  var quilt: List<ClothId> = [id]
+  for _ in @cloths {
+    for button in @buttons {
+      (upper, lower) = (button.upper.cloth, button.lower.cloth)
+      if quilt.has(upper) != quilt.has(lower) {
+        quilt.push(if quilt.has(upper) { lower } else { upper })
+      }
+    }
+  }
+
+  quilt
+}
+
+fn Fort.tighten_buttons(edit self) {
+  for button in copy @buttons {
+    gap = @place_of(button.upper) - @place_of(button.lower)
+    @pull(button.lower, gap * 0.5)
+    @pull(button.upper, gap * -0.5)
+  }
+}
+
 // ## The hand
 
 // Takes hold of the top cloth. Returns false if there's only bare floor there.
@@ -75,33 +123,42 @@ pub fn Fort.let_go(edit self) -> List<ClothId> {
   if not grip.is_lifting or pen.contains(grip.hand) { return [] }
 
   @cloths.retain(cloth => not held.has(cloth.id))
+  @buttons.retain(button => not held.has(button.upper.cloth))
   held
 }
 
 // The cloths that move with the hand.
 pub fn Fort.held(self) -> List<ClothId> {
   grip = @grip else return []
-  [grip.stitch.cloth]
+  @quilt_of(grip.stitch.cloth)
 }
+
+// ## Moving
+
+// The hand, the buttons and the fence each have their way in turn, until they've come to terms.
+const rounds = 12
 
 pub fn Fort.step(edit self, seconds: F32) {
   held = @held()
-  is_lifting = @grip?.is_lifting == true
-  if @grip is some(grip) {
-    @pull(grip.stitch, (grip.hand - @place_of(grip.stitch)) * (seconds * 20))
-    pinch = @place_of(grip.stitch)
+  lifted = if @grip?.is_lifting == true { copy held } else { List<ClothId>() }
+  for _ in 0..rounds {
+    if @grip is some(grip) {
+      @pull(grip.stitch, (grip.hand - @place_of(grip.stitch)) * (seconds * 30 / rounds))
+    }
+
+    @tighten_buttons()
     for edit cloth in @cloths {
-      if held.has(cloth.id) { cloth.pinch = pinch }
+      // One that's still floating down drifts gently back over the pen.
+      if not lifted.has(cloth.id) {
+        cloth.keep_inside(if cloth.lift > 0 { seconds } else { 1 })
+      }
     }
   }
 
+  pinch = @grip.map(grip => @place_of(grip.stitch))
   for edit cloth in @cloths {
-    is_lifted = is_lifting and held.has(cloth.id)
-    if not is_lifted {
-      cloth.keep_inside(if cloth.lift > 0 { seconds * 10 } else { 1 })
-    }
-
-    cloth.step(is_lifted, seconds)
+    if pinch is some(at) and held.has(cloth.id) { cloth.pinch = at }
+    cloth.step(lifted.has(cloth.id), seconds)
   }
 }
 

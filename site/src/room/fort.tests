@@ -71,3 +71,41 @@ test "the fence stops a sliding cloth, but a lifted one can be carried off" {
   expect covered(fort, 150, 50) != is_lifting
     and fort.cloths.all(cloth => pen.contains(cloth.pose.at))
 }
+
+test "a button needs two cloths, and a second tap snips it off" {
+  var fort = two_cloths()
+  expect not fort.toggle_button(vec2(40, 50))
+  expect fort.toggle_button(vec2(60, 50)) and fort.quilt_of(0) == [0, 1]
+  expect fort.toggle_button(vec2(61, 51)) and fort.quilt_of(0) == [0]
+}
+
+// Three cloths buttoned in a chain, and a fourth that's loose.
+fn chain() -> Fort {
+  var fort = two_cloths()
+  _ = fort.drape(:tartan, flat_at(95, 50), lift: 0)
+  _ = fort.drape(:tartan, flat_at(140, 20), lift: 0)
+  _ = fort.toggle_button(vec2(84, 50))
+  _ = fort.toggle_button(vec2(60, 50))
+  fort
+}
+
+test "a chain of cloths follows its first, and the buttons hold" {
+  var fort = chain()
+  expect fort.grab(vec2(40, 50), false)
+  fort.move_hand(vec2(10, 80))
+  run_for(edit fort, 2)
+  expect fort.cloths[2].pose.at.x < 80 and fort.cloths[3].pose == flat_at(140, 20)
+  for button in fort.buttons {
+    expect (fort.place_of(button.upper) - fort.place_of(button.lower)).length() < 0.5
+  }
+}
+
+test "buttoned cloths are lifted together, and put away together" {
+  var fort = chain()
+  expect fort.grab(vec2(40, 50), true)
+  run_for(edit fort, 1)
+  expect not covered(fort, 105, 50) and covered(fort, 140, 20)
+
+  fort.move_hand(vec2(-20, 50))
+  expect fort.let_go() == [0, 1, 2] and fort.buttons.is_empty()
+}
