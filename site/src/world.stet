@@ -2,9 +2,10 @@
 import random { Rng }
 import shading { Vec2, vec2 }
 import ./room/air
-import ./room/cloth { Pose }
+import ./room/cloth { Pattern, Pose }
 import ./room/crowd
 import ./room/crumbs { Crumbs }
+import ./room/dropper { Dropper }
 import ./room/fort { Covers, Fort }
 import ./room/louse { Louse }
 import ./room/pen
@@ -26,7 +27,9 @@ pub type World {
   pub readonly lice: List<Louse> = [],
   pub readonly fort: Fort,
   pub readonly crumbs: Crumbs,
+  pub readonly dropper: Dropper,
   pub readonly spots: Spots,
+  pub readonly next_pattern: Pattern = :dots,
   steps: Size = 0,
   rng: Rng,
 }
@@ -36,6 +39,7 @@ pub fn World.new(seed: Int) -> World {
     water: Water(),
     fort: twin_cloths(),
     crumbs: Crumbs(),
+    dropper: Dropper(),
     spots: List.filled(patches.count, Spot {}),
     rng: random.new(seed),
   }
@@ -76,23 +80,50 @@ pub fn World.sky(self) -> Sky { Sky.at(@seconds()) }
 
 // ## What a child can do
 
-pub type Deed = slide(Vec2) | lift(Vec2) | move_hand(Vec2) | let_go | join(Vec2)
+pub type Deed =
+  | slide(Vec2)
+  | lift(Vec2)
+  | move_hand(Vec2)
+  | let_go
+  | join(Vec2)
+  | drape(Vec2)
+  | crumb(Vec2)
+  | drip(Vec2)
 
 pub table Refusal | message: Str {
   no_cloth        | "There's no cloth there."
   no_overlap      | "Slide one cloth over another, and then sew where they overlap."
+  out_of_cloth    | "That's all the cloth there is. Lift one over the fence to put it away."
+  too_crumby      | "That's plenty of crumbs for now."
+  dropper_empty   | "The dropper is empty."
 }
 
 // Returns the reason if it can't be done.
 pub fn World.perform(edit self, deed: Deed) -> Refusal? {
+  // Only a drip brings any water into the room, and nothing takes any out.
+  claim @water.supplied
+    == old @water.supplied
+      + (if deed is :drip(_) and result is none { dropper.drop_size } else { 0 })
+
   match deed {
     :slide(at) => if not @fort.grab(at, false) { return :no_cloth }
     :lift(at) => if not @fort.grab(at, true) { return :no_cloth }
     :move_hand(to) => @fort.move_hand(to)
     :let_go => for id in @fort.let_go() { @wring_out(id) }
     :join(at) => if not @fort.toggle_button(at) { return :no_overlap }
+    :drape(at) => return @drape(at)
+    :crumb(at) => if not @crumbs.drop(at, edit @rng) { return :too_crumby }
+    :drip(at) => if not @dropper.drip(at, edit @water) { return :dropper_empty }
   }
 
+  none
+}
+
+// The scraps come out of the basket in turn, and fall at any angle.
+fn World.drape(edit self, at: Vec2) -> Refusal? {
+  pose = Pose { at, angle: @rng.float32_pair().0 - 0.5 }
+  if not @fort.drape(@next_pattern, pose) { return :out_of_cloth }
+  @next_pattern = Pattern.all[(Int(@next_pattern) + 1) % Pattern.all.size]
   none
 }
 
@@ -104,9 +135,12 @@ fn World.wring_out(edit self, id: ClothId) {
 // ## Time passing
 
 pub fn World.step(edit self) {
+  claim @water.supplied == old @water.supplied
+
   @steps += 1
   @fort.step(step_seconds)
   @crumbs.step(step_seconds)
+  @dropper.step(step_seconds)
   crowd.step(edit @lice, step_seconds)
   if @steps % steps_per_tick == 0 { @tick() }
 }

@@ -92,3 +92,52 @@ test "a quick peek doesn't move a settled crowd, but taking its cloth away does"
   evicted.run_for(90)
   expect evicted.count_under(spare) > 35
 }
+
+test "soaking the empty cloth and drying the full one tempts the crowd across" {
+  set_time_limit(2m)
+  var world = World.new(4)
+  world.run_for(180)
+  by_crowd = world.fort.cloths.sorted_by(cloth => world.count_under(cloth))
+  (spare, home) = (copy by_crowd[0], copy by_crowd[1])
+  _ = world.perform(:drip(spare.pose.at))
+  _ = world.perform(:lift(home.pose.at))
+  world.run_for(12)
+  _ = world.perform(:let_go)
+  world.run_for(120)
+  expect world.count_under(spare) > 40 and world.count_under(home) < 10
+}
+
+type Move = slide | lift | carry | let_go | join | drape | crumb | drip
+type Moves = List<(Move, u8, u8)> where it.size <= 40
+
+// The places run a little way past the fence on every side.
+test "whatever a child does, the water adds up and everything stays on the floor" (moves: Moves) {
+  set_time_limit(2m)
+  var world = World.new(1), drops = 0
+  at_first = world.water.supplied
+  for (move, x, y) in moves {
+    at = vec2(F32(u8.wrap(Int(x) + 70)) * 0.7, F32(u8.wrap(Int(y) + 120)) * 0.5) - 10
+    refusal = world.perform(match move {
+      :slide => :slide(at)
+      :lift => :lift(at)
+      :carry => :move_hand(at)
+      :let_go => :let_go
+      :join => :join(at)
+      :drape => :drape(at)
+      :crumb => :crumb(at)
+      :drip => :drip(at)
+    })
+
+    if move == :drip and refusal is none { drops += 1 }
+    for _ in 0..12 { world.step() }
+  }
+
+  _ = world.perform(:let_go)
+  world.run_for(1)
+  expect world.water.supplied == at_first + drops * 250 * water.microliter
+  expect world.fort.cloths.all(cloth => pen.contains(cloth.pose.at) and cloth.is_down())
+  expect world.lice.all(louse => pen.contains(louse.at))
+  for id in 0..water.most_cloths {
+    expect world.fort.find(id) is not none or world.water.held(water.cloth(id)) == 0
+  }
+}

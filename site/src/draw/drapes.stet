@@ -2,9 +2,11 @@
 import gpu
 import graphics { RenderPass, Texture }
 import shading {
-  Rgba, Vec2, abs, cos, fract, mix, noise, rgba, saturate, sin, smoothstep, sqrt, vec2,
+  Rgb, Rgba, Vec2, abs, cos, fract, mix, noise, rgb, rgba, saturate, sin, smoothstep, sqrt, vec2,
 }
+import ../room/air
 import ../room/cloth { Cloth }
+import ../rules/water { Water }
 import ./figures { Figure }
 import ./light { Light, Scene }
 import ./patterns
@@ -13,7 +15,7 @@ import ./patterns
 const squares = 32
 const overhang: F32 = 2.5
 
-data Drape { cloth: Cloth, is_shadow: Bool }
+data Drape { cloth: Cloth, is_shadow: Bool, wetness: F32 = 0 }
 
 // One point of a mesh, where it is on the cloth and where it shows on the floor.
 data Point { on_cloth: Vec2, at: Vec2 }
@@ -35,6 +37,7 @@ pub fn draw_relief(edit pass: RenderPass, lice: gpu.Buffer<Figure>) {
 pub fn draw(
   edit pass: RenderPass,
   cloths: [Cloth],
+  supply: Water,
   scene: Scene,
   lights: Texture,
   relief: Texture,
@@ -42,7 +45,7 @@ pub fn draw(
   var layers = List<Drape>()
   for cloth in cloths {
     layers.push(Drape { cloth, is_shadow: true })
-    layers.push(Drape { cloth, is_shadow: false })
+    layers.push(Drape { cloth, is_shadow: false, wetness: F32(air.wetness(supply, cloth)) / 100 })
   }
 
   drapes = gpu.Buffer.of(layers)
@@ -143,8 +146,17 @@ fn Drape.color_at(self, point: Point, scene: Scene, lit: Light, relief: Texture)
   // The pattern slips over each bump, and the cotton is thin enough to show who's making it.
   printed = patterns.color_at(@cloth.pattern, point.on_cloth + vec2(0.1, 0.35) * height, blur)
   silhouette = relief.sample(scene.to_picture(point.at)).g * (1 - @cloth.lift)
-  color = printed * weave(point.on_cloth, blur) * (0.7 - silhouette * 0.38)
+  color = @soaked(printed, point.on_cloth) * weave(point.on_cloth, blur) * (0.7 - silhouette * 0.38)
   lit.on(color, light.normal_of(slope + @fold_slope(point))).with_alpha(coverage)
+}
+
+// Damp spreads out from the middle, and deepens the colors.
+fn Drape.soaked(self, dry: Rgb, on_cloth: Vec2) -> Rgb {
+  outward = (on_cloth / @cloth.pattern.half_size()).length() * 0.6 + noise(on_cloth * 0.16) * 0.3
+  dry.mix(
+    dry * (dry * 0.3 + rgb(0.45, 0.52, 0.58)),
+    smoothstep(-0.12, 0.12, @wetness - outward - 0.1),
+  )
 }
 
 fn Drape.beside(self, point: Point, offset: Vec2) -> Point {

@@ -45,8 +45,9 @@ pub fn draw(canvas: HTMLCanvasElement, world: World, viewport: Viewport) {
     biscuit.draw(edit pass, world.crumbs.all, scene, lights)
     figures.draw(edit pass, lice, scene, lights)
     fence.draw(edit pass, scene, lights)
-    drapes.draw(edit pass, world.fort.cloths, scene, lights, relief)
+    drapes.draw(edit pass, world.fort.cloths, world.water, scene, lights, relief)
     buttons.draw(edit pass, world.fort, scene, lights)
+    wetness.draw_splashes(edit pass, world.dropper.splashes, scene)
   })
 
   frame.render_to_screen(black, (edit pass) => pass.fill(pixel => {

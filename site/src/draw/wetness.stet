@@ -1,8 +1,11 @@
 // The puddles, and the map of water that they're drawn from.
 import gpu
-import graphics { Frame, Texture }
-import shading { Rgb, Vec2, Vec3, exp, floor, noise, rgb, smoothstep, transparent, vec2 }
+import graphics { Frame, RenderPass, Texture }
+import shading {
+  Quad, Rgb, Vec2, Vec3, abs, exp, floor, noise, rgb, smoothstep, sqrt, transparent, vec2,
+}
 import ../room/air
+import ../room/dropper { Splash }
 import ../room/pen
 import ../room/puddles
 import ../rules/patches
@@ -73,4 +76,20 @@ pub fn Puddle.over(self, below: Rgb, lit: Light) -> Rgb {
   through = below * rgb(0.42, 0.84, 1.6) * (0.9 + lens * 1.2 - @rim * @rim * 0.55)
   reflected = lit.on_flat(rgb(0.01, 0.05, 0.08)) + lit.glint(@normal, 90) * 1.5
   (below * (1 - @stain * 0.3)).mix(through + reflected, @coverage)
+}
+
+// Two rings spread from where each drop has landed.
+pub fn draw_splashes(edit pass: RenderPass, splashes: [Splash], scene: Scene) {
+  pass.draw_quads(
+    gpu.Buffer.of(splashes),
+    :alpha,
+    splash => Quad.square(splash.at, 11),
+    (pixel, splash) => {
+      (distance, radius) = ((pixel.position_2d() - splash.at).length(), sqrt(splash.age) * 10)
+      nearest_ring = min(abs(distance - radius), abs(distance - radius * 0.6))
+      (rgb(0.5, 0.8, 1) * (scene.sun + scene.ambient)).with_alpha(
+        smoothstep(0.5, 0.1, nearest_ring) * (1 - splash.age)
+      )
+    },
+  )
 }

@@ -31,6 +31,9 @@ fn icon_of(tool: Tool) -> Drawing {
     :slide => icons.move
     :lift => icons.hand
     :join => icons.link
+    :drape => icons.layers
+    :crumb => icons.cookie
+    :drip => icons.droplet
   }
 }
 

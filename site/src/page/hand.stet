@@ -10,6 +10,9 @@ pub table Tool | label: Str | key: Str | hint: Str {
   slide        | "Slide"    | "1"      | "Drag a cloth along the floor. Go slowly, and the crowd may follow."
   lift         | "Lift"     | "2"      | "Hold a cloth to lift it. Carry it over the fence to put it away."
   join         | "Join"     | "3"      | "Tap where two cloths overlap to button them together. Tap a button to snip it off."
+  drape        | "Drape"    | "4"      | "Tap to drape another scrap of cloth."
+  crumb        | "Crumb"    | "5"      | "Tap to drop a crumb. Hungry woodlice only smell it from close by."
+  drip         | "Drip"     | "6"      | "Tap to drip water. A damp cloth is tempting, even when it's empty."
 }
 
 pub var tool = Tool.lift
@@ -29,6 +32,9 @@ fn Tool.deed_at(self, at: Vec2) -> Deed {
     :slide => :slide(at)
     :lift => :lift(at)
     :join => :join(at)
+    :drape => :drape(at)
+    :crumb => :crumb(at)
+    :drip => :drip(at)
   }
 }
 

@@ -1,5 +1,5 @@
 import test_tabs { css }
-import ./looking { open_room, warmth }
+import ./looking { open_room, swatch, warmth }
 
 with test_tabs
 
@@ -56,4 +56,21 @@ test "cloths that overlap can be buttoned, and then they move as one" {
   room.drag(vec2(90, 50), vec2(30, 50))
   room.look()
   expect room.shows_gingham(vec2(68, 50)) and not room.shows_gingham(vec2(119, 50))
+}
+
+test "a tap drapes a spotted cloth, drops a crumb or drips a puddle" {
+  set_time_limit(3m)
+  (for_cloth, for_crumb, for_puddle) = (vec2(120, 82), vec2(100, 8), vec2(35, 12))
+  room = open_room()
+  room.look()
+  expect room.shows_sunny_pine(for_cloth) and not room.shows_crumb(for_crumb)
+  expect not room.shows_water(for_puddle)
+
+  room.tap("Drape", for_cloth)
+  room.tap("Crumb", for_crumb)
+  room.tap("Drip", for_puddle)
+  room.pass_time(1s)
+  room.look()
+  expect swatch(for_cloth).count(at => warmth(room.color_at(at)) < -40) >= 5
+  expect room.shows_crumb(for_crumb) and room.shows_water(for_puddle)
 }

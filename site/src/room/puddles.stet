@@ -25,6 +25,8 @@ pub fn fill(edit supply: Water) {
 
 // Pours new water on the floor, a patch at a time from the middle outward.
 pub fn splash(edit supply: Water, at: Vec2, amount: Size) {
+  claim supply.supplied == old supply.supplied + amount
+
   var nearby = List<Patch>()
   pen.each_patch(at - 10, at + 10, patch => nearby.push(patch))
   nearby.sort_by(patch => (pen.middle_of(patch) - at).length_squared())
