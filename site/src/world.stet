@@ -2,9 +2,12 @@
 import random { Rng }
 import shading { Vec2, vec2 }
 import ./room/air
+import ./room/census { Census }
 import ./room/cloth { Pattern, Pose }
 import ./room/crowd
 import ./room/crumbs { Crumbs }
+import ./room/deeds { Deed, Refusal }
+import ./room/diary { Diary }
 import ./room/dropper { Dropper }
 import ./room/fort { Covers, Fort }
 import ./room/louse { Louse }
@@ -29,6 +32,7 @@ pub type World {
   pub readonly crumbs: Crumbs,
   pub readonly dropper: Dropper,
   pub readonly spots: Spots,
+  pub readonly diary: Diary,
   pub readonly next_pattern: Pattern = :dots,
   steps: Size = 0,
   rng: Rng,
@@ -40,6 +44,7 @@ pub fn World.new(seed: Int) -> World {
     fort: twin_cloths(),
     crumbs: Crumbs(),
     dropper: Dropper(),
+    diary: Diary(),
     spots: List.filled(patches.count, Spot {}),
     rng: random.new(seed),
   }
@@ -76,27 +81,13 @@ fn twin_cloths() -> Fort {
 
 pub fn World.seconds(self) -> F64 { F64(@steps) / steps_per_second }
 
+fn World.whole_seconds(self) -> Size { @steps / steps_per_second }
+
+pub fn World.census(self) -> Census { Census.of(@lice, @fort.cloths) }
+
 pub fn World.sky(self) -> Sky { Sky.at(@seconds()) }
 
 // ## What a child can do
-
-pub type Deed =
-  | slide(Vec2)
-  | lift(Vec2)
-  | move_hand(Vec2)
-  | let_go
-  | join(Vec2)
-  | drape(Vec2)
-  | crumb(Vec2)
-  | drip(Vec2)
-
-pub table Refusal | message: Str {
-  no_cloth        | "There's no cloth there."
-  no_overlap      | "Slide one cloth over another, and then sew where they overlap."
-  out_of_cloth    | "That's all the cloth there is. Lift one over the fence to put it away."
-  too_crumby      | "That's plenty of crumbs for now."
-  dropper_empty   | "The dropper is empty."
-}
 
 // Returns the reason if it can't be done.
 pub fn World.perform(edit self, deed: Deed) -> Refusal? {
@@ -111,20 +102,21 @@ pub fn World.perform(edit self, deed: Deed) -> Refusal? {
     :move_hand(to) => @fort.move_hand(to)
     :let_go => for id in @fort.let_go() { @wring_out(id) }
     :join(at) => if not @fort.toggle_button(at) { return :no_overlap }
-    :drape(at) => return @drape(at)
+    :drape(at) => if not @drape(at) { return :out_of_cloth }
     :crumb(at) => if not @crumbs.drop(at, edit @rng) { return :too_crumby }
     :drip(at) => if not @dropper.drip(at, edit @water) { return :dropper_empty }
   }
 
+  @diary.note(deed, @whole_seconds())
   none
 }
 
 // The scraps come out of the basket in turn, and fall at any angle.
-fn World.drape(edit self, at: Vec2) -> Refusal? {
+fn World.drape(edit self, at: Vec2) -> Bool {
   pose = Pose { at, angle: @rng.float32_pair().0 - 0.5 }
-  if not @fort.drape(@next_pattern, pose) { return :out_of_cloth }
+  if not @fort.drape(@next_pattern, pose) { return false }
   @next_pattern = Pattern.all[(Int(@next_pattern) + 1) % Pattern.all.size]
-  none
+  true
 }
 
 // The water of a cloth that's put away stays in the room.
@@ -143,6 +135,7 @@ pub fn World.step(edit self) {
   @dropper.step(step_seconds)
   crowd.step(edit @lice, step_seconds)
   if @steps % steps_per_tick == 0 { @tick() }
+  if @steps % steps_per_second == 0 { @diary.observe(@census(), @whole_seconds()) }
 }
 
 fn World.tick(edit self) {

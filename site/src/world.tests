@@ -105,6 +105,8 @@ test "soaking the empty cloth and drying the full one tempts the crowd across" {
   _ = world.perform(:let_go)
   world.run_for(120)
   expect world.count_under(spare) > 40 and world.count_under(home) < 10
+  expect world.diary.entries.map(entry => entry.cloth) == [home.id, spare.id]
+  expect world.diary.entries[1].story().starts_with("It took 1 lift and 1 drop, over ")
 }
 
 type Move = slide | lift | carry | let_go | join | drape | crumb | drip

@@ -2,8 +2,8 @@
 import shading { Vec2, vec2 }
 import extra/gestures
 import widgets/toasts
+import ../room/deeds { Deed }
 import ../room/pen
-import ../world { Deed }
 import ./play
 
 pub table Tool | label: Str | key: Str | hint: Str {

@@ -6,7 +6,8 @@ import page
 import shading { vec2 }
 import extra/gestures
 import ../draw/picture
-import ../world { Deed, Refusal, World }
+import ../room/deeds { Deed, Refusal }
+import ../world { World }
 import ./viewport { Viewport }
 
 const step_ms = 1000.0 / world.steps_per_second

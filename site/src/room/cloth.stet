@@ -15,6 +15,9 @@ pub table Pattern | label: Str       | width: F32 | height: F32 {
 
 pub fn Pattern.half_size(self) -> Vec2 { vec2(@width, @height) / 2 }
 
+// Cloths go by the letters A to H, since two may look just alike.
+pub fn letter(id: ClothId) -> Text { "{Char(u8('A' + id))}" }
+
 // Where a cloth lies. A point `on_cloth` is measured from its middle, along its weave.
 pub data Pose { at: Vec2, angle: F32 }
 

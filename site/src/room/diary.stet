@@ -1,0 +1,101 @@
+// The record of where the crowd has settled, and of what it took to make it move.
+import ../rules/water { ClothId }
+import ./census { Census, Crowd }
+import ./cloth
+import ./deeds { Deed }
+
+// The chart has a sample every few seconds, for the last five minutes.
+const sample_seconds = 3
+pub const most_samples = 100
+const most_entries = 50
+
+// What has been done since the crowd last settled. `began` is the second of the first deed.
+pub data Effort {
+  began: Size? = none,
+  lifts: Size = 0,
+  slides: Size = 0,
+  buttons: Size = 0,
+  scraps: Size = 0,
+  crumbs: Size = 0,
+  drops: Size = 0,
+}
+
+// `from` is the cloth that the crowd had before, and `second` is when it settled under this one.
+pub data Entry { key second: Size, cloth: ClothId, from: ClothId?, effort: Effort }
+
+pub type Diary {
+  pub readonly samples: List<Census> = [],
+  pub readonly entries: List<Entry> = [],
+  pub readonly effort: Effort = Effort {},
+  home: Crowd? = none,
+}
+
+pub fn Diary.new() -> Diary { Diary {} }
+
+pub fn Diary.note(edit self, deed: Deed, second: Size) {
+  match deed {
+    :lift(_) => @effort.lifts += 1
+    :slide(_) => @effort.slides += 1
+    :join(_) => @effort.buttons += 1
+    :drape(_) => @effort.scraps += 1
+    :crumb(_) => @effort.crumbs += 1
+    :drip(_) => @effort.drops += 1
+    :move_hand(_) | :let_go => return
+  }
+
+  @effort.began = @effort.began else second
+}
+
+// A move is judged by where the crowd lies, so swapping the cloth over it doesn't count as one.
+pub fn Diary.observe(edit self, counted: Census, second: Size) {
+  if second % sample_seconds == 0 { @samples.push(counted) }
+  if @samples.size > most_samples { _ = @samples.remove(0) }
+
+  crowd = counted.crowd else return
+  if @home is some(home) and (crowd.middle - home.middle).length() < census.crowd_radius { return }
+  @entries.push(Entry { second, cloth: crowd.cloth, from: @home?.cloth, effort: @effort })
+  if @entries.size > most_entries { _ = @entries.remove(0) }
+  (@home, @effort) = (crowd, Effort {})
+}
+
+// ## In words
+
+pub fn Entry.headline(self) -> Text {
+  to = cloth.letter(@cloth)
+  from = @from else return "The crowd chose cloth {to}."
+  if from == @cloth {
+    "The crowd followed cloth {to}."
+  } else {
+    "The crowd moved from {cloth.letter(from)} to {to}."
+  }
+}
+
+pub fn Entry.story(self) -> Text {
+  if @effort.began is some(began) {
+    return "It took {@effort.words()}, over {minutes(@second - began)}."
+  }
+
+  if @from is none { "It took {minutes(@second)}, with no help." } else { "Nobody asked it to." }
+}
+
+// Such as "2 lifts, 1 slide and 3 drops".
+pub fn Effort.words(self) -> Text {
+  tallies = [
+    (@lifts, "lift"),
+    (@slides, "slide"),
+    (@buttons, "button"),
+    (@scraps, "scrap"),
+    (@crumbs, "crumb"),
+    (@drops, "drop"),
+  ]
+
+  var parts = tallies
+    .filter(((count, _)) => count > 0)
+    .map(((count, noun)) => count.with_noun(noun, "{noun}s"))
+  last = parts.pop() else return "nothing"
+  if parts.is_empty() { last } else { "{parts.join(", ")} and {last}" }
+}
+
+fn minutes(seconds: Int) -> Text {
+  if seconds < 60 { "{seconds} s" } else { "{seconds / 60} min {seconds % 60} s" }
+}

@@ -1,0 +1,55 @@
+import shading { vec2 }
+
+const somewhere = vec2(1, 1)
+
+fn crowd_at(id: ClothId, x: F32) -> Census {
+  Census { under: List.filled(8, 0), outside: 0, crowd: Crowd { cloth: id, middle: vec2(x, 50) } }
+}
+
+fn told(diary: Diary) -> List<Text> {
+  diary.entries.map(entry => "{entry.headline()} {entry.story()}")
+}
+
+test "the diary tells what each move took, and starts counting afresh" {
+  var diary = Diary()
+  diary.observe(crowd_at(0, 40), 75)
+  for deed in [
+    Deed.lift(somewhere),
+    :let_go,
+    :drip(somewhere),
+    :lift(somewhere),
+    :join(somewhere),
+  ] {
+    diary.note(deed, 100)
+  }
+
+  diary.observe(crowd_at(1, 120), 145)
+  diary.note(:slide(somewhere), 150)
+  diary.note(:move_hand(somewhere), 160)
+  diary.observe(crowd_at(1, 80), 270)
+  diary.observe(crowd_at(0, 40), 900)
+  expect told(diary) == [
+    "The crowd chose cloth A. It took 1 min 15 s, with no help.",
+    "The crowd moved from A to B. It took 2 lifts, 1 button and 1 drop, over 45 s.",
+    "The crowd followed cloth B. It took 1 slide, over 2 min 0 s.",
+    "The crowd moved from B to A. Nobody asked it to.",
+  ]
+}
+
+test "a crowd that shuffles about, or is given another cloth, hasn't moved" {
+  var diary = Diary()
+  for second, counted in [crowd_at(0, 40), crowd_at(0, 55), crowd_at(1, 40)] {
+    diary.observe(counted, second)
+  }
+
+  expect diary.entries.size == 1
+}
+
+test "the chart keeps only the latest samples" {
+  var diary = Diary()
+  for second in 1..=600 {
+    diary.observe(Census { ..crowd_at(0, 40), outside: second }, second)
+  }
+
+  expect (diary.samples.first()?.outside, diary.samples.last()?.outside) == (some(303), some(600))
+}
