@@ -19,8 +19,12 @@ main {
   position: fixed;
   inset: 0;
   display: grid;
-  grid-template: "top" auto "stage" minmax(0, 1fr) "tools" auto / minmax(0, 1fr);
-  gap: 4px;
+  grid-template:
+    "top notes" auto
+    "stage notes" minmax(0, 1fr)
+    "tools notes" auto
+    / minmax(0, 1fr) 256px;
+  gap: 4px 10px;
   padding: 10px;
   color: var(--ink);
   background: none;
@@ -28,7 +32,7 @@ main {
   pointer-events: none;
 }
 
-canvas, .paper { pointer-events: auto; }
+canvas, .paper, dialog, .toast { pointer-events: auto; }
 .stage { grid-area: stage; display: grid; place-items: center; }
 .stage p { padding: 1rem; }
 
@@ -60,4 +64,38 @@ h1 em { color: var(--primary-text); }
 .tools svg { width: 22px; height: 22px; }
 .hint { width: 18rem; margin: 0; font-size: 0.85rem; line-height: 1.3; }
 
-.toasts { --toasts-inset: auto 12px 92px auto; }
+/* ## The notebook */
+
+aside.paper { grid-area: notes; padding: 16px 18px; overflow-y: auto; }
+.opens-notebook { display: none; }
+dialog { color: var(--ink); background: var(--paper); }
+.toasts { --toasts-inset: auto 280px 92px auto; }
+
+/* ## Small screens */
+
+@media (max-width: 1000px), (max-height: 520px) {
+  main { grid-template: "top" auto "stage" minmax(0, 1fr) "tools" auto / minmax(0, 1fr); padding: 6px; }
+  aside.paper, .switches span { display: none; }
+  .opens-notebook { display: inline-flex; }
+  .toasts { --toasts-inset: 64px 8px auto auto; }
+}
+
+@media (max-width: 720px) {
+  h1.paper { padding: 6px 12px; font-size: 0.95rem; line-height: 1.1; }
+  h1 em { display: block; }
+  .switches { gap: 0; padding: 6px; }
+  .switches button { width: 38px; padding: 0; }
+  .tool-bar { flex-direction: column; gap: 4px; padding: 8px; }
+  .tools button { width: 54px; }
+  .hint { height: 2.6em; text-align: center; }
+}
+
+/* A phone that's held sideways has no height to spare, so the bars stand beside the pen. */
+@media (max-height: 520px) and (orientation: landscape) {
+  main { grid-template: "tools stage top" minmax(0, 1fr) / auto minmax(0, 1fr) auto; align-items: center; }
+  .stage { align-self: stretch; }
+  h1.paper, .hint { display: none; }
+  .tools, .switches { flex-direction: column; }
+  .tool-bar { padding: 7px; }
+  .tools button { height: 46px; }
+}

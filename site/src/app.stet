@@ -1,11 +1,15 @@
 // The page: a canvas that fills the window, and the panels that lie on it.
 import browser
+import widgets/dialog
 import widgets/toasts
 import ./page/bars { ToolBar, TopBar }
 import ./page/hand
+import ./page/notebook { Notebook, Tags }
 import ./page/play
 
 view Page() {
+  var is_reading = false
+
   <main class="light">
     <canvas
       role="img"
@@ -18,13 +22,21 @@ view Page() {
       on.pointercancel={hand.cancel(event)}
       on.wheel={hand.turn_wheel(event)}
     ></canvas>
-    <TopBar/>
+    if play.has_gpu == true { <Tags/> }
+    <TopBar on.open_notebook={@is_reading = true}/>
     <div class="stage">
       if play.has_gpu == false {
         <p class="paper">"This page needs a browser with WebGPU."</p>
       }
     </div>
+    <aside class="paper" aria-label="Notebook"><Notebook/></aside>
     <ToolBar/>
+    if @is_reading {
+      <dialog.Sheet side={:bottom} aria-label="Notebook" on.close={@is_reading = false}>
+        <Notebook/>
+        <button on.click={@is_reading = false}>"Close"</button>
+      </dialog.Sheet>
+    }
     <toasts.ToastList/>
   </main>
 }

@@ -3,7 +3,7 @@ import icons { Drawing, Icon }
 import ./hand { Tool }
 import ./play
 
-pub view TopBar() {
+pub view TopBar(on.open_notebook) {
   <header class="top-bar">
     <h1 class="paper">"Woodlouse " <em>"Blanket Fort"</em></h1>
     <div class="paper switches" role="group" aria-label="The room">
@@ -15,6 +15,13 @@ pub view TopBar() {
       />
       <button class="ghost" aria-label="Start again" on.click={play.start_again()}>
         <Icon name={icons.rotate_ccw}/><span>"Start again"</span>
+      </button>
+      <button
+        class="ghost opens-notebook"
+        aria-label="Open the notebook"
+        on.click={on.open_notebook()}
+      >
+        <Icon name={icons.notebook_pen}/>
       </button>
     </div>
   </header>
@@ -46,6 +53,9 @@ pub view ToolBar() {
         </button>
       }
     </div>
-    <p class="hint">{hand.tool.hint}</p>
+    <p class="hint">
+      {hand.tool.hint}
+      if hand.tool == :drip { " {play.report.drops_left.with_noun("drop", "drops")} left." }
+    </p>
   </footer>
 }

@@ -8,6 +8,7 @@ import extra/gestures
 import ../draw/picture
 import ../room/deeds { Deed, Refusal }
 import ../world { World }
+import ./report { Report }
 import ./viewport { Viewport }
 
 const step_ms = 1000.0 / world.steps_per_second
@@ -15,6 +16,7 @@ const hurried_speed = 4.0
 
 // The world lives on the CPU, so it's still there if the browser takes its GPU away.
 pub var room = World.new(first_seed())
+pub var report = Report.of(@room)
 pub var viewport = Viewport()
 pub var is_hurrying = false
 pub var has_gpu: Bool? = none
@@ -46,6 +48,14 @@ task find_gpu {
     }
 
     await sleep(2s)
+  }
+}
+
+// Figures that changed at every frame would be too restless to read.
+task keep_report {
+  loop {
+    await sleep(250ms)
+    @report = Report.of(@room)
   }
 }
 

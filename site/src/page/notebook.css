@@ -1,0 +1,51 @@
+.tags { position: fixed; inset: 0; overflow: hidden; }
+
+.tag {
+  position: absolute;
+  translate: -50% -75%;
+  display: flex;
+  align-items: center;
+  gap: 5px;
+  padding: 3px 9px 3px 3px;
+  border-radius: 1rem;
+  font-size: 0.85rem;
+  font-weight: 700;
+  font-variant-numeric: tabular-nums;
+  line-height: 1;
+  background: var(--paper);
+  box-shadow: 1px 2px 4px #2a140a66;
+}
+
+.letter { width: 1.25rem; border-radius: 50%; font-size: 0.75rem; line-height: 1.25rem; text-align: center; color: white; }
+
+.notebook { display: flex; flex-direction: column; gap: 16px; min-height: 100%; font-size: 0.85rem; }
+h2 { display: flex; justify-content: space-between; align-items: baseline; margin: 0 0 6px; font-size: 1.05rem; }
+small { font: 0.75rem var(--font-sans); color: #7a6250; }
+ul, ol { margin: 0; padding: 0; list-style: none; }
+
+.chart {
+  display: block;
+  width: 100%;
+  height: 84px;
+  margin-bottom: 6px;
+  overflow: visible;
+  background: linear-gradient(transparent 20px, #e5d5b8 0) 0 0 / 100% 21px;
+}
+
+polyline { fill: none; stroke-width: 2.2; stroke-linejoin: round; vector-effect: non-scaling-stroke; }
+
+.counts li { display: flex; align-items: center; gap: 7px; margin: 0; padding: 1.5px 0; }
+.counts span { flex: 1; }
+.counts strong { font-variant-numeric: tabular-nums; }
+.counts .total { margin-top: 3px; border-top: 1px solid #d8b99a; }
+.counts i { width: 10px; height: 10px; border-radius: 3px; }
+
+.diary { flex: 1 1 8rem; overflow-y: auto; }
+.diary li { margin: 8px 0 0; line-height: 1.35; }
+.task { margin: 0; font-style: italic; line-height: 1.35; color: var(--primary-text); }
+
+.bar { display: flex; gap: 1px; height: 12px; margin-bottom: 6px; border-radius: 6px; overflow: hidden; }
+.bodies { background: #585b70; }
+.cloth { background: #d9503f; }
+.air { background: #b7dbe3; }
+.puddles { background: #3f92b5; }

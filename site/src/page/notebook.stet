@@ -1,0 +1,126 @@
+// The naturalist's notebook that lies beside the pen, and the name tags on the cloths.
+import shading { vec2 }
+import widgets/toasts
+import ../draw/drapes
+import ../room/cloth
+import ../room/diary
+import ../rules/water { ClothId, Tally }
+import ./play
+import ./report { Report }
+
+// Each cloth has an ink for its tag and for its line on the chart.
+table ink(id: ClothId) -> Literal {
+  0    => "#b93a2b"
+  1    => "#23699c"
+  2    => "#1d7a6c"
+  3    => "#b03f7c"
+  4    => "#946200"
+  5    => "#5a4bb0"
+  6    => "#54761c"
+  else => "#6b5644"
+}
+
+view Letter(id: ClothId) {
+  <b class="letter" style.background-color={ink(id)}>{cloth.letter(id)}</b>
+}
+
+pub view Tags() {
+  <div class="tags" aria-hidden="true">
+    for shelter in play.report.shelters {
+      scrap = play.room.fort.find(shelter.id) else continue
+      hem = play.viewport.to_window(drapes.shown_at(scrap, vec2(0, -scrap.pattern.half_size().y)))
+      if scrap.is_down() {
+        <span class="tag" style.left="{hem.x.round_to(1)}px" style.top="{hem.y.round_to(1)}px">
+          <Letter id={shelter.id}/>"{shelter.lodgers}"
+        </span>
+      }
+    }
+  </div>
+}
+
+pub view Notebook() {
+  <div class="notebook">
+    <Crowds report={play.report}/>
+    <Diary report={play.report}/>
+    <Waters tally={play.report.water}/>
+  </div>
+}
+
+view Crowds(report: Report) {
+  <section class="crowds">
+    <h2>"Who's where" <small class="hour">{report.hour.label}</small></h2>
+    <svg
+      class="chart"
+      viewBox="0 0 {diary.most_samples} {water.most_lice}"
+      preserveAspectRatio="none"
+      role="img"
+      aria-label="The number of woodlice under each cloth, over the last five minutes"
+    >
+      for shelter in report.shelters {
+        <polyline points={report.chart_points(shelter.id)} stroke={ink(shelter.id)}/>
+      }
+    </svg>
+    <ul class="counts">
+      for shelter in report.shelters {
+        <li>
+          <Letter id={shelter.id}/>
+          <span>"{shelter.pattern.label} " <small>"{shelter.wetness}% damp"</small></span>
+          <strong>"{shelter.lodgers}"</strong>
+        </li>
+      }
+      <li><span>"Out in the open"</span><strong>"{report.outside}"</strong></li>
+    </ul>
+  </section>
+}
+
+view Diary(report: Report) {
+  <section class="diary">
+    <h2>"Diary"</h2>
+    <p class="task">
+      if report.entries.is_empty() {
+        "Which cloth will they choose? Give them a minute or two, or hurry them along."
+      } else if report.effort.began is none {
+        "Now, how little does it take to make the whole crowd move?"
+      } else {
+        "You've tried {report.effort.words()} so far."
+      }
+    </p>
+    <ol>
+      for entry in report.entries {
+        <li><strong>{entry.headline()}</strong>" {entry.story()}"</li>
+      }
+    </ol>
+  </section>
+}
+
+view Waters(tally: Tally) {
+  <section class="waters">
+    <h2>"Where the water is"</h2>
+    <div class="bar" aria-hidden="true">
+      <i class="bodies" style.flex-grow="{tally.bodies}"></i>
+      <i class="cloth" style.flex-grow="{tally.cloth}"></i>
+      <i class="air" style.flex-grow="{tally.air}"></i>
+      <i class="puddles" style.flex-grow="{tally.puddles}"></i>
+    </div>
+    <ul class="counts">
+      <li><i class="bodies"></i><Amount label="Bodies" microliters={tally.bodies}/></li>
+      <li><i class="cloth"></i><Amount label="Cloth" microliters={tally.cloth}/></li>
+      <li><i class="air"></i><Amount label="Air" microliters={tally.air}/></li>
+      <li><i class="puddles"></i><Amount label="Puddles" microliters={tally.puddles}/></li>
+      <li class="total"><Amount label="Supplied" microliters={tally.supplied}/></li>
+    </ul>
+  </section>
+}
+
+view Amount(label: Str, microliters: Int) {
+  <span>{label}</span>
+  <strong>"{microliters.with_commas()} µL"</strong>
+}
+
+// A small screen keeps the notebook shut, so each new entry is announced as well.
+task announce_entries {
+  restart on play.report.entries.first()?.second
+
+  entry = play.report.entries.first() else return
+  toasts.show("{entry.headline()} {entry.story()}", kind: :success, duration: 8s)
+}

@@ -1,0 +1,72 @@
+import test_tabs { css, wait }
+import ./looking { Visit, open_room, twin_after }
+
+with test_tabs
+
+// The figures for bodies, cloth, air and puddles, and then for the amount supplied.
+fn microliters(room: Visit) -> List<Int> {
+  room.tab.texts(css(".waters strong")).map(text => {
+    text.replace(",", "").replace(" µL", "").to_int() else panic("{text} isn't an amount")
+  })
+}
+
+test "the water on the page adds up, before and after a drip" {
+  set_time_limit(2m)
+  room = open_room(1200, 700)
+  before = microliters(room)
+  expect before[..4].sum() == before[4]
+
+  // There are 600 on each coin, and each twin holds seven tenths of 56.4.
+  expect before[3] == 2400 and 78 <= before[1] <= 80 and 1057 <= before[2] <= 1059
+
+  room.tap("Drip", vec2(35, 12))
+  wait(300ms)
+  after = microliters(room)
+  expect after[..4].sum() == after[4] and after[4] == before[4] + 250 and after[3] > 2600
+  expect room.tab.has_text(css(".hint"), " 23 drops left.")
+}
+
+test "the notebook, the tags and the diary follow the crowd into its shelter" {
+  set_time_limit(4m)
+  room = open_room(1200, 700)
+  expect room.tab.has_text(css(".task"), "Which cloth will they choose?")
+
+  // Hurrying is four times as fast.
+  room.tab.set_frame_rate(20)
+  room.tab.click("Hurry")
+  wait(50s)
+  entry = copy twin_after(200s).diary.entries[0]
+  expect room.tab.texts(css(".diary li")) == ["The crowd chose cloth A. {entry.story()}"]
+
+  counts = room.tab.texts(css(".crowds strong")).filter_map(text => text.to_int())
+  expect counts.size == 3 and counts.sum() == 72 and counts[0] > 40 and counts[1] < 10
+  expect room.tab.texts(css(".tag")) == ["A {counts[0]}", "B {counts[1]}"]
+  expect room.tab.has_text(css(".task"), "how little does it take")
+
+  room.tap("Crumb", vec2(80, 30))
+  wait(300ms)
+  expect room.tab.texts(css(".task")) == ["You've tried 1 crumb so far."]
+
+  room.tab.click("Start again")
+  wait(300ms)
+  expect room.tab.count(css(".diary li")) == 0
+}
+
+test "each tag is pinned to the top hem of its cloth" {
+  set_time_limit(2m)
+  room = open_room()
+  (tag, hem) =
+    (room.tab.bounding_box(css(".tag:last-child")), room.viewport.to_window(vec2(116, 29)))
+  expect tag.x < F64(hem.x) < tag.x + tag.width
+    and (tag.y + tag.height / 2.0 - F64(hem.y)).abs() < 15.0
+}
+
+test "a phone opens the notebook with a button" {
+  set_time_limit(2m)
+  room = open_room(390, 800)
+  expect not room.tab.is_visible("Where the water is")
+  room.tab.click("Open the notebook")
+  expect room.tab.is_visible("Where the water is")
+  room.tab.click("Close")
+  expect not room.tab.is_visible("Where the water is")
+}

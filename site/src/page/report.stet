@@ -1,0 +1,50 @@
+// What the notebook says about the world at one moment.
+import ../room/air
+import ../room/census { Census }
+import ../room/cloth { Pattern }
+import ../room/diary { Effort, Entry }
+import ../room/sky { Hour }
+import ../rules/senses { Percent }
+import ../rules/water { ClothId, Tally }
+import ../world { World }
+
+pub data Shelter { key id: ClothId, pattern: Pattern, lodgers: Size, wetness: Percent }
+
+// The latest entry comes first.
+pub data Report {
+  hour: Hour,
+  shelters: List<Shelter>,
+  outside: Size,
+  samples: List<Census>,
+  water: Tally,
+  drops_left: Size,
+  entries: List<Entry>,
+  effort: Effort,
+}
+
+pub fn Report.of(world: World) -> Report {
+  counted = world.census()
+  shelters = world.fort.cloths.sorted_by(cloth => cloth.id).map(cloth => Shelter {
+    id: cloth.id,
+    pattern: cloth.pattern,
+    lodgers: counted.under[cloth.id],
+    wetness: air.wetness(world.water, cloth),
+  })
+
+  Report {
+    hour: world.sky().hour(),
+    shelters,
+    outside: counted.outside,
+    samples: world.diary.samples,
+    water: world.water.tally(),
+    drops_left: world.dropper.drops_left,
+    entries: world.diary.entries.reversed(),
+    effort: world.diary.effort,
+  }
+}
+
+// The chart's line for one cloth. It's a unit across for each sample and a unit up for each
+// woodlouse.
+pub fn Report.chart_points(self, id: ClothId) -> Text {
+  List.filled_by(@samples.size, k => "{k},{water.most_lice - @samples[k].under[id]}").join(" ")
+}
