@@ -20,6 +20,7 @@ view Page() {
       on.pointermove={hand.move(event)}
       on.pointerup={hand.release(event)}
       on.pointercancel={hand.cancel(event)}
+      on.pointerleave={play.hover_over(none)}
       on.wheel={hand.turn_wheel(event)}
     ></canvas>
     if play.has_gpu == true { <Tags/> }

@@ -4,9 +4,10 @@ import graphics { RenderPass, Texture }
 import shading { Quad, Rgba, Vec2, abs, noise, sin, smoothstep, sqrt, srgb, vec2 }
 import ../room/crumbs { Crumb }
 import ./light { Light, Scene }
+import ./shapes
 
-const dough = srgb(0xfbe3a4)
-const crust = srgb(0xb9702a)
+const dough = srgb(0xe3b35e)
+const crust = srgb(0xa9622a)
 const chocolate = srgb(0x4a2817)
 
 pub fn draw(edit pass: RenderPass, all: [Crumb], scene: Scene, lights: Texture) {
@@ -33,9 +34,11 @@ data Morsel { at: Vec2, radius: F32, height: F32, seed: F32 }
 
 // The distance outside the lump, or outside the specks that broke off it.
 fn Morsel.outside(self, offset: Vec2) -> F32 {
-  rough = noise(offset * 0.7 + @seed) * 0.55 + noise(offset * 2.2 + @seed) * 0.2
+  rough = noise(offset * 0.7 + @seed) * 0.55 + noise(offset.rotate(vec2(1.6, 1.3)) + @seed) * 0.16
   lump = offset.length() - @radius * (0.6 + rough)
-  specks = 0.84 - noise(offset * 1.5 - @seed) + smoothstep(3, 4.2, offset.length()) * 0.4 + @height
+  specks = shapes.to_specks(offset * 0.7 + @seed, 0.28) / 0.7
+    + smoothstep(2.8, 4, offset.length()) * 0.5
+    + @height
   min(lump, specks)
 }
 
@@ -45,7 +48,8 @@ fn Morsel.color_at(self, at: Vec2, scene: Scene, lit: Light) -> Rgba {
   bumps = vec2(noise(offset * 2.4 + @seed), noise(offset * 2.4 - @seed)) - 0.5
   normal = light.normal_of(bumps * 1.3 - offset / (@radius + 1) * 1.1)
   baked = dough.mix(crust, smoothstep(0.4, 0.8, noise(offset * 0.6 + @seed * 3)))
-  color = baked.mix(chocolate, smoothstep(0.72, 0.78, noise(offset * 0.9 + @seed * 5)))
+  chips = shapes.to_specks(offset * 0.55 + bumps * 0.15 + @seed, 0.28)
+  color = baked.mix(chocolate, scene.coverage(chips / 0.55))
   (light.shadow_color.opaque() * (shadow * 0.6)).mix(
     lit.on(color, normal).opaque(),
     scene.coverage(@outside(offset)),

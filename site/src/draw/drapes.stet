@@ -60,7 +60,7 @@ pub fn draw(
     },
     (_, point, layer) => {
       drape = try drapes.items().get(layer)
-      if drape.is_shadow { return drape.shadow_at(point) }
+      if drape.is_shadow { return drape.shadow_at(point, scene) }
       drape.color_at(point, scene, scene.light_at(lights, point.at), relief)
     },
   )
@@ -125,10 +125,17 @@ fn Drape.fold_slope(self, point: Point) -> Vec2 {
 
 // ## Its color
 
-fn Drape.shadow_at(self, point: Point) -> Rgba {
+// The hem always shows, so that it's plain where a see-through cloth ends.
+fn Drape.clearness(self, point: Point, scene: Scene) -> F32 {
+  scene.gaze.clearness(point.at) * smoothstep(-0.8, -2.4, @outside(point.on_cloth, 0))
+    * (1 - @cloth.lift)
+}
+
+fn Drape.shadow_at(self, point: Point, scene: Scene) -> Rgba {
   softness = mix(1.1, overhang, @cloth.lift)
+  depth = 0.66 - @cloth.lift * 0.2 - @clearness(point, scene) * 0.42
   light.shadow_color.with_alpha(
-    smoothstep(softness, -softness, @outside(point.on_cloth, 0)) * (0.66 - @cloth.lift * 0.2)
+    smoothstep(softness, -softness, @outside(point.on_cloth, 0)) * depth
   )
 }
 
@@ -147,7 +154,8 @@ fn Drape.color_at(self, point: Point, scene: Scene, lit: Light, relief: Texture)
   printed = patterns.color_at(@cloth.pattern, point.on_cloth + vec2(0.1, 0.35) * height, blur)
   silhouette = relief.sample(scene.to_picture(point.at)).g * (1 - @cloth.lift)
   color = @soaked(printed, point.on_cloth) * weave(point.on_cloth, blur) * (0.7 - silhouette * 0.38)
-  lit.on(color, light.normal_of(slope + @fold_slope(point))).with_alpha(coverage)
+  lit.on(color, light.normal_of(slope + @fold_slope(point)))
+    .with_alpha(coverage * (1 - @clearness(point, scene) * 0.95))
 }
 
 // Damp spreads out from the middle, and deepens the colors.

@@ -21,7 +21,8 @@ pub fn draw(edit pass: RenderPass, wet_map: Texture, scene: Scene, lights: Textu
 
     // Water bends the view of what's under it.
     seen = at - puddle.normal.xy() * 1.3
-    puddle.over(with_coin(lit.on_flat(boards_at(seen, scene)), seen, scene, lit), lit)
+    boards = wetness.with_mist(boards_at(seen, scene), at, wet_map, scene)
+    puddle.over(with_coin(lit.on_flat(boards), seen, scene, lit), lit)
   })
 }
 

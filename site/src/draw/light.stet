@@ -1,14 +1,23 @@
 // The room's light. Everything is colored by the same light, which makes it look like one place.
 import graphics { Texture }
 import shading { Camera2d, Rgb, Vec2, Vec3, noise, rgb, sin, smoothstep, vec2 }
+import ../page/gaze { Gaze }
 import ../room/sky { Sky }
 
 pub const shadow_color = rgb(0.025, 0.012, 0.03)
 
 // What every shader needs to know about the frame. `pixel` is one pixel's width on the floor.
-pub data Scene { camera: Camera2d, pixel: F32, time: F32, sky: Sky, sun: Rgb, ambient: Rgb }
+pub data Scene {
+  camera: Camera2d,
+  pixel: F32,
+  time: F32,
+  gaze: Gaze,
+  sky: Sky,
+  sun: Rgb,
+  ambient: Rgb,
+}
 
-pub fn Scene.new(camera: Camera2d, pixel: F32, seconds: F64) -> Scene {
+pub fn Scene.new(camera: Camera2d, pixel: F32, seconds: F64, gaze: Gaze) -> Scene {
   sky = Sky.at(seconds)
   low_sun = max(smoothstep(0.58, 0.76, sky.phase), smoothstep(0.12, 0.02, sky.phase))
   sun = rgb(0.96, 0.86, 0.64).mix(rgb(1.15, 0.5, 0.2), low_sun).mix(rgb(0.1, 0.17, 0.36), sky.night)
@@ -16,7 +25,7 @@ pub fn Scene.new(camera: Camera2d, pixel: F32, seconds: F64) -> Scene {
     rgb(0.52, 0.46, 0.52).mix(rgb(0.33, 0.28, 0.4), low_sun).mix(rgb(0.06, 0.08, 0.19), sky.night)
 
   // An F32 loses its fractions as it grows, so the clock starts again each hour.
-  Scene { camera, pixel, time: F32(seconds.floor_mod(3600.0)), sky, sun, ambient }
+  Scene { camera, pixel, time: F32(seconds.floor_mod(3600.0)), gaze, sky, sun, ambient }
 }
 
 // Where a place is in a picture that was drawn through the scene's camera.

@@ -3,6 +3,7 @@ import browser
 import gpu
 import graphics { Frame }
 import shading { black, transparent, vec2 }
+import ../page/gaze { Gaze }
 import ../page/viewport { Viewport }
 import ../world { World }
 import ./biscuit
@@ -14,7 +15,7 @@ import ./floor
 import ./light { Scene }
 import ./wetness
 
-pub fn draw(canvas: HTMLCanvasElement, world: World, viewport: Viewport) {
+pub fn draw(canvas: HTMLCanvasElement, world: World, viewport: Viewport, gaze: Gaze) {
   var frame = Frame.new(canvas)
   is_turned = viewport.is_turned()
   (width, height) = if is_turned {
@@ -24,11 +25,11 @@ pub fn draw(canvas: HTMLCanvasElement, world: World, viewport: Viewport) {
   }
 
   camera = viewport.camera()
-  scene = Scene.new(camera, camera.size.x / F32(width), world.seconds())
+  scene = Scene.new(camera, camera.size.x / F32(width), world.seconds(), gaze)
   lice = gpu.Buffer.of(figures.of(world.lice, world.water))
 
   // Light has soft edges, so a small picture of it is enough.
-  lights = frame.render_to_texture(512, 320, transparent, (edit pass) => {
+  lights = frame.render_to_texture(768, 480, transparent, (edit pass) => {
     pass.camera = camera
     pass.fill(pixel => scene.direct_light(pixel.position_2d()))
   })

@@ -1,4 +1,4 @@
-// The puddles, and the map of water that they're drawn from.
+// The puddles and the damp air, and the map of water that they're drawn from.
 import gpu
 import graphics { Frame, RenderPass, Texture }
 import shading {
@@ -11,6 +11,7 @@ import ../room/puddles
 import ../rules/patches
 import ../rules/water { Water }
 import ./light { Light, Scene }
+import ./shapes
 
 const pixels_per_patch = 6
 
@@ -39,6 +40,22 @@ fn blurred(cells: [Vec2], at: Vec2) -> Vec2 {
   }
 
   sum / total
+}
+
+// Damp air fogs the wax on the boards with a blue bloom, and beads on it where it's dampest.
+pub fn with_mist(dry: Rgb, at: Vec2, map: Texture, scene: Scene) -> Rgb {
+  // The map is blurred, so the least of a few samples keeps the blue from spilling past a hem.
+  var damp: F32 = 1
+  for offset in [vec2(1.6, 0), vec2(-1.6, 0), vec2(0, 1.6), vec2(0, -1.6)] {
+    damp = min(damp, map.sample((at + offset) / pen.size).g)
+  }
+
+  if damp < 0.48 or not pen.contains(at) { return dry }
+
+  drift = noise(at * 0.17 + scene.time * 0.2) * 0.25 + 0.75
+  beads = scene.coverage(shapes.to_specks(at.rotate(vec2(0.57, 0.34)), 0.2) * 1.5)
+    * smoothstep(0.62, 0.85, damp)
+  dry.mix(rgb(0.1, 0.42, 0.68), smoothstep(0.48, 0.8, damp) * drift) + rgb(0.25, 0.32, 0.3) * beads
 }
 
 // The water at one place. `rim` is 1 at its edge and fades toward the middle, and `stain` is the

@@ -8,6 +8,12 @@ pub view TopBar(on.open_notebook) {
     <h1 class="paper">"Woodlouse " <em>"Blanket Fort"</em></h1>
     <div class="paper switches" role="group" aria-label="The room">
       <Switch
+        label="See through"
+        icon={icons.eye}
+        is_on={play.is_peeking}
+        on.toggle={play.toggle_peek()}
+      />
+      <Switch
         label="Hurry"
         icon={icons.fast_forward}
         is_on={play.is_hurrying}

@@ -53,6 +53,7 @@ pub fn press(event: PointerEvent) {
 }
 
 pub fn move(event: PointerEvent) {
+  play.hover_over(on_floor(event))
   if @holder == event.id {
     _ = play.perform(:move_hand(on_floor(event)))
   } else if @pointers.move(event) is some(motion) {

@@ -3,11 +3,12 @@ import browser
 import gpu
 import graphics
 import page
-import shading { vec2 }
+import shading { Vec2, vec2 }
 import extra/gestures
 import ../draw/picture
 import ../room/deeds { Deed, Refusal }
 import ../world { World }
+import ./gaze { Gaze }
 import ./report { Report }
 import ./viewport { Viewport }
 
@@ -19,6 +20,10 @@ pub var room = World.new(first_seed())
 pub var report = Report.of(@room)
 pub var viewport = Viewport()
 pub var is_hurrying = false
+pub var is_peeking = false
+
+// The place on the floor that the pointer is over.
+var hover: Vec2? = none
 pub var has_gpu: Bool? = none
 
 // An address that ends in ?seed=7 always begins with the same woodlice in the same places.
@@ -32,6 +37,10 @@ pub fn perform(deed: Deed) -> Refusal? { @room.perform(deed) }
 pub fn start_again() { @room = World.new(Random.below(1_000_000)) }
 
 pub fn toggle_hurry() { @is_hurrying = not @is_hurrying }
+
+pub fn toggle_peek() { @is_peeking = not @is_peeking }
+
+pub fn hover_over(at: Vec2?) { @hover = at }
 
 pub fn move_view(motion: gestures.Motion) {
   to = vec2(F32(motion.x), F32(motion.y))
@@ -61,24 +70,24 @@ task keep_report {
 
 pub fn run(canvas: HTMLCanvasElement) {
   var last_frame = await Window.next_frame(), unspent_ms = step_ms / 4.0
+  var gaze = Gaze {}
   loop {
     now = await Window.next_frame()
 
     // A hidden tab gets no frames, so the gap is limited.
-    unspent_ms += min(now - last_frame, 50.0) * (if @is_hurrying { hurried_speed } else { 1.0 })
+    elapsed_ms = min(now - last_frame, 50.0)
     last_frame = now
-    if @has_gpu != true {
-      unspent_ms = 0.0
-      continue
-    }
+    if @has_gpu != true { continue }
 
+    unspent_ms += elapsed_ms * (if @is_hurrying { hurried_speed } else { 1.0 })
     while unspent_ms >= step_ms {
       @room.step()
       unspent_ms -= step_ms
     }
 
+    gaze.step(@hover, @is_peeking, F32(elapsed_ms / 1000.0))
     measure(canvas)
-    picture.draw(canvas, @room, @viewport)
+    picture.draw(canvas, @room, @viewport, gaze)
   }
 }
 
