@@ -86,7 +86,7 @@ dialog { color: var(--ink); background: var(--paper); }
   .switches { gap: 0; padding: 6px; }
   .switches button { width: 38px; padding: 0; }
   .tool-bar { flex-direction: column; gap: 4px; padding: 8px; }
-  .tools button { width: 54px; }
+  .tools button { width: 48px; }
   .hint { height: 2.6em; text-align: center; }
 }
 

@@ -4,8 +4,9 @@ import widgets/dialog
 import widgets/toasts
 import ./page/bars { ToolBar, TopBar }
 import ./page/hand
-import ./page/notebook { Notebook, Tags }
+import ./page/notebook { Notebook }
 import ./page/play
+import ./page/tags { Tags }
 
 view Page() {
   var is_reading = false

@@ -73,6 +73,19 @@ pub fn draw(edit pass: RenderPass, lice: gpu.Buffer<Figure>, scene: Scene, light
   )
 }
 
+// A chalk ring picks out the woodlouse that's being watched.
+pub fn draw_ring(edit pass: RenderPass, scene: Scene) {
+  pass.draw_quads(
+    gpu.Buffer.of([scene.gaze.watching]),
+    :alpha,
+    lens => Quad.square(lens.at, lens.radius * 0.7),
+    (pixel, lens) => {
+      from_ring = abs((pixel.position_2d() - lens.at).length() - lens.radius * 0.56)
+      gray(1.6).with_alpha(scene.coverage(from_ring - lens.radius * 0.028))
+    },
+  )
+}
+
 pub fn Figure.quad(self) -> Quad { Quad.square(@at, @scale * 2) }
 
 fn Figure.to_body(self, at: Vec2) -> Vec2 {

@@ -49,6 +49,7 @@ pub fn draw(canvas: HTMLCanvasElement, world: World, viewport: Viewport, gaze: G
     drapes.draw(edit pass, world.fort.cloths, world.water, scene, lights, relief)
     buttons.draw(edit pass, world.fort, scene, lights)
     wetness.draw_splashes(edit pass, world.dropper.splashes, scene)
+    figures.draw_ring(edit pass, scene)
   })
 
   frame.render_to_screen(black, (edit pass) => pass.fill(pixel => {

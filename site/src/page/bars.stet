@@ -47,6 +47,7 @@ fn icon_of(tool: Tool) -> Drawing {
     :drape => icons.layers
     :crumb => icons.cookie
     :drip => icons.droplet
+    :watch => icons.search
   }
 }
 

@@ -4,10 +4,10 @@ import ./looking { open_room, swatch, warmth }
 
 test "a lens opens at the pointer, and shuts when the pointer leaves" {
   var gaze = Gaze {}
-  for _ in 0..60 { gaze.step(vec2(50, 50), false, 1.0 / 60.0) }
+  for _ in 0..60 { gaze.step(vec2(50, 50), none, false, 1.0 / 60.0) }
   expect gaze.clearness(vec2(58, 50)) == 1 and gaze.clearness(vec2(68, 50)) == 0
 
-  for _ in 0..60 { gaze.step(none, false, 1.0 / 60.0) }
+  for _ in 0..60 { gaze.step(none, none, false, 1.0 / 60.0) }
   expect gaze.clearness(vec2(50.1, 50)) == 0
 }
 

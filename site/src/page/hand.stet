@@ -13,6 +13,7 @@ pub table Tool | label: Str | key: Str | hint: Str {
   drape        | "Drape"    | "4"      | "Tap to drape another scrap of cloth."
   crumb        | "Crumb"    | "5"      | "Tap to drop a crumb. Hungry woodlice only smell it from close by."
   drip         | "Drip"     | "6"      | "Tap to drip water. A damp cloth is tempting, even when it's empty."
+  watch        | "Watch"    | "7"      | "Tap a woodlouse to follow its day. Scroll or pinch to look closer."
 }
 
 pub var tool = Tool.lift
@@ -27,25 +28,18 @@ fn on_floor(event: PointerEvent) -> Vec2 {
   play.viewport.to_floor(vec2(F32(event.x), F32(event.y)))
 }
 
-fn Tool.deed_at(self, at: Vec2) -> Deed {
-  match self {
-    :slide => :slide(at)
-    :lift => :lift(at)
-    :join => :join(at)
-    :drape => :drape(at)
-    :crumb => :crumb(at)
-    :drip => :drip(at)
+// Returns false if the tool isn't one that holds a cloth, or if there's no cloth there.
+fn grab(at: Vec2) -> Bool {
+  match @tool {
+    :slide => play.perform(:slide(at)) is none
+    :lift => play.perform(:lift(at)) is none
+    else => false
   }
 }
 
-// The other tools act on a tap.
-fn Tool.holds(self) -> Bool { self is :slide | :lift }
-
 pub fn press(event: PointerEvent) {
   if event.button != 0 or @holder is not none { return }
-  if @tool.holds()
-      and @pointers.count() == 0
-      and play.perform(@tool.deed_at(on_floor(event))) is none {
+  if @pointers.count() == 0 and grab(on_floor(event)) {
     @holder = event.id
   } else {
     @pointers.press(event)
@@ -66,8 +60,17 @@ pub fn release(event: PointerEvent) {
 }
 
 fn tap(at: Vec2) {
-  if @tool.holds() or not pen.contains(at) { return }
-  if play.perform(@tool.deed_at(at)) is some(refusal) { toasts.show(refusal.message) }
+  match @tool {
+    :join => attempt(:join(at))
+    :drape if pen.contains(at) => attempt(:drape(at))
+    :crumb if pen.contains(at) => attempt(:crumb(at))
+    :drip if pen.contains(at) => attempt(:drip(at))
+    else => play.watch_at(at)
+  }
+}
+
+fn attempt(deed: Deed) {
+  if play.perform(deed) is some(refusal) { toasts.show(refusal.message) }
 }
 
 pub fn cancel(event: PointerEvent) {

@@ -1,21 +1,3 @@
-.tags { position: fixed; inset: 0; overflow: hidden; }
-
-.tag {
-  position: absolute;
-  translate: -50% -75%;
-  display: flex;
-  align-items: center;
-  gap: 5px;
-  padding: 3px 9px 3px 3px;
-  border-radius: 1rem;
-  font-size: 0.85rem;
-  font-weight: 700;
-  font-variant-numeric: tabular-nums;
-  line-height: 1;
-  background: var(--paper);
-  box-shadow: 1px 2px 4px #2a140a66;
-}
-
 .letter { width: 1.25rem; border-radius: 50%; font-size: 0.75rem; line-height: 1.25rem; text-align: center; color: white; }
 
 .notebook { display: flex; flex-direction: column; gap: 16px; min-height: 100%; font-size: 0.85rem; }

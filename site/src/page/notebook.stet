@@ -1,7 +1,5 @@
-// The naturalist's notebook that lies beside the pen, and the name tags on the cloths.
-import shading { vec2 }
+// The naturalist's notebook that lies beside the pen.
 import widgets/toasts
-import ../draw/drapes
 import ../room/cloth
 import ../room/diary
 import ../rules/water { ClothId, Tally }
@@ -20,22 +18,8 @@ table ink(id: ClothId) -> Literal {
   else => "#6b5644"
 }
 
-view Letter(id: ClothId) {
+pub view Letter(id: ClothId) {
   <b class="letter" style.background-color={ink(id)}>{cloth.letter(id)}</b>
-}
-
-pub view Tags() {
-  <div class="tags" aria-hidden="true">
-    for shelter in play.report.shelters {
-      scrap = play.room.fort.find(shelter.id) else continue
-      hem = play.viewport.to_window(drapes.shown_at(scrap, vec2(0, -scrap.pattern.half_size().y)))
-      if scrap.is_down() {
-        <span class="tag" style.left="{hem.x.round_to(1)}px" style.top="{hem.y.round_to(1)}px">
-          <Letter id={shelter.id}/>"{shelter.lodgers}"
-        </span>
-      }
-    }
-  </div>
 }
 
 pub view Notebook() {

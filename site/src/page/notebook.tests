@@ -1,3 +1,4 @@
+import shading { vec2 }
 import test_tabs { css, wait }
 import ./looking { Visit, open_room, twin_after }
 
@@ -50,15 +51,6 @@ test "the notebook, the tags and the diary follow the crowd into its shelter" {
   room.tab.click("Start again")
   wait(300ms)
   expect room.tab.count(css(".diary li")) == 0
-}
-
-test "each tag is pinned to the top hem of its cloth" {
-  set_time_limit(2m)
-  room = open_room()
-  (tag, hem) =
-    (room.tab.bounding_box(css(".tag:last-child")), room.viewport.to_window(vec2(116, 29)))
-  expect tag.x < F64(hem.x) < tag.x + tag.width
-    and (tag.y + tag.height / 2.0 - F64(hem.y)).abs() < 15.0
 }
 
 test "a phone opens the notebook with a button" {

@@ -7,6 +7,7 @@ import shading { Vec2, vec2 }
 import extra/gestures
 import ../draw/picture
 import ../room/deeds { Deed, Refusal }
+import ../rules/water { LouseId }
 import ../world { World }
 import ./gaze { Gaze }
 import ./report { Report }
@@ -24,6 +25,9 @@ pub var is_peeking = false
 
 // The place on the floor that the pointer is over.
 var hover: Vec2? = none
+
+var watched_id: LouseId? = none
+pub live watched = @room.lice.first_where(louse => louse.id == @watched_id)
 pub var has_gpu: Bool? = none
 
 // An address that ends in ?seed=7 always begins with the same woodlice in the same places.
@@ -34,13 +38,22 @@ fn first_seed() -> Int {
 
 pub fn perform(deed: Deed) -> Refusal? { @room.perform(deed) }
 
-pub fn start_again() { @room = World.new(Random.below(1_000_000)) }
+pub fn start_again() {
+  @room = World.new(Random.below(1_000_000))
+  @watched_id = none
+}
 
 pub fn toggle_hurry() { @is_hurrying = not @is_hurrying }
 
 pub fn toggle_peek() { @is_peeking = not @is_peeking }
 
 pub fn hover_over(at: Vec2?) { @hover = at }
+
+// Picks out the nearest woodlouse, or nobody if none is near.
+pub fn watch_at(at: Vec2) {
+  nearby = @room.lice.filter(louse => (louse.at - at).length() < 8)
+  @watched_id = nearby.min_by(louse => (louse.at - at).length_squared().ordered_bits())?.id
+}
 
 pub fn move_view(motion: gestures.Motion) {
   to = vec2(F32(motion.x), F32(motion.y))
@@ -85,7 +98,7 @@ pub fn run(canvas: HTMLCanvasElement) {
       unspent_ms -= step_ms
     }
 
-    gaze.step(@hover, @is_peeking, F32(elapsed_ms / 1000.0))
+    gaze.step(@hover, @watched?.at, @is_peeking, F32(elapsed_ms / 1000.0))
     measure(canvas)
     picture.draw(canvas, @room, @viewport, gaze)
   }

@@ -32,7 +32,7 @@ fn Viewport.upright(self, size: Vec2) -> Vec2 {
 }
 
 // Pixels for each unit of floor.
-fn Viewport.scale(self) -> F32 {
+pub fn Viewport.scale(self) -> F32 {
   fit = @upright(@stage_size) / framed_size
   min(fit.x, fit.y) * @zoom
 }

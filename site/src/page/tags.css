@@ -1,0 +1,36 @@
+.tags { position: fixed; inset: 0; overflow: hidden; }
+
+.tag {
+  position: absolute;
+  translate: -50% -75%;
+  display: flex;
+  align-items: center;
+  gap: 5px;
+  padding: 3px 9px 3px 3px;
+  border-radius: 1rem;
+  font-size: 0.85rem;
+  font-weight: 700;
+  font-variant-numeric: tabular-nums;
+  line-height: 1;
+  background: var(--paper);
+  box-shadow: 1px 2px 4px #2a140a66;
+}
+
+.portrait {
+  position: absolute;
+  translate: -50% 0;
+  display: grid;
+  grid-template-columns: auto 1fr;
+  align-items: center;
+  gap: 1px 6px;
+  width: 11.5rem;
+  padding: 6px 10px;
+  border-radius: 10px;
+  font-size: 0.75rem;
+  line-height: 1.25;
+  background: var(--paper);
+  box-shadow: 1px 2px 6px #2a140a66;
+}
+
+.portrait p { grid-column: span 2; margin: 0; font-size: 0.8rem; }
+.portrait meter { width: 100%; height: 7px; }

@@ -1,0 +1,51 @@
+// The labels that follow things about the floor.
+import shading { vec2 }
+import ../draw/drapes
+import ../room/louse { Louse }
+import ./notebook { Letter }
+import ./play
+import ./portrait { Portrait }
+import ./report { Shelter }
+
+pub view Tags() {
+  <div class="tags">
+    for shelter in play.report.shelters { <ClothTag shelter={shelter}/> }
+    if play.watched is some(louse) { <LouseTag louse={louse}/> }
+  </div>
+}
+
+// The notebook has the same count for a screen reader.
+view ClothTag(shelter: Shelter) {
+  cloth = play.room.fort.find(shelter.id) else return
+
+  if not cloth.is_down() { return }
+
+  hem = play.viewport.to_window(drapes.shown_at(cloth, vec2(0, -cloth.pattern.half_size().y)))
+
+  <span
+    class="tag"
+    aria-hidden="true"
+    style.left="{hem.x.round_to(1)}px"
+    style.top="{hem.y.round_to(1)}px"
+  >
+    <Letter id={shelter.id}/>"{shelter.lodgers}"
+  </span>
+}
+
+view LouseTag(louse: Louse) {
+  seen = Portrait.of(louse, play.room.water)
+  at = play.viewport.to_window(louse.at)
+  below = at.y + play.viewport.scale() * 6
+
+  <div
+    class="portrait"
+    style.left="clamp(6rem, {at.x.round_to(1)}px, 100vw - 6rem)"
+    style.top="{below.round_to(1)}px"
+  >
+    <p><strong>{seen.name}</strong>" {seen.doing}."</p>
+    <span aria-hidden="true">"Water"</span>
+    <meter aria-label="Water" max="100" value={seen.water_percent}></meter>
+    <span aria-hidden="true">"Hunger"</span>
+    <meter aria-label="Hunger" max="100" value={seen.hunger_percent}></meter>
+  </div>
+}

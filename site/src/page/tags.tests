@@ -1,0 +1,29 @@
+import test_tabs { css, wait }
+import ./looking { brightness, open_room, twin_after }
+
+with test_tabs
+
+test "each tag is pinned to the top hem of its cloth" {
+  set_time_limit(2m)
+  room = open_room()
+  (tag, hem) =
+    (room.tab.bounding_box(css(".tag:last-child")), room.viewport.to_window(vec2(116, 29)))
+  expect tag.x < F64(hem.x) < tag.x + tag.width
+    and (tag.y + tag.height / 2.0 - F64(hem.y)).abs() < 15.0
+}
+
+test "a tapped woodlouse gets a ring and a portrait, until a tap finds nobody" {
+  set_time_limit(2m)
+  room = open_room()
+  room.tap("Watch", twin_after(0s).lice[7].at)
+  wait(1s)
+  expect room.tab.has_text(css(".portrait p"), "Marmalade is ")
+
+  room.look()
+  at = twin_after(1s).lice[7].at
+  across_ring = List.filled_by(12, k => at + vec2(3.3 + F32(k) * 0.2, 0))
+  expect across_ring.any(point => brightness(room.color_at(point)) > 235)
+
+  room.tap("Watch", vec2(-20, 50))
+  expect room.tab.count(css(".portrait")) == 0
+}
