@@ -1,4 +1,4 @@
-import shading { vec2 }
+import shading { direction, vec2 }
 import test_tabs { open_tab, wait }
 import ./page/looking { brightness, open_room, twin_after, warmth }
 
@@ -57,6 +57,43 @@ test "each crumb is drawn where it lies, with a shadow beside it" {
   places = twin_after(0s).crumbs.all.map(crumb => crumb.at)
   expect places.size == 6 and places.all(at => room.shows_crumb(at))
   expect not room.shows_crumb(vec2(90, 8))
+}
+
+test "by night the floor is blue, the fairy lights are on, and a crowd shows through its cloth" {
+  set_time_limit(5m)
+  room = open_room()
+  room.tab.set_frame_rate(20)
+  room.tab.click("Hurry")
+  wait(65s)
+  room.tab.click("Hurry")
+  room.tab.set_frame_rate(60)
+  wait(50ms)
+  room.look()
+  expect warmth(room.color_at(vec2(70, 30))) < -20
+  around_corner = List.filled_by(8, k => vec2(-2.5, -2.5) + direction(F32(k) * 0.785) * 1.1)
+  expect around_corner.any(at => brightness(room.color_at(at)) > 200)
+
+  // The twin cloths have the same print, so only the sleepers can make one the darker.
+  twin = twin_after(260s)
+  sleepers = twin.lice.filter(louse => louse.activity == :resting).map(louse => louse.at)
+  home = (twin.census().crowd else panic("no crowd has settled")).middle
+  to_other = vec2(if home.x < 80 { 78 } else { -78 }, 0)
+  under = sleepers.filter(at => (at - home).length() < 14)
+  over_sleepers = under.sum(at => brightness(room.color_at(at)))
+  expect under.size > 10
+    and over_sleepers * 10 < under.sum(at => brightness(room.color_at(at + to_other))) * 8
+}
+
+test "the picture comes back after the GPU is lost, with the cloths where they were left" {
+  set_time_limit(3m)
+  room = open_room()
+  room.drag(vec2(41, 50), vec2(41, 25))
+  room.tab.pointer_up()
+  room.point_at(vec2(80, 90))
+  room.tab.lose_gpu(missing_for: 1s)
+  wait(3s)
+  room.look()
+  expect room.shows_gingham(vec2(41, 15)) and not room.shows_gingham(vec2(41, 60))
 }
 
 test "a browser with no GPU is told what it lacks" {

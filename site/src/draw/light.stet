@@ -1,6 +1,6 @@
 // The room's light. Everything is colored by the same light, which makes it look like one place.
 import graphics { Texture }
-import shading { Camera2d, Rgb, Vec2, Vec3, noise, rgb, sin, smoothstep, vec2 }
+import shading { Camera2d, Rgb, Vec2, Vec3, rgb, smoothstep }
 import ../page/gaze { Gaze }
 import ../room/sky { Sky }
 
@@ -20,9 +20,11 @@ pub data Scene {
 pub fn Scene.new(camera: Camera2d, pixel: F32, seconds: F64, gaze: Gaze) -> Scene {
   sky = Sky.at(seconds)
   low_sun = max(smoothstep(0.58, 0.76, sky.phase), smoothstep(0.12, 0.02, sky.phase))
-  sun = rgb(0.96, 0.86, 0.64).mix(rgb(1.15, 0.5, 0.2), low_sun).mix(rgb(0.1, 0.17, 0.36), sky.night)
+  sun = rgb(0.96, 0.86, 0.64)
+    .mix(rgb(1.15, 0.66, 0.3), low_sun)
+    .mix(rgb(0.07, 0.19, 0.68), sky.night)
   ambient =
-    rgb(0.52, 0.46, 0.52).mix(rgb(0.33, 0.28, 0.4), low_sun).mix(rgb(0.06, 0.08, 0.19), sky.night)
+    rgb(0.52, 0.46, 0.52).mix(rgb(0.33, 0.28, 0.4), low_sun).mix(rgb(0.055, 0.075, 0.28), sky.night)
 
   // An F32 loses its fractions as it grows, so the clock starts again each hour.
   Scene { camera, pixel, time: F32(seconds.floor_mod(3600.0)), gaze, sky, sun, ambient }
@@ -33,16 +35,6 @@ pub fn Scene.to_picture(self, at: Vec2) -> Vec2 { (at - @camera.top_left) / @cam
 
 // How much of a pixel lies inside a shape, given its distance outside the outline.
 pub fn Scene.coverage(self, outside: F32) -> F32 { smoothstep(@pixel, -@pixel, outside) }
-
-// The direct light on the floor. A tree outside dapples the far corners of the window's patch.
-pub fn Scene.direct_light(self, at: Vec2) -> Rgb {
-  sway = vec2(sin(@time * 0.7 + at.y * 0.05), sin(@time * 0.5 + at.x * 0.07)) * 0.14
-  leaves = noise(at.rotate(vec2(0.13, 0.07)) + sway) * 0.6
-    + noise(at.rotate(vec2(0.12, -0.27)) - sway * 2) * 0.4
-  branches = smoothstep(62, 0, (at - vec2(168, -8)).length())
-    + smoothstep(44, 0, (at - vec2(-8, 108)).length())
-  @sun * (@sky.beam(at) * smoothstep(-0.08, 0.08, leaves - branches * 0.8 - 0.02))
-}
 
 // The light that reaches one place.
 pub data Light { direct: Rgb, ambient: Rgb, toward: Vec3 }

@@ -12,7 +12,9 @@ import ./drapes
 import ./fence
 import ./figures
 import ./floor
+import ./garland
 import ./light { Scene }
+import ./sunbeam
 import ./wetness
 
 pub fn draw(canvas: HTMLCanvasElement, world: World, viewport: Viewport, gaze: Gaze) {
@@ -31,7 +33,8 @@ pub fn draw(canvas: HTMLCanvasElement, world: World, viewport: Viewport, gaze: G
   // Light has soft edges, so a small picture of it is enough.
   lights = frame.render_to_texture(768, 480, transparent, (edit pass) => {
     pass.camera = camera
-    pass.fill(pixel => scene.direct_light(pixel.position_2d()))
+    sunbeam.draw_light(edit pass, scene)
+    garland.draw_light(edit pass, scene)
   })
 
   wet_map = wetness.draw_map(edit frame, world.water)
@@ -46,10 +49,12 @@ pub fn draw(canvas: HTMLCanvasElement, world: World, viewport: Viewport, gaze: G
     biscuit.draw(edit pass, world.crumbs.all, scene, lights)
     figures.draw(edit pass, lice, scene, lights)
     fence.draw(edit pass, scene, lights)
+    garland.draw(edit pass, scene)
     drapes.draw(edit pass, world.fort.cloths, world.water, scene, lights, relief)
     buttons.draw(edit pass, world.fort, scene, lights)
     wetness.draw_splashes(edit pass, world.dropper.splashes, scene)
     figures.draw_ring(edit pass, scene)
+    sunbeam.draw_motes(edit pass, scene)
   })
 
   frame.render_to_screen(black, (edit pass) => pass.fill(pixel => {
