@@ -52,9 +52,9 @@ pub fn World.new(seed: Int) -> World {
   air.fill(edit world.water)
   puddles.fill(edit world.water)
 
-  // The twins are both still damp from the wash, so the woodlice soon take to them.
+  // The twins are both still a little damp from the wash, so the woodlice soon take to them.
   for cloth in world.fort.cloths {
-    world.water.pour(water.cloth(cloth.id), air.capacity(cloth) * 7 / 10)
+    world.water.pour(water.cloth(cloth.id), air.capacity(cloth) * 3 / 10)
   }
 
   for id in 0..water.most_lice {

@@ -71,12 +71,19 @@ test "a woodlouse takes the very same path with a shelter across the room as wit
   expect without.seconds() > 6
 }
 
+// A world some time after its crowd has settled, with the crowd's cloth and then the spare one.
+fn settled(seed: Int) -> (World, Cloth, Cloth) {
+  var world = World.new(seed)
+  while world.diary.entries.is_empty() { world.run_for(1) }
+  world.run_for(40)
+  home = world.diary.entries[0].cloth
+  (copy world, world.fort.cloths[home], world.fort.cloths[1 - home])
+}
+
 test "a quick peek doesn't move a settled crowd, but taking its cloth away does" {
   set_time_limit(2m)
-  var peeked = World.new(4)
-  peeked.run_for(180)
-  by_crowd = peeked.fort.cloths.sorted_by(cloth => peeked.count_under(cloth))
-  (spare, home) = (copy by_crowd[0], copy by_crowd[1])
+  (start, home, spare) = settled(each(1, 2))
+  var peeked = start
   expect peeked.count_under(home) > 40 and peeked.perform(:lift(home.pose.at)) is none
   peeked.run_for(1)
   expect peeked.lice.count(louse => louse.activity.is_curled()) > 10
@@ -95,10 +102,8 @@ test "a quick peek doesn't move a settled crowd, but taking its cloth away does"
 
 test "soaking the empty cloth and drying the full one tempts the crowd across" {
   set_time_limit(2m)
-  var world = World.new(4)
-  world.run_for(180)
-  by_crowd = world.fort.cloths.sorted_by(cloth => world.count_under(cloth))
-  (spare, home) = (copy by_crowd[0], copy by_crowd[1])
+  (start, home, spare) = settled(each(1, 2))
+  var world = start
   _ = world.perform(:drip(spare.pose.at))
   _ = world.perform(:lift(home.pose.at))
   world.run_for(12)
@@ -107,6 +112,24 @@ test "soaking the empty cloth and drying the full one tempts the crowd across" {
   expect world.count_under(spare) > 40 and world.count_under(home) < 10
   expect world.diary.entries.map(entry => entry.cloth) == [home.id, spare.id]
   expect world.diary.entries[1].story().starts_with("It took 1 lift and 1 drop, over ")
+}
+
+// How many are under a cloth at the end of a slide that takes this long.
+fn keeping_up(take world: World, cloth: Cloth, seconds: Size) -> Int {
+  _ = world.perform(:slide(cloth.pose.at))
+  for k in 1..=seconds * steps_per_second {
+    progress = F32(k) / F32(seconds * steps_per_second)
+    _ = world.perform(:move_hand(cloth.pose.at + vec2(20, 26) * progress))
+    world.step()
+  }
+
+  world.census().under[cloth.id]
+}
+
+test "more of a crowd keeps up with a cloth that's slid slowly than with one that's snatched" {
+  set_time_limit(2m)
+  (start, home, _) = settled(each(1, 2))
+  expect keeping_up(start, home, 40) > keeping_up(start, home, 1) + 10
 }
 
 type Move = slide | lift | carry | let_go | join | drape | crumb | drip

@@ -17,8 +17,8 @@ test "the water on the page adds up, before and after a drip" {
   before = microliters(room)
   expect before[..4].sum() == before[4]
 
-  // There are 600 on each coin, and each twin holds seven tenths of 56.4.
-  expect before[3] == 2400 and 78 <= before[1] <= 80 and 1057 <= before[2] <= 1059
+  // There are 600 on each coin, and each twin holds three tenths of 52.9.
+  expect before[3] == 2400 and 31 <= before[1] <= 32 and 924 <= before[2] <= 925
 
   room.tap("Drip", vec2(35, 12))
   wait(300ms)
@@ -35,12 +35,14 @@ test "the notebook, the tags and the diary follow the crowd into its shelter" {
   // Hurrying is four times as fast.
   room.tab.set_frame_rate(20)
   room.tab.click("Hurry")
-  wait(50s)
-  entry = copy twin_after(200s).diary.entries[0]
-  expect room.tab.texts(css(".diary li")) == ["The crowd chose cloth A. {entry.story()}"]
+  wait(40s)
+  entry = copy twin_after(160s).diary.entries[0]
+  (winner, loser) = (entry.cloth, 1 - entry.cloth)
+  expect room.tab.texts(css(".diary li"))
+    == ["The crowd chose cloth {["A", "B"][winner]}. {entry.story()}"]
 
   counts = room.tab.texts(css(".crowds strong")).filter_map(text => text.to_int())
-  expect counts.size == 3 and counts.sum() == 72 and counts[0] > 40 and counts[1] < 10
+  expect counts.size == 3 and counts.sum() == 72 and counts[winner] > 40 and counts[loser] < 10
   expect room.tab.texts(css(".tag")) == ["A {counts[0]}", "B {counts[1]}"]
   expect room.tab.has_text(css(".task"), "how little does it take")
 

@@ -7,12 +7,12 @@ import ./cloth { Cloth }
 import ./fort { Cover, Covers }
 
 // The picoliters that saturate the air of one patch, and the air of the room.
-const patch_capacity = 400_000
+const patch_capacity = 250_000
 const room_capacity = 2000 * microliter
 
 // A cloth can hold this many picoliters for each square unit. A dry one is at peace with air of the
 // usual humidity.
-const cotton_capacity = 32_000
+const cotton_capacity = 30_000
 pub const usual_humidity = 35
 
 pub fn fill(edit supply: Water) {
@@ -46,8 +46,8 @@ pub fn tick(edit supply: Water, covers: Covers, cloths: [Cloth]) {
   for cloth in cloths {
     balances[cloth.id] = balance_with(supply, cloth)
 
-    // A cloth dries much faster when it's held up in the air.
-    drying_ticks = if cloth.is_down() { 200 } else { 50 }
+    // A cloth dries faster when it's held up in the air.
+    drying_ticks = if cloth.is_down() { 180 } else { 80 }
     supply.move(
       water.cloth(cloth.id),
       water.room,
@@ -91,5 +91,5 @@ fn mix_sideways(edit supply: Water, covers: Covers) {
 
 // Vapor only seeps out slowly under a hem.
 fn resistance(one: Cover, other: Cover) -> Int {
-  if (one.layers == 0) == (other.layers == 0) { 6 } else { 55 }
+  if (one.layers == 0) == (other.layers == 0) { 6 } else { 42 }
 }

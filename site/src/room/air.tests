@@ -40,7 +40,7 @@ test "breath dampens a whole shelter, and a larger crowd dampens it more" {
 }
 
 test "the same crowd's breath is lost in the open" {
-  expect damp(after_breathing(8, in_the_open), in_the_open) < 50
+  expect damp(after_breathing(8, in_the_open), in_the_open) < 55
 }
 
 test "a shelter's damp doesn't carry to the floor a few body lengths away" {
@@ -48,11 +48,11 @@ test "a shelter's damp doesn't carry to the floor a few body lengths away" {
   expect damp(supply, pen.patch_at(vec2(72, 50))) == damp(supply, pen.patch_at(vec2(150, 50)))
 }
 
-test "lifting a cloth lets the damp out at once, and dries the cloth in a few seconds" {
+test "lifting a cloth lets the damp out at once, and dries the cloth in half a minute" {
   var supply = after_breathing(8, under_cloth)
   lifted = Cloth { ..one_cloth().cloths[0], lift: 1 }
   for _ in 0..20 { tick(edit supply, Fort().covers(), [lifted]) }
   expect damp(supply, under_cloth) < 50 and wetness(supply, lifted) > 25
-  for _ in 0..120 { tick(edit supply, Fort().covers(), [lifted]) }
+  for _ in 0..220 { tick(edit supply, Fort().covers(), [lifted]) }
   expect wetness(supply, lifted) < 6
 }

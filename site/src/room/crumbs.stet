@@ -5,6 +5,7 @@ import ../rules/senses { Spots }
 import ./fort { Covers }
 import ./louse { Louse }
 import ./pen
+import ./puddles
 
 pub const whole_crumb = 150
 const smell_radius: F32 = 13
@@ -31,10 +32,11 @@ pub fn Crumbs.drop(edit self, at: Vec2, edit rng: Rng, fall: F32 = 1) -> Bool {
   true
 }
 
-// These only land on bare floor, so a woodlouse has to come out for them.
+// These only land on bare floor, so a woodlouse has to come out for them, and not in the coins'
+// puddles.
 pub fn Crumbs.replenish(edit self, covers: Covers, edit rng: Rng, fall: F32 = 1) {
   at = pen.random_place(edit rng, 6)
-  var is_bare = true
+  var is_bare = puddles.coins.all(coin => (coin - at).length() > 11)
   pen.each_patch(at - 4, at + 4, patch => if covers[patch].layers > 0 { is_bare = false })
   if is_bare and @all.size < usual_count { _ = @drop(at, edit rng, fall: fall) }
 }

@@ -42,7 +42,7 @@ test "a cloth soaks up a puddle until it's sodden" {
   _ = shelter.drape(:tartan, Pose { at: middle, angle: 0 }, lift: 0)
   splash(edit supply, middle, 300 * microliter)
   run_for(edit supply, 5, shelter: shelter)
-  expect supply.tally().cloth == 28 and supply.tally().puddles > 200
+  expect supply.tally().cloth == 27 and supply.tally().puddles > 200
 }
 
 test "damp air gives its extra water to the coins" {

@@ -29,15 +29,15 @@ pub fn patience(spot: Spot, touching: Size) -> Size {
 }
 
 table company(touching: Size) -> Size {
-  0    => 2
-  1    => 7
-  2    => 17
+  0    => 1
+  1    => 6
+  2    => 16
   3    => 23
   4    => 27
   else => 30
 }
 
-fn snugness(spot: Spot) -> Size { 2 + gloom(spot.dark) * (13 + mugginess(spot.damp)) / 100 }
+fn snugness(spot: Spot) -> Size { 2 + gloom(spot.dark) * (15 + mugginess(spot.damp)) / 100 }
 
 // Only deep shade counts for much.
 fn gloom(dark: Percent) -> Size { dark * dark * dark / 10_000 }
@@ -45,8 +45,8 @@ fn gloom(dark: Percent) -> Size { dark * dark * dark / 10_000 }
 // Damp counts for more the more there is. That's what lets a large crowd, with all its breath, draw
 // a smaller one away from an identical cloth.
 pub fn mugginess(damp: Percent) -> Size {
-  extra = max(damp - 37, 0)
-  extra * extra * extra / 1000
+  extra = max(damp - 40, 0)
+  extra * extra * extra / 700
 }
 
 pub proof fn neighbors_never_harm(spot: Spot, fewer: Size, more: Size) {

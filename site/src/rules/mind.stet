@@ -80,7 +80,7 @@ fn stays(needs: Needs, felt: Senses, roll: Roll) -> Bool {
 
 // A place that's good for a long rest is also more tempting to stop at.
 fn settles(felt: Senses, roll: Roll) -> Bool {
-  not felt.here.is_wet and roll < 1100 + 150 * min(comfort.patience(felt.here, felt.touching), 1500)
+  not felt.here.is_wet and roll < 950 + 125 * min(comfort.patience(felt.here, felt.touching), 1500)
 }
 
 // From -100 for hard left to 100 for hard right.
@@ -97,7 +97,7 @@ fn Activity.appeal(self, spot: Spot) -> Int {
   match self {
     :foraging => spot.scent * 4
     :seeking_water => wetness
-    :wandering | :leaving(_) => spot.dark / 11 + comfort.mugginess(spot.damp) * 3 - wetness
+    :wandering | :leaving(_) => spot.dark / 7 + comfort.mugginess(spot.damp) * 2 - wetness
     else => 0
   }
 }
