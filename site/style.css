@@ -69,6 +69,7 @@ h1 em { color: var(--primary-text); }
 aside.paper { grid-area: notes; padding: 16px 18px; overflow-y: auto; }
 .opens-notebook { display: none; }
 dialog { color: var(--ink); background: var(--paper); }
+dialog header { display: flex; justify-content: space-between; align-items: center; }
 .toasts { --toasts-inset: auto 280px 92px auto; }
 
 /* ## Small screens */

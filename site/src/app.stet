@@ -4,6 +4,7 @@ import widgets/dialog
 import widgets/toasts
 import ./page/bars { ToolBar, TopBar }
 import ./page/hand
+import ./page/keys
 import ./page/notebook { Notebook }
 import ./page/play
 import ./page/tags { Tags }
@@ -11,7 +12,7 @@ import ./page/tags { Tags }
 view Page() {
   var is_reading = false
 
-  <main class="light">
+  <main class="light" on.keydown={keys.press(event)}>
     <canvas
       role="img"
       aria-label="Woodlice and scraps of patterned cloth, in a pen of toy blocks on a sunny floor."
@@ -35,10 +36,11 @@ view Page() {
     <ToolBar/>
     if @is_reading {
       <dialog.Sheet side={:bottom} aria-label="Notebook" on.close={@is_reading = false}>
+        <header><h2>"Notebook"</h2><button on.click={@is_reading = false}>"Close"</button></header>
         <Notebook/>
-        <button on.click={@is_reading = false}>"Close"</button>
       </dialog.Sheet>
     }
+    <keys.Help/>
     <toasts.ToastList/>
   </main>
 }

@@ -1,62 +1,47 @@
-// What the pointer does. With some tools it holds a cloth, and otherwise it moves the view.
+// The child's hand, which is moved by the pointer or by the keys. With some tools it holds a cloth,
+// and otherwise a drag moves the view.
 import shading { Vec2, vec2 }
 import extra/gestures
+import widgets/shortcuts { Keys }
 import widgets/toasts
 import ../room/deeds { Deed }
 import ../room/pen
 import ./play
 
-pub table Tool | label: Str | key: Str | hint: Str {
-  slide        | "Slide"    | "1"      | "Drag a cloth along the floor. Go slowly, and the crowd may follow."
-  lift         | "Lift"     | "2"      | "Hold a cloth to lift it. Carry it over the fence to put it away."
-  join         | "Join"     | "3"      | "Tap where two cloths overlap to button them together. Tap a button to snip it off."
-  drape        | "Drape"    | "4"      | "Tap to drape another scrap of cloth."
-  crumb        | "Crumb"    | "5"      | "Tap to drop a crumb. Hungry woodlice only smell it from close by."
-  drip         | "Drip"     | "6"      | "Tap to drip water. A damp cloth is tempting, even when it's empty."
-  watch        | "Watch"    | "7"      | "Tap a woodlouse to follow its day. Scroll or pinch to look closer."
+pub table Tool | label: Str | key: Keys | hint: Str {
+  slide        | "Slide"    | "1"       | "Drag a cloth along the floor. Go slowly, and the crowd may follow."
+  lift         | "Lift"     | "2"       | "Hold a cloth to lift it. Carry it over the fence to put it away."
+  join         | "Join"     | "3"       | "Tap where two cloths overlap to button them together. Tap a button to snip it off."
+  drape        | "Drape"    | "4"       | "Tap to drape another scrap of cloth."
+  crumb        | "Crumb"    | "5"       | "Tap to drop a crumb. Hungry woodlice only smell it from close by."
+  drip         | "Drip"     | "6"       | "Tap to drip water. A damp cloth is tempting, even when it's empty."
+  watch        | "Watch"    | "7"       | "Tap a woodlouse to follow its day. Scroll or pinch to look closer."
 }
 
 pub var tool = Tool.lift
 
-// The pointer that's holding a cloth, and those that are moving the view.
-var holder: Int? = none
-var pointers = gestures.Pointers()
+// What's holding a cloth, if anything is.
+type Holder = pointer(id: Int) | keyboard
+
+var holder: Holder? = none
 
 pub fn choose(chosen: Tool) { @tool = chosen }
 
-fn on_floor(event: PointerEvent) -> Vec2 {
-  play.viewport.to_floor(vec2(F32(event.x), F32(event.y)))
-}
-
 // Returns false if the tool isn't one that holds a cloth, or if there's no cloth there.
-fn grab(at: Vec2) -> Bool {
-  match @tool {
-    :slide => play.perform(:slide(at)) is none
-    :lift => play.perform(:lift(at)) is none
-    else => false
+fn grab(at: Vec2, by: Holder) -> Bool {
+  deed: Deed = match @tool {
+    :slide => :slide(at)
+    :lift => :lift(at)
+    else => return false
   }
+
+  if play.perform(deed) is none { @holder = by }
+  @holder is not none
 }
 
-pub fn press(event: PointerEvent) {
-  if event.button != 0 or @holder is not none { return }
-  if @pointers.count() == 0 and grab(on_floor(event)) {
-    @holder = event.id
-  } else {
-    @pointers.press(event)
-  }
-}
-
-pub fn move(event: PointerEvent) {
-  play.hover_over(on_floor(event))
-  if @holder == event.id {
-    _ = play.perform(:move_hand(on_floor(event)))
-  } else if @pointers.move(event) is some(motion) {
-    play.move_view(motion)
-  }
-}
-
-pub fn release(event: PointerEvent) {
-  if @holder == event.id { let_go() } else if @pointers.lift(event) { tap(on_floor(event)) }
+fn let_go() {
+  @holder = none
+  _ = play.perform(:let_go)
 }
 
 fn tap(at: Vec2) {
@@ -73,16 +58,72 @@ fn attempt(deed: Deed) {
   if play.perform(deed) is some(refusal) { toasts.show(refusal.message) }
 }
 
-pub fn cancel(event: PointerEvent) {
-  if @holder == event.id { let_go() } else { @pointers.cancel(event) }
+// ## The pointer
+
+// These are the ones that are moving the view.
+var pointers = gestures.Pointers()
+
+fn on_floor(event: PointerEvent) -> Vec2 {
+  play.viewport.to_floor(vec2(F32(event.x), F32(event.y)))
 }
 
-fn let_go() {
-  @holder = none
-  _ = play.perform(:let_go)
+fn is_holding(event: PointerEvent) -> Bool { @holder == Holder.pointer(event.id) }
+
+pub fn press(event: PointerEvent) {
+  if @holder == Holder.keyboard { let_go() }
+  @keyed_place = none
+  if event.button != 0 or @holder is not none { return }
+  if @pointers.count() > 0 or not grab(on_floor(event), :pointer(event.id)) {
+    @pointers.press(event)
+  }
+}
+
+pub fn move(event: PointerEvent) {
+  play.hover_over(on_floor(event))
+  if is_holding(event) {
+    _ = play.perform(:move_hand(on_floor(event)))
+  } else if @pointers.move(event) is some(motion) {
+    play.move_view(motion)
+  }
+}
+
+pub fn release(event: PointerEvent) {
+  if is_holding(event) { let_go() } else if @pointers.lift(event) { tap(on_floor(event)) }
+}
+
+pub fn cancel(event: PointerEvent) {
+  if is_holding(event) { let_go() } else { @pointers.cancel(event) }
 }
 
 pub fn turn_wheel(event: PointerEvent) {
   event.prevent_default()
   play.move_view(gestures.wheel(event, always_zooms: true))
+}
+
+// ## The keys
+
+const nudge_length: F32 = 4
+
+// Where the arrow keys have put the hand, once they've been used.
+pub var keyed_place: Vec2? = none
+
+// It can go just over the fence, to put a cloth away.
+pub fn nudge(direction: Vec2) {
+  shown = play.viewport.to_window(@keyed_place else pen.center)
+  moved = play.viewport.to_floor(shown + direction * (nudge_length * play.viewport.scale()))
+  place = pen.keep_inside(moved, -nudge_length)
+  @keyed_place = place
+  play.hover_over(place)
+  if @holder == Holder.keyboard { _ = play.perform(:move_hand(place)) }
+}
+
+pub fn use_tool() {
+  place = @keyed_place else pen.center
+  @keyed_place = place
+  if @holder is not none { let_go() } else if not grab(place, :keyboard) { tap(place) }
+}
+
+pub fn zoom(growth: F64) {
+  shown = play.viewport.to_window(@keyed_place else pen.center)
+  play.move_view(gestures.Motion { x: F64(shown.x), y: F64(shown.y), scale: growth })
 }

@@ -31,3 +31,10 @@ polyline { fill: none; stroke-width: 2.2; stroke-linejoin: round; vector-effect:
 .cloth { background: #d9503f; }
 .air { background: #b7dbe3; }
 .puddles { background: #3f92b5; }
+
+.preface { margin: 0; line-height: 1.35; }
+.keys-hint { margin-top: -8px; }
+
+@media (pointer: coarse) {
+  .keys-hint { display: none; }
+}

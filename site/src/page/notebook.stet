@@ -24,9 +24,13 @@ pub view Letter(id: ClothId) {
 
 pub view Notebook() {
   <div class="notebook">
+    <p class="preface">
+      "Woodlice dry out easily. Each rests longer where it's dark and damp, and where others touch its sides. None of them knows where the shelters are."
+    </p>
     <Crowds report={play.report}/>
     <Diary report={play.report}/>
     <Waters tally={play.report.water}/>
+    <small class="keys-hint">"Press ? for the keys."</small>
   </div>
 }
 

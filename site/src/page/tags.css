@@ -34,3 +34,14 @@
 
 .portrait p { grid-column: span 2; margin: 0; font-size: 0.8rem; }
 .portrait meter { width: 100%; height: 7px; }
+
+.keyed-hand {
+  position: absolute;
+  translate: -50% -50%;
+  display: flex;
+  padding: 6px;
+  border-radius: 50%;
+  color: white;
+  background: var(--ink);
+  transition: left 80ms, top 80ms;
+}

@@ -1,7 +1,9 @@
 // The labels that follow things about the floor.
-import shading { vec2 }
+import icons { Icon }
+import shading { Vec2, vec2 }
 import ../draw/drapes
 import ../room/louse { Louse }
+import ./hand
 import ./notebook { Letter }
 import ./play
 import ./portrait { Portrait }
@@ -11,6 +13,7 @@ pub view Tags() {
   <div class="tags">
     for shelter in play.report.shelters { <ClothTag shelter={shelter}/> }
     if play.watched is some(louse) { <LouseTag louse={louse}/> }
+    if hand.keyed_place is some(place) { <KeyedHand at={play.viewport.to_window(place)}/> }
   </div>
 }
 
@@ -48,4 +51,10 @@ view LouseTag(louse: Louse) {
     <span aria-hidden="true">"Hunger"</span>
     <meter aria-label="Hunger" max="100" value={seen.hunger_percent}></meter>
   </div>
+}
+
+view KeyedHand(at: Vec2) {
+  <span class="keyed-hand" style.left="{at.x.round_to(1)}px" style.top="{at.y.round_to(1)}px">
+    <Icon name={icons.hand}/>
+  </span>
 }

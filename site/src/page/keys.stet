@@ -1,0 +1,51 @@
+// The keyboard's shortcuts, and the dialog that lists them.
+import shading { Vec2, vec2 }
+import widgets/dialog
+import widgets/shortcuts { Command, Listener }
+import ./hand { Tool }
+import ./play
+
+type Order = choose(Tool) | nudge(Vec2) | use_tool | zoom(F64) | peek | hurry | help
+
+live commands = Tool.all.map(tool => Command {
+  id: Order.choose(tool),
+  label: tool.label,
+  keys: tool.key,
+})
+  + [
+    Command { id: Order.nudge(vec2(-1, 0)), label: "Move the hand left", keys: "left" },
+    Command { id: Order.nudge(vec2(1, 0)), label: "Move the hand right", keys: "right" },
+    Command { id: Order.nudge(vec2(0, -1)), label: "Move the hand up", keys: "up" },
+    Command { id: Order.nudge(vec2(0, 1)), label: "Move the hand down", keys: "down" },
+    Command { id: Order.use_tool, label: "Use the tool, or let go", keys: "x" },
+    Command { id: Order.zoom(1.5), label: "Look closer", keys: "plus" },
+    Command { id: Order.zoom(1.0 / 1.5), label: "Stand back", keys: "-" },
+    Command { id: Order.peek, label: "See through", keys: "s" },
+    Command { id: Order.hurry, label: "Hurry", keys: "h" },
+    Command { id: Order.help, label: "Show these keys", keys: "?" },
+  ]
+
+var listener = Listener()
+var shows_help = false
+
+pub fn press(event: KeyEvent) {
+  order = @listener.press(event, @commands) else return
+  match order {
+    :choose(tool) => hand.choose(tool)
+    :nudge(direction) => hand.nudge(direction)
+    :use_tool => hand.use_tool()
+    :zoom(growth) => hand.zoom(growth)
+    :peek => play.toggle_peek()
+    :hurry => play.toggle_hurry()
+    :help => @shows_help = true
+  }
+}
+
+pub view Help() {
+  if @shows_help {
+    <dialog.Dialog aria-label="Keys" on.close={@shows_help = false}>
+      <header><h2>"Keys"</h2><button on.click={@shows_help = false}>"Close"</button></header>
+      <shortcuts.Sheet commands={@commands}/>
+    </dialog.Dialog>
+  }
+}
