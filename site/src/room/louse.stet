@@ -2,9 +2,10 @@
 import math { tau }
 import random { Rng }
 import shading { Vec2, direction, mix, saturate }
-import ../rules/mind { Activity, Needs }
+import ../rules/comfort
+import ../rules/mind { Activity, Needs, Roll }
 import ../rules/senses { Antenna, Percent, Senses, Spots, Stance }
-import ../rules/water { LouseId, Water }
+import ../rules/water { LouseId, Store, Water }
 import ./pen
 
 // `swerve` is how fast it's turning, in radians a second, and `stride` is how far it has walked.
@@ -71,6 +72,16 @@ fn Louse.antenna(self, angle: F32) -> Antenna {
 
 // It loses water to the air that it lies in, grows hungrier, and then makes up its mind.
 pub fn Louse.live(edit self, spots: Spots, edit supply: Water, edit rng: Rng) {
+  // These tie the body to the rules: it dries as they say, and nothing else ends a rest.
+  spec sensed = (old self).sense(spots)
+  spec had = (old supply).held(water.body(old @id))
+  claim supply.held(water.body(@id)) == max(had - comfort.drying(sensed.here, old @touching), 0)
+  claim if old @activity == :resting {
+    any roll: Roll {
+      @activity == Activity.resting.next(@needs(supply), sensed, roll)
+    }
+  }
+
   felt = @sense(spots)
   before = @needs(supply)
   needs = before.after_tick(felt)
@@ -86,13 +97,19 @@ pub fn Louse.live(edit self, spots: Spots, edit supply: Water, edit rng: Rng) {
 
 // A parched one soaks up any water that it's lying in, and the night's dew.
 pub fn Louse.drink(self, edit supply: Water, is_night: Bool) {
-  body = water.body(@id)
-  room_left = max(mind.full_body - supply.held(body), 0)
+  // A body never takes in more than it can hold.
+  claim supply.held(water.body(@id)) <= max((old supply).held(water.body(@id)), mind.full_body)
+
   if @activity is :drinking | :parched {
-    supply.move(water.puddle(pen.patch_at(@at)), body, min(room_left, water.microliter))
+    @take_in(edit supply, water.puddle(pen.patch_at(@at)), water.microliter)
   }
 
-  if @activity == :parched and is_night { supply.move(water.room, body, water.microliter / 8) }
+  if @activity == :parched and is_night { @take_in(edit supply, water.room, water.microliter / 8) }
+}
+
+fn Louse.take_in(self, edit supply: Water, from: Store, most: Size) {
+  body = water.body(@id)
+  supply.move(from, body, (mind.full_body - supply.held(body)).clamp(0, most))
 }
 
 // ## Each step

@@ -20,6 +20,15 @@ const leaving_ticks = 27
 // `water` is in picoliters.
 pub data Needs { water: Size, hunger: Size }
 
+fn Needs.is_content(self) -> Bool { @water >= thirsty_below and @hunger < hungry_at }
+
+pub fn Needs.after_tick(self, felt: Senses) -> Needs {
+  Needs {
+    water: max(@water - comfort.drying(felt.here, felt.touching), 0),
+    hunger: min(@hunger + 1, hungry_at),
+  }
+}
+
 // Each value is equally likely.
 pub const dice_sides = 1_000_000
 pub type Roll = Int where 0 <= it < dice_sides
@@ -46,6 +55,11 @@ pub fn Activity.next(self, needs: Needs, felt: Senses, roll: Roll) -> Activity {
   // Hunger ends even the snuggest rest.
   claim if needs.hunger >= hungry_at { result != :resting }
 
+  // A contented sleeper that's left in peace gets up with a chance of one in its patience.
+  claim if self == :resting and needs.is_content() and felt.glare == 0 {
+    (result == :resting) == (roll * comfort.patience(felt.here, felt.touching) >= dice_sides)
+  }
+
   if needs.water < parched_below { return :parched }
 
   match self {
@@ -71,11 +85,8 @@ fn Activity.next_on_foot(self, needs: Needs, felt: Senses, roll: Roll) -> Activi
 
 fn is_at_food(felt: Senses) -> Bool { felt.here.scent == 100 }
 
-// The chance of getting up is one in `patience` at each tick.
 fn stays(needs: Needs, felt: Senses, roll: Roll) -> Bool {
-  needs.water >= thirsty_below
-    and needs.hunger < hungry_at
-    and roll * comfort.patience(felt.here, felt.touching) >= dice_sides
+  needs.is_content() and roll * comfort.patience(felt.here, felt.touching) >= dice_sides
 }
 
 // A place that's good for a long rest is also more tempting to stop at.
@@ -117,13 +128,6 @@ spec fn length_of_rest(ticks: [Tick], needs: Needs, has_more: Bool) -> Int {
   later = needs.after_tick(felt)
   if Activity.resting.next(later, felt, tick.roll) != :resting { return 0 }
   1 + length_of_rest(ticks[1..], later, has_more)
-}
-
-pub fn Needs.after_tick(self, felt: Senses) -> Needs {
-  Needs {
-    water: max(@water - comfort.drying(felt.here, felt.touching), 0),
-    hunger: min(@hunger + 1, hungry_at),
-  }
 }
 
 // However the light, the damp and the dice go, the twin in more company never gets up first.
