@@ -14,7 +14,7 @@ const enamel = srgb(0x2f9fc4)
 data Disc { at: Vec2, turn: Vec2 }
 
 pub fn draw(edit pass: RenderPass, fort: Fort, scene: Scene, lights: Texture) {
-  discs = fort.buttons.filter_map(button => {
+  discs = fort.buttons.filter(button => fort.is_showing(button)).filter_map(button => {
     cloth = try fort.find(button.upper.cloth)
     Disc { at: drapes.shown_at(cloth, button.upper.on_cloth), turn: direction(cloth.pose.angle) }
   })

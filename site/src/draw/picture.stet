@@ -30,19 +30,19 @@ pub fn draw(canvas: HTMLCanvasElement, world: World, viewport: Viewport, gaze: G
   scene = Scene.new(camera, camera.size.x / F32(width), world.seconds(), gaze)
   lice = gpu.Buffer.of(figures.of(world.lice, world.water))
 
-  // Light has soft edges, so a small picture of it is enough.
+  // Light and lumps have soft edges, so small pictures of them are enough.
   lights = frame.render_to_texture(768, 480, transparent, (edit pass) => {
     pass.camera = camera
     sunbeam.draw_light(edit pass, scene)
     garland.draw_light(edit pass, scene)
   })
 
-  wet_map = wetness.draw_map(edit frame, world.water)
-  relief = frame.render_to_texture(width, height, transparent, (edit pass) => {
+  relief = frame.render_to_texture(1024, 640, transparent, (edit pass) => {
     pass.camera = camera
     drapes.draw_relief(edit pass, lice)
   })
 
+  wet_map = wetness.draw_map(edit frame, world.water)
   room = frame.render_to_texture(width, height, transparent, (edit pass) => {
     pass.camera = camera
     floor.draw(edit pass, wet_map, scene, lights)

@@ -65,8 +65,11 @@ pub fn Fort.place_of(self, stitch: Stitch) -> Vec2 {
 // Snips off the button that's there, or else sews one through the top two cloths. Returns false if
 // there's neither.
 pub fn Fort.toggle_button(edit self, at: Vec2) -> Bool {
-  if @buttons.find_where(button => (@place_of(button.upper) - at).length() < button_reach)
-      is some(found) {
+  nearby = @buttons.find_where(button => {
+    @is_showing(button) and (@place_of(button.upper) - at).length() < button_reach
+  })
+
+  if nearby is some(found) {
     _ = @buttons.remove(found)
     return true
   }
@@ -74,6 +77,13 @@ pub fn Fort.toggle_button(edit self, at: Vec2) -> Bool {
   [upper, lower, ..] = @stitches_at(at) else return false
   @buttons.push(Button { upper, lower })
   true
+}
+
+// A button is hidden while some other cloth lies over it.
+pub fn Fort.is_showing(self, button: Button) -> Bool {
+  at = @place_of(button.upper)
+  above = max(@position_of(button.upper.cloth), @position_of(button.lower.cloth)) + 1
+  not @cloths[above..].any(cloth => cloth.is_down() and cloth.is_over(at))
 }
 
 // A cloth and all that are buttoned to it, however indirectly.

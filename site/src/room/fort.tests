@@ -79,6 +79,13 @@ test "a button needs two cloths, and a second tap snips it off" {
   expect fort.toggle_button(vec2(61, 51)) and fort.quilt_of(0) == [0]
 }
 
+test "a third cloth hides a button, and can be sewn on over it" {
+  var fort = two_cloths()
+  expect fort.toggle_button(vec2(60, 50)) and fort.is_showing(fort.buttons[0])
+  expect fort.drape(:tartan, flat_at(60, 55), lift: 0) and not fort.is_showing(fort.buttons[0])
+  expect fort.toggle_button(vec2(60, 50)) and fort.quilt_of(0) == [0, 1, 2]
+}
+
 // Three cloths buttoned in a chain, and a fourth that's loose.
 fn chain() -> Fort {
   var fort = two_cloths()
@@ -108,4 +115,26 @@ test "buttoned cloths are lifted together, and put away together" {
 
   fort.move_hand(vec2(-20, 50))
   expect fort.let_go() == [0, 1, 2] and fort.buttons.is_empty()
+}
+
+test "a quilt that has been flung at the fence comes to rest in one piece" {
+  var fort = chain()
+  expect fort.toggle_button(vec2(60, 40)) and fort.toggle_button(vec2(84, 60))
+  expect fort.grab(vec2(105, 40), each(false, true))
+  for to in [vec2(-900, 20), vec2(900, 900), vec2(2, 2)] {
+    fort.move_hand(to)
+    run_for(edit fort, 1)
+  }
+
+  _ = fort.let_go()
+  run_for(edit fort, 3)
+  before = fort.cloths.map(cloth => cloth.pose.at)
+  run_for(edit fort, 3)
+  for k, cloth in fort.cloths {
+    expect pen.contains(cloth.pose.at) and (cloth.pose.at - before[k]).length() < 0.1
+  }
+
+  for button in fort.buttons {
+    expect (fort.place_of(button.upper) - fort.place_of(button.lower)).length() < 0.5
+  }
 }
