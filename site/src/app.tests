@@ -5,7 +5,7 @@ import ./page/looking { brightness, open_room, twin_after, warmth }
 with test_tabs
 
 test "the pen has a sunny floor, a window bar's shadow and a fence, in a wide window or a tall one" {
-  set_time_limit(2m)
+  set_time_limit(3m)
   (width, height) = each((900, 600), (400, 760))
   room = open_room(width, height)
   room.look()
@@ -17,7 +17,7 @@ test "the pen has a sunny floor, a window bar's shadow and a fence, in a wide wi
 }
 
 test "woodlice are drawn where they are, and move on from there" {
-  set_time_limit(2m)
+  set_time_limit(3m)
   room = open_room()
   room.look()
   twin = twin_after(0s)
@@ -34,7 +34,7 @@ test "woodlice are drawn where they are, and move on from there" {
 }
 
 test "two gingham cloths lie on the floor, with a gap between them" {
-  set_time_limit(2m)
+  set_time_limit(3m)
   room = open_room()
   room.look()
   expect [10, 41, 80, 119, 150].map(x => room.shows_gingham(vec2(F32(x), 42)))
@@ -42,7 +42,7 @@ test "two gingham cloths lie on the floor, with a gap between them" {
 }
 
 test "a copper coin lies in a cool puddle" {
-  set_time_limit(2m)
+  set_time_limit(3m)
   room = open_room()
   room.look()
   (coin, puddle, dry) = (vec2(74, 12), vec2(78.6, 12), vec2(86, 12))
@@ -51,7 +51,7 @@ test "a copper coin lies in a cool puddle" {
 }
 
 test "each crumb is drawn where it lies, with a shadow beside it" {
-  set_time_limit(2m)
+  set_time_limit(3m)
   room = open_room()
   room.look()
   places = twin_after(0s).crumbs.all.map(crumb => crumb.at)

@@ -155,7 +155,7 @@ fn Drape.color_at(self, point: Point, scene: Scene, lit: Light, relief: Texture)
   silhouette = relief.sample(scene.to_picture(point.at)).g * (1 - @cloth.lift)
   color = @soaked(printed, point.on_cloth) * weave(point.on_cloth, blur) * (0.7 - silhouette * 0.38)
   lit.on(color, light.normal_of(slope + @fold_slope(point)))
-    .with_alpha(coverage * (1 - @clearness(point, scene) * 0.95))
+    .with_alpha(coverage * (1 - @clearness(point, scene) * 0.9))
 }
 
 // Damp spreads out from the middle, and deepens the colors.

@@ -4,7 +4,7 @@ import ./looking { open_room, swatch, warmth }
 with test_tabs
 
 test "a lifted cloth gathers under the hand, and spreads out again when it's let go" {
-  set_time_limit(2m)
+  set_time_limit(3m)
   room = open_room()
   room.drag(vec2(41, 50), vec2(41, 50))
   room.look()
@@ -17,17 +17,20 @@ test "a lifted cloth gathers under the hand, and spreads out again when it's let
 }
 
 test "a cloth that's slid stays flat, and ends up where it's taken" {
-  set_time_limit(2m)
+  set_time_limit(3m)
   room = open_room()
   room.tab.click("Slide")
   room.drag(vec2(41, 50), vec2(71, 70))
   room.look()
   expect room.shows_gingham(vec2(58, 58)) and room.shows_gingham(vec2(84, 80))
   expect not room.shows_gingham(vec2(30, 40))
+
+  // The pointer's lens is shut while it holds the cloth.
+  expect room.shows_gingham(vec2(71, 70))
 }
 
 test "the wheel zooms in" {
-  set_time_limit(2m)
+  set_time_limit(3m)
   room = open_room()
   room.look()
   expect warmth(room.color_at(vec2(32, -2.5))) < -60

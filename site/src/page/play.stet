@@ -20,6 +20,7 @@ const hurried_speed = 4.0
 pub var room = World.new(first_seed())
 pub var report = Report.of(@room)
 pub var viewport = Viewport()
+pub var has_gpu: Bool? = none
 pub var is_hurrying = false
 pub var is_peeking = false
 
@@ -28,7 +29,6 @@ var hover: Vec2? = none
 
 var watched_id: LouseId? = none
 pub live watched = @room.lice.first_where(louse => louse.id == @watched_id)
-pub var has_gpu: Bool? = none
 
 // An address that ends in ?seed=7 always begins with the same woodlice in the same places.
 fn first_seed() -> Int {
@@ -98,7 +98,9 @@ pub fn run(canvas: HTMLCanvasElement) {
       unspent_ms -= step_ms
     }
 
-    gaze.step(@hover, @watched?.at, @is_peeking, F32(elapsed_ms / 1000.0))
+    // A cloth that's being held stays opaque, so that its folds show.
+    lens = if @room.fort.grip is none { @hover } else { none }
+    gaze.step(lens, @watched?.at, @is_peeking, F32(elapsed_ms / 1000.0))
     measure(canvas)
     picture.draw(canvas, @room, @viewport, gaze)
   }
