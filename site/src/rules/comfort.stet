@@ -74,7 +74,5 @@ pub proof fn shelter_never_unsettles(spot: Spot, snugger: Spot, touching: Size) 
   require snugger.dark >= spot.dark and snugger.damp >= spot.damp
   claim patience(snugger, touching) >= patience(spot, touching)
 
-  prove gloom(snugger.dark) >= gloom(spot.dark)
   prove mugginess(snugger.damp) >= mugginess(spot.damp)
-  prove snugness(snugger) >= snugness(spot)
 }
