@@ -20,15 +20,15 @@ It's written in Stet, and needs a browser that has WebGPU.
 ### The water always adds up
 **Proved.** The water in bodies, cloth, air and puddles always equals the amount supplied, to the picoliter, and no store holds less than none. Once the world has begun, only a drip changes the amount supplied, and by exactly one drop. The notebook's four figures are each within a microliter of the truth, and add up to its total. Drinking never overfills a body.
 
-**Only tested.** Where the water goes: breath dampens a shelter, puddles spread, dry and soak into cloth, dew returns to the coins, and a cloth that's put away leaves its water behind. So is the page's printing of the figures.
+**Only tested.** Where the water goes: breath dampens a shelter, puddles spread, dry and soak into cloth, dew returns to the coins, and a cloth that's put away leaves its water behind. So are the sorting of the stores into the four kinds, and the page's printing of the figures.
 
 ### Neighbors never make a woodlouse dry faster or leave sooner
-**Proved.** In the same spot, more touching neighbors never mean faster drying. Take two woodlice that rest through the same light, damp and rolls of the dice, for any length of time: the one that has at least as many neighbors at every moment never gets up first. Each of the first five neighbors lengthens the average rest, and slows drying unless the air is saturated. More shade or damp never speeds drying or shortens the average rest. Hunger ends any rest. At each tick, a woodlouse's body dries by just what these rules say, and a sleeper wakes only as they allow.
+**Proved.** In the same spot, more touching neighbors never mean faster drying. Take two woodlice that start alike, and rest through the same light, damp and rolls of the dice, for any length of time: the one that has at least as many neighbors at every moment never gets up first. Each of the first five neighbors lengthens the average rest, and slows drying unless the air is saturated. More shade or damp never speeds drying or shortens the average rest. Hunger ends any rest. At each tick, a woodlouse's body dries by just what these rules say, and a sleeper wakes just when they say, given its roll.
 
 **Only tested.** The counting of who touches whom, and that a sleeper is never shoved out of its place.
 
 ### None can sense a shelter from across the room
-**Proved.** What a woodlouse senses of the floor depends only on the patches within two of its own, which is about one body length. Its mind is given nothing but those senses, its neighbor count, its own state and a roll of the dice.
+**Proved.** What a woodlouse senses of the floor depends only on the patches within two of its own, which is about one body length. The functions that make up its mind take nothing but those senses, its neighbor count, its own state and a roll of the dice.
 
 **Only tested.** That the world brings no news from afar to those patches. Damp fades within a few body lengths of a hem, and a lone woodlouse walks the very same path with a sodden shelter across the room as with none.
 

@@ -147,7 +147,8 @@ fn World.tick(edit self) {
   @survey(covers)
   is_night = @sky().hour() == :night
   for edit louse in @lice {
-    louse.live(@spots, edit @water, edit @rng)
+    roll = @rng.below(mind.dice_sides)
+    louse.live(@spots, edit @water, roll, @rng.normal32_pair().0)
     louse.drink(edit @water, is_night)
     @crumbs.feed(edit louse)
   }

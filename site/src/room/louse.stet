@@ -70,16 +70,16 @@ fn Louse.antenna(self, angle: F32) -> Antenna {
 
 // ## Each tick
 
-// It loses water to the air that it lies in, grows hungrier, and then makes up its mind.
-pub fn Louse.live(edit self, spots: Spots, edit supply: Water, edit rng: Rng) {
+// It loses water to the air that it lies in, grows hungrier, and then makes up its mind. `whim` is
+// a random nudge to its steering.
+pub fn Louse.live(edit self, spots: Spots, edit supply: Water, roll: Roll, whim: F32) {
   // These tie the body to the rules: it dries as they say, and nothing else ends a rest.
   spec sensed = (old self).sense(spots)
   spec had = (old supply).held(water.body(old @id))
   claim supply.held(water.body(@id)) == max(had - comfort.drying(sensed.here, old @touching), 0)
+  claim @hunger == min(old @hunger + 1, mind.hungry_at)
   claim if old @activity == :resting {
-    any roll: Roll {
-      @activity == Activity.resting.next(@needs(supply), sensed, roll)
-    }
+    @activity == Activity.resting.next(@needs(supply), sensed, roll)
   }
 
   felt = @sense(spots)
@@ -90,9 +90,8 @@ pub fn Louse.live(edit self, spots: Spots, edit supply: Water, edit rng: Rng) {
 
   // It can't lie down on another's back, so it walks on until it has floor under its feet.
   if @is_climbing and @activity is :wandering | :leaving(0) { @activity = :leaving(2) }
-  @activity = @activity.next(needs, felt, rng.below(mind.dice_sides))
-  whim = rng.normal32_pair().0 * 0.42
-  @wanted_swerve = @wanted_swerve * 0.6 + F32(@activity.turn(felt)) / 60 + whim
+  @activity = @activity.next(needs, felt, roll)
+  @wanted_swerve = @wanted_swerve * 0.6 + F32(@activity.turn(felt)) / 60 + whim * 0.42
 }
 
 // A parched one soaks up any water that it's lying in, and the night's dew.

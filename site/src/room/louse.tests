@@ -4,6 +4,7 @@ import ../rules/patches
 import ../rules/senses { Spot }
 
 const facing_right = Louse { id: 4, at: vec2(81, 51), heading: 0, length: 5 }
+const middling_roll = mind.dice_sides / 2
 const bare_floor: Spots = List.filled(patches.count, Spot { damp: 35 })
 
 fn watered() -> Water {
@@ -14,8 +15,8 @@ fn watered() -> Water {
 
 test "what a woodlouse loses goes into the air where it lies, and it loses less in company" {
   touching = each(0, 3)
-  var louse = Louse { ..facing_right, touching }, supply = watered(), rng = random.new(1)
-  louse.live(bare_floor, edit supply, edit rng)
+  var louse = Louse { ..facing_right, touching }, supply = watered()
+  louse.live(bare_floor, edit supply, middling_roll, 0)
   lost = comfort.drying(Spot { damp: 35 }, touching)
   expect supply.held(water.body(4)) == mind.full_body - lost
   expect supply.held(water.air(patches.at(32, 20))) == lost
@@ -25,8 +26,8 @@ test "a hungry woodlouse veers toward a smell on its right" {
   var spots = bare_floor
   pen.each_patch(vec2(0, 52.5), pen.size, patch => spots[patch].scent = 50)
   var louse = Louse { ..facing_right, hunger: mind.hungry_at }
-  var supply = watered(), rng = random.new(1)
-  louse.live(spots, edit supply, edit rng)
+  var supply = watered()
+  louse.live(spots, edit supply, middling_roll, 0)
   for _ in 0..30 { louse.walk(1.0 / 60.0) }
   expect louse.at.y > 52
 }
@@ -34,9 +35,9 @@ test "a hungry woodlouse veers toward a smell on its right" {
 test "it doesn't lie down on another's back" {
   snug: Spots = List.filled(patches.count, Spot { dark: 95, damp: 90 })
   var louse = Louse { ..facing_right, touching: 4, is_climbing: true }
-  var supply = watered(), rng = random.new(1)
+  var supply = watered()
   for _ in 0..100 {
-    louse.live(snug, edit supply, edit rng)
+    louse.live(snug, edit supply, 0, 0)
     expect louse.activity.is_walking()
   }
 }
@@ -57,11 +58,11 @@ test "it drinks from the puddle that it stands in, until it's full" {
 }
 
 test "a night's dew revives a parched woodlouse" {
-  var louse = Louse { ..facing_right, activity: :parched }, supply = Water(), rng = random.new(1)
+  var louse = Louse { ..facing_right, activity: :parched }, supply = Water()
   supply.pour(water.room, 100 * water.microliter)
   is_night = each(false, true)
   for _ in 0..200 {
-    louse.live(bare_floor, edit supply, edit rng)
+    louse.live(bare_floor, edit supply, middling_roll, 0)
     louse.drink(edit supply, is_night)
   }
 
