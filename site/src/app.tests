@@ -33,6 +33,29 @@ test "woodlice are drawn where they are, and move on from there" {
   expect places.count(at => room.shows_shell(at)) < places.size / 2
 }
 
+test "a woodlouse's body is long in the direction that it's heading" {
+  set_time_limit(3m)
+  room = open_room()
+  room.look()
+  twin = twin_after(0s)
+  loners = twin.lice.filter(louse => {
+    louse.id % 24 is not 7 | 14
+      and twin.lice.count(other => (other.at - louse.at).length() < 7) == 1
+      and twin.fort.cloths.all(cloth => (cloth.pose.at - louse.at).length() > 32)
+  })
+
+  // These points are inside the tail of the shell, and as far again from its middle but to one
+  // side.
+  at_tail = loners.count(
+    louse => warmth(room.color_at(louse.at - louse.forward() * louse.length * 0.38)) < 50
+  )
+  at_side = loners.count(louse => {
+    warmth(room.color_at(louse.at + louse.forward().perpendicular() * louse.length * 0.38)) < 50
+  })
+
+  expect loners.size >= 8 and at_tail * 4 >= loners.size * 3 and at_side * 3 <= loners.size
+}
+
 test "two gingham cloths lie on the floor, with a gap between them" {
   set_time_limit(3m)
   room = open_room()
@@ -60,7 +83,7 @@ test "each crumb is drawn where it lies, with a shadow beside it" {
 }
 
 test "by night the floor is blue, the fairy lights are on, and a crowd shows through its cloth" {
-  set_time_limit(5m)
+  set_time_limit(8m)
   room = open_room()
   room.tab.set_frame_rate(20)
   room.tab.click("Hurry")

@@ -14,6 +14,7 @@ fn microliters(room: Visit) -> List<Int> {
 test "the water on the page adds up, before and after a drip" {
   set_time_limit(2m)
   room = open_room(1200, 700)
+  expect room.tab.texts(css(".waters li span")) == ["Bodies", "Cloth", "Air", "Puddles", "Supplied"]
   before = microliters(room)
   expect before[..4].sum() == before[4]
 
@@ -44,6 +45,10 @@ test "the notebook, the tags and the diary follow the crowd into its shelter" {
   counts = room.tab.texts(css(".crowds strong")).filter_map(text => text.to_int())
   expect counts.size == 3 and counts.sum() == 72 and counts[winner] > 40 and counts[loser] < 10
   expect room.tab.texts(css(".tag")) == ["A {counts[0]}", "B {counts[1]}"]
+
+  // The chart's lines are 72 less the count, so the winner's ends near the top.
+  line = room.tab.attribute(css("polyline:nth-of-type({winner + 1})"), "points") else ""
+  expect (line.cut_last(',').1?.to_int() else 72) < 32
   expect room.tab.has_text(css(".task"), "how little does it take")
 
   room.tap("Crumb", vec2(80, 30))

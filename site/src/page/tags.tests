@@ -19,8 +19,15 @@ test "a tapped woodlouse gets a ring and a portrait, until a tap finds nobody" {
   wait(1s)
   expect room.tab.has_text(css(".portrait p"), "Marmalade is ")
 
+  twin = twin_after(1s)
+  expected = Portrait.of(twin.lice[7], twin.water)
+  for (label, percent) in [("Water", expected.water_percent), ("Hunger", expected.hunger_percent)] {
+    shown = room.tab.attribute(css("meter[aria-label={label}]"), "value")?.to_int() else -9
+    expect (shown - percent).abs() <= 1
+  }
+
   room.look()
-  at = twin_after(1s).lice[7].at
+  at = twin.lice[7].at
   across_ring = List.filled_by(12, k => at + vec2(3.3 + F32(k) * 0.2, 0))
   expect across_ring.any(point => brightness(room.color_at(point)) > 235)
 
