@@ -77,3 +77,15 @@ test "a tap drapes a spotted cloth, drops a crumb or drips a puddle" {
   expect swatch(for_cloth).count(at => warmth(room.color_at(at)) < -40) >= 5
   expect room.shows_crumb(for_crumb) and room.shows_water(for_puddle)
 }
+
+test "a pale ring spreads from a drip, beyond its puddle" {
+  set_time_limit(3m)
+  room = open_room()
+  room.tap("Drip", vec2(100, 12))
+  room.pass_time(300ms)
+  room.look()
+
+  // By now the outer ring is about seven units out, and the puddle only four.
+  across_ring = List.filled_by(9, k => vec2(106 + F32(k) * 0.25, 12))
+  expect across_ring.any(at => room.color_at(at).b > 190)
+}
