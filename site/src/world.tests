@@ -166,3 +166,82 @@ test "whatever a child does, the water adds up and everything stays on the floor
     expect world.fort.find(id) is not none or world.water.held(water.cloth(id)) == 0
   }
 }
+
+// ## Telling one cloth from another
+
+// With this seed the crowd chooses B, and A is spare.
+fn under_b() -> World { settled(11).0 }
+
+fn World.middle_of(self, id: ClothId) -> Vec2 {
+  (@fort.find(id) else panic("no cloth has that letter")).pose.at
+}
+
+fn World.carry_out(edit self, deeds: [Deed]) {
+  for deed in deeds { expect @perform(deed) is none }
+}
+
+fn World.put_away(edit self, id: ClothId) {
+  @carry_out([:lift(@middle_of(id)), :move_hand(vec2(200, 50)), :let_go])
+  expect @fort.find(id) is none
+}
+
+fn World.told(self) -> List<Text> {
+  @diary.entries.map(entry => "{entry.headline()} {entry.story()}")
+}
+
+fn World.second_headline(edit self) -> Text {
+  for _ in 0..400 {
+    if @diary.entries.size < 2 { @run_for(1) }
+  }
+
+  @diary.entries[1].headline()
+}
+
+const a = 0
+const b = 1
+
+test "a scrap that's given the letter of the crowd's cloth is another cloth" {
+  set_time_limit(2m)
+  var world = under_b()
+  first = world.told()[0]
+  world.put_away(b)
+  world.carry_out([:drape(vec2(80, 75))])
+  _ = world.second_headline()
+  expect first.starts_with("The crowd chose cloth B. ")
+  expect world.told()
+    == [first, "The crowd moved from the old B to B. It took 1 lift and 1 scrap, over 33 s."]
+}
+
+test "a cloth that's put away goes by its plain letter while no other has it" {
+  set_time_limit(2m)
+  var world = under_b()
+  world.put_away(b)
+  expect world.second_headline() == "The crowd moved from B to A."
+
+  // The entry keeps its words when the letter is given out again.
+  before = world.told()
+  world.carry_out([:drape(vec2(119, 50))])
+  world.run_for(2)
+  expect world.fort.find(b) is not none and world.told() == before
+}
+
+test "a scrap that's given the spare cloth's letter doesn't make the crowd's cloth old" {
+  set_time_limit(2m)
+  var world = under_b()
+  where_a_lay = world.middle_of(a)
+  world.put_away(a)
+  world.put_away(b)
+  world.carry_out([:drape(where_a_lay)])
+  expect world.fort.cloths.map(cloth => cloth.id) == [a]
+  expect world.second_headline() == "The crowd moved from B to A."
+}
+
+test "a crowd that stays under a new scrap in its cloth's place hasn't moved" {
+  set_time_limit(2m)
+  var world = under_b()
+  where_b_lay = world.middle_of(b)
+  world.put_away(b)
+  world.carry_out([:drape(where_b_lay)])
+  world.run_for(400)
+  expect world.diary.entries.size == 1 and world.diary.effort.words() == "1 lift and 1 scrap"
+}
