@@ -245,3 +245,128 @@ test "a crowd that stays under a new scrap in its cloth's place hasn't moved" {
   world.run_for(400)
   expect world.diary.entries.size == 1 and world.diary.effort.words() == "1 lift and 1 scrap"
 }
+
+// ## The notebook, against an onlooker who never loses track of a cloth
+
+// A crowd has moved if it goes between any two of these, except from the second to a neighbor.
+table Place | x: F32 {
+  left      | 41
+  between   | 60
+  middle    | 80
+  right     | 119
+}
+
+fn Place.at(self) -> Vec2 { vec2(@x, 50) }
+
+// `swap` puts one cloth away and drapes another, too quickly for any count to be taken between.
+type Turn =
+  | drape(Place)
+  | put_away(Place)
+  | swap(Place, Place)
+  | slide(Place, Place)
+  | hold_up(Place)
+  | gather(Place)
+  | scatter
+
+data Home { letter: ClothId, number: Int, place: Vec2 }
+
+// The onlooker numbers each cloth as it's draped, and `numbers` has the latest for each letter.
+data Onlooker {
+  world: World,
+  gathering: Place? = Place.right,
+  numbers: List<Int> = [1, 2, 0, 0, 0, 0, 0, 0],
+  home: Home? = none,
+  headlines: List<Text> = [],
+}
+
+fn Onlooker.drape(edit self, place: Place) {
+  if @world.perform(:drape(place.at())) is not none { return }
+  @numbers[@world.fort.cloths[@world.fort.cloths.size - 1].id] = (@numbers.max() else 0) + 1
+}
+
+fn Onlooker.put_away(edit self, place: Place) {
+  for deed in [Deed.lift(place.at()), :move_hand(vec2(200, 50)), :let_go] {
+    _ = @world.perform(deed)
+  }
+}
+
+fn Onlooker.take_turn(edit self, turn: Turn) {
+  if turn is not :gather(_) { _ = @world.perform(:let_go) }
+  match turn {
+    :drape(place) => @drape(place)
+    :put_away(place) => @put_away(place)
+    :swap(gone, place) => {
+      @put_away(gone)
+      @drape(place)
+    }
+    :slide(from, to) => {
+      _ = @world.perform(:slide(from.at()))
+      _ = @world.perform(:move_hand(to.at()))
+    }
+    :hold_up(place) => _ = @world.perform(:lift(place.at()))
+    :gather(place) => @gathering = place
+    :scatter => @gathering = none
+  }
+
+  @skip_to_next_sample()
+  @write_diary()
+}
+
+// The cloths come to rest, and the woodlice are put in their places by hand, which is much quicker
+// than waiting for them.
+fn Onlooker.skip_to_next_sample(edit self) {
+  for _ in 0..steps_per_second { @world.fort.step(step_seconds) }
+  for edit louse in @world.lice {
+    offset = vec2(F32(louse.id % 9 - 4), F32(louse.id / 9 - 4)) * 2
+    louse.at = if @gathering is some(place) { place.at() + offset } else { pen.center + offset * 5 }
+    louse.activity = if @gathering is none { :wandering } else { :resting }
+  }
+
+  @world.steps += 3 * steps_per_second - 1
+  @world.step()
+}
+
+fn Onlooker.write_diary(edit self) {
+  crowd = @world.census().crowd else return
+  now = Home { letter: crowd.cloth, number: @numbers[crowd.cloth], place: crowd.middle }
+  to = "ABCDEFGH"[now.letter..now.letter + 1]
+  if @home is some(home) {
+    if (now.place - home.place).length() < 28 { return }
+
+    from = "ABCDEFGH"[home.letter..home.letter + 1]
+    if now.number == home.number {
+      @headlines.push("The crowd followed cloth {to}.")
+    } else if @numbers[home.letter] != home.number and @world.fort.find(home.letter) is not none {
+      @headlines.push("The crowd moved from the old {from} to {to}.")
+    } else {
+      @headlines.push("The crowd moved from {from} to {to}.")
+    }
+  } else {
+    @headlines.push("The crowd chose cloth {to}.")
+  }
+
+  @home = now
+}
+
+fn draw_turn(edit rng: Rng) -> Turn {
+  (place, other) = (Place.all[rng.below(4)], Place.all[rng.below(4)])
+  match rng.below(10) {
+    0 => :drape(place)
+    1 => :put_away(place)
+    2 | 3 => :swap(place, other)
+    4 => :slide(place, other)
+    5 => :hold_up(place)
+    6 => :scatter
+    else => :gather(place)
+  }
+}
+
+// The turns come from a seed because a mix-up takes several, and generated lists are mostly short.
+test "whatever is done with the cloths, the notebook says what an onlooker saw" (seed: Int) {
+  set_time_limit(2m)
+  var onlooker = Onlooker { world: World.new(1) }, rng = random.new(seed)
+  for _ in 0..40 {
+    onlooker.take_turn(draw_turn(edit rng))
+    expect onlooker.world.diary.entries.map(entry => entry.headline()) == onlooker.headlines
+  }
+}
