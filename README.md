@@ -45,6 +45,11 @@ It's written in Stet, and needs a browser that has WebGPU.
 - The woodlice feel the window's light and the shadows of its bars. The leaves' shadows, the fairy lights and the see-through lens are only for the viewer.
 - A crowd has settled when half of the woodlice rest together and no more than eight rest elsewhere. It has moved when it settles some five body lengths or more from where it last did.
 
+## How the notebook tells cloths apart
+- A cloth is one piece, from when it's draped until it's put away. A scrap that's given a free letter is another cloth, even if it has the same pattern.
+- When the crowd moves, it has "followed" only if it's under its own cloth still. Otherwise it has "moved from" that cloth to the one that it's now under.
+- A cloth that has been put away is "the old B" if another has its letter when the entry is written, and otherwise plain "B". An entry keeps its words.
+
 ## The code
 It's all in site/src, and world.stet is the place to start.
 

@@ -135,7 +135,7 @@ pub fn World.step(edit self) {
   @dropper.step(step_seconds)
   crowd.step(edit @lice, step_seconds)
   if @steps % steps_per_tick == 0 { @tick() }
-  if @steps % steps_per_second == 0 { @diary.observe(@census(), @whole_seconds()) }
+  if @steps % steps_per_second == 0 { @diary.observe(@census(), @fort.cloths, @whole_seconds()) }
 }
 
 fn World.tick(edit self) {

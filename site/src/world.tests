@@ -328,7 +328,7 @@ fn Onlooker.skip_to_next_sample(edit self) {
 
 fn Onlooker.write_diary(edit self) {
   crowd = @world.census().crowd else return
-  now = Home { letter: crowd.cloth, number: @numbers[crowd.cloth], place: crowd.middle }
+  now = Home { letter: crowd.cloth.id, number: @numbers[crowd.cloth.id], place: crowd.middle }
   to = "ABCDEFGH"[now.letter..now.letter + 1]
   if @home is some(home) {
     if (now.place - home.place).length() < 28 { return }

@@ -1,7 +1,7 @@
 // A count of who is under which cloth. The woodlice know nothing of it.
 import shading { Vec2 }
 import ../rules/water { ClothId }
-import ./cloth { Cloth }
+import ./cloth { Cloth, Piece }
 import ./louse { Louse }
 
 // A settled crowd has half of all the woodlice resting within this distance of its middle, and only
@@ -9,7 +9,7 @@ import ./louse { Louse }
 pub const crowd_radius: F32 = 28
 const most_stragglers = 8
 
-pub data Crowd { cloth: ClothId, middle: Vec2 }
+pub data Crowd { cloth: Piece, middle: Vec2 }
 
 // `under` has a count for each cloth's id. A woodlouse under several is counted under the lowest.
 pub data Census { under: List<Size>, outside: Size, crowd: Crowd? }
@@ -21,8 +21,8 @@ pub fn Census.of(lice: [Louse], cloths: [Cloth]) -> Census {
     if roof_over(louse, cloths) is some(id) { under[id] += 1 } else { outside += 1 }
   }
 
-  busiest = cloths.max_by(cloth => under[cloth.id]).map(cloth => cloth.id)
-  crowd = if busiest is some(id) { crowd_under(id, lice, cloths) } else { none }
+  busiest = cloths.max_by(cloth => under[cloth.id]).map(cloth => cloth.piece())
+  crowd = if busiest is some(piece) { crowd_under(piece, lice, cloths) } else { none }
   Census { under, outside, crowd }
 }
 
@@ -30,14 +30,14 @@ fn roof_over(louse: Louse, cloths: [Cloth]) -> ClothId? {
   cloths.first_where(cloth => cloth.is_down() and cloth.is_over(louse.at))?.id
 }
 
-fn crowd_under(id: ClothId, lice: [Louse], cloths: [Cloth]) -> Crowd? {
+fn crowd_under(piece: Piece, lice: [Louse], cloths: [Cloth]) -> Crowd? {
   resting = lice.filter(louse => louse.activity == :resting)
-  lodgers = resting.filter(louse => roof_over(louse, cloths) == id)
+  lodgers = resting.filter(louse => roof_over(louse, cloths) == piece.id)
   if lodgers.is_empty() { return none }
 
   var middle = Vec2.zero()
   for louse in lodgers { middle += louse.at / F32(lodgers.size) }
   gathered = resting.count(louse => (louse.at - middle).length() < crowd_radius)
   if gathered * 2 < lice.size or resting.size - gathered > most_stragglers { return none }
-  Crowd { cloth: id, middle }
+  Crowd { cloth: piece, middle }
 }

@@ -1,9 +1,12 @@
 import shading { vec2 }
 import ./cloth { Pose }
 
+const lower = Piece { id: 2, serial: 2 }
+const upper = Piece { id: 0, serial: 3 }
+
 const cloths = [
-  Cloth.new(2, :gingham, Pose { at: vec2(40, 50), angle: 0 }),
-  Cloth.new(0, :gingham, Pose { at: vec2(70, 50), angle: 0 }),
+  Cloth.new(lower, :gingham, Pose { at: vec2(40, 50), angle: 0 }),
+  Cloth.new(upper, :gingham, Pose { at: vec2(70, 50), angle: 0 }),
 ]
 
 fn sleepers(count: Size, x: F32) -> List<Louse> {
@@ -22,5 +25,5 @@ test "each woodlouse is counted once, under the lowest cloth that's down" {
 
 test "a crowd hasn't settled while it has a rival" {
   expect Census.of(sleepers(40, 30) + sleepers(9, 85), cloths).crowd is none
-  expect Census.of(sleepers(40, 30) + sleepers(8, 85), cloths).crowd?.cloth == 2
+  expect Census.of(sleepers(40, 30) + sleepers(8, 85), cloths).crowd?.cloth == lower
 }

@@ -18,6 +18,10 @@ pub fn Pattern.half_size(self) -> Vec2 { vec2(@width, @height) / 2 }
 // Cloths go by the letters A to H, since two may look just alike.
 pub fn letter(id: ClothId) -> Text { "{Char(u8('A' + id))}" }
 
+// One cloth, from when it's draped until it's put away. Its id, and so its letter, may then go to
+// another, but its serial number never does. So whatever remembers a cloth should keep its Piece.
+pub data Piece { id: ClothId, serial: Size }
+
 // Where a cloth lies. A point `on_cloth` is measured from its middle, along its weave.
 pub data Pose { at: Vec2, angle: F32 }
 
@@ -30,6 +34,7 @@ pub fn Pose.to_cloth(self, on_floor: Vec2) -> Vec2 { (on_floor - @at).rotate(dir
 // creases shift.
 pub data Cloth {
   id: ClothId,
+  serial: Size,
   pattern: Pattern,
   pose: Pose,
   wake: Pose,
@@ -38,9 +43,12 @@ pub data Cloth {
   rumple: F32 = 0,
 }
 
-pub fn Cloth.new(id: ClothId, pattern: Pattern, pose: Pose) -> Cloth {
-  Cloth { id, pattern, pose, wake: pose, pinch: pose.at, rumple: F32(id) * 17 }
+pub fn Cloth.new(piece: Piece, pattern: Pattern, pose: Pose) -> Cloth {
+  Piece { id, serial } = piece
+  Cloth { id, serial, pattern, pose, wake: pose, pinch: pose.at, rumple: F32(id) * 17 }
 }
+
+pub fn Cloth.piece(self) -> Piece { Piece { id: @id, serial: @serial } }
 
 pub fn Cloth.is_down(self) -> Bool { @lift < 0.5 }
 

@@ -1,6 +1,8 @@
 import math { pi }
 
-fn ribbon(angle: F32) -> Cloth { Cloth.new(0, :stripes, Pose { at: vec2(80, 50), angle }) }
+fn ribbon(angle: F32) -> Cloth {
+  Cloth.new(Piece { id: 0, serial: 0 }, :stripes, Pose { at: vec2(80, 50), angle })
+}
 
 test "a ribbon that's turned on end lies over what's above and below it" {
   expect ribbon(0).is_over(vec2(105, 50)) and not ribbon(0).is_over(vec2(80, 75))

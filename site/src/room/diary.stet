@@ -1,7 +1,7 @@
 // The record of where the crowd has settled, and of what it took to make it move.
 import ../rules/water { ClothId }
 import ./census { Census, Crowd }
-import ./cloth
+import ./cloth { Cloth, Piece }
 import ./deeds { Deed }
 
 // The chart has a sample every few seconds, for the last five minutes.
@@ -20,8 +20,12 @@ pub data Effort {
   drops: Size = 0,
 }
 
-// `from` is the cloth that the crowd had before, and `second` is when it settled under this one.
-pub data Entry { key second: Size, cloth: ClothId, from: ClothId?, effort: Effort }
+// How the crowd came to be under a cloth. The one that it moved from `is_old` if by then its letter
+// had gone to another.
+pub type Arrival = chose | followed | moved(from: ClothId, is_old: Bool)
+
+// `second` is when the crowd settled under this cloth.
+pub data Entry { key second: Size, cloth: ClothId, arrival: Arrival, effort: Effort }
 
 pub type Diary {
   pub readonly samples: List<Census> = [],
@@ -47,26 +51,33 @@ pub fn Diary.note(edit self, deed: Deed, second: Size) {
 }
 
 // A move is judged by where the crowd lies, so swapping the cloth over it doesn't count as one.
-pub fn Diary.observe(edit self, counted: Census, second: Size) {
+pub fn Diary.observe(edit self, counted: Census, cloths: [Cloth], second: Size) {
   if second % sample_seconds == 0 { @samples.push(counted) }
   if @samples.size > most_samples { _ = @samples.remove(0) }
 
   crowd = counted.crowd else return
   if @home is some(home) and (crowd.middle - home.middle).length() < census.crowd_radius { return }
-  @entries.push(Entry { second, cloth: crowd.cloth, from: @home?.cloth, effort: @effort })
+  arrival = Arrival.of(@home?.cloth, crowd.cloth, cloths)
+  @entries.push(Entry { second, cloth: crowd.cloth.id, arrival, effort: @effort })
   if @entries.size > most_entries { _ = @entries.remove(0) }
   (@home, @effort) = (crowd, Effort {})
+}
+
+fn Arrival.of(before: Piece?, now: Piece, cloths: [Cloth]) -> Arrival {
+  from = before else return :chose
+  if from == now { return :followed }
+  :moved(from.id, cloths.any(other => other.id == from.id and other.piece() != from))
 }
 
 // ## In words
 
 pub fn Entry.headline(self) -> Text {
   to = cloth.letter(@cloth)
-  from = @from else return "The crowd chose cloth {to}."
-  if from == @cloth {
-    "The crowd followed cloth {to}."
-  } else {
-    "The crowd moved from {cloth.letter(from)} to {to}."
+  match @arrival {
+    :chose => "The crowd chose cloth {to}."
+    :followed => "The crowd followed cloth {to}."
+    :moved(from, false) => "The crowd moved from {cloth.letter(from)} to {to}."
+    :moved(from, true) => "The crowd moved from the old {cloth.letter(from)} to {to}."
   }
 }
 
@@ -75,7 +86,11 @@ pub fn Entry.story(self) -> Text {
     return "It took {@effort.words()}, over {minutes(@second - began)}."
   }
 
-  if @from is none { "It took {minutes(@second)}, with no help." } else { "Nobody asked it to." }
+  if @arrival == :chose {
+    "It took {minutes(@second)}, with no help."
+  } else {
+    "Nobody asked it to."
+  }
 }
 
 // Such as "2 lifts, 1 slide and 3 drops".

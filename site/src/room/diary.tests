@@ -1,9 +1,17 @@
 import shading { vec2 }
+import ./cloth { Pose }
 
 const somewhere = vec2(1, 1)
 
+fn gingham(id: ClothId, serial: Size, x: F32) -> Cloth {
+  Cloth.new(Piece { id, serial }, :gingham, Pose { at: vec2(x, 50), angle: 0 })
+}
+
+const twins = [gingham(0, 0, 40), gingham(1, 1, 120)]
+
 fn crowd_at(id: ClothId, x: F32) -> Census {
-  Census { under: List.filled(8, 0), outside: 0, crowd: Crowd { cloth: id, middle: vec2(x, 50) } }
+  crowd = Crowd { cloth: twins[id].piece(), middle: vec2(x, 50) }
+  Census { under: List.filled(8, 0), outside: 0, crowd }
 }
 
 fn told(diary: Diary) -> List<Text> {
@@ -12,7 +20,7 @@ fn told(diary: Diary) -> List<Text> {
 
 test "the diary tells what each move took, and starts counting afresh" {
   var diary = Diary()
-  diary.observe(crowd_at(0, 40), 75)
+  diary.observe(crowd_at(0, 40), twins, 75)
   for deed in [
     Deed.lift(somewhere),
     :let_go,
@@ -23,11 +31,11 @@ test "the diary tells what each move took, and starts counting afresh" {
     diary.note(deed, 100)
   }
 
-  diary.observe(crowd_at(1, 120), 145)
+  diary.observe(crowd_at(1, 120), twins, 145)
   diary.note(:slide(somewhere), 150)
   diary.note(:move_hand(somewhere), 160)
-  diary.observe(crowd_at(1, 80), 270)
-  diary.observe(crowd_at(0, 40), 900)
+  diary.observe(crowd_at(1, 80), twins, 270)
+  diary.observe(crowd_at(0, 40), twins, 900)
   expect told(diary) == [
     "The crowd chose cloth A. It took 1 min 15 s, with no help.",
     "The crowd moved from A to B. It took 2 lifts, 1 button and 1 drop, over 45 s.",
@@ -39,7 +47,7 @@ test "the diary tells what each move took, and starts counting afresh" {
 test "a crowd that shuffles about, or is given another cloth, hasn't moved" {
   var diary = Diary()
   for second, counted in [crowd_at(0, 40), crowd_at(0, 55), crowd_at(1, 40)] {
-    diary.observe(counted, second)
+    diary.observe(counted, twins, second)
   }
 
   expect diary.entries.size == 1
@@ -48,7 +56,7 @@ test "a crowd that shuffles about, or is given another cloth, hasn't moved" {
 test "the chart keeps only the latest samples" {
   var diary = Diary()
   for second in 1..=600 {
-    diary.observe(Census { ..crowd_at(0, 40), outside: second }, second)
+    diary.observe(Census { ..crowd_at(0, 40), outside: second }, twins, second)
   }
 
   expect (diary.samples.first()?.outside, diary.samples.last()?.outside) == (some(303), some(600))

@@ -2,7 +2,7 @@
 import shading { Vec2 }
 import ../rules/patches
 import ../rules/water { ClothId }
-import ./cloth { Cloth, Pattern, Pose }
+import ./cloth { Cloth, Pattern, Piece, Pose }
 import ./pen
 
 // How many layers of cloth lie on a patch, and which is the lowest if there are any.
@@ -26,6 +26,7 @@ pub type Fort {
   pub readonly cloths: List<Cloth> = [],
   pub readonly buttons: List<Button> = [],
   pub readonly grip: Grip? = none,
+  next_serial: Size = 0,
 }
 
 pub fn Fort.new() -> Fort { Fort {} }
@@ -36,9 +37,10 @@ pub fn Fort.find(self, id: ClothId) -> read Cloth? { @cloths.first_where(cloth =
 pub fn Fort.drape(edit self, pattern: Pattern, pose: Pose, lift: F32 = 1) -> Bool {
   for id in 0..water.most_cloths {
     if @find(id) is not none { continue }
-    var cloth = Cloth { ..Cloth.new(id, pattern, pose), lift }
+    var cloth = Cloth { ..Cloth.new(Piece { id, serial: @next_serial }, pattern, pose), lift }
     cloth.keep_inside(1)
     @cloths.push(cloth)
+    @next_serial += 1
     return true
   }
 
