@@ -1,3 +1,4 @@
+import ./page/report { Report }
 import ./room/cloth { Cloth }
 
 fn World.run_for(edit self, seconds: Size) {
@@ -244,6 +245,26 @@ test "a crowd that stays under a new scrap in its cloth's place hasn't moved" {
   world.carry_out([:drape(where_b_lay)])
   world.run_for(400)
   expect world.diary.entries.size == 1 and world.diary.effort.words() == "1 lift and 1 scrap"
+}
+
+// The counts that the chart's line shows for the cloth that has this letter now.
+fn World.charted(self, id: ClothId) -> List<Int> {
+  Report.of(self).chart_points(id).words().list().map(point => {
+    72 - (point.cut(',').1?.to_int() else panic("{point} isn't a point"))
+  })
+}
+
+test "a scrap's line on the chart shows nobody for the time before it was draped" {
+  set_time_limit(2m)
+  var world = under_b()
+  (spare, gingham) = (world.charted(a), world.charted(b))
+  expect spare.any(count => count > 10) and gingham.any(count => count > 40)
+
+  world.put_away(b)
+  world.carry_out([:drape(vec2(30, 85))])
+  world.run_for(6)
+  expect world.charted(b)[..gingham.size] == List.filled(gingham.size, 0)
+  expect world.charted(a)[..spare.size] == spare
 }
 
 // ## The notebook, against an onlooker who never loses track of a cloth

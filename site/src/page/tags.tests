@@ -34,3 +34,23 @@ test "a tapped woodlouse gets a ring and a portrait, until a tap finds nobody" {
   room.tap("Watch", vec2(-20, 50))
   expect room.tab.count(css(".portrait")) == 0
 }
+
+test "a scrap's tag never shows the count of the cloth whose letter it was given" {
+  set_time_limit(2m)
+  room = open_room()
+  room.tab.click("Hurry")
+
+  // The counts were last taken at 3 s, and won't be again until this test is over.
+  wait(2960ms)
+  expect room.tab.texts(css(".tag")).any(tag => tag.starts_with("B ") and tag != "B 0")
+  room.point_at(vec2(119, 50))
+  room.tab.pointer_down()
+  room.point_at(vec2(163, 50))
+  room.tab.pointer_up()
+  room.tap("Drape", vec2(80, 20))
+  wait(150ms)
+  expect room.tab.texts(css(".tag")).all(tag => not tag.starts_with("B "))
+
+  wait(250ms)
+  expect room.tab.texts(css(".tag")).any(tag => tag.starts_with("B "))
+}
