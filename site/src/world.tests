@@ -298,6 +298,8 @@ data Onlooker {
   numbers: List<Int> = [1, 2, 0, 0, 0, 0, 0, 0],
   home: Home? = none,
   headlines: List<Text> = [],
+  // For each sample, the number of the cloth that each sheltered woodlouse was under.
+  roofs: List<List<Int>> = [],
 }
 
 fn Onlooker.drape(edit self, place: Place) {
@@ -331,6 +333,10 @@ fn Onlooker.take_turn(edit self, turn: Turn) {
 
   @skip_to_next_sample()
   @write_diary()
+  @roofs.push(@world.lice.filter_map(louse => {
+    roof = try @world.fort.cloths.first_where(cloth => cloth.is_down() and cloth.is_over(louse.at))
+    @numbers[roof.id]
+  }))
 }
 
 // The cloths come to rest, and the woodlice are put in their places by hand, which is much quicker
@@ -389,5 +395,10 @@ test "whatever is done with the cloths, the notebook says what an onlooker saw" 
   for _ in 0..40 {
     onlooker.take_turn(draw_turn(edit rng))
     expect onlooker.world.diary.entries.map(entry => entry.headline()) == onlooker.headlines
+    for cloth in onlooker.world.fort.cloths {
+      seen =
+        onlooker.roofs.map(roofs => Int(roofs.count(roof => roof == onlooker.numbers[cloth.id])))
+      expect onlooker.world.charted(cloth.id) == seen
+    }
   }
 }
