@@ -49,6 +49,7 @@ It's written in Stet, and needs a browser that has WebGPU.
 - A cloth is one piece, from when it's draped until it's put away. A scrap that's given a free letter is another cloth, even if it has the same pattern.
 - When the crowd moves, it has "followed" only if it's under its own cloth still. Otherwise it has "moved from" that cloth to the one that it's now under.
 - A cloth that has been put away is "the old B" if another has its letter when the entry is written, and otherwise plain "B". An entry keeps its words.
+- A cloth's line on the chart shows nobody under it for the time before it was draped.
 
 ## The code
 It's all in site/src, and world.stet is the place to start.

@@ -124,7 +124,7 @@ fn keeping_up(take world: World, cloth: Cloth, seconds: Size) -> Int {
     world.step()
   }
 
-  world.census().under[cloth.id]
+  world.census().lodgers(cloth.piece())
 }
 
 test "more of a crowd keeps up with a cloth that's slid slowly than with one that's snatched" {
@@ -249,7 +249,9 @@ test "a crowd that stays under a new scrap in its cloth's place hasn't moved" {
 
 // The counts that the chart's line shows for the cloth that has this letter now.
 fn World.charted(self, id: ClothId) -> List<Int> {
-  Report.of(self).chart_points(id).words().list().map(point => {
+  report = Report.of(self)
+  shelter = report.shelters.first_where(shelter => shelter.piece.id == id) else return []
+  report.chart_points(shelter.piece).words().list().map(point => {
     72 - (point.cut(',').1?.to_int() else panic("{point} isn't a point"))
   })
 }

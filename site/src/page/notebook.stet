@@ -45,13 +45,13 @@ view Crowds(report: Report) {
       aria-label="The number of woodlice under each cloth, over the last five minutes"
     >
       for shelter in report.shelters {
-        <polyline points={report.chart_points(shelter.id)} stroke={ink(shelter.id)}/>
+        <polyline points={report.chart_points(shelter.piece)} stroke={ink(shelter.piece.id)}/>
       }
     </svg>
     <ul class="counts">
       for shelter in report.shelters {
         <li>
-          <Letter id={shelter.id}/>
+          <Letter id={shelter.piece.id}/>
           <span>"{shelter.pattern.label} " <small>"{shelter.wetness}% damp"</small></span>
           <strong>"{shelter.lodgers}"</strong>
         </li>

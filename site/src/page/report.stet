@@ -1,14 +1,14 @@
 // What the notebook says about the world at one moment.
 import ../room/air
 import ../room/census { Census }
-import ../room/cloth { Pattern }
+import ../room/cloth { Pattern, Piece }
 import ../room/diary { Effort, Entry }
 import ../room/sky { Hour }
 import ../rules/senses { Percent }
-import ../rules/water { ClothId, Tally }
+import ../rules/water { Tally }
 import ../world { World }
 
-pub data Shelter { key id: ClothId, pattern: Pattern, lodgers: Size, wetness: Percent }
+pub data Shelter { key piece: Piece, pattern: Pattern, lodgers: Size, wetness: Percent }
 
 // The latest entry comes first.
 pub data Report {
@@ -25,9 +25,9 @@ pub data Report {
 pub fn Report.of(world: World) -> Report {
   counted = world.census()
   shelters = world.fort.cloths.sorted_by(cloth => cloth.id).map(cloth => Shelter {
-    id: cloth.id,
+    piece: cloth.piece(),
     pattern: cloth.pattern,
-    lodgers: counted.under[cloth.id],
+    lodgers: counted.lodgers(cloth.piece()),
     wetness: air.wetness(world.water, cloth),
   })
 
@@ -45,6 +45,6 @@ pub fn Report.of(world: World) -> Report {
 
 // The chart's line for one cloth. It's a unit across for each sample and a unit up for each
 // woodlouse.
-pub fn Report.chart_points(self, id: ClothId) -> Text {
-  List.filled_by(@samples.size, k => "{k},{water.most_lice - @samples[k].under[id]}").join(" ")
+pub fn Report.chart_points(self, piece: Piece) -> Text {
+  List.filled_by(@samples.size, k => "{k},{water.most_lice - @samples[k].lodgers(piece)}").join(" ")
 }

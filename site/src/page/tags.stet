@@ -19,7 +19,7 @@ pub view Tags() {
 
 // The notebook has the same count for a screen reader.
 view ClothTag(shelter: Shelter) {
-  cloth = play.room.fort.find(shelter.id) else return
+  cloth = play.room.fort.cloths.first_where(cloth => cloth.piece() == shelter.piece) else return
 
   if not cloth.is_down() { return }
 
@@ -31,7 +31,7 @@ view ClothTag(shelter: Shelter) {
     style.left="{hem.x.round_to(1)}px"
     style.top="{hem.y.round_to(1)}px"
   >
-    <Letter id={shelter.id}/>"{shelter.lodgers}"
+    <Letter id={shelter.piece.id}/>"{shelter.lodgers}"
   </span>
 }
 

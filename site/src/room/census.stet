@@ -1,6 +1,5 @@
 // A count of who is under which cloth. The woodlice know nothing of it.
 import shading { Vec2 }
-import ../rules/water { ClothId }
 import ./cloth { Cloth, Piece }
 import ./louse { Louse }
 
@@ -11,28 +10,34 @@ const most_stragglers = 8
 
 pub data Crowd { cloth: Piece, middle: Vec2 }
 
-// `under` has a count for each cloth's id. A woodlouse under several is counted under the lowest.
-pub data Census { under: List<Size>, outside: Size, crowd: Crowd? }
-  where under.size == water.most_cloths
+// A woodlouse under several cloths is counted under the lowest.
+pub data Census { under: Map<Piece, Size>, outside: Size, crowd: Crowd? }
+
+// Nobody was under a cloth that hadn't been draped yet.
+pub fn Census.lodgers(self, piece: Piece) -> Size { @under.get(piece) else 0 }
 
 pub fn Census.of(lice: [Louse], cloths: [Cloth]) -> Census {
-  var under: List<Size> = List.filled(water.most_cloths, 0), outside: Size = 0
+  var under = Map<Piece, Size>(), outside: Size = 0
   for louse in lice {
-    if roof_over(louse, cloths) is some(id) { under[id] += 1 } else { outside += 1 }
+    if roof_over(louse, cloths) is some(piece) {
+      under.get_or_insert(piece, 0) += 1
+    } else {
+      outside += 1
+    }
   }
 
-  busiest = cloths.max_by(cloth => under[cloth.id]).map(cloth => cloth.piece())
+  busiest = cloths.map(cloth => cloth.piece()).max_by(piece => under.get(piece) else 0)
   crowd = if busiest is some(piece) { crowd_under(piece, lice, cloths) } else { none }
   Census { under, outside, crowd }
 }
 
-fn roof_over(louse: Louse, cloths: [Cloth]) -> ClothId? {
-  cloths.first_where(cloth => cloth.is_down() and cloth.is_over(louse.at))?.id
+fn roof_over(louse: Louse, cloths: [Cloth]) -> Piece? {
+  cloths.first_where(cloth => cloth.is_down() and cloth.is_over(louse.at))?.piece()
 }
 
 fn crowd_under(piece: Piece, lice: [Louse], cloths: [Cloth]) -> Crowd? {
   resting = lice.filter(louse => louse.activity == :resting)
-  lodgers = resting.filter(louse => roof_over(louse, cloths) == piece.id)
+  lodgers = resting.filter(louse => roof_over(louse, cloths) == piece)
   if lodgers.is_empty() { return none }
 
   var middle = Vec2.zero()

@@ -16,10 +16,10 @@ fn sleepers(count: Size, x: F32) -> List<Louse> {
 test "each woodlouse is counted once, under the lowest cloth that's down" {
   lice = sleepers(1, 30) + sleepers(2, 55) + sleepers(4, 85) + sleepers(8, 140)
   counted = Census.of(lice, cloths)
-  expect (counted.under[2], counted.under[0], counted.outside) == (3, 4, 8)
+  expect (counted.lodgers(lower), counted.lodgers(upper), counted.outside) == (3, 4, 8)
 
   lifted = Census.of(lice, [Cloth { ..cloths[0], lift: 1 }, cloths[1]])
-  expect (lifted.under[2], lifted.under[0], lifted.outside) == (0, 6, 9)
+  expect (lifted.lodgers(lower), lifted.lodgers(upper), lifted.outside) == (0, 6, 9)
   expect Census.of(lice, []).outside == 15
 }
 

@@ -11,7 +11,7 @@ const twins = [gingham(0, 0, 40), gingham(1, 1, 120)]
 
 fn crowd_at(id: ClothId, x: F32) -> Census {
   crowd = Crowd { cloth: twins[id].piece(), middle: vec2(x, 50) }
-  Census { under: List.filled(8, 0), outside: 0, crowd }
+  Census { under: Map(), outside: 0, crowd }
 }
 
 fn told(diary: Diary) -> List<Text> {
