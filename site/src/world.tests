@@ -115,15 +115,18 @@ test "soaking the empty cloth and drying the full one tempts the crowd across" {
   expect world.diary.entries[1].story().starts_with("It took 1 lift and 1 drop, over ")
 }
 
-// How many are under a cloth at the end of a slide that takes this long.
-fn keeping_up(take world: World, cloth: Cloth, seconds: Size) -> Int {
-  _ = world.perform(:slide(cloth.pose.at))
+fn World.slide_evenly(edit self, from: Vec2, shift: Vec2, seconds: Size) {
+  _ = @perform(:slide(from))
   for k in 1..=seconds * steps_per_second {
     progress = F32(k) / F32(seconds * steps_per_second)
-    _ = world.perform(:move_hand(cloth.pose.at + vec2(20, 26) * progress))
-    world.step()
+    _ = @perform(:move_hand(from + shift * progress))
+    @step()
   }
+}
 
+// How many are under a cloth at the end of a slide that takes this long.
+fn keeping_up(take world: World, cloth: Cloth, seconds: Size) -> Int {
+  world.slide_evenly(cloth.pose.at, vec2(20, 26), seconds)
   world.census().lodgers(cloth.piece())
 }
 
@@ -200,6 +203,7 @@ fn World.second_headline(edit self) -> Text {
 
 const a = 0
 const b = 1
+const c = 2
 
 test "a scrap that's given the letter of the crowd's cloth is another cloth" {
   set_time_limit(2m)
@@ -245,6 +249,39 @@ test "a crowd that stays under a new scrap in its cloth's place hasn't moved" {
   world.carry_out([:drape(where_b_lay)])
   world.run_for(400)
   expect world.diary.entries.size == 1 and world.diary.effort.words() == "1 lift and 1 scrap"
+}
+
+// B has been put away, and C slid over the crowd, which has stayed where it was.
+fn under_c() -> World {
+  var world = under_b()
+  world.carry_out([:drape(vec2(80, 75))])
+  world.run_for(1)
+  middle = (world.census().crowd else panic("the crowd isn't settled")).middle
+  world.put_away(b)
+  world.carry_out([:slide(world.middle_of(c)), :move_hand(middle)])
+  world.run_for(1)
+  world.carry_out([:let_go])
+  world.run_for(89)
+  expect world.diary.entries.size == 1
+  expect world.diary.effort.words() == "1 lift, 1 slide and 1 scrap"
+  world
+}
+
+test "a crowd can follow a cloth that took the place of its own" {
+  set_time_limit(2m)
+  var world = under_c()
+  from = world.middle_of(c)
+  world.slide_evenly(from, vec2(80, 80) - from, 90)
+  world.carry_out([:let_go])
+  expect world.second_headline() == "The crowd followed cloth C."
+  expect world.diary.entries[1].story().starts_with("It took 1 lift, 2 slides and 1 scrap, over ")
+}
+
+test "a crowd moves from the cloth that took the place of its own" {
+  set_time_limit(2m)
+  var world = under_c()
+  world.put_away(c)
+  expect world.second_headline() == "The crowd moved from C to A."
 }
 
 // The counts that the chart's line shows for the cloth that has this letter now.
