@@ -397,7 +397,15 @@ fn Onlooker.write_diary(edit self) {
   now = Home { letter: crowd.cloth.id, number: @numbers[crowd.cloth.id], place: crowd.middle }
   to = "ABCDEFGH"[now.letter..now.letter + 1]
   if @home is some(home) {
-    if (now.place - home.place).length() < 28 { return }
+    if (now.place - home.place).length() < 28 {
+      lying_there =
+        @world.fort.cloths.filter(cloth => cloth.is_down() and cloth.is_over(home.place))
+      if not lying_there.map(cloth => @numbers[cloth.id]).has(home.number) {
+        @home = Home { ..now, place: home.place }
+      }
+
+      return
+    }
 
     from = "ABCDEFGH"[home.letter..home.letter + 1]
     if now.number == home.number {
