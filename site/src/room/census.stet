@@ -32,7 +32,7 @@ pub fn Census.of(lice: [Louse], cloths: [Cloth]) -> Census {
 }
 
 fn roof_over(louse: Louse, cloths: [Cloth]) -> Piece? {
-  cloths.first_where(cloth => cloth.is_down() and cloth.is_over(louse.at))?.piece()
+  cloths.first_where(cloth => cloth.lies_over(louse.at))?.piece()
 }
 
 fn crowd_under(piece: Piece, lice: [Louse], cloths: [Cloth]) -> Crowd? {

@@ -57,6 +57,8 @@ pub fn Cloth.is_over(self, at: Vec2) -> Bool {
   max(beyond.x, beyond.y) <= 0
 }
 
+pub fn Cloth.lies_over(self, at: Vec2) -> Bool { @is_down() and @is_over(at) }
+
 // Half the size of the upright rectangle that holds it.
 pub fn Cloth.extent(self) -> Vec2 {
   (half, turn) = (@pattern.half_size(), direction(@pose.angle).abs())

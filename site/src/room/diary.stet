@@ -31,6 +31,7 @@ pub type Diary {
   pub readonly samples: List<Census> = [],
   pub readonly entries: List<Entry> = [],
   pub readonly effort: Effort = Effort {},
+  // The crowd's cloth, and the place where the last entry found the crowd.
   home: Crowd? = none,
 }
 
@@ -50,13 +51,21 @@ pub fn Diary.note(edit self, deed: Deed, second: Size) {
   @effort.began = @effort.began else second
 }
 
-// A move is judged by where the crowd lies, so swapping the cloth over it doesn't count as one.
+// A move is judged by where the crowd lies, so swapping the cloth over it doesn't count as one. The
+// new cloth becomes the crowd's once its own no longer lies where it settled.
 pub fn Diary.observe(edit self, counted: Census, cloths: [Cloth], second: Size) {
   if second % sample_seconds == 0 { @samples.push(counted) }
   if @samples.size > most_samples { _ = @samples.remove(0) }
 
   crowd = counted.crowd else return
-  if @home is some(home) and (crowd.middle - home.middle).length() < census.crowd_radius { return }
+  if edit @home is some(home) and (crowd.middle - home.middle).length() < census.crowd_radius {
+    if not cloths.any(other => other.piece() == home.cloth and other.lies_over(home.middle)) {
+      home.cloth = crowd.cloth
+    }
+
+    return
+  }
+
   arrival = Arrival.of(@home?.cloth, crowd.cloth, cloths)
   @entries.push(Entry { second, cloth: crowd.cloth.id, arrival, effort: @effort })
   if @entries.size > most_entries { _ = @entries.remove(0) }

@@ -85,7 +85,7 @@ pub fn Fort.toggle_button(edit self, at: Vec2) -> Bool {
 pub fn Fort.is_showing(self, button: Button) -> Bool {
   at = @place_of(button.upper)
   above = max(@position_of(button.upper.cloth), @position_of(button.lower.cloth)) + 1
-  not @cloths[above..].any(cloth => cloth.is_down() and cloth.is_over(at))
+  not @cloths[above..].any(cloth => cloth.lies_over(at))
 }
 
 // A cloth and all that are buttoned to it, however indirectly.
