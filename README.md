@@ -32,6 +32,11 @@ It's written in Stet, and needs a browser that has WebGPU.
 
 **Only tested.** That the world brings no news from afar to those patches. Damp fades within a few body lengths of a hem, and a lone woodlouse walks the very same path with a sodden shelter across the room as with none.
 
+### The notebook never mistakes one cloth for another
+**Proved.** Each cloth that's draped gets a serial number that no cloth had before it. The diary never says that the crowd followed a cloth unless the count finds the crowd under the very piece that it had before, and the crowd's cloth only ever changes to one that it's found under. Each count credits a piece only with woodlice that it lies over, so a piece that hasn't been draped has none.
+
+**Only tested.** That a cloth keeps its number, which places it lies over, which cloth the count finds the crowd under, and when another becomes the crowd's. So are the letters in an entry, "the old B", and the carrying of the counts to the chart, the list and the tags. The diary and the chart are compared with an onlooker's own record, through random turns of draping, swapping, sliding and lifting.
+
 ### Also tested
 - One of the twin cloths wins the crowd, and not always the same one. Now and then two crowds hold out against each other for several minutes.
 - A quick peek doesn't move a settled crowd. Taking its cloth away does, and so does airing it while wetting the other.

@@ -17,6 +17,10 @@ pub data Census { under: Map<Piece, Size>, outside: Size, crowd: Crowd? }
 pub fn Census.lodgers(self, piece: Piece) -> Size { @under.get(piece) else 0 }
 
 pub fn Census.of(lice: [Louse], cloths: [Cloth]) -> Census {
+  claim every piece: Piece {
+    result.lodgers(piece) == lice.count(louse => roof_over(louse, cloths) == piece)
+  }
+
   var under = Map<Piece, Size>(), outside: Size = 0
   for louse in lice {
     if roof_over(louse, cloths) is some(piece) {
@@ -32,6 +36,13 @@ pub fn Census.of(lice: [Louse], cloths: [Cloth]) -> Census {
 }
 
 fn roof_over(louse: Louse, cloths: [Cloth]) -> Piece? {
+  // A woodlouse is only ever credited to a piece that lies over it, and always if there's one.
+  claim if result is some(piece) {
+    any cloth in cloths { cloth.piece() == piece and cloth.lies_over(louse.at) }
+  } else {
+    every cloth in cloths { not cloth.lies_over(louse.at) }
+  }
+
   cloths.first_where(cloth => cloth.lies_over(louse.at))?.piece()
 }
 

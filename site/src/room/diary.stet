@@ -54,6 +54,17 @@ pub fn Diary.note(edit self, deed: Deed, second: Size) {
 // A move is judged by where the crowd lies, so swapping the cloth over it doesn't count as one. The
 // new cloth becomes the crowd's once its own no longer lies where it settled.
 pub fn Diary.observe(edit self, counted: Census, cloths: [Cloth], second: Size) {
+  // An entry is never rewritten, and one only says "followed" of the very piece that the crowd had.
+  claim every entry in @entries {
+    (old @entries).has(entry)
+      or (entry.cloth == counted.crowd?.cloth.id
+        and (entry.arrival == :followed) == (old @home?.cloth == counted.crowd?.cloth))
+  }
+
+  // The crowd's cloth only ever changes to the one that it's settled under.
+  claim @home?.cloth == old @home?.cloth
+    or (counted.crowd is not none and @home?.cloth == counted.crowd?.cloth)
+
   if second % sample_seconds == 0 { @samples.push(counted) }
   if @samples.size > most_samples { _ = @samples.remove(0) }
 
@@ -81,6 +92,11 @@ fn Arrival.of(before: Piece?, now: Piece, cloths: [Cloth]) -> Arrival {
 // ## In words
 
 pub fn Entry.headline(self) -> Text {
+  // No other entry reads as if the crowd had followed.
+  claim @arrival == :followed
+    or result.starts_with("The crowd chose")
+    or result.starts_with("The crowd moved")
+
   to = cloth.letter(@cloth)
   match @arrival {
     :chose => "The crowd chose cloth {to}."

@@ -28,6 +28,9 @@ pub type Fort {
   pub readonly grip: Grip? = none,
   next_serial: Size = 0,
 }
+  // With `drape`'s claim, these say that no serial number is ever given out twice.
+  claim every cloth in @cloths { cloth.piece().serial < @next_serial }
+  claim every method { @next_serial >= old @next_serial }
 
 pub fn Fort.new() -> Fort { Fort {} }
 
@@ -35,6 +38,12 @@ pub fn Fort.find(self, id: ClothId) -> read Cloth? { @cloths.first_where(cloth =
 
 // Lets a new cloth fall from the height `lift`. Returns false if they're all in use.
 pub fn Fort.drape(edit self, pattern: Pattern, pose: Pose, lift: F32 = 1) -> Bool {
+  claim if result {
+    @cloths.last()?.piece().serial == old @next_serial and @next_serial == old @next_serial + 1
+  } else {
+    @next_serial == old @next_serial
+  }
+
   for id in 0..water.most_cloths {
     if @find(id) is not none { continue }
     var cloth = Cloth { ..Cloth.new(Piece { id, serial: @next_serial }, pattern, pose), lift }
