@@ -8,12 +8,12 @@ import ./viewport { Viewport }
 pub data Visit { tab: BrowserTab, viewport: Viewport }
 
 // Drawing is slow without a real GPU, so it stays off until `look` is called.
-pub fn open_room(width: Int = 900, height: Int = 600) -> Visit {
+pub fn open_room(width: Int = 900, height: Int = 600, seed: Int = 1) -> Visit {
   tab = open_blank_tab()
   tab.add_gpu()
   tab.resize(width, height)
   tab.set_gpu_drawing(false)
-  tab.visit("/?seed=1")
+  tab.visit("/?seed={seed}")
   wait(50ms)
 
   stage = tab.bounding_box(css(".stage"))
@@ -68,6 +68,15 @@ pub fn Visit.drag(self, from: Vec2, to: Vec2) {
   @tab.pointer_down()
   @point_at(to)
   wait(700ms)
+}
+
+// Carries a cloth over the fence in no time at all.
+pub fn Visit.put_away(self, at: Vec2) {
+  @tab.click("Lift")
+  @point_at(at)
+  @tab.pointer_down()
+  @point_at(vec2(163, 50))
+  @tab.pointer_up()
 }
 
 // ## What shows at a place on the floor

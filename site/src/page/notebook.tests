@@ -1,5 +1,5 @@
 import shading { vec2 }
-import test_tabs { css, wait }
+import test_tabs { becomes_true, css, wait }
 import ./looking { Visit, open_room, twin_after }
 
 with test_tabs
@@ -58,6 +58,35 @@ test "the notebook, the tags and the diary follow the crowd into its shelter" {
   room.tab.click("Start again")
   wait(300ms)
   expect room.tab.count(css(".diary li")) == 0
+}
+
+// The heights of a line's points, measured down from 72 woodlice.
+fn chart_line(room: Visit, nth: Int) -> List<Int> {
+  points = room.tab.attribute(css("polyline:nth-of-type({nth})"), "points") else ""
+  points.words().list().filter_map(point => point.cut(',').1?.to_int())
+}
+
+test "the diary and the chart tell a new B from the old one" {
+  set_time_limit(4m)
+  room = open_room(1200, 700, seed: 11)
+  room.tab.set_frame_rate(20)
+  room.tab.click("Hurry")
+  wait(32.5s)
+  chosen = "The crowd chose cloth B. It took 1 min 30 s, with no help."
+  expect room.tab.texts(css(".diary li")) == [chosen]
+  (spare, gingham) = (chart_line(room, 1), chart_line(room, 2))
+  expect gingham.any(depth => depth < 32)
+
+  room.put_away(vec2(119, 50))
+  room.tap("Drape", vec2(80, 75))
+  expect becomes_true(30s, () => room.tab.count(css(".diary li")) == 2)
+  expect room.tab.texts(css(".diary strong"))
+    == ["The crowd moved from the old B to B.", "The crowd chose cloth B."]
+  expect room.tab.texts(css(".diary li"))[1] == chosen
+
+  dots = chart_line(room, 2)
+  expect dots[..gingham.size].all(depth => depth == 72) and dots.any(depth => depth < 42)
+  expect chart_line(room, 1)[..spare.size] == spare
 }
 
 test "a phone opens the notebook with a button" {

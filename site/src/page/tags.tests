@@ -43,10 +43,7 @@ test "a scrap's tag never shows the count of the cloth whose letter it was given
   // The counts were last taken at 3 s, and won't be again until this test is over.
   wait(2960ms)
   expect room.tab.texts(css(".tag")).any(tag => tag.starts_with("B ") and tag != "B 0")
-  room.point_at(vec2(119, 50))
-  room.tab.pointer_down()
-  room.point_at(vec2(163, 50))
-  room.tab.pointer_up()
+  room.put_away(vec2(119, 50))
   room.tap("Drape", vec2(80, 20))
   wait(150ms)
   expect room.tab.texts(css(".tag")).all(tag => not tag.starts_with("B "))
