@@ -55,8 +55,10 @@ test "the notebook, the tags and the diary follow the crowd into its shelter" {
   wait(300ms)
   expect room.tab.texts(css(".task")) == ["You've tried 1 crumb so far."]
 
+  // Not even for a moment do the new twins wear the old ones' counts.
   room.tab.click("Start again")
-  wait(300ms)
+  tags = room.tab.texts(css(".tag")).filter_map(tag => tag[2..].to_int())
+  expect tags.size == 2 and tags.all(count => count < 25)
   expect room.tab.count(css(".diary li")) == 0
 }
 
