@@ -40,6 +40,7 @@ pub fn perform(deed: Deed) -> Refusal? { @room.perform(deed) }
 
 pub fn start_again() {
   @room = World.new(Random.below(1_000_000))
+  @report = Report.of(@room)
   @watched_id = none
 }
 
