@@ -34,6 +34,10 @@ pub type Diary {
   // The crowd's cloth, and the place where the last entry found the crowd.
   home: Crowd? = none,
 }
+  // So what `observe` claims holds of the whole diary.
+  claim every method except [observe] {
+    @entries == old @entries and @home?.cloth == old @home?.cloth
+  }
 
 pub fn Diary.new() -> Diary { Diary {} }
 
