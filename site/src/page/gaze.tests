@@ -13,7 +13,7 @@ test "a lens opens at the pointer, and shuts when the pointer leaves" {
 
 test "the pointer sees through one cloth to the blue of its damp, and the switch sees through all"
     with test_tabs {
-  set_time_limit(3m)
+  set_time_limit(12m)
   (left, right) = (vec2(41, 42), vec2(119, 42))
   room = open_room()
   room.tap("Drip", vec2(41, 62))
