@@ -3,7 +3,7 @@ import math { tau }
 import random { Rng }
 import shading { Vec2, direction, mix, saturate }
 import ../rules/comfort
-import ../rules/mind { Activity, Needs, Roll }
+import ../rules/mind { Activity, Needs, Roll, Turn }
 import ../rules/senses { Antenna, Percent, Senses, Spots, Stance }
 import ../rules/water { LouseId, Store, Water }
 import ./pen
@@ -82,6 +82,9 @@ pub fn Louse.live(edit self, spots: Spots, edit supply: Water, roll: Roll, whim:
     @activity == Activity.resting.next(@needs(supply), sensed, roll)
   }
 
+  // Whatever it's after, it steers by its senses.
+  claim identical(@wanted_swerve, steer(old @wanted_swerve, @activity.turn(sensed), whim))
+
   felt = @sense(spots)
   before = @needs(supply)
   needs = before.after_tick(felt)
@@ -91,8 +94,10 @@ pub fn Louse.live(edit self, spots: Spots, edit supply: Water, roll: Roll, whim:
   // It can't lie down on another's back, so it walks on until it has floor under its feet.
   if @is_climbing and @activity is :wandering | :leaving(0) { @activity = :leaving(2) }
   @activity = @activity.next(needs, felt, roll)
-  @wanted_swerve = @wanted_swerve * 0.6 + F32(@activity.turn(felt)) / 60 + whim * 0.42
+  @wanted_swerve = steer(@wanted_swerve, @activity.turn(felt), whim)
 }
+
+fn steer(swerve: F32, turn: Turn, whim: F32) -> F32 { swerve * 0.6 + F32(turn) / 60 + whim * 0.42 }
 
 // A parched one soaks up any water that it's lying in, and the night's dew.
 pub fn Louse.drink(self, edit supply: Water, is_night: Bool) {

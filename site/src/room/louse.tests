@@ -32,6 +32,39 @@ test "a hungry woodlouse veers toward a smell on its right" {
   expect louse.at.y > 52
 }
 
+test "it veers toward what it's after, on either side and whichever way it's facing" {
+  (activity, lure) = each(
+    (Activity.wandering, Spot { dark: 92, damp: 85 }),
+    (Activity.foraging, Spot { scent: 50 }),
+    (Activity.seeking_water, Spot { is_wet: true }),
+  )
+
+  hunger = if activity == :foraging { mind.hungry_at } else { 0 }
+  for eighth in 0..8 {
+    for side in [F32(-1), 1] {
+      var louse = Louse {
+        ..facing_right,
+        at: pen.middle_of(patches.at(32, 20)),
+        heading: F32(eighth) * tau / 8,
+        hunger,
+      }
+
+      spots: Spots = List.filled_by(patches.count, patch => {
+        is_on_side = louse.forward().cross(pen.middle_of(patch) - louse.at) * side > 1
+        if is_on_side { lure } else { Spot {} }
+      })
+
+      var supply = Water()
+      supply.pour(
+        water.body(4),
+        if activity == :seeking_water { mind.thirsty_below } else { mind.full_body },
+      )
+      louse.live(spots, edit supply, middling_roll, 0)
+      expect louse.activity == activity and louse.wanted_swerve * side > 1
+    }
+  }
+}
+
 test "it doesn't lie down on another's back" {
   snug: Spots = List.filled(patches.count, Spot { dark: 95, damp: 90 })
   var louse = Louse { ..facing_right, touching: 4, is_climbing: true }

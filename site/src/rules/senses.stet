@@ -43,14 +43,18 @@ fn Stance.patch_under(self, antenna: Antenna) -> Patch {
   )
 }
 
-// Two floors that are alike within two patches of a woodlouse feel the same to it, whatever
-// shelters lie farther off. The limit is written out so that longer antennae would break the claim.
-pub proof fn nothing_is_sensed_from_afar(one: Spots, other: Spots, stance: Stance, touching: Size) {
-  require every patch in 0..patches.count {
-    (patches.column_of(patch) - stance.column).abs() > 2
-      or (patches.row_of(patch) - stance.row).abs() > 2
+// The limit of two patches is written out so that longer antennae would break the claims.
+pub spec fn are_alike_near(one: Spots, other: Spots, column: Column, row: Row) -> Bool {
+  every patch in 0..patches.count {
+    (patches.column_of(patch) - column).abs() > 2
+      or (patches.row_of(patch) - row).abs() > 2
       or one[patch] == other[patch]
   }
+}
 
+// Two floors that are alike near a woodlouse feel the same to it, whatever shelters lie farther
+// off.
+pub proof fn nothing_is_sensed_from_afar(one: Spots, other: Spots, stance: Stance, touching: Size) {
+  require are_alike_near(one, other, stance.column, stance.row)
   claim sense(one, stance, touching) == sense(other, stance, touching)
 }
