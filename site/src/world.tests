@@ -1,5 +1,6 @@
 import ./page/report { Report }
 import ./room/cloth { Cloth }
+import ./rules/mind { Activity }
 
 fn World.run_for(edit self, seconds: Size) {
   for _ in 0..seconds * steps_per_second { @step() }
@@ -70,6 +71,66 @@ test "a woodlouse takes the very same path with a shelter across the room as wit
   }
 
   expect without.seconds() > 6
+}
+
+// A lone woodlouse that's as hungry or thirsty as its errand needs, and a sodden cloth at
+// `shelter`.
+fn on_errand(seed: Int, errand: Activity, shelter: Vec2) -> World {
+  var world = lone_louse(seed, false)
+  _ = world.fort.drape(:tartan, Pose { at: shelter, angle: 0 }, lift: 0)
+  world.water.pour(water.cloth(0), air.capacity(world.fort.cloths[0]))
+
+  // With these to spare no fresh crumb falls. Whether one can land depends on where the cloth is,
+  // and the two rooms would then be rolling different dice.
+  for _ in 0..3 { _ = world.perform(:crumb(vec2(155, 50))) }
+  if errand == :foraging { world.lice[0].hunger = mind.hungry_at }
+  if errand == :seeking_water {
+    body = water.body(0)
+    world.water.move(body, water.room, world.water.held(body) - mind.thirsty_below)
+  }
+
+  world
+}
+
+// Both rooms have a cloth, so that their air gets the same water from it.
+test "hungry, thirsty or neither, it takes the same path wherever the far shelter lies" {
+  set_time_limit(2m)
+  seed = each(15..=20)
+  errand = each(Activity.wandering, :foraging, :seeking_water)
+  var one = on_errand(seed, errand, vec2(130, 45)), other = on_errand(seed, errand, vec2(135, 75))
+  var steps_on_errand = 0
+  for _ in 0..30 * steps_per_second {
+    // The nearer hem is at x = 115, and this is three body lengths short of it.
+    if one.lice[0].at.x > 100 { break }
+    one.step()
+    other.step()
+    expect one.lice[0] == other.lice[0]
+    if one.lice[0].activity == errand { steps_on_errand += 1 }
+  }
+
+  expect steps_on_errand > 0
+}
+
+// A cloth dries into the air of the whole room, which makes it a little damper everywhere and gives
+// the coins more dew. Neither says where the cloth is.
+test "all that a sodden shelter changes across the room is the humidity, by one percent at most" {
+  set_time_limit(2m)
+  var with_shelter = lone_louse(1, true), without = lone_louse(1, false)
+  (with_shelter.lice, without.lice) = ([], [])
+  far_floor = List.filled_by(patches.count, patch => patch).filter(patch => {
+    at = pen.middle_of(patch)
+    at.x < 99 and puddles.coins.all(coin => (coin - at).length() > 15)
+  })
+
+  expect far_floor.size > 1000
+  for _ in 0..60 {
+    with_shelter.run_for(1)
+    without.run_for(1)
+    for patch in far_floor {
+      (spot, bare) = (with_shelter.spots[patch], without.spots[patch])
+      expect spot == bare or spot == Spot { ..bare, damp: bare.damp + 1 }
+    }
+  }
 }
 
 // A world some time after its crowd has settled, with the crowd's cloth and then the spare one.
