@@ -19,13 +19,30 @@ fn contact(one: Louse, other: Louse) -> Contact {
 }
 
 pub fn step(edit lice: List<Louse>, seconds: F32) {
-  for edit louse in lice {
+  // No crush of neighbors wakes a woodlouse, or changes anything else that it goes by but their
+  // number.
+  claim lice.size == (old lice).size
+  claim every i in 0..lice.size { is_same_within(lice[i], (old lice)[i]) }
+
+  // One that isn't walking ends up just where it would have with the pen to itself.
+  claim every i, was in old lice {
+    was.activity.is_walking() or is_in_same_pose(lice[i], fenced_in(walked(was, seconds)))
+  }
+
+  for done, edit louse in lice {
+    invariant every i in 0..done { is_in_same_pose(lice[i], walked((old lice)[i], seconds)) }
+
     louse.walk(seconds)
     (louse.touching, louse.is_climbing) = (0, false)
   }
 
+  spec alone = lice
   for later in 0..lice.size {
+    invariant are_unshoved(lice, alone)
+
     for earlier in 0..later {
+      invariant are_unshoved(lice, alone)
+
       if (lice[later].at - lice[earlier].at).length_squared() > 42 { continue }
       met = contact(lice[later], lice[earlier])
       if met.gap > touching_gap { continue }
@@ -34,7 +51,12 @@ pub fn step(edit lice: List<Louse>, seconds: F32) {
     }
   }
 
-  for edit louse in lice { louse.at = pen.keep_inside(louse.at, louse.length / 2) }
+  spec jostled = lice
+  for done, edit louse in lice {
+    invariant every i in 0..done { identical(lice[i], fenced_in(jostled[i])) }
+
+    louse.at = pen.keep_inside(louse.at, louse.length / 2)
+  }
 }
 
 // Only a walker gives way, so no crush of neighbors can ever shove a sleeper out of bed.
@@ -51,4 +73,34 @@ fn meet(edit louse: Louse, met: Contact, seconds: F32) {
   head_on = max(-louse.forward().dot(met.away), 0)
   side = louse.forward().cross(met.away).sign()
   louse.heading += side * head_on * seconds * (if louse.activity == :wandering { 6 } else { 1.5 })
+}
+
+// ## For the claims
+
+// What neither walking nor jostling may change.
+pub spec fn is_same_within(now: Louse, was: Louse) -> Bool {
+  now.id == was.id
+    and now.activity == was.activity
+    and now.hunger == was.hunger
+    and now.darkness == was.darkness
+    and identical(now.wanted_swerve, was.wanted_swerve)
+    and identical(now.length, was.length)
+}
+
+spec fn is_in_same_pose(one: Louse, other: Louse) -> Bool {
+  identical(one, Louse { ..other, touching: one.touching, is_climbing: one.is_climbing })
+}
+
+fn walked(take louse: Louse, seconds: F32) -> Louse {
+  louse.walk(seconds)
+  louse
+}
+
+fn fenced_in(louse: Louse) -> Louse {
+  Louse { ..louse, at: pen.keep_inside(louse.at, louse.length / 2) }
+}
+
+spec fn are_unshoved(lice: [Louse], alone: [Louse]) -> Bool {
+  lice.size == alone.size
+    and every i, was in alone { was.activity.is_walking() or is_in_same_pose(lice[i], was) }
 }
