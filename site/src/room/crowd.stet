@@ -9,6 +9,9 @@ const touching_gap: F32 = 0.8
 // One that overlaps another by more than this is on top of it.
 const climbing_overlap: F32 = 0.7
 
+// Even the longest two, end to end, only touch if their middles are within 6.1 of each other.
+const out_of_reach_squared: F32 = 42
+
 // `gap` is negative if the bodies overlap, and `away` points from the second to the first.
 data Contact { gap: F32, away: Vec2 }
 
@@ -43,7 +46,7 @@ pub fn step(edit lice: List<Louse>, seconds: F32) {
     for earlier in 0..later {
       invariant are_unshoved(lice, alone)
 
-      if (lice[later].at - lice[earlier].at).length_squared() > 42 { continue }
+      if (lice[later].at - lice[earlier].at).length_squared() > out_of_reach_squared { continue }
       met = contact(lice[later], lice[earlier])
       if met.gap > touching_gap { continue }
       meet(edit lice[later], met, seconds)
