@@ -37,6 +37,15 @@ pub type World {
   steps: Size = 0,
   rng: Rng,
 }
+  // No two woodlice share a body's water.
+  claim every i, louse in @lice { louse.id == i }
+
+  // So what `perform` and `step` claim holds of all that can happen to a world. In particular, a
+  // child only affects a woodlouse by way of its senses.
+  claim every method except [perform] { @water.supplied == old @water.supplied }
+  claim every method except [step, tick] {
+    identical(@lice, old @lice) and @water.has_same_bodies(old @water)
+  }
 
 pub fn World.new(seed: Int) -> World {
   var world = World {

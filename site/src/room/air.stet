@@ -40,6 +40,8 @@ pub fn wetness(supply: Water, cloth: Cloth) -> Percent {
 }
 
 pub fn tick(edit supply: Water, covers: Covers, cloths: [Cloth]) {
+  claim supply.has_same_bodies(old supply)
+
   mix_sideways(edit supply, covers)
 
   var balances = [0; water.most_cloths]

@@ -26,6 +26,7 @@ pub fn fill(edit supply: Water) {
 // Pours new water on the floor, a patch at a time from the middle outward.
 pub fn splash(edit supply: Water, at: Vec2, amount: Size) {
   claim supply.supplied == old supply.supplied + amount
+  claim supply.has_same_bodies(old supply)
 
   var nearby = List<Patch>()
   pen.each_patch(at - 10, at + 10, patch => nearby.push(patch))
@@ -44,6 +45,8 @@ pub fn splash(edit supply: Water, at: Vec2, amount: Size) {
 pub fn is_wet(supply: Water, patch: Patch) -> Bool { supply.held(water.puddle(patch)) >= wet_depth }
 
 pub fn tick(edit supply: Water, spots: Spots, covers: Covers, cloths: [Cloth]) {
+  claim supply.has_same_bodies(old supply)
+
   for patch, spot in spots {
     if supply.held(water.puddle(patch)) == 0 { continue }
     supply.move(water.puddle(patch), water.air(patch), (100 - spot.damp) * (130 - spot.dark))
@@ -73,6 +76,8 @@ fn spill(supply: Water, one: Patch, other: Patch) -> Int {
 
 // The air cools at night, and then some dew falls on the open floor too.
 pub fn form_dew(edit supply: Water, sky: Sky, covers: Covers, edit rng: Rng) {
+  claim supply.has_same_bodies(old supply)
+
   for coin in coins {
     supply.move(
       water.room,

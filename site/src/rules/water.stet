@@ -42,6 +42,10 @@ pub fn Water.new() -> Water {
 
 pub fn Water.held(self, store: Store) -> Size { @amounts[store.index] }
 
+pub spec fn Water.has_same_bodies(self, other: Water) -> Bool {
+  every id: LouseId { @held(body(id)) == other.held(body(id)) }
+}
+
 // Brings new water into the room. Nothing else changes the amount supplied.
 pub fn Water.pour(edit self, to: Store, amount: Size) {
   claim @supplied == old @supplied + amount
