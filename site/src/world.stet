@@ -14,6 +14,7 @@ import ./room/louse { Louse }
 import ./room/pen
 import ./room/puddles
 import ./room/sky { Sky }
+import ./room/turns
 import ./rules/comfort
 import ./rules/mind
 import ./rules/patches
@@ -138,6 +139,16 @@ fn World.wring_out(edit self, id: ClothId) {
 pub fn World.step(edit self) {
   claim @water.supplied == old @water.supplied
 
+  // Nothing happens to the woodlice but their walking and jostling, which is told nothing of the
+  // room, and at each tick one turn apiece.
+  spec moved = jostled(old @lice)
+  claim if @steps % steps_per_tick == 0 {
+    last turns.roll_dice returned rolled
+      and turns.are_all_fair(moved, old @water, @lice, @water, @spots, rolled)
+  } else {
+    identical(@lice, moved) and @water.has_same_bodies(old @water)
+  }
+
   @steps += 1
   @fort.step(step_seconds)
   @crumbs.step(step_seconds)
@@ -147,7 +158,17 @@ pub fn World.step(edit self) {
   if @steps % steps_per_second == 0 { @diary.observe(@census(), @fort.cloths, @whole_seconds()) }
 }
 
+// This is only for the claim above, which can't edit a list.
+fn jostled(take lice: List<Louse>) -> List<Louse> {
+  crowd.step(edit lice, step_seconds)
+  lice
+}
+
 fn World.tick(edit self) {
+  claim @steps == old @steps
+  claim last turns.roll_dice returned rolled
+    and turns.are_all_fair(old @lice, old @water, @lice, @water, @spots, rolled)
+
   covers = @fort.covers()
   air.tick(edit @water, covers, @fort.cloths)
   puddles.tick(edit @water, @spots, covers, @fort.cloths)
@@ -155,12 +176,8 @@ fn World.tick(edit self) {
   if @rng.chance(0.05) { @crumbs.replenish(covers, edit @rng) }
   @survey(covers)
   is_night = @sky().hour() == :night
-  for edit louse in @lice {
-    roll = @rng.below(mind.dice_sides)
-    louse.live(@spots, edit @water, roll, @rng.normal32_pair().0)
-    louse.drink(edit @water, is_night)
-    @crumbs.feed(edit louse)
-  }
+  dice = turns.roll_dice(@lice.size, edit @rng)
+  turns.take_all(edit @lice, dice, @spots, edit @water, edit @crumbs, is_night)
 }
 
 // Notes what each patch is like, for the woodlice to sense.

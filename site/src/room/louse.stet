@@ -82,7 +82,8 @@ pub fn Louse.live(edit self, spots: Spots, edit supply: Water, roll: Roll, whim:
     @activity == Activity.resting.next(@needs(supply), sensed, roll)
   }
 
-  // Whatever it's after, it steers by its senses.
+  // Whatever it's after, it decides and steers by its senses.
+  claim @activity == (old self).footed_activity().next(@needs(supply), sensed, roll)
   claim identical(@wanted_swerve, steer(old @wanted_swerve, @activity.turn(sensed), whim))
 
   felt = @sense(spots)
@@ -90,14 +91,21 @@ pub fn Louse.live(edit self, spots: Spots, edit supply: Water, roll: Roll, whim:
   needs = before.after_tick(felt)
   supply.move(water.body(@id), water.air(pen.patch_at(@at)), before.water - needs.water)
   (@hunger, @darkness) = (needs.hunger, felt.here.dark)
-
-  // It can't lie down on another's back, so it walks on until it has floor under its feet.
-  if @is_climbing and @activity is :wandering | :leaving(0) { @activity = :leaving(2) }
-  @activity = @activity.next(needs, felt, roll)
+  @activity = @footed_activity().next(needs, felt, roll)
   @wanted_swerve = steer(@wanted_swerve, @activity.turn(felt), whim)
 }
 
-fn steer(swerve: F32, turn: Turn, whim: F32) -> F32 { swerve * 0.6 + F32(turn) / 60 + whim * 0.42 }
+// It can't lie down on another's back, so it walks on until it has floor under its feet.
+pub fn Louse.footed_activity(self) -> Activity {
+  // Being climbed on never disturbs one that has stopped.
+  claim @activity.is_walking() or result == @activity
+
+  if @is_climbing and @activity is :wandering | :leaving(0) { :leaving(2) } else { @activity }
+}
+
+pub fn steer(swerve: F32, turn: Turn, whim: F32) -> F32 {
+  swerve * 0.6 + F32(turn) / 60 + whim * 0.42
+}
 
 // A parched one soaks up any water that it's lying in, and the night's dew.
 pub fn Louse.drink(self, edit supply: Water, is_night: Bool) {
