@@ -169,6 +169,11 @@ fn World.tick(edit self) {
   claim last turns.roll_dice returned rolled
     and turns.are_all_fair(old @lice, old @water, @lice, @water, @spots, rolled)
 
+  // What they sense is the room as it is.
+  claim before turns.take_all(_, _, spots, supply, food, _) {
+    is_true_survey(spots, (old self).sky(), (old @fort).covers(), supply, food)
+  }
+
   covers = @fort.covers()
   air.tick(edit @water, covers, @fort.cloths)
   puddles.tick(edit @water, @spots, covers, @fort.cloths)
@@ -182,6 +187,9 @@ fn World.tick(edit self) {
 
 // Notes what each patch is like, for the woodlice to sense.
 fn World.survey(edit self, covers: Covers) {
+  claim identical(self, World { ..old self, spots: @spots })
+  claim is_true_survey(@spots, @sky(), covers, @water, @crumbs)
+
   @crumbs.spread_scent(edit @spots)
   now = @sky()
   for patch, cover in covers {
@@ -189,5 +197,21 @@ fn World.survey(edit self, covers: Covers) {
     spot.dark = now.darkness(pen.middle_of(patch), fort.sheerness(cover.layers))
     spot.damp = air.damp(@water, patch)
     spot.is_wet = puddles.is_wet(@water, patch)
+  }
+}
+
+// A patch tells only of the light and cloth over it, its own air and puddle, and the crumbs.
+spec fn is_true_survey(
+  spots: Spots,
+  now: Sky,
+  covers: Covers,
+  supply: Water,
+  food: Crumbs,
+) -> Bool {
+  every patch in 0..patches.count {
+    spots[patch].dark == now.darkness(pen.middle_of(patch), fort.sheerness(covers[patch].layers))
+      and spots[patch].damp == air.damp(supply, patch)
+      and spots[patch].is_wet == puddles.is_wet(supply, patch)
+      and food.accounts_for(spots[patch].scent, patch)
   }
 }

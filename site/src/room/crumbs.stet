@@ -1,7 +1,8 @@
 // Biscuit crumbs. They can only be smelled from a few body lengths away.
 import random { Rng }
 import shading { Vec2, saturate }
-import ../rules/senses { Spots }
+import ../rules/patches { Patch }
+import ../rules/senses { Percent, Spots }
 import ./fort { Covers }
 import ./louse { Louse }
 import ./pen
@@ -46,14 +47,24 @@ pub fn Crumbs.step(edit self, seconds: F32) {
 }
 
 pub fn Crumbs.spread_scent(self, edit spots: Spots) {
+  claim every patch, spot in spots { @accounts_for(spot.scent, patch) }
+
   for edit spot in spots { spot.scent = 0 }
   for crumb in @all {
     pen.each_patch(crumb.at - smell_radius, crumb.at + smell_radius, patch => {
-      distance = (pen.middle_of(patch) - crumb.at).length()
-      strength = (smell_radius - distance) / (smell_radius - eating_radius) * 100
-      spots[patch].scent = max(spots[patch].scent, strength.to_int_clamped(0, 100))
+      spots[patch].scent = max(spots[patch].scent, crumb.scent_on(patch))
     })
   }
+}
+
+fn Crumb.scent_on(self, patch: Patch) -> Percent {
+  distance = (pen.middle_of(patch) - @at).length()
+  ((smell_radius - distance) / (smell_radius - eating_radius) * 100).to_int_clamped(0, 100)
+}
+
+// Only crumbs have a smell, so it can't lead to a shelter.
+pub spec fn Crumbs.accounts_for(self, scent: Percent, patch: Patch) -> Bool {
+  scent == 0 or any crumb in @all { scent == crumb.scent_on(patch) }
 }
 
 // A woodlouse that's eating takes one bite of a crumb that it can reach.

@@ -191,6 +191,9 @@ fn Fort.pull(edit self, stitch: Stitch, shift: Vec2) {
 // ## Shelter
 
 pub fn Fort.covers(self) -> Covers {
+  // A cloth never shelters a patch that it doesn't lie over.
+  claim every patch in 0..patches.count { @accounts_for(result[patch], patch) }
+
   var covers: Covers = List.filled(patches.count, Cover {})
   for cloth in reverse @cloths {
     if not cloth.is_down() { continue }
@@ -202,6 +205,12 @@ pub fn Fort.covers(self) -> Covers {
   }
 
   covers
+}
+
+pub spec fn Fort.accounts_for(self, cover: Cover, patch: patches.Patch) -> Bool {
+  cover.layers == 0 or any cloth in @cloths {
+    cloth.id == cover.lowest and cloth.lies_over(pen.middle_of(patch))
+  }
 }
 
 // The share of the light that gets through.

@@ -1,3 +1,4 @@
+import random
 import shading { vec2 }
 
 fn flat_at(x: F32, y: F32) -> Pose { Pose { at: vec2(x, y), angle: 0 } }
@@ -22,6 +23,24 @@ test "where two cloths overlap there are two layers, and the first is the lowest
     and fort.drape(:dots, flat_at(70, 50), lift: 0)
   covers = [40, 60, 80].map(x => fort.covers()[pen.patch_at(vec2(F32(x), 50))])
   expect covers == [Cover { layers: 1 }, Cover { layers: 2 }, Cover { layers: 1, lowest: 1 }]
+}
+
+test "each patch has a layer for every cloth that lies over it, at whatever angle" (seed: Int) {
+  set_time_limit(2m)
+  var fort = Fort(), rng = random.new(seed)
+  for pattern in Pattern.all {
+    pose = Pose { at: pen.random_place(edit rng, 0), angle: rng.float32_pair().0 * 7 }
+    expect fort.drape(pattern, pose, lift: if rng.chance(0.2) { 1 } else { 0 })
+  }
+
+  for patch, cover in fort.covers() {
+    over = fort.cloths.filter(cloth => cloth.lift == 0 and cloth.is_over(pen.middle_of(patch)))
+    expect cover == Cover { layers: over.size, lowest: over.first()?.id else 0 }
+  }
+}
+
+test "two layers are darker than one" {
+  expect sheerness(0) == 1 and 1 > sheerness(1) > sheerness(2) >= sheerness(8)
 }
 
 test "there are only eight cloths" {

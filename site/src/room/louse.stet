@@ -86,6 +86,10 @@ pub fn Louse.live(edit self, spots: Spots, edit supply: Water, roll: Roll, whim:
   claim @activity == (old self).footed_activity().next(@needs(supply), sensed, roll)
   claim identical(@wanted_swerve, steer(old @wanted_swerve, @activity.turn(sensed), whim))
 
+  // What it loses goes into the air where it lies.
+  spec breathed = water.air(pen.patch_at(old @at))
+  claim supply.held(breathed) == (old supply).held(breathed) + had - supply.held(water.body(@id))
+
   felt = @sense(spots)
   before = @needs(supply)
   needs = before.after_tick(felt)
@@ -111,6 +115,14 @@ pub fn steer(swerve: F32, turn: Turn, whim: F32) -> F32 {
 pub fn Louse.drink(self, edit supply: Water, is_night: Bool) {
   // A body never takes in more than it can hold.
   claim supply.held(water.body(@id)) <= max((old supply).held(water.body(@id)), mind.full_body)
+
+  // It can't drink from afar.
+  claim every store: Store {
+    store == water.body(@id)
+      or store == water.puddle(pen.patch_at(@at))
+      or (store == water.room and is_night)
+      or supply.held(store) == (old supply).held(store)
+  }
 
   if @activity is :drinking | :parched {
     @take_in(edit supply, water.puddle(pen.patch_at(@at)), water.microliter)

@@ -1,8 +1,9 @@
 // Experiments on a woodlouse and its twin, which is treated differently in just one way. Nothing
 // calls them. They're here for the prover, which shows that each comes out true whatever it's
 // given. They use the body's real methods, so they hold however those are written.
+import ../rules/comfort
 import ../rules/mind { Roll }
-import ../rules/senses { Spots }
+import ../rules/senses { Senses, Spots }
 import ../rules/water { Water }
 import ./louse { Louse }
 import ./pen
@@ -31,4 +32,40 @@ pub fn is_blind_to_the_far_side(
   first.live(one.spots, edit one.supply, roll, whim)
   twin.live(other.spots, edit other.supply, roll, whim)
   proof_only(identical(first, twin) and first.needs(one.supply) == twin.needs(other.supply))
+}
+
+// With more neighbors, whether or not any is on top of it, one that's no drier ends the tick no
+// drier, and is still asleep if the lonelier one is. Then they're again alike in all else, so the
+// same goes for the next tick.
+pub fn is_no_worse_in_company(
+  lonely: Louse,
+  snug: Louse,
+  spots: Spots,
+  take less: Water,
+  take more: Water,
+  roll: Roll,
+  whim: F32,
+) -> ProofOnly<Bool> {
+  proved require differ_only_in_company(lonely, snug) and snug.touching >= lonely.touching
+  proved require snug.needs(more).water >= lonely.needs(less).water
+  claim result
+
+  proof comfort.neighbors_never_harm(lonely.sense(spots).here, lonely.touching, snug.touching)
+
+  // Neighbors change nothing that it senses of the floor.
+  prove snug.sense(spots) == Senses { ..lonely.sense(spots), touching: snug.touching }
+
+  var first = copy lonely, twin = copy snug
+  first.live(spots, edit less, roll, whim)
+  twin.live(spots, edit more, roll, whim)
+  proof_only(
+    twin.needs(more).water >= first.needs(less).water
+      and (if lonely.activity == :resting and first.activity == :resting {
+        differ_only_in_company(first, twin)
+      })
+  )
+}
+
+spec fn differ_only_in_company(one: Louse, other: Louse) -> Bool {
+  identical(one, Louse { ..other, touching: one.touching, is_climbing: one.is_climbing })
 }
