@@ -23,6 +23,11 @@ pub data Report {
 }
 
 pub fn Report.of(world: World) -> Report {
+  claim result.water == world.water.tally()
+  claim every shelter in result.shelters {
+    shelter.lodgers == world.census().lodgers(shelter.piece)
+  }
+
   counted = world.census()
   shelters = world.fort.cloths.sorted_by(cloth => cloth.id).map(cloth => Shelter {
     piece: cloth.piece(),

@@ -32,6 +32,13 @@ pub type Fort {
   claim every cloth in @cloths { cloth.piece().serial < @next_serial }
   claim every method { @next_serial >= old @next_serial }
 
+  // Only draping makes a piece, so no cloth can take on the number of one that was put away.
+  claim every method except [drape] {
+    every cloth in @cloths {
+      any was in old @cloths { was.piece() == cloth.piece() }
+    }
+  }
+
 pub fn Fort.new() -> Fort { Fort {} }
 
 pub fn Fort.find(self, id: ClothId) -> read Cloth? { @cloths.first_where(cloth => cloth.id == id) }

@@ -102,6 +102,12 @@ pub fn Water.tally(self) -> Tally {
   }
 }
 
+// Each kind of store lies in the part of the list that `tally` adds up for that kind.
+pub proof fn stores_are_tallied_by_kind(louse: LouseId, id: ClothId, patch: Patch) {
+  claim body(louse).index < first_cloth <= cloth(id).index < first_air
+  claim first_air <= room.index < air(patch).index < first_puddle <= puddle(patch).index
+}
+
 spec fn is_rounded(microliters: Int, picoliters: Int) -> Bool {
   picoliters - microliter < microliters * microliter < picoliters + microliter
 }
