@@ -29,6 +29,16 @@ test "a cloth that's slid stays flat, and ends up where it's taken" {
   expect room.shows_gingham(vec2(71, 70))
 }
 
+test "a cloth that's let go over the notebook is put away" {
+  set_time_limit(3m)
+  room = open_room(1200, 700)
+  room.drag(vec2(119, 50), vec2(150, 50))
+  room.tab.point_at(css("aside"), 60.0, 200.0)
+  room.tab.pointer_up()
+  room.pass_time(500ms)
+  expect room.tab.texts(css(".crowds .letter")) == ["A"]
+}
+
 test "the wheel zooms in" {
   set_time_limit(3m)
   room = open_room()
