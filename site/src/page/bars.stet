@@ -19,7 +19,7 @@ pub view TopBar(on.open_notebook) {
         is_on={play.is_hurrying}
         on.toggle={play.toggle_hurry()}
       />
-      <button class="ghost" aria-label="Start again" on.click={play.start_again()}>
+      <button class="ghost" aria-label="Start again" on.click={hand.start_again()}>
         <Icon name={icons.rotate_ccw}/><span>"Start again"</span>
       </button>
       <button

@@ -44,6 +44,12 @@ fn let_go() {
   _ = play.perform(:let_go)
 }
 
+// Whatever it was holding goes with the old room.
+pub fn start_again() {
+  @holder = none
+  play.start_again()
+}
+
 fn tap(at: Vec2) {
   match @tool {
     :join => attempt(:join(at))
