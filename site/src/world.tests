@@ -133,6 +133,19 @@ test "all that a sodden shelter changes across the room is the humidity, by one 
   }
 }
 
+test "a woodlouse that has dried out curls up where it is, until a drip revives it" {
+  var world = lone_louse(1, false)
+  world.water.move(water.body(0), water.room, mind.full_body)
+  world.run_for(2)
+  curled = copy world.lice[0]
+  world.run_for(10)
+  expect curled.curl == 1 and (world.lice[0].activity, world.lice[0].at) == (:parched, curled.at)
+
+  expect world.perform(:drip(curled.at)) is none
+  world.run_for(10)
+  expect world.lice[0].curl == 0 and (world.lice[0].at - curled.at).length() > 5
+}
+
 // A world some time after its crowd has settled, with the crowd's cloth and then the spare one.
 fn settled(seed: Int) -> (World, Cloth, Cloth) {
   var world = World.new(seed)

@@ -27,3 +27,9 @@ test "a crowd hasn't settled while it has a rival" {
   expect Census.of(sleepers(40, 30) + sleepers(9, 85), cloths).crowd is none
   expect Census.of(sleepers(40, 30) + sleepers(8, 85), cloths).crowd?.cloth == lower
 }
+
+test "a crowd has settled once half of the woodlice rest in it, and walkers don't count" {
+  walkers = sleepers(37, 30).map(louse => Louse { ..louse, activity: :wandering })
+  expect Census.of(sleepers(35, 30) + walkers, cloths).crowd is none
+  expect Census.of(sleepers(36, 30) + walkers[1..], cloths).crowd?.cloth == lower
+}

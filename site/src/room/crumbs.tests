@@ -39,6 +39,12 @@ test "a crumb is eaten away, but only by a woodlouse that's beside it" {
   expect louse.hunger == 0 and crumbs.all.is_empty()
 }
 
+test "the floor takes forty crumbs, and no more" {
+  var crumbs = Crumbs(), rng = random.new(1)
+  for _ in 0..40 { expect crumbs.drop(pen.center, edit rng) }
+  expect not crumbs.drop(pen.center, edit rng) and crumbs.all.size == 40
+}
+
 test "fresh crumbs fall on bare floor, until there are enough" (seed: u8) {
   var crumbs = Crumbs(), shelter = Fort(), rng = random.new(seed)
   _ = shelter.drape(:stars, Pose { at: pen.center, angle: 0.5 }, lift: 0)

@@ -53,6 +53,14 @@ test "a crowd that shuffles about, or is given another cloth, hasn't moved" {
   expect diary.entries.size == 1
 }
 
+test "a crowd has moved once it settles 28 from where it last did, even by small shuffles" {
+  var diary = Diary()
+  for second, x in [40, 54, 67, 68] {
+    diary.observe(crowd_at(0, F32(x)), twins, second)
+    expect diary.entries.size == (if x < 68 { 1 } else { 2 })
+  }
+}
+
 test "the chart keeps only the latest samples" {
   var diary = Diary()
   for second in 1..=600 {
