@@ -8,7 +8,12 @@ import ./viewport { Viewport }
 pub data Visit { tab: BrowserTab, viewport: Viewport }
 
 // Drawing is slow without a real GPU, so it stays off until `look` is called.
-pub fn open_room(width: Int = 900, height: Int = 600, seed: Int = 1, has_touch: Bool = false) -> Visit {
+pub fn open_room(
+  width: Int = 900,
+  height: Int = 600,
+  seed: Int = 1,
+  has_touch: Bool = false,
+) -> Visit {
   tab = open_blank_tab()
   if has_touch { tab.add_touch_screen() }
   tab.add_gpu()

@@ -29,11 +29,13 @@ pub fn step(edit lice: List<Louse>, seconds: F32) {
 
   // One that isn't walking ends up just where it would have with the pen to itself.
   claim every i, was in old lice {
-    was.activity.is_walking() or is_in_same_pose(lice[i], fenced_in(walked(was, seconds)))
+    was.activity.is_walking() or is_in_same_pose(lice[i], fenced_in(walked_alone(was, seconds)))
   }
 
   for done, edit louse in lice {
-    invariant every i in 0..done { is_in_same_pose(lice[i], walked((old lice)[i], seconds)) }
+    invariant every i in 0..done {
+      is_in_same_pose(lice[i], walked_alone((old lice)[i], seconds))
+    }
 
     louse.walk(seconds)
     (louse.touching, louse.is_climbing) = (0, false)
@@ -94,7 +96,8 @@ spec fn is_in_same_pose(one: Louse, other: Louse) -> Bool {
   identical(one, Louse { ..other, touching: one.touching, is_climbing: one.is_climbing })
 }
 
-fn walked(take louse: Louse, seconds: F32) -> Louse {
+fn walked_alone(take louse: Louse, seconds: F32) -> Louse {
+  (louse.touching, louse.is_climbing) = (0, false)
   louse.walk(seconds)
   louse
 }
