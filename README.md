@@ -15,37 +15,47 @@ It's written in Stet, and needs a browser that has WebGPU.
     stet prove    # proves the claims
     stet test     # runs the tests, which takes a few minutes
 
+## An open question
+Should a woodlouse stop eating when it's full? Today it stays until the crumb is gone, which takes a lone one 15 seconds where four would fill it. `Activity.next` ends a meal when hunger is 0, but hunger has always grown by one before it's asked. Changing that `> 0` to `> 1` changes how every seed plays out, including the cases that were given for telling cloths apart, so those would need new figures.
+
 ## Its rules
 
 ### The water always adds up
-**Proved.** The water in bodies, cloth, air and puddles always equals the amount supplied, to the picoliter, and no store holds less than none. Once the world has begun, only a drip changes the amount supplied, and by exactly one drop. The notebook's four figures are each within a microliter of the truth, and add up to its total. Drinking never overfills a body.
+**Proved.** The water in bodies, cloth, air and puddles always equals the amount supplied, to the picoliter, and no store holds less than none. Once the world has begun, only a drip changes the amount supplied, and by exactly one drop. The notebook's four figures are each within a microliter of what the stores of that kind hold, and add up to its total. A body loses water only by drying, into the air where it lies. It gains water only while it's drinking or parched. Drinking takes only from the puddle that it's in or from the night air, and never overfills it.
 
-**Only tested.** Where the water goes: breath dampens a shelter, puddles spread, dry and soak into cloth, dew returns to the coins, and a cloth that's put away leaves its water behind. So are the sorting of the stores into the four kinds, and the page's printing of the figures.
+**Only tested.** Where the rest of the water goes: breath dampens a shelter, puddles spread, dry and soak into cloth, dew returns to the coins, and a cloth that's put away leaves its water behind. So is the page's printing of the figures.
 
 ### Neighbors never make a woodlouse dry faster or leave sooner
-**Proved.** In the same spot, more touching neighbors never mean faster drying. Take two woodlice that start alike, and rest through the same light, damp and rolls of the dice, for any length of time: the one that has at least as many neighbors at every moment never gets up first. Each of the first five neighbors lengthens the average rest, and slows drying unless the air is saturated. More shade or damp never speeds drying or shortens the average rest. Hunger ends any rest. At each tick, a woodlouse's body dries by just what these rules say, and a sleeper wakes just when they say, given its roll.
+**Proved.** In the same spot, more touching neighbors never mean faster drying. Take two woodlice that start alike, and rest through the same light, damp and rolls of the dice, for any length of time: the one that has at least as many neighbors at every moment never gets up first. Each of the first five neighbors lengthens the average rest, and slows drying unless the air is saturated. More shade or damp never speeds drying or shortens the average rest. Hunger ends any rest.
 
-**Only tested.** The counting of who touches whom, and that a sleeper is never shoved out of its place.
+Over a whole step of the world, each body dries by just what these rules say, and a sleeper wakes just when they say, given a roll that's made without looking at it. Nothing else dries or wakes it: not jostling, being climbed on or another's meal, and not a child's deed, except through its senses. No crowd ever shoves a sleeper out of its place.
+
+**Only tested.** That the dice are fair, and the counting of who touches whom. The count is compared with a slow measuring of every pair, for the shortest and longest woodlice at a range of distances and angles, and in random heaps. Bodies touch across a gap of 0.8 units, where a grown one is five long, but two that are nearly parallel can be missed if the gap is over 0.73.
 
 ### None can sense a shelter from across the room
-**Proved.** What a woodlouse senses of the floor depends only on the patches within two of its own, which is about one body length. The functions that make up its mind take nothing but those senses, its neighbor count, its own state and a roll of the dice.
+**Proved.** Put a woodlouse in two rooms that are alike within two patches of its own, which is about one body length. With the same neighbors and dice, it dries, decides and steers just the same in both, whatever it's after and whatever lies farther off. Nothing else moves or turns it but its walking and jostling, which depend on the woodlice and the fence alone. Each patch tells only of the light and cloth over it, its own air and puddle, and the smell of crumbs, and none is covered unless a cloth lies over it.
 
-**Only tested.** That the world brings no news from afar to those patches. Damp fades within a few body lengths of a hem, and a lone woodlouse walks the very same path with a sodden shelter across the room as with none.
+**Only tested.** Which patch a place is in, which places a cloth lies over and the count of layers there, how far a smell carries, and that a woodlouse does turn toward what it's after. So is how far the air carries news. Damp fades within a few body lengths of a hem, and a lone woodlouse, hungry, thirsty or neither, walks the very same path when a sodden shelter across the room is put somewhere else.
+
+A far cloth can still change a path by chance. Its water dries into the air of the whole room, which one sodden cloth makes at most one percent damper, and comes back as dew on the coins. And a crumb that can't land on it leaves the dice at another roll. Neither says where the cloth is.
 
 ### The notebook never mistakes one cloth for another
-**Proved.** Each cloth that's draped gets a serial number that no cloth had before it. The diary never says that the crowd followed a cloth unless the count finds the crowd under the very piece that it had before, and the crowd's cloth only ever changes to one that it's found under. Each count credits a piece only with woodlice that it lies over, so a piece that hasn't been draped has none.
+**Proved.** Each cloth that's draped gets a serial number that no cloth had before it, and nothing but draping brings a number onto the floor. The diary never says that the crowd followed a cloth unless the count finds the crowd under the very piece that it had before, and the crowd's cloth only ever changes to one that it's found under. Each count credits a piece only with woodlice that it lies over, so a piece that hasn't been draped has none. The report that the list and the tags are drawn from gives each piece its own count.
 
-**Only tested.** That a cloth keeps its number, which places it lies over, which cloth the count finds the crowd under, and when another becomes the crowd's. So are the letters in an entry, "the old B", and the carrying of the counts to the chart, the list and the tags. The diary and the chart are compared with an onlooker's own record, through random turns of draping, swapping, sliding and lifting.
+**Only tested.** That a cloth keeps its number, which places it lies over, which cloth the count finds the crowd under, and when another becomes the crowd's. So are the letters in an entry, "the old B", the chart, and the printing of the list and the tags. The diary and the chart are compared with an onlooker's own record, through random turns of draping, swapping, sliding and lifting.
 
 ### Also tested
 - One of the twin cloths wins the crowd, and not always the same one. Now and then two crowds hold out against each other for several minutes.
 - A quick peek doesn't move a settled crowd. Taking its cloth away does, and so does airing it while wetting the other.
 - Every woodlouse eats and drinks in the course of two days, and stays in the pen.
+- On a phone, a tap uses the tool, a drag or a pinch moves the view and uses none, a cloth stays with the finger that holds it, and an interrupted touch lets go.
 - The picture has its floor, fence, woodlice, cloths, buttons, crumbs, coins, puddles, damp and fairy lights in the right places. Nothing about the shaders is proved, and they've only been run on a software GPU.
 
 ## Choices that the brief left open
 - No woodlouse dies. One that dries out curls up until a drip or the night's dew revives it.
 - There are at most 8 cloths, 40 crumbs and 24 drops. **Start again** refills the dropper.
+- A wanderer that's on another's back walks on until it has floor to lie down on. So a crush can put off the start of a rest, though it never ends one.
+- A finger that lands on a cloth with Lift or Slide holds it, and other fingers do nothing until it lets go. So with those tools, a pinch has to begin on bare floor.
 - A lifted cloth gives no shelter. Two layers are darker than one.
 - The woodlice feel the window's light and the shadows of its bars. The leaves' shadows, the fairy lights and the see-through lens are only for the viewer.
 - A crowd has settled when half of the woodlice rest together and no more than eight rest elsewhere. It has moved when it settles some five body lengths or more from where it last did.
@@ -63,8 +73,8 @@ It's all in site/src, and world.stet is the place to start.
 
 | | |
 |-|-|
-| rules/ | The water, the senses and a woodlouse's mind, in whole numbers, with most of the proofs |
-| room/ | Bodies, cloths, air, puddles, crumbs and the diary. It all runs on the CPU |
+| rules/ | The water, the senses and a woodlouse's mind, in whole numbers |
+| room/ | Bodies, cloths, air, puddles, crumbs and the diary. It all runs on the CPU. turns.stet says all that a tick may do to a woodlouse, and twins.stet has the proofs that compare two |
 | draw/ | The shaders. There are no images, and picture.stet has the order of the passes |
 | page/ | The frame loop, the tools and the notebook |
 
