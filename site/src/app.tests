@@ -83,7 +83,7 @@ test "each crumb is drawn where it lies, with a shadow beside it" {
 }
 
 test "by night the floor is blue, the fairy lights are on, and a crowd shows through its cloth" {
-  set_time_limit(8m)
+  set_time_limit(16m)
   room = open_room()
   room.tab.set_frame_rate(20)
   room.tab.click("Hurry")

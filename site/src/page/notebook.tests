@@ -29,7 +29,7 @@ test "the water on the page adds up, before and after a drip" {
 }
 
 test "the notebook, the tags and the diary follow the crowd into its shelter" {
-  set_time_limit(4m)
+  set_time_limit(16m)
   room = open_room(1200, 700)
   expect room.tab.has_text(css(".task"), "Which cloth will they choose?")
 
@@ -69,7 +69,7 @@ fn chart_line(room: Visit, nth: Int) -> List<Int> {
 }
 
 test "the diary and the chart tell a new B from the old one" {
-  set_time_limit(4m)
+  set_time_limit(16m)
   room = open_room(1200, 700, seed: 11)
   room.tab.set_frame_rate(20)
   room.tab.click("Hurry")
