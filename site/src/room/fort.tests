@@ -91,6 +91,15 @@ test "the fence stops a sliding cloth, but a lifted one can be carried off" {
     and fort.cloths.all(cloth => pen.contains(cloth.pose.at))
 }
 
+test "a peek under a hem that lies on the fence doesn't put the cloth away" {
+  var fort = Fort()
+  expect fort.drape(:tartan, flat_at(0, 50), lift: 0) and fort.grab(vec2(-2, 50), true)
+  run_for(edit fort, 1)
+  expect fort.let_go().is_empty()
+  run_for(edit fort, 1)
+  expect covered(fort, 10, 50)
+}
+
 test "a button needs two cloths, and a second tap snips it off" {
   var fort = two_cloths()
   expect not fort.toggle_button(vec2(40, 50))
