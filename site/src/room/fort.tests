@@ -100,6 +100,27 @@ test "a peek under a hem that lies on the fence doesn't put the cloth away" {
   expect covered(fort, 10, 50)
 }
 
+// The hand takes hold near a corner, since that's what rides up on the fence, and comes back to
+// within a finger's wobble of there.
+test "wherever a cloth is lifted by, it can be put back, or carried off" (seed: Int) {
+  var fort = Fort(), rng = random.new(seed)
+  pose = Pose { at: pen.random_place(edit rng, 0), angle: rng.float32_pair().0 * 7 }
+  expect fort.drape(Pattern.all[rng.below(Pattern.all.size)], pose, lift: 0)
+  for corner in [vec2(1, 1), vec2(1, -1), vec2(-1, 1), vec2(-1, -1)] {
+    lying = fort.cloths[0]
+    at = lying.pose.to_floor(corner * (lying.pattern.half_size() - F32(rng.between(1, 4))))
+    var kept = copy fort
+    expect kept.grab(at, true)
+    kept.move_hand(at + (at - pen.center).normalize_or_zero() * 100)
+    var carried_off = copy kept
+    expect carried_off.let_go() == [0]
+
+    (x, y) = rng.float32_pair()
+    kept.move_hand(at + (vec2(x, y) - 0.5) * 4)
+    expect kept.let_go().is_empty() and kept.cloths.size == 1
+  }
+}
+
 test "a button needs two cloths, and a second tap snips it off" {
   var fort = two_cloths()
   expect not fort.toggle_button(vec2(40, 50))
