@@ -11,6 +11,11 @@ pub type Deed =
   | crumb(Vec2)
   | drip(Vec2)
 
+// A hand that's meant to be still wobbles by up to this much. One press of an arrow key goes farther.
+const wobble: F32 = 3
+
+pub fn is_a_move(from: Vec2, to: Vec2) -> Bool { (to - from).length() > wobble }
+
 pub table Refusal | message: Str {
   no_cloth        | "There's no cloth there."
   no_overlap      | "Slide one cloth over another, and then sew where they overlap."

@@ -3,6 +3,7 @@ import shading { Vec2 }
 import ../rules/patches
 import ../rules/water { ClothId }
 import ./cloth { Cloth, Pattern, Piece, Pose }
+import ./deeds
 import ./pen
 
 // How many layers of cloth lie on a patch, and which is the lowest if there are any.
@@ -13,8 +14,13 @@ pub type Covers = List<Cover> where it.size == patches.count
 // A point that's fixed in one cloth's weave.
 pub data Stitch { cloth: ClothId, on_cloth: Vec2 }
 
-// Where a child has hold of a cloth, and where her hand is now.
-pub data Grip { stitch: Stitch, hand: Vec2, is_lifting: Bool }
+// Where a child has hold of a cloth, where her hand was when she took it, and where it is now.
+pub data Grip { stitch: Stitch, taken_at: Vec2, hand: Vec2, is_lifting: Bool }
+
+// A hem that lies on the fence is over it already, so the hand has to have moved as well.
+fn Grip.is_carried_off(self) -> Bool {
+  @is_lifting and not pen.contains(@hand) and deeds.is_a_move(@taken_at, @hand)
+}
 
 // A button is sewn through two cloths, which can still swing about it.
 pub data Button { upper: Stitch, lower: Stitch }
@@ -132,7 +138,7 @@ fn Fort.tighten_buttons(edit self) {
 // Takes hold of the top cloth. Returns false if there's only bare floor there.
 pub fn Fort.grab(edit self, at: Vec2, is_lifting: Bool) -> Bool {
   stitch = @stitches_at(at).first() else return false
-  @grip = Grip { stitch, hand: at, is_lifting }
+  @grip = Grip { stitch, taken_at: at, hand: at, is_lifting }
 
   // What's lifted comes down again on top of the rest.
   held = @held()
@@ -144,11 +150,11 @@ pub fn Fort.move_hand(edit self, to: Vec2) {
   if edit @grip is some(grip) { grip.hand = to }
 }
 
-// A cloth that has been lifted over the fence is put away, and the result lists any such.
+// A cloth that has been carried over the fence is put away, and the result lists any such.
 pub fn Fort.let_go(edit self) -> List<ClothId> {
   held = @held()
   grip = @grip.take() else return []
-  if not grip.is_lifting or pen.contains(grip.hand) { return [] }
+  if not grip.is_carried_off() { return [] }
 
   @cloths.retain(cloth => not held.has(cloth.id))
   @buttons.retain(button => not held.has(button.upper.cloth))
