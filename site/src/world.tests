@@ -210,6 +210,19 @@ test "more of a crowd keeps up with a cloth that's slid slowly than with one tha
   expect keeping_up(start, home, 40) > keeping_up(start, home, 1) + 10
 }
 
+test "the diary doesn't say that nobody asked a crowd that one long slide has led on twice" {
+  set_time_limit(3m)
+  (start, home, spare) = settled(1)
+  var world = start
+  world.put_away(spare.id)
+  world.slide_evenly(home.pose.at, (spare.pose.at - home.pose.at) * 1.2, 240)
+  world.carry_out([:let_go])
+  world.run_for(60)
+  expect world.diary.entries.size == 3
+  expect world.diary.entries[1].story().starts_with("It took 1 lift and 1 slide, over ")
+  expect world.diary.entries[2].story().starts_with("It took 1 slide, over ")
+}
+
 type Move = slide | lift | carry | let_go | join | drape | crumb | drip
 type Moves = List<(Move, u8, u8)> where it.size <= 40
 
