@@ -406,12 +406,14 @@ table Place | x: F32 {
 fn Place.at(self) -> Vec2 { vec2(@x, 50) }
 
 // `swap` puts one cloth away and drapes another, too quickly for any count to be taken between.
+// `lead` moves on whatever is still held from an earlier turn, and the crowd goes along.
 type Turn =
   | drape(Place)
   | put_away(Place)
   | swap(Place, Place)
   | slide(Place, Place)
   | hold_up(Place)
+  | lead(Place)
   | gather(Place)
   | scatter
 
@@ -424,23 +426,37 @@ data Onlooker {
   numbers: List<Int> = [1, 2, 0, 0, 0, 0, 0, 0],
   home: Home? = none,
   headlines: List<Text> = [],
+  // Whether a cloth has been draped, taken hold of or carried since the last entry, and the same
+  // for the time before each entry.
+  has_helped: Bool = false,
+  helped: List<Bool> = [],
   // For each sample, the number of the cloth that each sheltered woodlouse was under.
   roofs: List<List<Int>> = [],
 }
 
+fn Onlooker.attempt(edit self, deed: Deed) -> ignorable Bool {
+  hand = @world.fort.grip?.hand
+  is_done = @world.perform(deed) is none
+  @has_helped = @has_helped or match deed {
+    :move_hand(to) => hand is not none and hand != to
+    :let_go => false
+    else => is_done
+  }
+
+  is_done
+}
+
 fn Onlooker.drape(edit self, place: Place) {
-  if @world.perform(:drape(place.at())) is not none { return }
+  if not @attempt(:drape(place.at())) { return }
   @numbers[@world.fort.cloths[@world.fort.cloths.size - 1].id] = (@numbers.max() else 0) + 1
 }
 
 fn Onlooker.put_away(edit self, place: Place) {
-  for deed in [Deed.lift(place.at()), :move_hand(vec2(200, 50)), :let_go] {
-    _ = @world.perform(deed)
-  }
+  for deed in [Deed.lift(place.at()), :move_hand(vec2(200, 50)), :let_go] { @attempt(deed) }
 }
 
 fn Onlooker.take_turn(edit self, turn: Turn) {
-  if turn is not :gather(_) { _ = @world.perform(:let_go) }
+  if turn is not :gather(_) | :lead(_) { @attempt(:let_go) }
   match turn {
     :drape(place) => @drape(place)
     :put_away(place) => @put_away(place)
@@ -449,10 +465,14 @@ fn Onlooker.take_turn(edit self, turn: Turn) {
       @drape(place)
     }
     :slide(from, to) => {
-      _ = @world.perform(:slide(from.at()))
-      _ = @world.perform(:move_hand(to.at()))
+      @attempt(:slide(from.at()))
+      @attempt(:move_hand(to.at()))
     }
-    :hold_up(place) => _ = @world.perform(:lift(place.at()))
+    :hold_up(place) => @attempt(:lift(place.at()))
+    :lead(place) => {
+      @attempt(:move_hand(place.at()))
+      @gathering = place
+    }
     :gather(place) => @gathering = place
     :scatter => @gathering = none
   }
@@ -506,18 +526,20 @@ fn Onlooker.write_diary(edit self) {
     @headlines.push("The crowd chose cloth {to}.")
   }
 
-  @home = now
+  @helped.push(@has_helped)
+  (@home, @has_helped) = (now, false)
 }
 
 fn draw_turn(edit rng: Rng) -> Turn {
   (place, other) = (Place.all[rng.below(4)], Place.all[rng.below(4)])
-  match rng.below(10) {
+  match rng.below(12) {
     0 => :drape(place)
     1 => :put_away(place)
     2 | 3 => :swap(place, other)
     4 => :slide(place, other)
     5 => :hold_up(place)
     6 => :scatter
+    7 | 8 => :lead(place)
     else => :gather(place)
   }
 }
@@ -526,9 +548,11 @@ fn draw_turn(edit rng: Rng) -> Turn {
 test "whatever is done with the cloths, the notebook says what an onlooker saw" (seed: Int) {
   set_time_limit(2m)
   var onlooker = Onlooker { world: World.new(1) }, rng = random.new(seed)
-  for _ in 0..40 {
+  for _ in 0..48 {
     onlooker.take_turn(draw_turn(edit rng))
     expect onlooker.world.diary.entries.map(entry => entry.headline()) == onlooker.headlines
+    expect onlooker.world.diary.entries.map(entry => entry.story().contains(", over "))
+      == onlooker.helped
     for cloth in onlooker.world.fort.cloths {
       seen =
         onlooker.roofs.map(roofs => Int(roofs.count(roof => roof == onlooker.numbers[cloth.id])))
