@@ -65,6 +65,7 @@ A far cloth can still change a path by chance. Its water dries into the air of t
 - A cloth is one piece, from when it's draped until it's put away. A scrap that's given a free letter is another cloth, even if it has the same pattern.
 - The crowd's cloth is the one that the last entry says it settled under. But if that cloth no longer lies over the place where the crowd settled, and the crowd is settled under another without having moved, that other becomes its cloth. This makes no entry, and what you've tried goes on being counted.
 - When the crowd moves, it has "followed" only if it's under its own cloth still. Otherwise it has "moved from" that cloth to the one that it's now under.
+- A lift or a slide that's still going on when an entry is written counts toward the next one too, if the hand moves on. Just letting go doesn't count.
 - A cloth that has been put away is "the old B" if another has its letter when the entry is written, and otherwise plain "B". An entry keeps its words.
 - A cloth's line on the chart shows nobody under it for the time before it was draped.
 - A cloth that's held in the air lies over nothing. Where cloths overlap, a woodlouse counts as under the lowest, and a crowd as under the cloth with the highest count. So a crowd that's led onto a lower cloth has "moved", even with its own still on top.

@@ -1,4 +1,5 @@
 // The record of where the crowd has settled, and of what it took to make it move.
+import shading { Vec2 }
 import ../rules/water { ClothId }
 import ./census { Census, Crowd }
 import ./cloth { Cloth, Piece }
@@ -27,12 +28,17 @@ pub type Arrival = chose | followed | moved(from: ClothId, is_old: Bool)
 // `second` is when the crowd settled under this cloth.
 pub data Entry { key second: Size, cloth: ClothId, arrival: Arrival, effort: Effort }
 
+// A lift or a slide that's still going on. An entry leaves it uncounted, and `hand` then stays put
+// until the hand has moved on from there, which counts it again.
+data Hold { is_lifting: Bool, hand: Vec2, is_counted: Bool = true }
+
 pub type Diary {
   pub readonly samples: List<Census> = [],
   pub readonly entries: List<Entry> = [],
   pub readonly effort: Effort = Effort {},
   // The crowd's cloth, and the place where the last entry found the crowd.
   home: Crowd? = none,
+  hold: Hold? = none,
 }
   // So what `observe` claims holds of the whole diary.
   claim every method except [observe] {
@@ -43,16 +49,34 @@ pub fn Diary.new() -> Diary { Diary {} }
 
 pub fn Diary.note(edit self, deed: Deed, second: Size) {
   match deed {
-    :lift(_) => @effort.lifts += 1
-    :slide(_) => @effort.slides += 1
+    :lift(at) => @count_hold(true, at)
+    :slide(at) => @count_hold(false, at)
     :join(_) => @effort.buttons += 1
     :drape(_) => @effort.scraps += 1
     :crumb(_) => @effort.crumbs += 1
     :drip(_) => @effort.drops += 1
-    :move_hand(_) | :let_go => return
+    :move_hand(to) => {
+      hold = @hold else return
+      if hold.is_counted {
+        @hold = Hold { ..hold, hand: to }
+        return
+      }
+
+      if not deeds.is_a_move(hold.hand, to) { return }
+      @count_hold(hold.is_lifting, to)
+    }
+    :let_go => {
+      @hold = none
+      return
+    }
   }
 
   @effort.began = @effort.began else second
+}
+
+fn Diary.count_hold(edit self, is_lifting: Bool, hand: Vec2) {
+  @hold = Hold { is_lifting, hand }
+  if is_lifting { @effort.lifts += 1 } else { @effort.slides += 1 }
 }
 
 // A move is judged by where the crowd lies, so swapping the cloth over it doesn't count as one. The
@@ -85,6 +109,7 @@ pub fn Diary.observe(edit self, counted: Census, cloths: [Cloth], second: Size) 
   @entries.push(Entry { second, cloth: crowd.cloth.id, arrival, effort: @effort })
   if @entries.size > most_entries { _ = @entries.remove(0) }
   (@home, @effort) = (crowd, Effort {})
+  if edit @hold is some(hold) { hold.is_counted = false }
 }
 
 fn Arrival.of(before: Piece?, now: Piece, cloths: [Cloth]) -> Arrival {

@@ -44,6 +44,23 @@ test "the diary tells what each move took, and starts counting afresh" {
   ]
 }
 
+test "a hold that outlasts an entry counts once more, but only if the hand goes on" {
+  (hold, words) = each((Deed.lift(somewhere), "1 lift"), (Deed.slide(somewhere), "1 slide"))
+  var diary = Diary()
+  diary.note(hold, 10)
+  diary.note(:move_hand(vec2(40, 50)), 20)
+  diary.observe(crowd_at(0, 40), twins, 75)
+  var dropped = copy diary
+  for deed in [Deed.move_hand(vec2(42, 50)), :let_go, :move_hand(vec2(90, 50))] {
+    dropped.note(deed, 80)
+  }
+
+  expect dropped.effort == Effort {}
+
+  for x in 41..=60 { diary.note(:move_hand(vec2(F32(x), 50)), 40 + x) }
+  expect (diary.effort.words(), diary.effort.began) == (words, some(84))
+}
+
 test "a crowd that shuffles about, or is given another cloth, hasn't moved" {
   var diary = Diary()
   for second, counted in [crowd_at(0, 40), crowd_at(0, 55), crowd_at(1, 40)] {
