@@ -187,3 +187,33 @@ test "a quilt that has been flung at the fence comes to rest in one piece" {
     expect (fort.place_of(button.upper) - fort.place_of(button.lower)).length() < 0.5
   }
 }
+
+fn expect_to_come_to_rest(edit fort: Fort) {
+  run_for(edit fort, 3)
+  before = fort.cloths.map(cloth => cloth.pose)
+  run_for(edit fort, 1)
+  for k, cloth in fort.cloths {
+    expect pen.contains(cloth.pose.at) and (cloth.pose.at - before[k].at).length() < 0.01
+    expect (cloth.pose.angle - before[k].angle).abs() < 0.001
+  }
+}
+
+test "a ring of three cloths that has been yanked into a tangle lies still when it's let go" {
+  var fort = Fort()
+  expect fort.drape(:gingham, flat_at(96, 33), lift: 0)
+    and fort.drape(:gingham, flat_at(79, 55), lift: 0)
+    and fort.drape(:dots, flat_at(100, 56), lift: 0)
+  for at in [vec2(102, 43), vec2(77, 35), vec2(87, 38)] { expect fort.toggle_button(at) }
+
+  path = [vec2(97, 30), vec2(111, 17), vec2(2, 80)]
+  expect fort.grab(path[0], false)
+  for leg in 1..path.size {
+    for k in 1..=60 {
+      fort.move_hand(path[leg - 1].mix(path[leg], min(F32(k) / 15, 1)))
+      fort.step(1.0 / 60.0)
+    }
+  }
+
+  _ = fort.let_go()
+  expect_to_come_to_rest(edit fort)
+}
