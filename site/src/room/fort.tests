@@ -217,3 +217,26 @@ test "a ring of three cloths that has been yanked into a tangle lies still when 
   _ = fort.let_go()
   expect_to_come_to_rest(edit fort)
 }
+
+// Only one yank in hundreds makes a tangle, so the cloths are twisted here by hand.
+test "however a quilt is sewn and twisted, it comes to rest and stays there" (seed: Int) {
+  set_time_limit(2m)
+  var fort = Fort(), rng = random.new(seed)
+  for pattern in Pattern.all[..rng.between(2, 6)] {
+    expect fort.drape(pattern, Pose { at: pen.random_place(edit rng, 40), angle: 0 }, lift: 0)
+  }
+
+  for _ in 0..12 { _ = fort.toggle_button(pen.random_place(edit rng, 30)) }
+  expect fort.grab(fort.cloths[0].pose.at, rng.chance(0.5))
+  for edit cloth in fort.cloths { cloth.pose.angle = rng.float32_pair().0 * 7 }
+  run_for(edit fort, 1)
+  expect fort.let_go().is_empty()
+  expect_to_come_to_rest(edit fort)
+
+  // Nor does it stir when another cloth is moved.
+  before = fort.cloths.map(cloth => cloth.pose.at)
+  expect fort.drape(:tartan, flat_at(20, 20)) and fort.grab(vec2(20, 20), false)
+  fort.move_hand(pen.center)
+  run_for(edit fort, 1)
+  for k, at in before { expect (fort.cloths[k].pose.at - at).length() < 0.01 }
+}
