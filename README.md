@@ -57,6 +57,7 @@ A far cloth can still change a path by chance. Its water dries into the air of t
 - A wanderer that's on another's back walks on until it has floor to lie down on. So a crush can put off the start of a rest, though it never ends one.
 - A finger that lands on a cloth with Lift or Slide holds it, and other fingers do nothing until it lets go. So with those tools, a pinch has to begin on bare floor.
 - A cloth that's let go where it was lifted is never put away, even by a hem that lies on the fence.
+- A quick drag can twist a quilt so that its buttons don't all close. It may wriggle in the hand, but lies still two seconds after it's let go.
 - A lifted cloth gives no shelter. Two layers are darker than one.
 - The woodlice feel the window's light and the shadows of its bars. The leaves' shadows, the fairy lights and the see-through lens are only for the viewer.
 - A crowd has settled when half of the woodlice rest together and no more than eight rest elsewhere. It has moved when it settles some five body lengths or more from where it last did.

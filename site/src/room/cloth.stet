@@ -31,7 +31,7 @@ pub fn Pose.to_cloth(self, on_floor: Vec2) -> Vec2 { (on_floor - @at).rotate(dir
 
 // `lift` runs from 0 on the floor to 1 when it hangs in the air, and `pinch` is where it was last
 // held. `wake` follows the pose a moment behind, and `rumple` grows as it's moved, so that its
-// creases shift.
+// creases shift. `unrest` is the seconds that it has left to settle, since it was last held.
 pub data Cloth {
   id: ClothId,
   serial: Size,
@@ -41,6 +41,7 @@ pub data Cloth {
   pinch: Vec2,
   lift: F32 = 0,
   rumple: F32 = 0,
+  unrest: F32 = 0,
 }
 
 pub fn Cloth.new(piece: Piece, pattern: Pattern, pose: Pose) -> Cloth {

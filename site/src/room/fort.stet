@@ -125,13 +125,18 @@ pub fn Fort.quilt_of(self, id: ClothId) -> List<ClothId> {
   quilt
 }
 
+// The buttons of a twisted quilt can't all close, and their tugging would walk it about the floor
+// for good. So they only pull until it has settled.
 fn Fort.tighten_buttons(edit self) {
   for button in copy @buttons {
+    if @is_settled(button.upper) and @is_settled(button.lower) { continue }
     gap = @place_of(button.upper) - @place_of(button.lower)
     @pull(button.lower, gap * 0.5)
     @pull(button.upper, gap * -0.5)
   }
 }
+
+fn Fort.is_settled(self, stitch: Stitch) -> Bool { @cloths[@position_of(stitch.cloth)].unrest == 0 }
 
 // ## The hand
 
@@ -171,10 +176,19 @@ pub fn Fort.held(self) -> List<ClothId> {
 
 // The hand, the buttons and the fence each have their way in turn, until they've come to terms.
 const rounds = 12
+const settling_seconds: F32 = 2
 
 pub fn Fort.step(edit self, seconds: F32) {
   held = @held()
   lifted = if @grip?.is_lifting == true { copy held } else { List<ClothId>() }
+  for edit cloth in @cloths {
+    cloth.unrest = if held.has(cloth.id) {
+      settling_seconds
+    } else {
+      max(cloth.unrest - seconds, 0)
+    }
+  }
+
   for _ in 0..rounds {
     if @grip is some(grip) {
       @pull(grip.stitch, (grip.hand - @place_of(grip.stitch)) * (seconds * 30 / rounds))
