@@ -1,5 +1,5 @@
 import test_tabs { css, wait }
-import ./looking { open_room }
+import ./looking { Visit, open_room }
 
 with test_tabs
 
@@ -48,4 +48,25 @@ test "the keys work the switches, and list themselves" {
 
   room.tab.press("?")
   expect room.tab.is_visible("Use the tool, or let go")
+}
+
+// The pixels between the twin cloths' tags. Each tag is pinned by its middle.
+fn tags_apart(room: Visit) -> F64 {
+  wait(50ms)
+  (left, right) = (
+    room.tab.bounding_box(css(".tag:nth-child(1)")),
+    room.tab.bounding_box(css(".tag:nth-child(2)")),
+  )
+  right.x + right.width / 2.0 - left.x - left.width / 2.0
+}
+
+// The tab types + with Shift held, as most keyboards do.
+test "+ looks closer, and - stands back" {
+  set_time_limit(2m)
+  room = open_room(1200, 700)
+  at_first = tags_apart(room)
+  room.tab.press("+")
+  expect (tags_apart(room) - at_first * 1.5).abs() < 1.0
+  room.tab.press("-")
+  expect (tags_apart(room) - at_first).abs() < 1.0
 }
