@@ -70,3 +70,37 @@ test "+ looks closer, and - stands back" {
   room.tab.press("-")
   expect (tags_apart(room) - at_first).abs() < 1.0
 }
+
+// All that a key can change, and nothing that the woodlice do.
+fn controls(room: Visit) -> List<Text> {
+  wait(300ms)
+  room.tab.texts(css(".hint, dialog h2")) + [
+    "{room.tab.count(css(".switches [aria-pressed=true]"))}",
+    "{(tags_apart(room) / 10.0).round()}",
+    room.tab.attribute(css(".keyed-hand"), "style") else "",
+  ]
+}
+
+test "every key in the list does something when it's typed as it's shown" {
+  set_time_limit(4m)
+  room = open_room(1200, 700)
+  room.tab.press("?")
+  listed = room.tab.texts(css("dialog dd"))
+  room.tab.click("Close")
+  room.tab.press("left")
+  expect listed.size >= 17
+  for cap in listed {
+    // The hint counts the drops, so it shows that this tool was used.
+    if cap == "X" { room.tab.click("Drip") }
+    before = controls(room)
+    room.tab.press(match cap {
+      "←" => "left"
+      "→" => "right"
+      "↑" => "up"
+      "↓" => "down"
+      else => cap.lower_ascii()
+    })
+
+    expect (cap, controls(room)) != (cap, before)
+  }
+}
