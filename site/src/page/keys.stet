@@ -5,6 +5,8 @@ import widgets/shortcuts { Command, Listener }
 import ./hand { Tool }
 import ./play
 
+const zoom_step = 1.5
+
 type Order = choose(Tool) | nudge(Vec2) | use_tool | zoom(F64) | peek | hurry | help
 
 live commands = Tool.all.map(tool => Command {
@@ -18,18 +20,23 @@ live commands = Tool.all.map(tool => Command {
     Command { id: Order.nudge(vec2(0, -1)), label: "Move the hand up", keys: "up" },
     Command { id: Order.nudge(vec2(0, 1)), label: "Move the hand down", keys: "down" },
     Command { id: Order.use_tool, label: "Use the tool, or let go", keys: "x" },
-    Command { id: Order.zoom(1.5), label: "Look closer", keys: "plus" },
-    Command { id: Order.zoom(1.0 / 1.5), label: "Stand back", keys: "-" },
+    Command { id: Order.zoom(zoom_step), label: "Look closer", keys: "plus" },
+    Command { id: Order.zoom(1.0 / zoom_step), label: "Stand back", keys: "-" },
     Command { id: Order.peek, label: "See through", keys: "s" },
     Command { id: Order.hurry, label: "Hurry", keys: "h" },
     Command { id: Order.help, label: "Show these keys", keys: "?" },
   ]
 
+// Most keyboards type + with Shift, which makes it another shortcut, but not one that needs
+// listing.
+live heard =
+  @commands + [Command { id: Order.zoom(zoom_step), label: "Look closer", keys: "shift+plus" }]
+
 var listener = Listener()
 var shows_help = false
 
 pub fn press(event: KeyEvent) {
-  order = @listener.press(event, @commands) else return
+  order = @listener.press(event, @heard) else return
   match order {
     :choose(tool) => hand.choose(tool)
     :nudge(direction) => hand.nudge(direction)
