@@ -4,6 +4,7 @@ import gpu
 import graphics
 import page
 import shading { Vec2, vec2 }
+import url
 import extra/gestures
 import ../draw/picture
 import ../room/deeds { Deed, Refusal }
@@ -30,10 +31,11 @@ var hover: Vec2? = none
 var watched_id: LouseId? = none
 pub live watched = @room.lice.first_where(louse => louse.id == @watched_id)
 
-// An address that ends in ?seed=7 always begins with the same woodlice in the same places.
+// An address with ?seed=7 always begins with the same woodlice in the same places.
 fn first_seed() -> Int {
   address = Window.address()
-  address.cut_text("?seed=").1?.to_int() else Random.below(1_000_000)
+  query = url.parse(address)?.query else ""
+  url.find_param(query, "seed")?.to_int() else Random.below(1_000_000)
 }
 
 pub fn perform(deed: Deed) -> Refusal? { @room.perform(deed) }
