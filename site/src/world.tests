@@ -146,6 +146,21 @@ test "a woodlouse that has dried out curls up where it is, until a drip revives 
   expect world.lice[0].curl == 0 and (world.lice[0].at - curled.at).length() > 5
 }
 
+test "a woodlouse at a heap of crumbs eats its fill and goes, long before it dries out" {
+  set_time_limit(2m)
+  var world = lone_louse(1, false), ticks_eating = 0
+  world.lice[0].hunger = mind.hungry_at
+  for _ in 0..20 { expect world.perform(:crumb(world.lice[0].at)) is none }
+  loop {
+    for _ in 0..steps_per_tick { world.step() }
+    if world.lice[0].activity != :eating { break }
+    ticks_eating += 1
+  }
+
+  // It takes 41 bites to fill one that's as hungry as can be.
+  expect world.lice[0].activity != :parched and ticks_eating == 41
+}
+
 // A world some time after its crowd has settled, with the crowd's cloth and then the spare one.
 fn settled(seed: Int) -> (World, Cloth, Cloth) {
   var world = World.new(seed)
