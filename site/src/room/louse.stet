@@ -86,6 +86,9 @@ pub fn Louse.live(edit self, spots: Spots, edit supply: Water, roll: Roll, whim:
   claim @activity == (old self).footed_activity().next(@needs(supply), sensed, roll)
   claim identical(@wanted_swerve, steer(old @wanted_swerve, @activity.turn(sensed), whim))
 
+  // No food can keep one that's full.
+  claim if old @hunger == 0 { @activity != :eating }
+
   // What it loses goes into the air where it lies.
   spec breathed = water.air(pen.patch_at(old @at))
   claim supply.held(breathed) == (old supply).held(breathed) + had - supply.held(water.body(@id))
