@@ -15,9 +15,6 @@ It's written in Stet, and needs a browser that has WebGPU.
     stet prove    # proves the claims
     stet test     # runs the tests, which takes a few minutes
 
-## An open question
-Should a woodlouse stop eating when it's full? Today it stays until the crumb is gone, which takes a lone one 15 seconds where four would fill it. `Activity.next` ends a meal when hunger is 0, but hunger has always grown by one before it's asked. Changing that `> 0` to `> 1` changes how every seed plays out, including the cases that were given for telling cloths apart, so those would need new figures.
-
 ## Its rules
 
 ### The water always adds up

@@ -172,7 +172,7 @@ fn settled(seed: Int) -> (World, Cloth, Cloth) {
 
 test "a quick peek doesn't move a settled crowd, but taking its cloth away does" {
   set_time_limit(2m)
-  (start, home, spare) = settled(each(1, 2))
+  (start, home, spare) = settled(each(1, 2, 3))
   var peeked = start
   expect peeked.count_under(home) > 40 and peeked.perform(:lift(home.pose.at)) is none
   peeked.run_for(1)
@@ -192,7 +192,7 @@ test "a quick peek doesn't move a settled crowd, but taking its cloth away does"
 
 test "soaking the empty cloth and drying the full one tempts the crowd across" {
   set_time_limit(2m)
-  (start, home, spare) = settled(each(1, 2))
+  (start, home, spare) = settled(each(1, 2, 3))
   var world = start
   _ = world.perform(:drip(spare.pose.at))
   _ = world.perform(:lift(home.pose.at))
@@ -221,13 +221,13 @@ fn keeping_up(take world: World, cloth: Cloth, seconds: Size) -> Int {
 
 test "more of a crowd keeps up with a cloth that's slid slowly than with one that's snatched" {
   set_time_limit(2m)
-  (start, home, _) = settled(each(1, 2))
+  (start, home, _) = settled(each(1, 2, 3))
   expect keeping_up(start, home, 40) > keeping_up(start, home, 1) + 10
 }
 
 test "the diary doesn't say that nobody asked a crowd that one long slide has led on twice" {
   set_time_limit(3m)
-  (start, home, spare) = settled(1)
+  (start, home, spare) = settled(3)
   var world = start
   world.put_away(spare.id)
   world.slide_evenly(home.pose.at, (spare.pose.at - home.pose.at) * 1.2, 240)
@@ -276,7 +276,7 @@ test "whatever a child does, the water adds up and everything stays on the floor
 // ## Telling one cloth from another
 
 // With this seed the crowd chooses B, and A is spare.
-fn under_b() -> World { settled(11).0 }
+fn under_b() -> World { settled(14).0 }
 
 fn World.middle_of(self, id: ClothId) -> Vec2 {
   (@fort.find(id) else panic("no cloth has that letter")).pose.at
@@ -316,7 +316,7 @@ test "a scrap that's given the letter of the crowd's cloth is another cloth" {
   _ = world.second_headline()
   expect first.starts_with("The crowd chose cloth B. ")
   expect world.told()
-    == [first, "The crowd moved from the old B to B. It took 1 lift and 1 scrap, over 33 s."]
+    == [first, "The crowd moved from the old B to B. It took 1 lift and 1 scrap, over 30 s."]
 }
 
 test "a cloth that's put away goes by its plain letter while no other has it" {

@@ -70,11 +70,11 @@ fn chart_line(room: Visit, nth: Int) -> List<Int> {
 
 test "the diary and the chart tell a new B from the old one" {
   set_time_limit(16m)
-  room = open_room(1200, 700, seed: 11)
+  room = open_room(1200, 700, seed: 14)
   room.tab.set_frame_rate(20)
   room.tab.click("Hurry")
-  wait(32.5s)
-  chosen = "The crowd chose cloth B. It took 1 min 30 s, with no help."
+  wait(25.75s)
+  chosen = "The crowd chose cloth B. It took 1 min 3 s, with no help."
   expect room.tab.texts(css(".diary li")) == [chosen]
   (spare, gingham) = (chart_line(room, 1), chart_line(room, 2))
   expect gingham.any(depth => depth < 32)

@@ -11,7 +11,7 @@ pub type Deed =
   | crumb(Vec2)
   | drip(Vec2)
 
-// A hand that's meant to be still wobbles by up to this much. One press of an arrow key goes farther.
+// A hand that's meant to be still wobbles by up to this much. An arrow key moves it farther.
 const wobble: F32 = 3
 
 pub fn is_a_move(from: Vec2, to: Vec2) -> Bool { (to - from).length() > wobble }

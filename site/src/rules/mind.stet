@@ -14,6 +14,9 @@ const sips_below = full_body * 80 / 100
 // Hunger grows by one at each tick.
 pub const hungry_at = 240 * comfort.ticks_per_second
 
+// It grows before a woodlouse decides anything, so this is the least that one ever feels.
+const sated_at = 1
+
 // A woodlouse that gets up walks on for this many ticks before it will lie down again.
 const leaving_ticks = 27
 
@@ -66,7 +69,7 @@ pub fn Activity.next(self, needs: Needs, felt: Senses, roll: Roll) -> Activity {
     :parched if needs.water < revived_at => :parched
     :startled(ticks) if ticks > 0 => :startled(ticks - 1)
     :startled(_) => :leaving(leaving_ticks)
-    :eating if needs.hunger > 0 and is_at_food(felt) => :eating
+    :eating if needs.hunger > sated_at and is_at_food(felt) => :eating
     :drinking if needs.water < refreshed_at and felt.here.is_wet => :drinking
     :resting if felt.glare > 50 and roll % 5 < 2 => :startled(15 + roll % 31)
     :resting => if stays(needs, felt, roll) { :resting } else { :leaving(leaving_ticks) }

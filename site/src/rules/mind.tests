@@ -29,8 +29,8 @@ test "hunger sends a woodlouse out of the huddle to a crumb, where it eats its f
   crumb = all_around(Spot { scent: 100 })
   expect Activity.foraging.next(hungry, all_around(Spot { scent: 99 }), 0) == :foraging
   expect Activity.foraging.next(hungry, crumb, 0) == :eating
-  expect Activity.eating.next(Needs { ..content, hunger: 1 }, crumb, 0) == :eating
-  expect Activity.eating.next(content, crumb, middling_roll) == :wandering
+  expect Activity.eating.next(Needs { ..content, hunger: 1 }.after_tick(crumb), crumb, 0) == :eating
+  expect Activity.eating.next(content.after_tick(crumb), crumb, middling_roll) == :wandering
 }
 
 test "thirst sends it to a puddle, where it drinks its fill" {
