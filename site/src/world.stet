@@ -170,8 +170,9 @@ fn World.tick(edit self) {
     and turns.are_all_fair(old @lice, old @water, @lice, @water, @spots, rolled)
 
   // What they sense is the room as it is.
-  claim before turns.take_all(_, _, spots, supply, food, _) {
+  claim before turns.take_all(_, _, spots, supply, food, told_night) {
     is_true_survey(spots, (old self).sky(), (old @fort).covers(), supply, food)
+      and told_night == ((old self).sky().hour() == :night)
   }
 
   covers = @fort.covers()

@@ -5,6 +5,7 @@ import ../rules/senses { Spots }
 import ../rules/water { Water }
 import ./crumbs { Crumbs }
 import ./louse { Louse, steer }
+import ./pen
 
 pub data Luck { roll: Roll, whim: F32 }
 
@@ -27,6 +28,7 @@ pub fn take_all(
   proved require every i, louse in lice { louse.id == i }
   claim are_all_fair(old lice, old supply, lice, supply, spots, dice)
   claim supply.supplied == old supply.supplied
+  claim before take_one(_, _, _, _, _, told_night) { told_night == is_night }
 
   for done, edit louse in lice {
     invariant every i in 0..done {
@@ -64,6 +66,14 @@ fn take_one(
     other == louse.id or supply.held(water.body(other)) == (old supply).held(water.body(other))
   }
 
+  // Nor from anywhere else but the puddle that it's in, or the night air.
+  claim every store: water.Store {
+    store == water.body(louse.id)
+      or store == water.puddle(pen.patch_at(louse.at))
+      or (store == water.room and is_night)
+      or supply.held(store) >= (old supply).held(store)
+  }
+
   louse.live(spots, edit supply, luck.roll, luck.whim)
   louse.drink(edit supply, is_night)
   food.feed(edit louse)
@@ -72,7 +82,8 @@ fn take_one(
 // ## What a turn may do
 
 // A woodlouse dries, decides and steers just as the rules say, given what it senses and its luck.
-// It gains water only by drinking, loses hunger only by eating, and is otherwise unchanged.
+// It gains water only by drinking, up to its fill, loses hunger only by eating, and is otherwise
+// unchanged.
 spec fn is_fair(was: Louse, had: Needs, now: Louse, has: Needs, spots: Spots, luck: Luck) -> Bool {
   opaque
 
@@ -88,7 +99,7 @@ spec fn is_fair(was: Louse, had: Needs, now: Louse, has: Needs, spots: Spots, lu
     hunger: has.hunger,
   })
     and (if activity is :drinking | :parched {
-      has.water >= needs.water
+      needs.water <= has.water <= max(needs.water, mind.full_body)
     } else {
       has.water == needs.water
     })

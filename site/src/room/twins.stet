@@ -3,10 +3,13 @@
 // given. They use the body's real methods, so they hold however those are written.
 import ../rules/comfort
 import ../rules/mind { Roll }
+import ../rules/patches { Patch }
 import ../rules/senses { Senses, Spots }
 import ../rules/water { Water }
+import ./air
 import ./louse { Louse }
 import ./pen
+import ./puddles
 
 // A woodlouse is handed the whole floor and all of the water, including what's in far-off cloths.
 pub data Surroundings { spots: Spots, supply: Water }
@@ -32,6 +35,14 @@ pub fn is_blind_to_the_far_side(
   first.live(one.spots, edit one.supply, roll, whim)
   twin.live(other.spots, edit other.supply, roll, whim)
   proof_only(identical(first, twin) and first.needs(one.supply) == twin.needs(other.supply))
+}
+
+// Nor can news of a far shelter get into a patch's own damp or wetness.
+pub proof fn a_patch_tells_only_of_its_own_water(one: Water, other: Water, patch: Patch) {
+  require one.held(water.air(patch)) == other.held(water.air(patch))
+  require one.held(water.puddle(patch)) == other.held(water.puddle(patch))
+  claim air.damp(one, patch) == air.damp(other, patch)
+  claim puddles.is_wet(one, patch) == puddles.is_wet(other, patch)
 }
 
 // With more neighbors, whether or not any is on top of it, one that's no drier ends the tick no
