@@ -4,7 +4,7 @@ Seventy-two woodlice live in a pen of toy blocks on a sunny floor, with two iden
 
 How little does it take to make the whole crowd move? The notebook keeps a diary of what you tried.
 
-- **Lift** a cloth, and some of the sleepers curl up in fright. Carry it over the fence to put it away.
+- **Lift** a cloth, and by day some of the sleepers curl up in fright. Carry it over the fence to put it away.
 - **Slide** one along the floor, or **Join** cloths with buttons so that they move as one.
 - **Drape** another scrap, drop a **Crumb**, or **Drip** some water.
 - **Watch** one woodlouse. Point at a cloth to see through it, and scroll or pinch to look closer. Press `?` for the keys.
@@ -15,15 +15,22 @@ It's written in Stet, and needs a browser that has WebGPU.
     stet prove    # proves the claims
     stet test     # runs the tests, which takes a few minutes
 
+## Open questions
+1. **Should a pinch that begins on a cloth zoom?** With Lift or Slide, the first finger holds the cloth and the second does nothing. Lift is the first tool, so on a phone a pinch to see the crowd lifts its cloth, and a wide one throws it over the fence. A second finger that lands at almost the same moment could zoom instead, but the timing needs trying on a real phone.
+2. **Should a crowd "follow" a cloth that hasn't moved?** With `?seed=14`, 40 seconds after the crowd chooses B, drape a scrap at (120, 72), so that it overlaps the crowd, and put B away. The crowd shuffles under the scrap, which becomes its cloth, and then shuffles on, and the diary says "The crowd followed cloth C." That keeps to the rules below. It could say "moved" unless the cloth has moved too.
+3. **Does passing through a crush count as leaving sooner?** Neighbors never shorten a rest, but a wanderer won't lie down on another's back. So under a cloth, one that touches two others stops at about 12 ticks in 100, and one that touches five at about 1. Letting it lie down there would make the crowd a heap.
+4. **Should the view follow the keyboard's hand?** When it's zoomed in, the arrow keys can take the hand out of sight, where X still uses the tool. Standing back finds it.
+5. **Should Start again ask first?** It clears the cloths and the diary at once, as a reload does, and on a phone it's next to the notebook's button.
+
 ## Its rules
 
 ### The water always adds up
-**Proved.** The water in bodies, cloth, air and puddles always equals the amount supplied, to the picoliter, and no store holds less than none. Once the world has begun, only a drip changes the amount supplied, and by exactly one drop. The notebook's four figures are each within a microliter of what the stores of that kind hold, and add up to its total. A body loses water only by drying, into the air where it lies. It gains water only while it's drinking or parched. Drinking takes only from the puddle that it's in or from the night air, and never overfills it.
+**Proved.** The water in bodies, cloth, air and puddles always equals the amount supplied, to the picoliter, and no store holds less than none. Once the world has begun, only a drip changes the amount supplied, and by exactly one drop. The notebook's four figures are each within a microliter of what the stores of that kind hold, and add up to its total. A body loses water only by drying, into the air where it lies. It gains water only while it's drinking or parched. It then takes only from the puddle that it's in or from the night air, and is never overfilled.
 
 **Only tested.** Where the rest of the water goes: breath dampens a shelter, puddles spread, dry and soak into cloth, dew returns to the coins, and a cloth that's put away leaves its water behind. So is the page's printing of the figures.
 
 ### Neighbors never make a woodlouse dry faster or leave sooner
-**Proved.** In the same spot, more touching neighbors never mean faster drying. Take two woodlice that start alike, and rest through the same light, damp and rolls of the dice, for any length of time: the one that has at least as many neighbors at every moment never gets up first. Each of the first five neighbors lengthens the average rest, and slows drying unless the air is saturated. More shade or damp never speeds drying or shortens the average rest. Hunger ends any rest.
+**Proved.** In the same spot, more touching neighbors never mean faster drying. Take two woodlice that start alike, and rest through the same light, damp and rolls of the dice, for any length of time: the one that has at least as many neighbors at every moment never gets up first. Each of the first five neighbors lengthens the average rest, and slows drying unless the air is saturated. More shade or damp never speeds drying or shortens the average rest. Hunger ends any rest, and a full woodlouse never eats.
 
 Over a whole step of the world, each body dries by just what these rules say, and a sleeper wakes just when they say, given a roll that's made without looking at it. Nothing else dries or wakes it: not jostling, being climbed on or another's meal, and not a child's deed, except through its senses. No crowd ever shoves a sleeper out of its place.
 
@@ -39,25 +46,27 @@ A far cloth can still change a path by chance. Its water dries into the air of t
 ### The notebook never mistakes one cloth for another
 **Proved.** Each cloth that's draped gets a serial number that no cloth had before it, and nothing but draping brings a number onto the floor. The diary never says that the crowd followed a cloth unless the count finds the crowd under the very piece that it had before, and the crowd's cloth only ever changes to one that it's found under. Each count credits a piece only with woodlice that it lies over, so a piece that hasn't been draped has none. The report that the list and the tags are drawn from gives each piece its own count.
 
-**Only tested.** That a cloth keeps its number, which places it lies over, which cloth the count finds the crowd under, and when another becomes the crowd's. So are the letters in an entry, "the old B", the chart, and the printing of the list and the tags. The diary and the chart are compared with an onlooker's own record, through random turns of draping, swapping, sliding and lifting.
+**Only tested.** That a cloth keeps its number, which places it lies over, which cloth the count finds the crowd under, and when another becomes the crowd's. So are the letters in an entry, "the old B", the chart, and the printing of the list and the tags. The diary and the chart are compared with an onlooker's own record, through random turns of draping, swapping, sliding, lifting and leading the crowd on. That includes whether the crowd had help.
 
 ### Also tested
-- One of the twin cloths wins the crowd, and not always the same one. Now and then two crowds hold out against each other for several minutes.
+- One of the twin cloths wins the crowd, and not always the same one. About one time in twenty, two crowds hold out against each other for five minutes or more.
 - A quick peek doesn't move a settled crowd. Taking its cloth away does, and so does airing it while wetting the other.
 - Every woodlouse eats and drinks in the course of two days, and stays in the pen.
-- On a phone, a tap uses the tool, a drag or a pinch moves the view and uses none, a cloth stays with the finger that holds it, and an interrupted touch lets go.
+- A lifted cloth can always be put back or carried off, and a quilt that's let go comes to rest.
+- Every key in the list does something.
+- On a phone, a tap uses the tool, a drag or a pinch that holds no cloth moves the view, a cloth stays with the finger that holds it, and an interrupted touch lets go.
 - The picture has its floor, fence, woodlice, cloths, buttons, crumbs, coins, puddles, damp and fairy lights in the right places. Nothing about the shaders is proved, and they've only been run on a software GPU.
 
 ## Choices that the brief left open
 - No woodlouse dies. One that dries out curls up until a drip or the night's dew revives it.
-- There are at most 8 cloths, 40 crumbs and 24 drops. **Start again** refills the dropper.
+- There are at most 8 cloths, 40 crumbs and 24 drops. **Start again** refills the dropper, and picks a new start even if the address has a seed.
 - A wanderer that's on another's back walks on until it has floor to lie down on. So a crush can put off the start of a rest, though it never ends one.
 - A finger that lands on a cloth with Lift or Slide holds it, and other fingers do nothing until it lets go. So with those tools, a pinch has to begin on bare floor.
 - A cloth that's let go where it was lifted is never put away, even by a hem that lies on the fence.
 - A quick drag can twist a quilt so that its buttons don't all close. It may wriggle in the hand, but lies still two seconds after it's let go.
 - A lifted cloth gives no shelter. Two layers are darker than one.
 - The woodlice feel the window's light and the shadows of its bars. The leaves' shadows, the fairy lights and the see-through lens are only for the viewer.
-- A crowd has settled when half of the woodlice rest together and no more than eight rest elsewhere. It has moved when it settles some five body lengths or more from where it last did.
+- A crowd has settled when half of the woodlice rest together, some of them under a cloth, and no more than eight rest elsewhere. It has moved when it settles some five body lengths or more from where it last did.
 
 ## How the notebook tells cloths apart
 - A cloth is one piece, from when it's draped until it's put away. A scrap that's given a free letter is another cloth, even if it has the same pattern.
