@@ -44,6 +44,15 @@ pub fn Visit.pass_time(self, time: Duration) {
   wait(time)
 }
 
+// Hurries a room with seed 14 on to just after 63 s, when its crowd chooses B.
+pub fn Visit.let_crowd_choose(self) {
+  @tab.set_frame_rate(20)
+  @tab.click("Hurry")
+  wait(16.25s)
+  @tab.click("Hurry")
+  expect @tab.has_text(css(".toast"), "The crowd chose cloth B.")
+}
+
 // What the page's world is like after this long untouched, to within a step or two. The extra steps
 // are those that pass while it's opened and looked at.
 pub fn twin_after(time: Duration) -> World {

@@ -127,3 +127,87 @@ test "an interrupted touch lets go of a cloth, and the next can carry it over th
   room.tab.tap("Open the notebook")
   expect room.tab.texts(css("dialog .crowds .letter")) == ["A"]
 }
+
+// ## A finger that lands on a cloth
+
+const beside_middle_of_b = vec2(8, 0)
+const nothing_tried = "Now, how little does it take to make the whole crowd move?"
+
+fn open_chosen() -> Visit {
+  room = open_room(390, 800, seed: 14, has_touch: true)
+  room.let_crowd_choose()
+  room
+}
+
+// What the notebook shows at these targets.
+fn look_up(room: Visit, selector: Str) -> List<Text> {
+  wait(300ms)
+  room.tab.tap("Open the notebook")
+  found = room.tab.texts(css("dialog :is({selector})"))
+  room.tab.tap("Close")
+  found
+}
+
+// Two fingers land on B, one after the other, and spread to `reach` each side of its middle.
+fn spread_on_b(room: Visit, delay: Duration, reach: F32) {
+  put_finger(room, 1, on_b + beside_middle_of_b)
+  wait(delay)
+  put_finger(room, 2, on_b - beside_middle_of_b)
+  move_finger(room, 1, on_b + vec2(reach, 0))
+  move_finger(room, 2, on_b - vec2(reach, 0))
+}
+
+fn lift_both_fingers(room: Visit) {
+  for finger in 1..=2 { room.tab.finger_up(finger: finger) }
+}
+
+test "a pinch on the crowd's cloth looks closer, and isn't a try" {
+  set_time_limit(8m)
+  button = each("Lift", "Slide", "Hurry")
+  room = open_chosen()
+  room.tab.tap(button)
+  twins = tags(room)
+  spread_on_b(room, 100ms, 16)
+  doubled = twins.map(tag => on_b + (tag - on_b) * 2)
+  expect_tags(room, doubled)
+  lift_both_fingers(room)
+  expect_tags(room, doubled)
+  expect look_up(room, ".task") == [nothing_tried]
+}
+
+test "a wide pinch doesn't throw a cloth over the fence" {
+  set_time_limit(8m)
+  room = open_chosen()
+  spread_on_b(room, 100ms, 45)
+  lift_both_fingers(room)
+  expect look_up(room, ".letter, .task") == ["A", "B", nothing_tried]
+}
+
+test "a second finger that comes half a second late does nothing" {
+  set_time_limit(8m)
+  room = open_chosen()
+  twins = tags(room)
+  spread_on_b(room, 500ms, 16)
+  expect_tags(room, [twins[0]])
+  lift_both_fingers(room)
+  found = tags(room)
+  expect (found[0] - twins[0]).length() < 1 and (found[1] - twins[1] - vec2(8, 0)).length() < 2
+  expect look_up(room, ".task") == ["You've tried 1 lift so far."]
+}
+
+test "a touch that's interrupted at once does nothing, but a flick as quick puts a cloth away" {
+  set_time_limit(8m)
+  room = open_chosen()
+  twins = tags(room)
+  put_finger(room, 1, on_b)
+  wait(100ms)
+  room.tab.cancel_touch()
+  expect_tags(room, twins)
+  expect look_up(room, ".task") == [nothing_tried]
+
+  put_finger(room, 1, on_b)
+  move_finger(room, 1, vec2(119, 104))
+  wait(90ms)
+  room.tab.finger_up()
+  expect look_up(room, ".letter, .task") == ["A", "You've tried 1 lift so far."]
+}
