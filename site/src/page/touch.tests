@@ -1,7 +1,10 @@
 // Fingers on a phone, where the pen is turned on end. The cloths' tags show where the view is, so
 // none of these has to draw.
-import shading { Vec2, vec2 }
+import random { Rng }
+import shading { Vec2, direction, vec2 }
 import test_tabs { css, wait }
+import ../room/pen
+import ./hand { Tool }
 import ./looking { Visit, open_room }
 
 with test_tabs
@@ -210,4 +213,91 @@ test "a touch that's interrupted at once does nothing, but a flick as quick puts
   wait(90ms)
   room.tab.finger_up()
   expect look_up(room, ".letter, .task") == ["A", "You've tried 1 lift so far."]
+}
+
+// ## Any pinch
+
+// The first finger trembles a little before the second lands, and both then go to their `ends`.
+data Pinch {
+  tool: Tool,
+  starts: List<Vec2>,
+  tremble: Vec2,
+  delay: Duration,
+  ends: List<Vec2>,
+  first_to_leave: Int?,
+}
+
+// Half of the fingers land on a cloth, and some end up over the fence. If neither is the first to
+// leave, the touch is interrupted.
+fn draw_pinch(edit rng: Rng) -> Pinch {
+  Pinch {
+    tool: if rng.chance(0.8) { [Tool.lift, :slide][rng.below(2)] } else { Tool.all[rng.below(7)] },
+    starts: List.filled_by(2, _ => {
+      anywhere = pen.random_place(edit rng, 0)
+      if rng.chance(0.5) { anywhere } else { [on_a, on_b][rng.below(2)] + (anywhere - between) / 5 }
+    }),
+    tremble: direction(F32(rng.below(7))),
+    delay: Duration.from_ms(rng.below(241)),
+    ends: List.filled_by(2, _ => pen.random_place(edit rng, -6)),
+    first_to_leave: [some(1), some(2), none][rng.below(3)],
+  }
+}
+
+fn make_pinch(room: Visit, pinch: Pinch) {
+  put_finger(room, 1, pinch.starts[0])
+  move_finger(room, 1, pinch.starts[0] + pinch.tremble)
+  wait(pinch.delay)
+  put_finger(room, 2, pinch.starts[1])
+  wait(300ms)
+  for k, end in pinch.ends { move_finger(room, k + 1, end) }
+  if pinch.first_to_leave is some(finger) {
+    room.tab.finger_up(finger: finger)
+    room.tab.finger_up(finger: 3 - finger)
+  } else {
+    room.tab.cancel_touch()
+  }
+}
+
+// All that the notebook and the tags say once the crowd has chosen. The first entry tells of any
+// try, and the water and the chart would differ if one woodlouse had been startled.
+fn seen_after(pinches: [Pinch], is_touched: Bool) -> List<Text> {
+  room = open_room(390, 800, seed: 14, has_touch: true)
+  room.tab.set_frame_rate(20)
+  room.tab.press("h")
+  for pinch in pinches {
+    room.tab.press(pinch.tool.key)
+    if is_touched { make_pinch(room, pinch) } else { wait(pinch.delay + 300ms) }
+    for _ in 0..4 { room.tab.press("-") }
+  }
+
+  wait(16s - Duration.from_ms(pinches.sum(pinch => pinch.delay.ms() + 300)))
+  seen = ["{tags(room)}"] + look_up(room, "li, .task")
+  room.tab.close()
+  seen
+}
+
+test "wherever two fingers land and go, the room ends up just as one that nobody touched" {
+  set_time_limit(16m)
+  var rng = random.new(1)
+  pinches = List.filled_by(24, _ => draw_pinch(edit rng))
+  untouched = seen_after(pinches, false)
+  expect untouched.has("The crowd chose cloth B. It took 1 min 3 s, with no help.")
+  expect seen_after(pinches, true) == untouched
+}
+
+test "a pinch leaves a cloth with the keys, even over the fence, but a tap takes it from them" {
+  set_time_limit(4m)
+  room = open_phone()
+  for (key, times) in [("up", 10), ("x", 1), ("left", 15)] {
+    for _ in 0..times { room.tab.press(key) }
+  }
+
+  spread_on_b(room, 100ms, 16)
+  lift_both_fingers(room)
+  expect tags(room).size == 1 and room.tab.is_visible(css(".keyed-hand"))
+  expect look_up(room, ".letter") == ["A", "B"]
+
+  put_finger(room, 1, vec2(119, 100))
+  room.tab.finger_up()
+  expect look_up(room, ".letter") == ["B"] and not room.tab.is_visible(css(".keyed-hand"))
 }
