@@ -16,7 +16,6 @@ It's written in Stet, and needs a browser that has WebGPU.
     stet test     # runs the tests, which takes a few minutes
 
 ## Open questions
-1. **Should a pinch that begins on a cloth zoom?** With Lift or Slide, the first finger holds the cloth and the second does nothing. Lift is the first tool, so on a phone a pinch to see the crowd lifts its cloth, and a wide one throws it over the fence. A second finger that lands at almost the same moment could zoom instead, but the timing needs trying on a real phone.
 2. **Should a crowd "follow" a cloth that hasn't moved?** With `?seed=14`, 40 seconds after the crowd chooses B, drape a scrap at (120, 72), so that it overlaps the crowd, and put B away. The crowd shuffles under the scrap, which becomes its cloth, and then shuffles on, and the diary says "The crowd followed cloth C." That keeps to the rules below. It could say "moved" unless the cloth has moved too.
 3. **Does passing through a crush count as leaving sooner?** Neighbors never shorten a rest, but a wanderer won't lie down on another's back. So under a cloth, one that touches two others stops at about 12 ticks in 100, and one that touches five at about 1. Letting it lie down there would make the crowd a heap.
 4. **Should the view follow the keyboard's hand?** When it's zoomed in, the arrow keys can take the hand out of sight, where X still uses the tool. Standing back finds it.
@@ -54,19 +53,23 @@ A far cloth can still change a path by chance. Its water dries into the air of t
 - Every woodlouse eats and drinks in the course of two days, and stays in the pen.
 - A lifted cloth can always be put back or carried off, and a quilt that's let go comes to rest.
 - Every key in the list does something.
-- On a phone, a tap uses the tool, a drag or a pinch that holds no cloth moves the view, a cloth stays with the finger that holds it, and an interrupted touch lets go.
+- On a phone, a tap uses the tool, a drag or a pinch that holds no cloth moves the view, a cloth stays with the finger that holds it, and an interrupted touch lets go. After two dozen random pinches, the notebook reads just as in a room that nobody touched. The fingers are simulated, so the wait hasn't been tried on a real phone.
 - The picture has its floor, fence, woodlice, cloths, buttons, crumbs, coins, puddles, damp and fairy lights in the right places. Nothing about the shaders is proved, and they've only been run on a software GPU.
 
 ## Choices that the brief left open
 - No woodlouse dies. One that dries out curls up until a drip or the night's dew revives it.
 - There are at most 8 cloths, 40 crumbs and 24 drops. **Start again** refills the dropper, and picks a new start even if the address has a seed.
 - A wanderer that's on another's back walks on until it has floor to lie down on. So a crush can put off the start of a rest, though it never ends one.
-- A finger that lands on a cloth with Lift or Slide holds it, and other fingers do nothing until it lets go. So with those tools, a pinch has to begin on bare floor.
 - A cloth that's let go where it was lifted is never put away, even by a hem that lies on the fence.
 - A quick drag can twist a quilt so that its buttons don't all close. It may wriggle in the hand, but lies still two seconds after it's let go.
 - A lifted cloth gives no shelter. Two layers are darker than one.
 - The woodlice feel the window's light and the shadows of its bars. The leaves' shadows, the fairy lights and the see-through lens are only for the viewer.
 - A crowd has settled when half of the woodlice rest together, some of them under a cloth, and no more than eight rest elsewhere. It has moved when it settles some five body lengths or more from where it last did.
+
+## Fingers and keys
+- With Lift or Slide, a finger that lands on a cloth waits for a quarter of a second of real time, or until it's dragged or leaves, and then takes hold where it landed. If a second finger lands anywhere on the picture during that wait, the two are a pinch. A touch that's interrupted during the wait does nothing. A mouse, a pen and the keys take hold at once.
+- **That rule has a limit,** since nothing can tell for sure what a first finger means. If the second lands after the wait, or the first has already been dragged, the first holds the cloth and the second does nothing. So a slow pinch still lifts or slides a cloth, and can carry it over the fence.
+- A pinch changes only the view. So if the keys are holding a cloth, a finger doesn't make them let go until it taps or takes hold.
 
 ## How the notebook tells cloths apart
 - A cloth is one piece, from when it's draped until it's put away. A scrap that's given a free letter is another cloth, even if it has the same pattern.

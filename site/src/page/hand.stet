@@ -27,14 +27,18 @@ var holder: Holder? = none
 
 pub fn choose(chosen: Tool) { @tool = chosen }
 
-// Returns false if the tool isn't one that holds a cloth, or if there's no cloth there.
-fn grab(at: Vec2, by: Holder) -> Bool {
-  deed: Deed = match @tool {
-    :slide => :slide(at)
-    :lift => :lift(at)
-    else => return false
+// This is none if the tool isn't one that holds a cloth, or if there's no cloth there.
+fn hold_at(at: Vec2) -> Deed? {
+  if play.room.fort.stitches_at(at).is_empty() { return none }
+  match @tool {
+    :slide => Deed.slide(at)
+    :lift => Deed.lift(at)
+    else => none
   }
+}
 
+fn grab(hold: Deed?, by: Holder) -> Bool {
+  deed = hold else return false
   if play.perform(deed) is none { @holder = by }
   @holder is not none
 }
@@ -46,7 +50,7 @@ fn let_go() {
 
 // Whatever it was holding goes with the old room.
 pub fn start_again() {
-  @holder = none
+  (@holder, @waiting) = (none, none)
   play.start_again()
 }
 
@@ -66,8 +70,16 @@ fn attempt(deed: Deed) {
 
 // ## The pointer
 
-// These are the ones that are moving the view.
+// These are the ones that are moving the view, or that still may.
 var pointers = gestures.Pointers()
+
+// A finger that lands on a cloth may be the first of a pinch, so it waits before it takes hold.
+const finger_wait = 250ms
+
+// `hold` is what it will do where it landed, and `at` is where it is now.
+data Finger { id: Int, hold: Deed, at: Vec2 }
+
+var waiting: Finger? = none
 
 fn on_floor(event: PointerEvent) -> Vec2 {
   play.viewport.to_floor(vec2(F32(event.x), F32(event.y)))
@@ -76,28 +88,66 @@ fn on_floor(event: PointerEvent) -> Vec2 {
 fn is_holding(event: PointerEvent) -> Bool { @holder == Holder.pointer(event.id) }
 
 pub fn press(event: PointerEvent) {
+  // A finger leaves a cloth with the keys until it uses the tool, so that a pinch can't drop it.
+  if not event.touch or @holder != Holder.keyboard { take_over_from_keys() }
+  if event.button != 0 or @holder is some(:pointer(_)) { return }
+
+  // A second finger makes a pinch of the first, even if that's waiting.
+  @waiting = none
+  hold = if @pointers.count() == 0 { hold_at(on_floor(event)) } else { none }
+  if not event.touch and grab(hold, :pointer(event.id)) { return }
+  @pointers.press(event)
+  if hold is some(deed) { wait_to_take_hold(Finger { id: event.id, hold: deed, at: on_floor(event) }) }
+}
+
+action wait_to_take_hold(finger: Finger) {
+  restart if running
+
+  @waiting = finger
+  await sleep(finger_wait)
+  take_hold()
+}
+
+fn take_hold() {
+  finger = @waiting.take() else return
+  take_over_from_keys()
+  if not grab(finger.hold, :pointer(finger.id)) { return }
+  @pointers = gestures.Pointers()
+  _ = play.perform(:move_hand(finger.at))
+}
+
+fn take_over_from_keys() {
   if @holder == Holder.keyboard { let_go() }
   @keyed_place = none
-  if event.button != 0 or @holder is not none { return }
-  if @pointers.count() > 0 or not grab(on_floor(event), :pointer(event.id)) {
-    @pointers.press(event)
-  }
 }
 
 pub fn move(event: PointerEvent) {
   play.hover_over(on_floor(event))
+  drag = @pointers.move(event)
+  if edit @waiting is some(finger) and finger.id == event.id {
+    finger.at = on_floor(event)
+    if drag is not none { take_hold() }
+  }
+
   if is_holding(event) {
     _ = play.perform(:move_hand(on_floor(event)))
-  } else if @pointers.move(event) is some(motion) {
+  } else if drag is some(motion) {
     play.move_view(motion)
   }
 }
 
 pub fn release(event: PointerEvent) {
-  if is_holding(event) { let_go() } else if @pointers.lift(event) { tap(on_floor(event)) }
+  if @waiting?.id == event.id { take_hold() }
+  if is_holding(event) {
+    let_go()
+  } else if @pointers.lift(event) {
+    take_over_from_keys()
+    tap(on_floor(event))
+  }
 }
 
 pub fn cancel(event: PointerEvent) {
+  if @waiting?.id == event.id { @waiting = none }
   if is_holding(event) { let_go() } else { @pointers.cancel(event) }
 }
 
@@ -126,7 +176,7 @@ pub fn nudge(direction: Vec2) {
 pub fn use_tool() {
   place = @keyed_place else pen.center
   @keyed_place = place
-  if @holder is not none { let_go() } else if not grab(place, :keyboard) { tap(place) }
+  if @holder is not none { let_go() } else if not grab(hold_at(place), :keyboard) { tap(place) }
 }
 
 pub fn zoom(growth: F64) {

@@ -105,6 +105,7 @@ test "a cloth stays with the finger that slides it, whatever another does" {
   room.tab.tap("Slide")
   twins = tags(room)
   put_finger(room, 1, on_a)
+  wait(260ms)
   put_finger(room, 2, on_b)
   move_finger(room, 2, on_b + vec2(10, 20))
   room.tab.finger_up(finger: 2)
@@ -213,6 +214,67 @@ test "a touch that's interrupted at once does nothing, but a flick as quick puts
   wait(90ms)
   room.tab.finger_up()
   expect look_up(room, ".letter, .task") == ["A", "You've tried 1 lift so far."]
+}
+
+// How many cloths are on the floor a fifth of a second from now. A lift takes an eighth.
+fn soon_down(room: Visit) -> Int {
+  wait(200ms)
+  room.tab.count(css(".tag"))
+}
+
+test "a mouse and the keys take hold at once, and each finger has a whole wait of its own" {
+  set_time_limit(4m)
+  room = open_phone()
+  room.point_at(on_b)
+  room.tab.pointer_down()
+  expect soon_down(room) == 1
+  room.tab.pointer_up()
+  expect tags(room).size == 2
+
+  for _ in 0..10 { room.tab.press("up") }
+  room.tab.press("x")
+  expect soon_down(room) == 1
+  room.tab.press("x")
+  expect tags(room).size == 2
+
+  put_finger(room, 1, on_b)
+  expect soon_down(room) == 2
+  room.tab.cancel_touch()
+  put_finger(room, 1, on_b)
+  wait(40ms)
+  expect soon_down(room) == 2
+  expect soon_down(room) == 1
+}
+
+test "a quick tap on a cloth is a try, with the tool that the finger landed with" {
+  set_time_limit(8m)
+  room = open_chosen()
+  put_finger(room, 1, on_b)
+  room.tab.press("6")
+  room.tab.finger_up()
+  expect tags(room).size == 2 and look_up(room, ".task") == ["You've tried 1 lift so far."]
+}
+
+test "a finger takes hold where it landed, whether it's dragged or creeps while it waits" {
+  set_time_limit(4m)
+  shift = each(vec2(12, 20), vec2(1.5, 0))
+  room = open_phone()
+  room.tab.tap("Slide")
+  twins = tags(room)
+  put_finger(room, 1, on_a)
+  move_finger(room, 1, on_a + shift)
+  expect_tags(room, [twins[0] + shift, twins[1]])
+}
+
+test "a finger that has been dragged keeps its cloth, however soon another lands" {
+  set_time_limit(4m)
+  room = open_phone()
+  twins = tags(room)
+  put_finger(room, 1, on_a)
+  move_finger(room, 1, on_a + vec2(6, 0))
+  put_finger(room, 2, between)
+  move_finger(room, 2, on_b)
+  expect_tags(room, [twins[1]])
 }
 
 // ## Any pinch
