@@ -379,6 +379,19 @@ test "a crowd can follow a cloth that took the place of its own" {
   expect world.diary.entries[1].story().starts_with("It took 1 lift, 2 slides and 1 scrap, over ")
 }
 
+test "a crowd that shuffles along under a scrap that nobody moved hasn't followed it" {
+  set_time_limit(2m)
+  var world = under_b()
+  expect world.whole_seconds() == 103
+  world.carry_out([:drape(vec2(120, 72))])
+  world.run_for(4)
+  world.put_away(b)
+  _ = world.second_headline()
+  expect world.diary.entries[1].second == 207
+  expect world.told()[1]
+    == "The crowd shuffled along under cloth C. It took 1 lift and 1 scrap, over 1 min 44 s."
+}
+
 test "a crowd moves from the cloth that took the place of its own" {
   set_time_limit(2m)
   var world = under_c()
