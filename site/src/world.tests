@@ -445,7 +445,7 @@ type Turn =
   | gather(Place)
   | scatter
 
-data Home { letter: ClothId, number: Int, place: Vec2 }
+data Home { letter: ClothId, number: Int, place: Vec2, corners: List<Vec2> }
 
 // The onlooker numbers each cloth as it's draped, and `numbers` has the latest for each letter.
 data Onlooker {
@@ -527,15 +527,25 @@ fn Onlooker.skip_to_next_sample(edit self) {
   @world.step()
 }
 
+fn Onlooker.corners_of(self, letter: ClothId) -> List<Vec2> {
+  cloth = @world.fort.find(letter) else panic("no cloth has that letter")
+  along = vec2(cloth.pose.angle.cos(), cloth.pose.angle.sin())
+  (across, down) =
+    (along * cloth.pattern.width / 2, along.perpendicular() * cloth.pattern.height / 2)
+  [across + down, across - down, down - across, -across - down].map(arm => cloth.pose.at + arm)
+}
+
 fn Onlooker.write_diary(edit self) {
   crowd = @world.census().crowd else return
-  now = Home { letter: crowd.cloth.id, number: @numbers[crowd.cloth.id], place: crowd.middle }
+  letter = crowd.cloth.id
+  now = Home { letter, number: @numbers[letter], place: crowd.middle, corners: @corners_of(letter) }
   to = "ABCDEFGH"[now.letter..now.letter + 1]
   if @home is some(home) {
     if (now.place - home.place).length() < 28 {
       lying_there =
         @world.fort.cloths.filter(cloth => cloth.is_down() and cloth.is_over(home.place))
-      if not lying_there.map(cloth => @numbers[cloth.id]).has(home.number) {
+      is_still_there = lying_there.map(cloth => @numbers[cloth.id]).has(home.number)
+      if now.number != home.number and not is_still_there {
         @home = Home { ..now, place: home.place }
       }
 
@@ -544,7 +554,10 @@ fn Onlooker.write_diary(edit self) {
 
     from = "ABCDEFGH"[home.letter..home.letter + 1]
     if now.number == home.number {
-      @headlines.push("The crowd followed cloth {to}.")
+      was_led = [0, 1, 2, 3].any(k => (now.corners[k] - home.corners[k]).length() > 5)
+      @headlines.push(
+        "The crowd {if was_led { "followed" } else { "shuffled along under" }} cloth {to}."
+      )
     } else if @numbers[home.letter] != home.number and @world.fort.find(home.letter) is not none {
       @headlines.push("The crowd moved from the old {from} to {to}.")
     } else {
