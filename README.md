@@ -16,7 +16,6 @@ It's written in Stet, and needs a browser that has WebGPU.
     stet test     # runs the tests, which takes a few minutes
 
 ## Open questions
-2. **Should a crowd "follow" a cloth that hasn't moved?** With `?seed=14`, 40 seconds after the crowd chooses B, drape a scrap at (120, 72), so that it overlaps the crowd, and put B away. The crowd shuffles under the scrap, which becomes its cloth, and then shuffles on, and the diary says "The crowd followed cloth C." That keeps to the rules below. It could say "moved" unless the cloth has moved too.
 3. **Does passing through a crush count as leaving sooner?** Neighbors never shorten a rest, but a wanderer won't lie down on another's back. So under a cloth, one that touches two others stops at about 12 ticks in 100, and one that touches five at about 1. Letting it lie down there would make the crowd a heap.
 4. **Should the view follow the keyboard's hand?** When it's zoomed in, the arrow keys can take the hand out of sight, where X still uses the tool. Standing back finds it.
 5. **Should Start again ask first?** It clears the cloths and the diary at once, as a reload does, and on a phone it's next to the notebook's button.
@@ -43,9 +42,9 @@ Over a whole step of the world, each body dries by just what these rules say, an
 A far cloth can still change a path by chance. Its water dries into the air of the whole room, which one sodden cloth makes at most one percent damper, and comes back as dew on the coins. And a crumb that can't land on it leaves the dice at another roll. Neither says where the cloth is.
 
 ### The notebook never mistakes one cloth for another
-**Proved.** Each cloth that's draped gets a serial number that no cloth had before it, and nothing but draping brings a number onto the floor. The diary never says that the crowd followed a cloth unless the count finds the crowd under the very piece that it had before, and the crowd's cloth only ever changes to one that it's found under. Each count credits a piece only with woodlice that it lies over, so a piece that hasn't been draped has none. The report that the list and the tags are drawn from gives each piece its own count.
+**Proved.** Each cloth that's draped gets a serial number that no cloth had before it, and nothing but draping brings a number onto the floor. The diary never says that the crowd followed a cloth unless the count finds the crowd under the very piece that it had before, and that piece has moved since the last entry, or since it became the crowd's cloth. If it hasn't, they "shuffled along". The crowd's cloth only ever changes to one that it's found under. Each count credits a piece only with woodlice that it lies over, so a piece that hasn't been draped has none. The report that the list and the tags are drawn from gives each piece its own count.
 
-**Only tested.** That a cloth keeps its number, which places it lies over, which cloth the count finds the crowd under, and when another becomes the crowd's. So are the letters in an entry, "the old B", the chart, and the printing of the list and the tags. The diary and the chart are compared with an onlooker's own record, through random turns of draping, swapping, sliding, lifting and leading the crowd on. That includes whether the crowd had help.
+**Only tested.** That a cloth keeps its number, which places it lies over, the measuring of how far its corners have gone, which cloth the count finds the crowd under, and when another becomes the crowd's. So are the letters in an entry, "the old B", the chart, and the printing of the list and the tags. The diary and the chart are compared with an onlooker's own record, through random turns of draping, swapping, sliding, lifting and leading the crowd on. That includes whether the crowd had help.
 
 ### Also tested
 - One of the twin cloths wins the crowd, and not always the same one. About one time in twenty, two crowds hold out against each other for five minutes or more.
@@ -74,7 +73,8 @@ A far cloth can still change a path by chance. Its water dries into the air of t
 ## How the notebook tells cloths apart
 - A cloth is one piece, from when it's draped until it's put away. A scrap that's given a free letter is another cloth, even if it has the same pattern.
 - The crowd's cloth is the one that the last entry says it settled under. But if that cloth no longer lies over the place where the crowd settled, and the crowd is settled under another without having moved, that other becomes its cloth. This makes no entry, and what you've tried goes on being counted.
-- When the crowd moves, it has "followed" only if it's under its own cloth still. Otherwise it has "moved from" that cloth to the one that it's now under.
+- When the crowd moves and is under its own cloth still, it has "followed" if that cloth has moved too, and otherwise it has "shuffled along under" it. Under any other cloth, it has "moved from" its own to that one.
+- A cloth has moved if some corner is more than five units from where it lay at the last entry, or when it became the crowd's cloth, if that was later. So one that's turned on the spot may have moved, and one that's taken away and put back hasn't.
 - A lift or a slide that's still going on when an entry is written counts toward the next one too, if the hand moves on. Just letting go doesn't count.
 - A cloth that has been put away is "the old B" if another has its letter when the entry is written, and otherwise plain "B". An entry keeps its words.
 - A cloth's line on the chart shows nobody under it for the time before it was draped.

@@ -66,6 +66,14 @@ pub fn Cloth.extent(self) -> Vec2 {
   vec2(half.dot(turn), half.x * turn.y + half.y * turn.x)
 }
 
+// Whether any corner is more than `distance` from where it was in an earlier pose.
+pub fn Cloth.has_moved(self, earlier: Pose, distance: F32) -> Bool {
+  half = @pattern.half_size()
+  [half, -half, vec2(half.x, -half.y), vec2(-half.x, half.y)].any(corner => {
+    (@pose.to_floor(corner) - earlier.to_floor(corner)).length() > distance
+  })
+}
+
 // Moves one point of it by `shift`. Pulled by a corner, it swings round to trail behind.
 pub fn Cloth.pull(edit self, on_cloth: Vec2, shift: Vec2) {
   arm = @pose.to_floor(on_cloth) - @pose.at

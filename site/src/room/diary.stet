@@ -1,14 +1,17 @@
 // The record of where the crowd has settled, and of what it took to make it move.
 import shading { Vec2 }
 import ../rules/water { ClothId }
-import ./census { Census, Crowd }
-import ./cloth { Cloth, Piece }
+import ./census { Census }
+import ./cloth { Cloth, Piece, Pose }
 import ./deeds { Deed }
 
 // The chart has a sample every few seconds, for the last five minutes.
 const sample_seconds = 3
 pub const most_samples = 100
 const most_entries = 50
+
+// A crowd can only follow a cloth that has had a corner go farther than this.
+const least_lead: F32 = 5
 
 // What has been done since the crowd last settled. `began` is the second of the first deed.
 pub data Effort {
@@ -23,7 +26,7 @@ pub data Effort {
 
 // How the crowd came to be under a cloth. The one that it moved from `is_old` if by then its letter
 // had gone to another.
-pub type Arrival = chose | followed | moved(from: ClothId, is_old: Bool)
+pub type Arrival = chose | followed | shuffled | moved(from: ClothId, is_old: Bool)
 
 // `second` is when the crowd settled under this cloth.
 pub data Entry { key second: Size, cloth: ClothId, arrival: Arrival, effort: Effort }
@@ -32,18 +35,19 @@ pub data Entry { key second: Size, cloth: ClothId, arrival: Arrival, effort: Eff
 // until the hand has moved on from there, which counts it again.
 data Hold { is_lifting: Bool, hand: Vec2, is_counted: Bool = true }
 
+// The crowd's cloth, and the place where the last entry found the crowd. `pose` is how the cloth
+// lay at that entry, or when it became the crowd's, if that was later.
+data Home { cloth: Piece, pose: Pose, middle: Vec2 }
+
 pub type Diary {
   pub readonly samples: List<Census> = [],
   pub readonly entries: List<Entry> = [],
   pub readonly effort: Effort = Effort {},
-  // The crowd's cloth, and the place where the last entry found the crowd.
-  home: Crowd? = none,
+  home: Home? = none,
   hold: Hold? = none,
 }
   // So what `observe` claims holds of the whole diary.
-  claim every method except [observe] {
-    @entries == old @entries and @home?.cloth == old @home?.cloth
-  }
+  claim every method except [observe] { @entries == old @entries and identical(@home, old @home) }
 
 pub fn Diary.new() -> Diary { Diary {} }
 
@@ -82,11 +86,30 @@ fn Diary.count_hold(edit self, is_lifting: Bool, hand: Vec2) {
 // A move is judged by where the crowd lies, so swapping the cloth over it doesn't count as one. The
 // new cloth becomes the crowd's once its own no longer lies where it settled.
 pub fn Diary.observe(edit self, counted: Census, cloths: [Cloth], second: Size) {
-  // An entry is never rewritten, and one only says "followed" of the very piece that the crowd had.
+  // An entry is never rewritten, and one only says "followed" or "shuffled" of the very piece that
+  // the crowd had.
   claim every entry in @entries {
     (old @entries).has(entry)
       or (entry.cloth == counted.crowd?.cloth.id
-        and (entry.arrival == :followed) == (old @home?.cloth == counted.crowd?.cloth))
+        and (entry.arrival is :followed | :shuffled) == (old @home?.cloth == counted.crowd?.cloth))
+  }
+
+  // It says "followed" if that piece has moved, and "shuffled" if it hasn't.
+  claim every entry in @entries {
+    (old @entries).has(entry) or entry.arrival is :chose | :moved(_, _) or any roof in cloths {
+      old @home is some(home)
+        and roof.piece() == home.cloth
+        and (entry.arrival == :followed) == roof.has_moved(home.pose, 5)
+    }
+  }
+
+  // How it lies is noted at each entry and when it becomes the crowd's, and at no other time.
+  claim if @entries != old @entries or @home?.cloth != old @home?.cloth {
+    any roof in cloths {
+      @home is some(home) and roof.piece() == home.cloth and identical(roof.pose, home.pose)
+    }
+  } else {
+    identical(@home, old @home) or @entries.last()?.second == second
   }
 
   // The crowd's cloth only ever changes to the one that it's settled under.
@@ -97,24 +120,32 @@ pub fn Diary.observe(edit self, counted: Census, cloths: [Cloth], second: Size) 
   if @samples.size > most_samples { _ = @samples.remove(0) }
 
   crowd = counted.crowd else return
+  roof = cloths.first_where(other => other.piece() == crowd.cloth)
+    else panic("the crowd is under a missing cloth")
   if edit @home is some(home) and (crowd.middle - home.middle).length() < census.crowd_radius {
+    if home.cloth == crowd.cloth { return }
     if not cloths.any(other => other.piece() == home.cloth and other.lies_over(home.middle)) {
-      home.cloth = crowd.cloth
+      (home.cloth, home.pose) = (crowd.cloth, roof.pose)
     }
 
     return
   }
 
-  arrival = Arrival.of(@home?.cloth, crowd.cloth, cloths)
+  arrival = Arrival.of(@home, roof, cloths)
   @entries.push(Entry { second, cloth: crowd.cloth.id, arrival, effort: @effort })
   if @entries.size > most_entries { _ = @entries.remove(0) }
-  (@home, @effort) = (crowd, Effort {})
+  @home = Home { cloth: crowd.cloth, pose: roof.pose, middle: crowd.middle }
+  @effort = Effort {}
   if edit @hold is some(hold) { hold.is_counted = false }
 }
 
-fn Arrival.of(before: Piece?, now: Piece, cloths: [Cloth]) -> Arrival {
-  from = before else return :chose
-  if from == now { return :followed }
+fn Arrival.of(before: Home?, now: Cloth, cloths: [Cloth]) -> Arrival {
+  home = before else return :chose
+  from = home.cloth
+  if from == now.piece() {
+    return if now.has_moved(home.pose, least_lead) { :followed } else { :shuffled }
+  }
+
   :moved(from.id, cloths.any(other => other.id == from.id and other.piece() != from))
 }
 
@@ -124,12 +155,14 @@ pub fn Entry.headline(self) -> Text {
   // No other entry reads as if the crowd had followed.
   claim @arrival == :followed
     or result.starts_with("The crowd chose")
+    or result.starts_with("The crowd shuffled")
     or result.starts_with("The crowd moved")
 
   to = cloth.letter(@cloth)
   match @arrival {
     :chose => "The crowd chose cloth {to}."
     :followed => "The crowd followed cloth {to}."
+    :shuffled => "The crowd shuffled along under cloth {to}."
     :moved(from, false) => "The crowd moved from {cloth.letter(from)} to {to}."
     :moved(from, true) => "The crowd moved from the old {cloth.letter(from)} to {to}."
   }

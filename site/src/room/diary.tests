@@ -1,5 +1,5 @@
 import shading { vec2 }
-import ./cloth { Pose }
+import ./census { Crowd }
 
 const somewhere = vec2(1, 1)
 
@@ -34,7 +34,7 @@ test "the diary tells what each move took, and starts counting afresh" {
   diary.observe(crowd_at(1, 120), twins, 145)
   diary.note(:slide(somewhere), 150)
   diary.note(:move_hand(somewhere), 160)
-  diary.observe(crowd_at(1, 80), twins, 270)
+  diary.observe(crowd_at(1, 80), [twins[0], gingham(1, 1, 80)], 270)
   diary.observe(crowd_at(0, 40), twins, 900)
   expect told(diary) == [
     "The crowd chose cloth A. It took 1 min 15 s, with no help.",
@@ -76,6 +76,55 @@ test "a crowd has moved once it settles 28 from where it last did, even by small
     diary.observe(crowd_at(0, F32(x)), twins, second)
     expect diary.entries.size == (if x < 68 { 1 } else { 2 })
   }
+}
+
+// The twins, with A moved from where it was draped.
+fn with_a_moved(shift: F32, turn: F32 = 0) -> List<Cloth> {
+  [Cloth { ..twins[0], pose: Pose { at: vec2(40 + shift, 50), angle: turn } }, twins[1]]
+}
+
+// A corner is 29.7 from the middle, so a turn of 0.169 takes it five units. After a quarter turn
+// the square covers the same floor, but each corner is somewhere else.
+test "a cloth has been followed only if a corner has gone more than five units" {
+  (shift, turn, arrival): (F32, F32, Arrival) = each(
+    (0, 0, :shuffled),
+    (5, 0, :shuffled),
+    (5.1, 0, :followed),
+    (-5.1, 0, :followed),
+    (0, 0.16, :shuffled),
+    (0, 0.18, :followed),
+    (3, 0.1, :followed),
+    (0, 1.5708, :followed),
+  )
+
+  var diary = Diary()
+  diary.observe(crowd_at(0, 25), twins, 1)
+  diary.observe(crowd_at(0, 55), with_a_moved(shift, turn: turn), 2)
+  expect diary.entries[1].arrival == arrival
+}
+
+test "a cloth's move is measured from the last entry, however it got to where it is" {
+  var diary = Diary()
+  diary.observe(crowd_at(0, 25), twins, 1)
+
+  // It goes and comes back.
+  diary.observe(crowd_at(0, 45), with_a_moved(20), 2)
+  diary.observe(crowd_at(0, 55), twins, 3)
+
+  // It leaves the place where the crowd settled, and then waits for them.
+  diary.observe(crowd_at(0, 70), with_a_moved(45), 4)
+  diary.observe(crowd_at(0, 100), with_a_moved(45), 5)
+  diary.observe(crowd_at(0, 70), with_a_moved(45), 6)
+  expect diary.entries.map(entry => entry.arrival) == [:chose, :shuffled, :followed, :shuffled]
+}
+
+test "the move that made a cloth the crowd's isn't one that they followed" {
+  var diary = Diary()
+  diary.observe(crowd_at(1, 105), twins, 1)
+  a_alone = with_a_moved(80)[..1]
+  diary.observe(crowd_at(0, 105), a_alone, 2)
+  diary.observe(crowd_at(0, 135), a_alone, 3)
+  expect told(diary)[1..] == ["The crowd shuffled along under cloth A. Nobody asked it to."]
 }
 
 test "the chart keeps only the latest samples" {
