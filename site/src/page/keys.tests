@@ -1,4 +1,5 @@
-import test_tabs { css, wait }
+import shading { Vec2, vec2 }
+import test_tabs { BoundingBox, css, wait }
 import ./looking { Visit, open_room }
 
 with test_tabs
@@ -103,4 +104,60 @@ test "every key in the list does something when it's typed as it's shown" {
 
     expect (cap, controls(room)) != (cap, before)
   }
+}
+
+// ## Keeping the hand in sight
+
+fn press_times(room: Visit, key: Str, times: Int) {
+  for _ in 0..times { room.tab.press(key) }
+}
+
+fn pixels(style: Str, side: Str) -> F32 {
+  style.cut_text(side).1?.cut('p').0.to_f32() else panic("{style} isn't a place")
+}
+
+// Where a tag or the hand is pinned in the window. The hand's box may still be gliding there.
+fn pin(room: Visit, selector: Str) -> Vec2 {
+  style = room.tab.attribute(css(selector), "style") else ""
+  vec2(pixels(style, "left: "), pixels(style, "top: "))
+}
+
+const hand_icon = ".keyed-hand"
+const tag_a = ".tag:nth-child(1)"
+const tag_b = ".tag:nth-child(2)"
+
+// How far a place is inside a box. It's negative for one that's outside.
+fn depth_in(box: BoundingBox, at: Vec2) -> F64 {
+  (x, y) = (F64(at.x) - box.x, F64(at.y) - box.y)
+  min(min(x, box.width - x), min(y, box.height - y))
+}
+
+fn shows_hand(room: Visit) -> Bool {
+  at = pin(room, hand_icon)
+  depth_in(room.tab.bounding_box(css("canvas")), at) > 0.0
+    and room.tab.bounding_boxes(css(".paper")).all(panel => depth_in(panel, at) <= 0.0)
+}
+
+test "the view goes with the hand once it reaches the edge, even over the fence" {
+  set_time_limit(4m)
+  room = open_room(1200, 700)
+  hem_of_a = room.viewport.to_floor(pin(room, tag_a))
+  press_times(room, "+", 3)
+  (zoomed, apart) = (pin(room, tag_a), tags_apart(room))
+  press_times(room, "left", 4)
+  expect pin(room, tag_a) == zoomed
+
+  press_times(room, "left", 6)
+  expect shows_hand(room) and (tags_apart(room) - apart).abs() < 0.2
+  from_hem = (pin(room, hand_icon) - pin(room, tag_a)) / (room.viewport.scale() * 3.375)
+  expect (hem_of_a + from_hem - vec2(40, 50)).length() < 0.1
+  room.tab.press("x")
+  wait(500ms)
+  expect room.tab.texts(css(".tag .letter")) == ["B"]
+
+  press_times(room, "up", 15)
+  expect shows_hand(room)
+  room.tab.press("x")
+  wait(500ms)
+  expect room.tab.texts(css(".crowds .letter")) == ["B"]
 }
