@@ -1,5 +1,7 @@
+import random
 import shading { Vec2, vec2 }
 import test_tabs { BoundingBox, css, wait }
+import ../room/pen
 import ./looking { Visit, open_room }
 
 with test_tabs
@@ -160,4 +162,49 @@ test "the view goes with the hand once it reaches the edge, even over the fence"
   room.tab.press("x")
   wait(500ms)
   expect room.tab.texts(css(".crowds .letter")) == ["B"]
+}
+
+// Presses X, whose `way` is zero, or an arrow. The twins are 78 units apart, and a step is four.
+fn expect_hand_kept_in_sight(room: Visit, key: Str, way: Vec2) {
+  stage = room.tab.bounding_box(css(".stage"))
+  (a, b) = (pin(room, tag_a), pin(room, tag_b))
+  was_showing = room.tab.count(css(hand_icon)) > 0
+  from = if was_showing {
+    pin(room, hand_icon)
+  } else {
+    vec2(F32(stage.x + stage.width / 2.0), F32(stage.y + stage.height / 2.0))
+  }
+
+  to = from + way * ((b - a).length() * 4 / 78)
+  room.tab.press(key)
+  expect shows_hand(room)
+  expect (pin(room, tag_b) - pin(room, tag_a) - (b - a)).length() < 0.3
+  if min(depth_in(stage, from), depth_in(stage, to)) > 16.0 { expect pin(room, tag_a) == a }
+  if not was_showing { expect (pin(room, hand_icon) - to).length() < 0.5 }
+}
+
+test "however the view has been moved, an arrow or X leaves the hand in sight" {
+  set_time_limit(16m)
+  (width, height) = each((1200, 700), (390, 800), (800, 390))
+  room = open_room(width, height)
+  room.tab.click("Watch")
+  ways = [("left", vec2(-1, 0)), ("right", vec2(1, 0)), ("up", vec2(0, -1)), ("down", vec2(0, 1))]
+  var rng = random.new(width)
+  for _ in 0..16 {
+    room.point_at(pen.random_place(edit rng, 5))
+    match rng.below(4) {
+      0 => room.tab.scroll_by(css("canvas"), 0.0, F64(rng.between(-600, 200)))
+      1 => {
+        room.tab.pointer_down()
+        room.point_at(pen.random_place(edit rng, 5))
+        room.tab.pointer_up()
+      }
+      2 => press_times(room, "+", 2)
+      else => room.tab.press("-")
+    }
+
+    if rng.chance(0.5) { expect_hand_kept_in_sight(room, "x", Vec2.zero()) }
+    (key, way) = ways[rng.below(4)]
+    for _ in 0..rng.between(1, 24) { expect_hand_kept_in_sight(room, key, way) }
+  }
 }
