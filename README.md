@@ -17,7 +17,6 @@ It's written in Stet, and needs a browser that has WebGPU.
 
 ## Open questions
 3. **Does passing through a crush count as leaving sooner?** Neighbors never shorten a rest, but a wanderer won't lie down on another's back. So under a cloth, one that touches two others stops at about 12 ticks in 100, and one that touches five at about 1. Letting it lie down there would make the crowd a heap.
-4. **Should the view follow the keyboard's hand?** When it's zoomed in, the arrow keys can take the hand out of sight, where X still uses the tool. Standing back finds it.
 5. **Should Start again ask first?** It clears the cloths and the diary at once, as a reload does, and on a phone it's next to the notebook's button.
 
 ## Its rules
@@ -51,7 +50,7 @@ A far cloth can still change a path by chance. Its water dries into the air of t
 - A quick peek doesn't move a settled crowd. Taking its cloth away does, and so does airing it while wetting the other.
 - Every woodlouse eats and drinks in the course of two days, and stays in the pen.
 - A lifted cloth can always be put back or carried off, and a quilt that's let go comes to rest.
-- Every key in the list does something.
+- Every key in the list does something. An arrow or X leaves the hand in sight, through random zooms and drags in three shapes of window.
 - On a phone, a tap uses the tool, a drag or a pinch that holds no cloth moves the view, a cloth stays with the finger that holds it, and an interrupted touch lets go. After two dozen random pinches, the notebook reads just as in a room that nobody touched. The fingers are simulated, so the wait hasn't been tried on a real phone.
 - The picture has its floor, fence, woodlice, cloths, buttons, crumbs, coins, puddles, damp and fairy lights in the right places. Nothing about the shaders is proved, and they've only been run on a software GPU.
 
@@ -69,6 +68,8 @@ A far cloth can still change a path by chance. Its water dries into the air of t
 - With Lift or Slide, a finger that lands on a cloth waits for a quarter of a second of real time, or until it's dragged or leaves, and then takes hold where it landed. If a second finger lands anywhere on the picture during that wait, the two are a pinch. A touch that's interrupted during the wait does nothing. A mouse, a pen and the keys take hold at once.
 - **That rule has a limit,** since nothing can tell for sure what a first finger means. If the second lands after the wait, or the first has already been dragged, the first holds the cloth and the second does nothing. So a slow pinch still lifts or slides a cloth, and can carry it over the fence.
 - A pinch changes only the view. So if the keys are holding a cloth, a finger doesn't make them let go until it taps or takes hold.
+- After an arrow key or X, the middle of the keyboard's hand is between the panels. The view keeps its zoom, and moves only when the hand would touch the edge of that space or be beyond it.
+- A click or a touch on the picture hides that hand, and it then starts again from the middle of the view. One that the wheel has only left out of sight keeps its place, and the next arrow or X brings the view back to it.
 
 ## How the notebook tells cloths apart
 - A cloth is one piece, from when it's draped until it's put away. A scrap that's given a free letter is another cloth, even if it has the same pattern.

@@ -160,22 +160,30 @@ pub fn turn_wheel(event: PointerEvent) {
 
 const nudge_length: F32 = 4
 
+// The hand is drawn as a disk of this radius, in pixels.
+const hand_radius: F32 = 14
+
 // Where the arrow keys have put the hand, once they've been used.
 pub var keyed_place: Vec2? = none
 
+fn show_hand(place: Vec2) {
+  @keyed_place = place
+  play.keep_in_sight(place, hand_radius)
+}
+
 // It can go just over the fence, to put a cloth away.
 pub fn nudge(direction: Vec2) {
-  shown = play.viewport.to_window(@keyed_place else pen.center)
+  shown = play.viewport.to_window(@keyed_place else play.viewport.focus)
   moved = play.viewport.to_floor(shown + direction * (nudge_length * play.viewport.scale()))
   place = pen.keep_inside(moved, -nudge_length)
-  @keyed_place = place
+  show_hand(place)
   play.hover_over(place)
   if @holder == Holder.keyboard { _ = play.perform(:move_hand(place)) }
 }
 
 pub fn use_tool() {
-  place = @keyed_place else pen.center
-  @keyed_place = place
+  place = @keyed_place else play.viewport.focus
+  show_hand(place)
   if @holder is not none { let_go() } else if not grab(hold_at(place), :keyboard) { tap(place) }
 }
 

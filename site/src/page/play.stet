@@ -63,6 +63,8 @@ pub fn move_view(motion: gestures.Motion) {
   @viewport.follow(to - vec2(F32(motion.dx), F32(motion.dy)), to, F32(motion.scale))
 }
 
+pub fn keep_in_sight(at: Vec2, margin: F32) { @viewport.keep_in_sight(at, margin) }
+
 // A browser may take its GPU away, as after a long sleep, and then have none for a while.
 task find_gpu {
   loop {

@@ -12,7 +12,7 @@ pub type Viewport {
   window: Vec2 = vec2(1, 1),
   stage_middle: Vec2 = vec2(0.5, 0.5),
   stage_size: Vec2 = vec2(1, 1),
-  focus: Vec2 = pen.center,
+  pub readonly focus: Vec2 = pen.center,
   pub readonly zoom: F32 = 1,
 }
 
@@ -59,4 +59,12 @@ pub fn Viewport.follow(edit self, from: Vec2, to: Vec2, growth: F32) {
   @zoom = (@zoom * growth).clamp(1, most_zoom)
   leeway = framed_size / 2 * (1 - 1 / @zoom)
   @focus = (@focus + held - @to_floor(to)).max(pen.center - leeway).min(pen.center + leeway)
+}
+
+// Moves the view no farther than it takes to have a place `margin` pixels inside the stage.
+pub fn Viewport.keep_in_sight(edit self, on_floor: Vec2, margin: F32) {
+  shown = @to_window(on_floor)
+  reach = (@stage_size / 2 - margin).max(Vec2.zero())
+  in_sight = shown.max(@stage_middle - reach).min(@stage_middle + reach)
+  if in_sight != shown { @follow(shown, in_sight, 1) }
 }

@@ -31,3 +31,15 @@ test "zooming keeps the floor still under the pointer, and zooming out shows the
   viewport.follow(pointer, vec2(0, 0), 0)
   expect viewport.camera() == staged(width, height).camera()
 }
+
+test "at any zoom, the view can bring a place just over the fence onto the stage" {
+  (width, height) = each((F32(900), F32(500)), (F32(380), F32(640)), (F32(24), F32(20)))
+  var viewport = staged(width, height)
+  viewport.follow(Vec2.zero(), Vec2.zero(), each(F32(1), 1.01, 1.5, 5))
+  zoom = viewport.zoom
+  for corner in [vec2(-4, -4), vec2(164, 104), vec2(-4, 104), vec2(164, -4)] {
+    viewport.keep_in_sight(corner, 14)
+    shown = viewport.to_window(corner)
+    expect 0 < shown.x < width and 50 < shown.y < height + 50 and viewport.zoom == zoom
+  }
+}
