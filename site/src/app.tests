@@ -1,6 +1,6 @@
 import shading { direction, vec2 }
-import test_tabs { open_tab, wait }
-import ./page/looking { brightness, open_room, twin_after, warmth }
+import test_tabs { css, open_tab, wait }
+import ./page/looking { Visit, brightness, open_room, twin_after, warmth }
 
 with test_tabs
 
@@ -123,4 +123,59 @@ test "a browser with no GPU is told what it lacks" {
   tab = open_tab("/")
   wait(100ms)
   expect tab.is_visible("This page needs a browser with WebGPU.")
+}
+
+// ## Starting again
+
+fn expect_kept(room: Visit, entries: Int, drops: Int) {
+  wait(300ms)
+  expect room.tab.count(css("dialog")) == 0 and room.tab.count(css(".diary li")) == entries
+  expect room.tab.has_text(css(".hint"), " {drops} drops left.")
+}
+
+test "Start again asks first, and only one answer clears anything" {
+  set_time_limit(12m)
+  room = open_room(1200, 700, seed: 14)
+  room.let_crowd_choose()
+  for _ in 0..2 { room.tap("Drip", vec2(80, 20)) }
+  room.tab.click("Start again")
+  expect room.tab.has_text(css("dialog"), "Start again? This clears the cloths and the diary.")
+  expect room.tab.texts(css("dialog button")) == ["Keep playing", "Clear it all"]
+  expect room.tab.is_focused("Keep playing")
+
+  // The world goes on behind the question.
+  water = room.tab.texts(css(".waters strong"))
+  room.tab.press("x")
+  wait(2s)
+  expect room.tab.texts(css(".waters strong")) != water
+  room.tab.click("Keep playing")
+  expect_kept(room, 1, 22)
+
+  room.tab.click("Start again")
+  room.tab.press("escape")
+  expect_kept(room, 1, 22)
+
+  room.tab.click("Start again")
+  room.tab.click("Clear it all")
+  expect_kept(room, 0, 24)
+}
+
+test "a stray tap doesn't answer the question, or let the keys use a tool behind it" {
+  set_time_limit(8m)
+  room = open_room(390, 800, has_touch: true)
+  room.tab.tap("Drip")
+  room.tab.tap("Start again")
+  for target in ["canvas", "dialog"] {
+    room.tab.finger_down(css(target), 20.0, 20.0)
+    room.tab.finger_up()
+    for _ in 0..4 {
+      for key in ["x", "left", "tab"] { room.tab.press(key) }
+    }
+  }
+
+  expect room.tab.count(css(".keyed-hand")) == 0
+  room.tab.tap("Keep playing")
+  expect_kept(room, 0, 24)
+  room.tab.press("x")
+  expect_kept(room, 0, 23)
 }
