@@ -9,6 +9,9 @@ import ./page/notebook { Notebook }
 import ./page/play
 import ./page/tags { Tags }
 
+// Nothing on the page clears the room unless the child has just said yes.
+claim before play.start_again() { dialog.confirm returned true }
+
 view Page() {
   var is_reading = false
 
