@@ -17,7 +17,6 @@ It's written in Stet, and needs a browser that has WebGPU.
 
 ## Open questions
 3. **Does passing through a crush count as leaving sooner?** Neighbors never shorten a rest, but a wanderer won't lie down on another's back. So under a cloth, one that touches two others stops at about 12 ticks in 100, and one that touches five at about 1. Letting it lie down there would make the crowd a heap.
-5. **Should Start again ask first?** It clears the cloths and the diary at once, as a reload does, and on a phone it's next to the notebook's button.
 
 ## Its rules
 
@@ -45,6 +44,11 @@ A far cloth can still change a path by chance. Its water dries into the air of t
 
 **Only tested.** That a cloth keeps its number, which places it lies over, the measuring of how far its corners have gone, which cloth the count finds the crowd under, and when another becomes the crowd's. So are the letters in an entry, "the old B", the chart, and the printing of the list and the tags. The diary and the chart are compared with an onlooker's own record, through random turns of draping, swapping, sliding, lifting and leading the crowd on. That includes whether the crowd had help.
 
+### Start again always asks first
+**Proved.** Nothing on the page starts the room again unless a question has been answered yes on the way there.
+
+**Only tested.** The question's words, that "Keep playing" has the focus and Escape means the same, and that the world goes on behind it while the keys use no tool.
+
 ### Also tested
 - One of the twin cloths wins the crowd, and not always the same one. About one time in twenty, two crowds hold out against each other for five minutes or more.
 - A quick peek doesn't move a settled crowd. Taking its cloth away does, and so does airing it while wetting the other.
@@ -56,7 +60,7 @@ A far cloth can still change a path by chance. Its water dries into the air of t
 
 ## Choices that the brief left open
 - No woodlouse dies. One that dries out curls up until a drip or the night's dew revives it.
-- There are at most 8 cloths, 40 crumbs and 24 drops. **Start again** refills the dropper, and picks a new start even if the address has a seed.
+- There are at most 8 cloths, 40 crumbs and 24 drops. **Start again**, once you've answered "Clear it all", refills the dropper, and picks a new start even if the address has a seed.
 - A wanderer that's on another's back walks on until it has floor to lie down on. So a crush can put off the start of a rest, though it never ends one.
 - A cloth that's let go where it was lifted is never put away, even by a hem that lies on the fence.
 - A quick drag can twist a quilt so that its buttons don't all close. It may wriggle in the hand, but lies still two seconds after it's let go.

@@ -9,7 +9,7 @@ import ./page/notebook { Notebook }
 import ./page/play
 import ./page/tags { Tags }
 
-// Nothing on the page clears the room unless the child has just said yes.
+// Nothing on the page clears the room unless the child has said yes.
 claim before play.start_again() { dialog.confirm returned true }
 
 view Page() {
@@ -44,6 +44,7 @@ view Page() {
       </dialog.Sheet>
     }
     <keys.Help/>
+    <dialog.ConfirmDialog/>
     <toasts.ToastList/>
   </main>
 }

@@ -140,12 +140,17 @@ test "Start again asks first, and only one answer clears anything" {
   for _ in 0..2 { room.tap("Drip", vec2(80, 20)) }
   room.tab.click("Start again")
   expect room.tab.has_text(css("dialog"), "Start again? This clears the cloths and the diary.")
-  expect room.tab.texts(css("dialog button")) == ["Keep playing", "Clear it all"]
+  expect room.tab.texts(css(".confirm-buttons button")) == ["Keep playing", "Clear it all"]
   expect room.tab.is_focused("Keep playing")
+
+  // X does nothing, even once the focus has gone with the toast that announced the entry.
+  room.tab.press("x")
+  room.tab.click(css(".toast button"))
+  wait(500ms)
+  room.tab.press("x")
 
   // The world goes on behind the question.
   water = room.tab.texts(css(".waters strong"))
-  room.tab.press("x")
   wait(2s)
   expect room.tab.texts(css(".waters strong")) != water
   room.tab.click("Keep playing")
@@ -165,8 +170,10 @@ test "a stray tap doesn't answer the question, or let the keys use a tool behind
   room = open_room(390, 800, has_touch: true)
   room.tab.tap("Drip")
   room.tab.tap("Start again")
-  for target in ["canvas", "dialog"] {
-    room.tab.finger_down(css(target), 20.0, 20.0)
+
+  // One tap is on the question's margin, and one above it, on the backdrop.
+  for y in [10.0, -100.0] {
+    room.tab.finger_down(css("dialog"), 20.0, y)
     room.tab.finger_up()
     for _ in 0..4 {
       for key in ["x", "left", "tab"] { room.tab.press(key) }

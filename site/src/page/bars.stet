@@ -1,5 +1,6 @@
 // The bar along the top of the page, and the tools along the bottom.
 import icons { Drawing, Icon }
+import widgets/dialog
 import ./hand { Tool }
 import ./play
 
@@ -19,7 +20,7 @@ pub view TopBar(on.open_notebook) {
         is_on={play.is_hurrying}
         on.toggle={play.toggle_hurry()}
       />
-      <button class="ghost" aria-label="Start again" on.click={hand.start_again()}>
+      <button class="ghost" aria-label="Start again" on.click={ask_to_start_again()}>
         <Icon name={icons.rotate_ccw}/><span>"Start again"</span>
       </button>
       <button
@@ -31,6 +32,18 @@ pub view TopBar(on.open_notebook) {
       </button>
     </div>
   </header>
+}
+
+action ask_to_start_again() {
+  skip if running
+
+  is_sure = await dialog.confirm(
+    "Start again? This clears the cloths and the diary.",
+    accept: "Clear it all",
+    decline: "Keep playing",
+    is_destructive: true,
+  )
+  if is_sure { hand.start_again() }
 }
 
 view Switch(label: Str, icon: Drawing, is_on: Bool, on.toggle) {

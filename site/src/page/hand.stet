@@ -97,7 +97,9 @@ pub fn press(event: PointerEvent) {
   hold = if @pointers.count() == 0 { hold_at(on_floor(event)) } else { none }
   if not event.touch and grab(hold, :pointer(event.id)) { return }
   @pointers.press(event)
-  if hold is some(deed) { wait_to_take_hold(Finger { id: event.id, hold: deed, at: on_floor(event) }) }
+  if hold is some(deed) {
+    wait_to_take_hold(Finger { id: event.id, hold: deed, at: on_floor(event) })
+  }
 }
 
 action wait_to_take_hold(finger: Finger) {

@@ -34,6 +34,7 @@ test "starting again empties the hand and refills the dropper" {
   expect room.tab.has_text(css(".hint"), " 22 drops left.")
 
   room.tab.click("Start again")
+  room.tab.click("Clear it all")
   expect room.tab.has_text(css(".hint"), " 24 drops left.")
   room.tab.press("x")
   wait(500ms)

@@ -57,6 +57,7 @@ test "the notebook, the tags and the diary follow the crowd into its shelter" {
 
   // Not even for a moment do the new twins wear the old ones' counts.
   room.tab.click("Start again")
+  room.tab.click("Clear it all")
   tags = room.tab.texts(css(".tag")).filter_map(tag => tag[2..].to_int())
   expect tags.size == 2 and tags.all(count => count < 25)
   expect room.tab.count(css(".diary li")) == 0
