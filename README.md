@@ -15,9 +15,6 @@ It's written in Stet, and needs a browser that has WebGPU.
     stet prove    # proves the claims
     stet test     # runs the tests, which takes a few minutes
 
-## Open questions
-3. **Does passing through a crush count as leaving sooner?** Neighbors never shorten a rest, but a wanderer won't lie down on another's back. So under a cloth, one that touches two others stops at about 12 ticks in 100, and one that touches five at about 1. Letting it lie down there would make the crowd a heap.
-
 ## Its rules
 
 ### The water always adds up
@@ -61,7 +58,7 @@ A far cloth can still change a path by chance. Its water dries into the air of t
 ## Choices that the brief left open
 - No woodlouse dies. One that dries out curls up until a drip or the night's dew revives it.
 - There are at most 8 cloths, 40 crumbs and 24 drops. **Start again**, once you've answered "Clear it all", refills the dropper, and picks a new start even if the address has a seed.
-- A wanderer that's on another's back walks on until it has floor to lie down on. So a crush can put off the start of a rest, though it never ends one.
+- A wanderer that's on another's back walks on until it has floor to lie down on. So a crush can put off the start of a rest, though it never ends one. That isn't leaving sooner, since the rule is about a rest that has begun.
 - A cloth that's let go where it was lifted is never put away, even by a hem that lies on the fence.
 - A quick drag can twist a quilt so that its buttons don't all close. It may wriggle in the hand, but lies still two seconds after it's let go.
 - A lifted cloth gives no shelter. Two layers are darker than one.
