@@ -37,12 +37,12 @@ Over a whole step of the world, each body dries by just what these rules say, an
 A far cloth can still change a path by chance. Its water dries into the air of the whole room, which one sodden cloth makes at most one percent damper, and comes back as dew on the coins. And a crumb that can't land on it leaves the dice at another roll. Neither says where the cloth is.
 
 ### The notebook never mistakes one cloth for another
-**Proved.** Each cloth that's draped gets a serial number that no cloth had before it, and nothing but draping brings a number onto the floor. The diary never says that the crowd followed a cloth unless the count finds the crowd under the very piece that it had before, and that piece has moved since the last entry, or since it became the crowd's cloth. If it hasn't, they "shuffled along". The crowd's cloth only ever changes to one that it's found under. Each count credits a piece only with woodlice that it lies over, so a piece that hasn't been draped has none. The report that the list and the tags are drawn from gives each piece its own count.
+**Proved.** Each cloth that's draped gets a serial number that no cloth had before it, and nothing but draping brings a number onto the floor. The diary never says that the crowd followed a cloth unless the count finds the crowd under the very piece that it had before, and that piece has moved since the last entry, or since it became the crowd's cloth. The crowd's cloth only ever changes to one that it's found under. Each count credits a piece only with woodlice that it lies over, so a piece that hasn't been draped has none. The report that the list and the tags are drawn from gives each piece its own count.
 
-**Only tested.** That a cloth keeps its number, which places it lies over, the measuring of how far its corners have gone, which cloth the count finds the crowd under, and when another becomes the crowd's. So are the letters in an entry, "the old B", the chart, and the printing of the list and the tags. The diary and the chart are compared with an onlooker's own record, through random turns of draping, swapping, sliding, lifting and leading the crowd on. That includes whether the crowd had help.
+**Only tested.** That a cloth keeps its number, which places it lies over, the measuring of how far its corners have gone, which cloth the count finds the crowd under, and when another becomes the crowd's. So are the words and letters in an entry, "the old B", the chart, and the printing of the list and the tags. The diary and the chart are compared with an onlooker's own record, through random turns of draping, swapping, sliding, lifting and leading the crowd on. That includes whether the crowd had help.
 
 ### Start again always asks first
-**Proved.** Nothing on the page starts the room again unless a question has been answered yes on the way there.
+**Proved.** No button, key or timer can run Start again until a question has been answered yes.
 
 **Only tested.** The question's words, that "Keep playing" has the focus and Escape means the same, and that the world goes on behind it while the keys use no tool.
 
@@ -70,7 +70,7 @@ A far cloth can still change a path by chance. Its water dries into the air of t
 - **That rule has a limit,** since nothing can tell for sure what a first finger means. If the second lands after the wait, or the first has already been dragged, the first holds the cloth and the second does nothing. So a slow pinch still lifts or slides a cloth, and can carry it over the fence.
 - A pinch changes only the view. So if the keys are holding a cloth, a finger doesn't make them let go until it taps or takes hold.
 - After an arrow key or X, the middle of the keyboard's hand is between the panels. The view keeps its zoom, and moves only when the hand would touch the edge of that space or be beyond it.
-- A click or a touch on the picture hides that hand, and it then starts again from the middle of the view. One that the wheel has only left out of sight keeps its place, and the next arrow or X brings the view back to it.
+- A click or a touch on the picture hides that hand, unless it's keeping a cloth, and it then starts again from the middle of the view. One that the wheel has only left out of sight keeps its place, and the next arrow or X brings the view back to it.
 
 ## How the notebook tells cloths apart
 - A cloth is one piece, from when it's draped until it's put away. A scrap that's given a free letter is another cloth, even if it has the same pattern.
