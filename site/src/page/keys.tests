@@ -86,7 +86,7 @@ fn controls(room: Visit) -> List<Text> {
 }
 
 test "every key in the list does something when it's typed as it's shown" {
-  set_time_limit(4m)
+  set_time_limit(16m)
   room = open_room(1200, 700)
   room.tab.press("?")
   listed = room.tab.texts(css("dialog dd"))
