@@ -2,7 +2,7 @@
 
 Seventy-two woodlice live in a pen of toy blocks on a sunny floor, with two identical scraps of gingham. Each one only rests longer where it's dark and damp, and where others touch its sides. Yet in a minute or two they've usually crowded under one cloth and left the other all but empty, because their own breath makes it the better shelter. Hunger sends them out for crumbs, and thirst to the dew on a few cold coins. A day lasts six minutes, and ends with fairy lights.
 
-How little does it take to make the whole crowd move? The notebook keeps a diary of what you tried.
+How little does it take to make the whole crowd move? The notebook keeps a diary of what you tried, and **Try again** takes you back to the same crowd, to see if less will do.
 
 - **Lift** a cloth, and by day some of the sleepers curl up in fright. Carry it over the fence to put it away.
 - **Slide** one along the floor, or **Join** cloths with buttons so that they move as one.
@@ -64,6 +64,22 @@ A far cloth can still change a path by chance. Its water dries into the air of t
 - A lifted cloth gives no shelter. Two layers are darker than one.
 - The woodlice feel the window's light and the shadows of its bars. The leaves' shadows, the fairy lights and the see-through lens are only for the viewer.
 - A crowd has settled when half of the woodlice rest together, some of them under a cloth, and no more than eight rest elsewhere. It has moved when it settles some five body lengths or more from where it last did.
+
+## Trying again
+- The first deed that's counted after a diary entry begins that entry's try 1, and the room just before that deed is the entry's start. A try ends at the next entry, or when you go back. What's done before the first entry is no try.
+- An entry's **Try again** goes back to its start, and the one in the top bar, or T, to the latest start. The whole room returns, with its chart, diary and luck. The view, the tool, the switches and the woodlouse that's being watched stay. No entry is announced again.
+- Your hand is emptied, which never puts a cloth away. One that was in hand at the start is set down, and floats back into the pen once the room moves.
+- That entry's tries and earlier ones are kept. If later entries have tries, it asks before it clears them, and the world goes on behind the question. Start again clears them all.
+- The room then stands still until a deed that's counted, or **Just watch**, begins the next try. Until then a refused deed changes nothing, not even the luck, and going back again adds no try. Going back from a phone's notebook shuts it.
+- A try lists its deeds, the room's time spent holding cloths, how far they were shifted, and how many were put away. Each total is rounded once, to the nearest, and left out if that's zero. Its time runs from the start, even if it began with Just watch.
+- A shift is the straight line that the hand went, from taking hold to letting go, at five units to a body length. A quilt is shifted once, but each of its cloths counts as put away. A hold that began before the try is measured from the start, and one that outlasts it up to its end, even if the hand is over the fence by then.
+- Among an entry's tries that moved the crowd with the same set of tools, the least has a star: fewest deeds, then fewest cloths put away, shortest shift and shortest hold, as printed, and then the earliest. Using no tool is a set too.
+
+## Reading the picture
+- The chart is labeled with counts, and with the room's minutes since it began. It has a mark for each second in which the diary counted a deed, so just letting go makes none.
+- A cloth that's put away keeps its line, dashed, until that scrolls off. The line ends at the first count after the cloth went, which finds nobody.
+- While See through is on, the page says "Blue is damp air."
+- No time is broken across lines, in the notebook or in a toast.
 
 ## Fingers and keys
 - With Lift or Slide, a finger that lands on a cloth waits for a quarter of a second of real time, or until it's dragged or leaves, and then takes hold where it landed. If a second finger lands anywhere on the picture during that wait, the two are a pinch. A touch that's interrupted during the wait does nothing. A mouse, a pen and the keys take hold at once.
