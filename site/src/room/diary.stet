@@ -198,6 +198,6 @@ pub fn Effort.words(self) -> Text {
   if parts.is_empty() { last } else { "{parts.join(", ")} and {last}" }
 }
 
-fn minutes(seconds: Int) -> Text {
+pub fn minutes(seconds: Int) -> Text {
   if seconds < 60 { "{seconds} s" } else { "{seconds / 60} min {seconds % 60} s" }
 }

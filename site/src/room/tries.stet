@@ -1,0 +1,64 @@
+// One try at moving the crowd, as the notebook prints it, and which tries earn a star.
+import ./diary { Effort }
+
+// The seconds run from the entry's start.
+pub type Outcome = going | moved(seconds: Int) | not_moved(seconds: Int)
+
+// The measures are already rounded, so tries are compared by just what's printed.
+pub data Try {
+  effort: Effort,
+  seconds_held: Int = 0,
+  lengths_shifted: Int = 0,
+  cloths_put_away: Int = 0,
+  outcome: Outcome,
+}
+
+// Such as "1 lift, held 20 s. Moved in 1 min 40 s."
+pub fn Try.words(self) -> Text {
+  var parts: List<Text> = [@effort.words()]
+  if @seconds_held > 0 { parts.push("held {diary.minutes(@seconds_held)}") }
+  if @lengths_shifted > 0 {
+    parts.push("shifted {@lengths_shifted.with_noun("body length", "body lengths")}")
+  }
+
+  if @cloths_put_away > 0 {
+    parts.push("{@cloths_put_away.with_noun("cloth", "cloths")} put away")
+  }
+
+  ending = match @outcome {
+    :going => "Still going."
+    :moved(seconds) => "Moved in {diary.minutes(seconds)}."
+    :not_moved(seconds) => "Not moved after {diary.minutes(seconds)}."
+  }
+
+  "{parts.join(", ")}. {ending}"
+}
+
+// ## Stars
+
+// How often each tool was used.
+fn Try.uses(self) -> [Size; 6] {
+  [@effort.lifts, @effort.slides, @effort.buttons, @effort.scraps, @effort.crumbs, @effort.drops]
+}
+
+fn Try.competes_with(self, other: Try) -> Bool {
+  @outcome is :moved(_)
+    and other.outcome is :moved(_)
+    and @uses().map(count => count > 0) == other.uses().map(count => count > 0)
+}
+
+fn Try.cost(self) -> (Int, Int, Int, Int) {
+  (@uses().sum(), @cloths_put_away, @lengths_shifted, @seconds_held)
+}
+
+// Whether the try at `k` is the least of those that moved the crowd with its set of tools.
+pub fn has_star(tries: [Try], k: Size) -> Bool {
+  require k < tries.size
+
+  if tries[k].outcome is not :moved(_) { return false }
+  for j, other in tries {
+    if other.competes_with(tries[k]) and (other.cost(), j) < (tries[k].cost(), k) { return false }
+  }
+
+  true
+}
