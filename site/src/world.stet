@@ -91,7 +91,7 @@ fn twin_cloths() -> Fort {
 
 pub fn World.seconds(self) -> F64 { F64(@steps) / steps_per_second }
 
-fn World.whole_seconds(self) -> Size { @steps / steps_per_second }
+pub fn World.whole_seconds(self) -> Size { @steps / steps_per_second }
 
 pub fn World.census(self) -> Census { Census.of(@lice, @fort.cloths) }
 

@@ -1,0 +1,100 @@
+// A child's time with one room, and her tries at moving its crowd. The world knows nothing of them.
+import shading { Vec2 }
+import ./room/deeds { Deed, Refusal }
+import ./room/diary { Effort }
+import ./room/fort { Grip }
+import ./room/tries { Outcome, Try }
+import ./world { World }
+
+const body_length: F32 = 5
+
+// The room just before the first deed that followed an entry, and the tries from there that have
+// ended. An entry goes by its second.
+data Start { entry: Size, room: Frozen<World>, tries: List<Try> = [] }
+
+// A running try's measures, before they're rounded. `shift` is for the holds that have ended, and
+// the one that's going on is measured from `taken_at`.
+data Meter { taken_at: Vec2?, steps_held: Size = 0, shift: F32 = 0, cloths_put_away: Size = 0 }
+
+// A try that's running is always from the last start.
+type Phase = idle | trying(Meter)
+
+pub type Sitting { pub readonly room: World, starts: List<Start> = [], phase: Phase = :idle }
+
+pub fn Sitting.new(seed: Int) -> Sitting { Sitting { room: World.new(seed) } }
+
+// Returns the reason if it can't be done.
+pub fn Sitting.perform(edit self, deed: Deed) -> Refusal? {
+  if @phase is :idle and @room.diary.entries.last() is some(entry) {
+    var rehearsal = copy @room
+    _ = rehearsal.perform(deed)
+    if rehearsal.diary.effort.began is not none {
+      @starts.push(Start { entry: entry.second, room: Frozen.of(@room) })
+      @phase = :trying(Meter { taken_at: @room.fort.grip?.hand })
+    }
+  }
+
+  (grip, cloths) = (@room.fort.grip, @room.fort.cloths.size)
+  if @room.perform(deed) is some(refusal) { return refusal }
+  if deed is :lift(_) | :slide(_) | :let_go and edit @phase is :trying(meter) {
+    meter.end_hold(grip, cloths - @room.fort.cloths.size)
+    meter.taken_at = @room.fort.grip?.hand
+  }
+
+  none
+}
+
+pub fn Sitting.step(edit self) {
+  @room.step()
+  if edit @phase is :trying(meter) {
+    if @room.fort.grip is not none { meter.steps_held += 1 }
+    if @room.diary.entries.last() is some(entry) and entry.second != @last_start().entry {
+      @end_try(copy entry.effort, :moved(@seconds_tried()))
+    }
+  }
+}
+
+fn Sitting.last_start(self) -> read Start { @starts.last() else panic("a try has no start") }
+
+fn Sitting.seconds_tried(self) -> Int {
+  @room.whole_seconds() - @last_start().room.value.whole_seconds()
+}
+
+fn Sitting.end_try(edit self, effort: Effort, outcome: Outcome) {
+  :trying(meter) = @phase else return
+  @starts[@starts.size - 1].tries.push(meter.reading(@room.fort.grip, effort, outcome))
+  @phase = :idle
+}
+
+// The tries of each entry that has a start, by the entry's second. One that's running comes last.
+pub fn Sitting.tries(self) -> Map<Size, List<Try>> {
+  var listed = Map.of(@starts, start => (start.entry, start.tries))
+  if @phase is :trying(meter) {
+    running = meter.reading(@room.fort.grip, @room.diary.effort, :going)
+    listed.get_or_insert(@last_start().entry, []).push(running)
+  }
+
+  listed
+}
+
+// ## Measuring
+
+fn Meter.carried(self, grip: Grip?) -> F32 {
+  if grip is some(held) and @taken_at is some(from) { (held.hand - from).length() } else { 0 }
+}
+
+fn Meter.end_hold(edit self, grip: Grip?, cloths_put_away: Size) {
+  @cloths_put_away += cloths_put_away
+  if cloths_put_away == 0 { @shift += @carried(grip) }
+}
+
+fn Meter.reading(self, grip: Grip?, effort: Effort, outcome: Outcome) -> Try {
+  lengths = ((@shift + @carried(grip)) / body_length).round()
+  Try {
+    effort,
+    seconds_held: (@steps_held + world.steps_per_second / 2) / world.steps_per_second,
+    lengths_shifted: lengths.to_int() else panic("the hand has been nowhere"),
+    cloths_put_away: @cloths_put_away,
+    outcome,
+  }
+}
