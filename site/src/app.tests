@@ -129,7 +129,7 @@ test "a browser with no GPU is told what it lacks" {
 
 fn expect_kept(room: Visit, entries: Int, drops: Int) {
   wait(300ms)
-  expect room.tab.count(css("dialog")) == 0 and room.tab.count(css(".diary li")) == entries
+  expect room.tab.count(css("dialog")) == 0 and room.tab.count(css(".entry")) == entries
   expect room.tab.has_text(css(".hint"), " {drops} drops left.")
 }
 

@@ -401,7 +401,7 @@ test "a crowd moves from the cloth that took the place of its own" {
 
 // The counts that the chart's line shows for the cloth that has this letter now.
 fn World.charted(self, id: ClothId) -> List<Int> {
-  report = Report.of(self)
+  report = Report.of(self, Map())
   shelter = report.shelters.first_where(shelter => shelter.piece.id == id) else return []
   report.chart_points(shelter.piece).words().list().map(point => {
     72 - (point.cut(',').1?.to_int() else panic("{point} isn't a point"))

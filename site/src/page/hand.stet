@@ -29,7 +29,7 @@ pub fn choose(chosen: Tool) { @tool = chosen }
 
 // This is none if the tool isn't one that holds a cloth, or if there's no cloth there.
 fn hold_at(at: Vec2) -> Deed? {
-  if play.room.fort.stitches_at(at).is_empty() { return none }
+  if play.sitting.room.fort.stitches_at(at).is_empty() { return none }
   match @tool {
     :slide => Deed.slide(at)
     :lift => Deed.lift(at)

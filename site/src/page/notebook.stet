@@ -1,7 +1,9 @@
 // The naturalist's notebook that lies beside the pen.
+import icons { Icon }
 import widgets/toasts
 import ../room/cloth
 import ../room/diary
+import ../room/tries { Try }
 import ../rules/water { ClothId, Tally }
 import ./play
 import ./report { Report }
@@ -75,10 +77,29 @@ view Diary(report: Report) {
     </p>
     <ol>
       for entry in report.entries {
-        <li><strong>{entry.headline()}</strong>" {entry.story()}"</li>
+        <li>
+          <p class="entry"><strong>{entry.headline()}</strong>" {entry.story()}"</p>
+          if report.tries.get(entry.second) is some(listed) { <Tries listed={listed}/> }
+        </li>
       }
     </ol>
   </section>
+}
+
+view Tries(listed: [Try]) {
+  <ol class="tries">
+    for k, attempt in listed key k {
+      <li>
+        if tries.has_star(listed, k) {
+          <span class="star" role="img" aria-label="The least with these tools">
+            <Icon name={icons.star}/>
+          </span>
+        }
+        <b>"Try {k + 1}:"</b>
+        " {attempt.words()}"
+      </li>
+    }
+  </ol>
 }
 
 view Waters(tally: Tally) {

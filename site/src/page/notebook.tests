@@ -39,7 +39,7 @@ test "the notebook, the tags and the diary follow the crowd into its shelter" {
   wait(40s)
   entry = copy twin_after(160s).diary.entries[0]
   (winner, loser) = (entry.cloth, 1 - entry.cloth)
-  expect room.tab.texts(css(".diary li"))
+  expect room.tab.texts(css(".entry"))
     == ["The crowd chose cloth {["A", "B"][winner]}. {entry.story()}"]
 
   counts = room.tab.texts(css(".crowds strong")).filter_map(text => text.to_int())
@@ -60,7 +60,7 @@ test "the notebook, the tags and the diary follow the crowd into its shelter" {
   room.tab.click("Clear it all")
   tags = room.tab.texts(css(".tag")).filter_map(tag => tag[2..].to_int())
   expect tags.size == 2 and tags.all(count => count < 25)
-  expect room.tab.count(css(".diary li")) == 0
+  expect room.tab.count(css(".entry")) == 0
 }
 
 // The heights of a line's points, measured down from 72 woodlice.
@@ -76,16 +76,16 @@ test "the diary and the chart tell a new B from the old one" {
   room.tab.click("Hurry")
   wait(25.75s)
   chosen = "The crowd chose cloth B. It took 1 min 3 s, with no help."
-  expect room.tab.texts(css(".diary li")) == [chosen]
+  expect room.tab.texts(css(".entry")) == [chosen]
   (spare, gingham) = (chart_line(room, 1), chart_line(room, 2))
   expect gingham.any(depth => depth < 32)
 
   room.put_away(vec2(119, 50))
   room.tap("Drape", vec2(80, 75))
-  expect becomes_true(30s, () => room.tab.count(css(".diary li")) == 2)
+  expect becomes_true(30s, () => room.tab.count(css(".entry")) == 2)
   expect room.tab.texts(css(".diary strong"))
     == ["The crowd moved from the old B to B.", "The crowd chose cloth B."]
-  expect room.tab.texts(css(".diary li"))[1] == chosen
+  expect room.tab.texts(css(".entry"))[1] == chosen
 
   dots = chart_line(room, 2)
   expect dots[..gingham.size].all(depth => depth == 72) and dots.any(depth => depth < 42)

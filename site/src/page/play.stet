@@ -9,7 +9,8 @@ import extra/gestures
 import ../draw/picture
 import ../room/deeds { Deed, Refusal }
 import ../rules/water { LouseId }
-import ../world { World }
+import ../sitting { Sitting }
+import ../world
 import ./gaze { Gaze }
 import ./report { Report }
 import ./viewport { Viewport }
@@ -18,8 +19,8 @@ const step_ms = 1000.0 / world.steps_per_second
 const hurried_speed = 4.0
 
 // The world lives on the CPU, so it's still there if the browser takes its GPU away.
-pub var room = World.new(first_seed())
-pub var report = Report.of(@room)
+pub var sitting = Sitting(first_seed())
+pub var report = Report.of(@sitting.room, @sitting.tries())
 pub var viewport = Viewport()
 pub var has_gpu: Bool? = none
 pub var is_hurrying = false
@@ -29,7 +30,7 @@ pub var is_peeking = false
 var hover: Vec2? = none
 
 var watched_id: LouseId? = none
-pub live watched = @room.lice.first_where(louse => louse.id == @watched_id)
+pub live watched = @sitting.room.lice.first_where(louse => louse.id == @watched_id)
 
 // An address with ?seed=7 always begins with the same woodlice in the same places.
 fn first_seed() -> Int {
@@ -38,11 +39,13 @@ fn first_seed() -> Int {
   url.find_param(query, "seed")?.to_int() else Random.below(1_000_000)
 }
 
-pub fn perform(deed: Deed) -> Refusal? { @room.perform(deed) }
+fn update_report() { @report = Report.of(@sitting.room, @sitting.tries()) }
+
+pub fn perform(deed: Deed) -> Refusal? { @sitting.perform(deed) }
 
 pub fn start_again() {
-  @room = World.new(Random.below(1_000_000))
-  @report = Report.of(@room)
+  @sitting = Sitting(Random.below(1_000_000))
+  update_report()
   @watched_id = none
 }
 
@@ -54,7 +57,7 @@ pub fn hover_over(at: Vec2?) { @hover = at }
 
 // Picks out the nearest woodlouse, or nobody if none is near.
 pub fn watch_at(at: Vec2) {
-  nearby = @room.lice.filter(louse => (louse.at - at).length() < 8)
+  nearby = @sitting.room.lice.filter(louse => (louse.at - at).length() < 8)
   @watched_id = nearby.min_by(louse => (louse.at - at).length_squared().ordered_bits())?.id
 }
 
@@ -82,7 +85,7 @@ task find_gpu {
 task keep_report {
   loop {
     await sleep(250ms)
-    @report = Report.of(@room)
+    update_report()
   }
 }
 
@@ -99,15 +102,15 @@ pub fn run(canvas: HTMLCanvasElement) {
 
     unspent_ms += elapsed_ms * (if @is_hurrying { hurried_speed } else { 1.0 })
     while unspent_ms >= step_ms {
-      @room.step()
+      @sitting.step()
       unspent_ms -= step_ms
     }
 
     // A cloth that's being held stays opaque, so that its folds show.
-    lens = if @room.fort.grip is none { @hover } else { none }
+    lens = if @sitting.room.fort.grip is none { @hover } else { none }
     gaze.step(lens, @watched?.at, @is_peeking, F32(elapsed_ms / 1000.0))
     measure(canvas)
-    picture.draw(canvas, @room, @viewport, gaze)
+    picture.draw(canvas, @sitting.room, @viewport, gaze)
   }
 }
 

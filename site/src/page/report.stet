@@ -4,13 +4,14 @@ import ../room/census { Census }
 import ../room/cloth { Pattern, Piece }
 import ../room/diary { Effort, Entry }
 import ../room/sky { Hour }
+import ../room/tries { Try }
 import ../rules/senses { Percent }
 import ../rules/water { Tally }
 import ../world { World }
 
 pub data Shelter { key piece: Piece, pattern: Pattern, lodgers: Size, wetness: Percent }
 
-// The latest entry comes first.
+// The latest entry comes first, and `tries` has an entry's under its second.
 pub data Report {
   hour: Hour,
   shelters: List<Shelter>,
@@ -19,10 +20,11 @@ pub data Report {
   water: Tally,
   drops_left: Size,
   entries: List<Entry>,
+  tries: Map<Size, List<Try>>,
   effort: Effort,
 }
 
-pub fn Report.of(world: World) -> Report {
+pub fn Report.of(world: World, take tries: Map<Size, List<Try>>) -> Report {
   claim result.water == world.water.tally()
   claim every shelter in result.shelters {
     shelter.lodgers == world.census().lodgers(shelter.piece)
@@ -44,6 +46,7 @@ pub fn Report.of(world: World) -> Report {
     water: world.water.tally(),
     drops_left: world.dropper.drops_left,
     entries: world.diary.entries.reversed(),
+    tries,
     effort: world.diary.effort,
   }
 }

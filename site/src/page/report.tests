@@ -6,6 +6,6 @@ test "the chart's lines rise with the count under each cloth" {
     crowd: none,
   })
 
-  report = Report { ..Report.of(World.new(1)), samples }
+  report = Report { ..Report.of(World.new(1), Map()), samples }
   expect (report.chart_points(left), report.chart_points(right)) == ("0,72 1,20", "0,62 1,69")
 }

@@ -19,7 +19,8 @@ pub view Tags() {
 
 // The notebook has the same count for a screen reader.
 view ClothTag(shelter: Shelter) {
-  cloth = play.room.fort.cloths.first_where(cloth => cloth.piece() == shelter.piece) else return
+  cloth =
+    play.sitting.room.fort.cloths.first_where(cloth => cloth.piece() == shelter.piece) else return
 
   if not cloth.is_down() { return }
 
@@ -36,7 +37,7 @@ view ClothTag(shelter: Shelter) {
 }
 
 view LouseTag(louse: Louse) {
-  seen = Portrait.of(louse, play.room.water)
+  seen = Portrait.of(louse, play.sitting.room.water)
   at = play.viewport.to_window(louse.at)
   below = at.y + play.viewport.scale() * 6
 
