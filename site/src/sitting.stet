@@ -16,8 +16,9 @@ data Start { entry: Size, room: Frozen<World>, tries: List<Try> = [] }
 // the one that's going on is measured from `taken_at`.
 data Meter { taken_at: Vec2?, steps_held: Size = 0, shift: F32 = 0, cloths_put_away: Size = 0 }
 
-// A try that's running is always from the last start.
-type Phase = idle | trying(Meter)
+// While it's `ready` for a try, the room stands still. That try, or one that's running, is always
+// from the last start.
+type Phase = idle | ready | trying(Meter)
 
 pub type Sitting { pub readonly room: World, starts: List<Start> = [], phase: Phase = :idle }
 
@@ -25,12 +26,19 @@ pub fn Sitting.new(seed: Int) -> Sitting { Sitting { room: World.new(seed) } }
 
 // Returns the reason if it can't be done.
 pub fn Sitting.perform(edit self, deed: Deed) -> Refusal? {
-  if @phase is :idle and @room.diary.entries.last() is some(entry) {
+  // Only a deed that's counted begins a try. It's rehearsed to find out, since even a refused one
+  // can use up some luck.
+  if @phase is not :trying(_) and @room.diary.entries.last() is some(entry) {
     var rehearsal = copy @room
-    _ = rehearsal.perform(deed)
+    refusal = rehearsal.perform(deed)
     if rehearsal.diary.effort.began is not none {
-      @starts.push(Start { entry: entry.second, room: Frozen.of(@room) })
+      if @phase is :idle {
+        @starts.push(Start { entry: entry.second, room: Frozen.of(@room) })
+      }
+
       @phase = :trying(Meter { taken_at: @room.fort.grip?.hand })
+    } else if @phase is :ready {
+      return refusal
     }
   }
 
@@ -45,6 +53,7 @@ pub fn Sitting.perform(edit self, deed: Deed) -> Refusal? {
 }
 
 pub fn Sitting.step(edit self) {
+  if @phase is :ready { return }
   @room.step()
   if edit @phase is :trying(meter) {
     if @room.fort.grip is not none { meter.steps_held += 1 }
@@ -75,6 +84,30 @@ pub fn Sitting.tries(self) -> Map<Size, List<Try>> {
   }
 
   listed
+}
+
+// ## Going back
+
+// The second of the last entry that has a start.
+pub fn Sitting.latest_start(self) -> Size? { @starts.last()?.entry }
+
+// An entry that has no start has nowhere to go back to.
+pub fn Sitting.go_back(edit self, entry: Size) {
+  found = @starts.find_where(start => start.entry == entry) else return
+  @end_try(copy @room.diary.effort, :not_moved(@seconds_tried()))
+  @starts.truncate(found + 1)
+  @room = @starts[found].room.value
+  @room.empty_hand()
+  @phase = :ready
+}
+
+// The number of the try that the room is standing still for.
+pub fn Sitting.ready_for(self) -> Int? {
+  if @phase is :ready { @last_start().tries.size + 1 } else { none }
+}
+
+pub fn Sitting.just_watch(edit self) {
+  if @phase is :ready { @phase = :trying(Meter { taken_at: none }) }
 }
 
 // ## Measuring

@@ -1,4 +1,5 @@
 import shading { vec2 }
+import ./rules/water { Tally }
 
 const on_a = vec2(41, 50)
 const on_b = vec2(119, 50)
@@ -15,6 +16,8 @@ fn Sitting.run_to_next_entry(edit self) {
   for _ in 0..600 {
     if @room.diary.entries.size == entries { @run_for(1) }
   }
+
+  expect @room.diary.entries.size == entries + 1
 }
 
 fn Sitting.carry_out(edit self, deeds: [Deed]) {
@@ -116,4 +119,185 @@ test "a hold that outlasts a try is measured up to its end" {
   expect sitting.room.fort.cloths.size == 1 and sitting.listed(1) == []
   expect sitting.listed(0)
     == ["Try 1: 1 lift, held {time}, shifted 9 body lengths. Moved in {time}. *"]
+}
+
+// ## Going back
+
+fn Sitting.try_again(edit self) { @go_back(@latest_start() else panic("there's no start")) }
+
+fn Sitting.told(self) -> List<Text> {
+  @room.diary.entries.map(entry => "{entry.second}: {entry.headline()} {entry.story()}")
+}
+
+// How many are under each cloth, and then out in the open.
+fn Sitting.counts(self) -> List<Size> {
+  counted = @room.census()
+  @room.fort.cloths.sorted_by(cloth => cloth.id).map(cloth => counted.lodgers(cloth.piece()))
+    + [counted.outside]
+}
+
+fn Sitting.dropper_and_supply(self) -> (Int, Int) {
+  (@room.dropper.drops_left, @room.water.tally().supplied)
+}
+
+// The dice can't be compared, but a crumb's shape shows their next roll.
+fn are_alike(take one: World, take other: World) -> Bool {
+  expect one.perform(:crumb(on_a)) is none and other.perform(:crumb(on_a)) is none
+  (one.seconds(), one.lice, one.fort, one.water, one.crumbs, one.dropper, one.diary)
+    == (
+      other.seconds(),
+      other.lice,
+      other.fort,
+      other.water,
+      other.crumbs,
+      other.dropper,
+      other.diary,
+    )
+}
+
+const chosen = "63: The crowd chose cloth B. It took 1 min 3 s, with no help."
+
+test "ten tries on the same crowd" {
+  set_time_limit(4m)
+  var sitting = untouched_until(103)
+  start = copy sitting.room
+  expect sitting.latest_start() is none
+
+  // A lift that's too short.
+  sitting.lift_b_for(15)
+  sitting.run_for(285)
+  expect sitting.listed(0) == ["Try 1: 1 lift, held 15 s. Still going."]
+  sitting.try_again()
+  sitting.run_for(10)
+  expect sitting.perform(:join(vec2(80, 20))) == Refusal.no_overlap
+  sitting.try_again()
+  expect sitting.listed(0) == ["Try 1: 1 lift, held 15 s. Not moved after 5 min 0 s."]
+  expect sitting.ready_for() == 2 and are_alike(sitting.room, start)
+  expect sitting.room.sky().hour() == :afternoon and sitting.counts() == [1, 58, 13]
+  expect sitting.room.water.tally()
+    == Tally { bodies: 2903, cloth: 49, air: 1073, puddles: 3128, supplied: 7153 }
+
+  // Longer ones.
+  sitting.lift_b_for(30)
+  sitting.run_to_next_entry()
+  expect sitting.told()
+    == [chosen, "239: The crowd moved from B to A. It took 1 lift, over 2 min 16 s."]
+  expect sitting.listed(0)[1] == "Try 2: 1 lift, held 30 s. Moved in 2 min 16 s. *"
+  for _ in 0..2 {
+    sitting.try_again()
+    expect sitting.told() == [chosen]
+    sitting.lift_b_for(20)
+    sitting.run_to_next_entry()
+  }
+
+  // Other ways.
+  sitting.try_again()
+  sitting.carry_out([:lift(on_b), :move_hand(over_fence), :let_go])
+  sitting.run_to_next_entry()
+  sitting.try_again()
+  sitting.carry_out([:slide(on_b), :move_hand(vec2(119, 80))])
+  sitting.run_for(2)
+  sitting.carry_out([:let_go])
+  sitting.run_to_next_entry()
+  expect sitting.room.diary.entries[1].headline() == "The crowd followed cloth B."
+  sitting.try_again()
+  sitting.carry_out([:drip(on_a), :drip(on_a), :drip(on_a)])
+  sitting.run_to_next_entry()
+  expect sitting.dropper_and_supply() == (21, 7903)
+
+  // Just watching.
+  sitting.try_again()
+  expect sitting.dropper_and_supply() == (24, 7153)
+  sitting.just_watch()
+  sitting.run_for(120)
+  expect sitting.room.sky().hour() == :evening and sitting.counts() == [0, 59, 13]
+  expect are_alike(sitting.room, untouched_until(223).room)
+  sitting.try_again()
+
+  // A second entry, with a start of its own.
+  sitting.lift_b_for(20)
+  sitting.run_for(87)
+  sitting.carry_out([:drip(on_a)])
+  expect sitting.listed(1) == ["Try 1: 1 drop. Still going."]
+  sitting.run_for(5)
+  sitting.try_again()
+  expect sitting.room.seconds() == 210 and sitting.ready_for() == 2
+  expect sitting.room.diary.entries.map(entry => entry.second) == [63, 203]
+  expect sitting.listed(1) == ["Try 1: 1 drop. Not moved after 5 s."]
+
+  sitting.go_back(63)
+  expect are_alike(sitting.room, start) and sitting.ready_for() == 10 and sitting.tries().size == 1
+  expect sitting.listed(0) == [
+    "Try 1: 1 lift, held 15 s. Not moved after 5 min 0 s.",
+    "Try 2: 1 lift, held 30 s. Moved in 2 min 16 s.",
+    "Try 3: 1 lift, held 20 s. Moved in 1 min 40 s. *",
+    "Try 4: 1 lift, held 20 s. Moved in 1 min 40 s.",
+    "Try 5: 1 lift, 1 cloth put away. Moved in 2 min 7 s.",
+    "Try 6: 1 slide, held 2 s, shifted 6 body lengths. Moved in 53 s. *",
+    "Try 7: 3 drops. Moved in 8 min 7 s. *",
+    "Try 8: nothing. Not moved after 2 min 0 s.",
+    "Try 9: 1 lift, held 20 s. Moved in 1 min 40 s.",
+  ]
+}
+
+test "going back brings back a cloth that was put away, and the same scrap from the basket" {
+  set_time_limit(2m)
+  var sitting = untouched_until(103)
+  for _ in 0..2 {
+    sitting.carry_out([:lift(on_b), :move_hand(over_fence), :let_go, :drape(vec2(80, 75))])
+    sitting.run_to_next_entry()
+    expect sitting.room.fort.find(1)?.pattern == :dots
+    expect sitting.told() == [
+      chosen,
+      "133: The crowd moved from the old B to B. It took 1 lift and 1 scrap, over 30 s.",
+    ]
+    sitting.try_again()
+    expect sitting.room.fort.find(1)?.pattern == :gingham
+  }
+}
+
+test "a cloth that was over the fence at the start comes down inside the pen" {
+  set_time_limit(2m)
+  var sitting = holding_a_at_103()
+  sitting.carry_out([:move_hand(vec2(-4, 60))])
+  sitting.run_for(2)
+  sitting.carry_out([:let_go])
+  sitting.try_again()
+
+  // The hand is empty, so these are no deeds.
+  sitting.carry_out([:move_hand(vec2(-4, 70)), :let_go])
+  expect sitting.ready_for() == 2
+  sitting.just_watch()
+  sitting.run_for(2)
+  expect sitting.room.fort.cloths.size == 2
+  expect sitting.room.fort.cloths.all(cloth => cloth.is_down() and cloth.pose.at.x > 15)
+  expect sitting.listed(0)[1] == "Try 2: nothing. Still going."
+}
+
+test "a try's time runs from the start in whole seconds, and an entry's from the first deed" {
+  set_time_limit(2m)
+  var sitting = untouched_until(100)
+  sitting.run_steps(59)
+  sitting.carry_out([:crumb(on_a)])
+  sitting.step()
+  sitting.try_again()
+  sitting.just_watch()
+  sitting.run_steps(121)
+  sitting.lift_b_for(20)
+  sitting.run_to_next_entry()
+  expect sitting.room.diary.entries[1].story() == "It took 1 lift, over 1 min 40 s."
+  expect sitting.listed(0)
+    == ["Try 1: 1 crumb. Not moved after 1 s.", "Try 2: 1 lift, held 20 s. Moved in 1 min 43 s. *"]
+}
+
+test "a scrap that's refused while the room stands still uses up no luck" {
+  set_time_limit(2m)
+  var sitting = untouched_until(62)
+  for _ in 0..6 { sitting.carry_out([:drape(vec2(20, 20))]) }
+  sitting.run_to_next_entry()
+  sitting.carry_out([:drip(on_a)])
+  sitting.try_again()
+  start = copy sitting.room
+  expect sitting.perform(:drape(on_a)) == Refusal.out_of_cloth
+  expect are_alike(sitting.room, start) and sitting.ready_for() == 2
 }

@@ -121,6 +121,12 @@ pub fn World.perform(edit self, deed: Deed) -> Refusal? {
   none
 }
 
+// It's no deed, and a cloth that was over the fence floats back into the pen.
+pub fn World.empty_hand(edit self) {
+  @fort.set_down()
+  @diary.note(:let_go, @whole_seconds())
+}
+
 // The scraps come out of the basket in turn, and fall at any angle.
 fn World.drape(edit self, at: Vec2) -> Bool {
   pose = Pose { at, angle: @rng.float32_pair().0 - 0.5 }

@@ -166,6 +166,9 @@ pub fn Fort.let_go(edit self) -> List<ClothId> {
   held
 }
 
+// Lets go without putting anything away, wherever the hand is.
+pub fn Fort.set_down(edit self) { @grip = none }
+
 // The cloths that move with the hand.
 pub fn Fort.held(self) -> List<ClothId> {
   grip = @grip else return []
