@@ -1,4 +1,6 @@
+import random { Rng }
 import shading { vec2 }
+import ./room/pen
 import ./rules/water { Tally }
 
 const on_a = vec2(41, 50)
@@ -300,4 +302,108 @@ test "a scrap that's refused while the room stands still uses up no luck" {
   start = copy sitting.room
   expect sitting.perform(:drape(on_a)) == Refusal.out_of_cloth
   expect are_alike(sitting.room, start) and sitting.ready_for() == 2
+}
+
+// ## Against a room that only ever went forward
+
+type Event = deed(Deed) | steps(Size) | empty_hand
+
+// An entry's start is a place in the story, and no room is kept for it.
+data Bookmark { entry: Size, events: Size, tries: Int = 1 }
+
+// `story` has only what led to the room as it is now, so a try that was left isn't in it.
+data Storyteller {
+  first: World,
+  room: World,
+  story: List<Event> = [],
+  bookmarks: List<Bookmark> = [],
+  is_still: Bool = false,
+}
+
+fn Storyteller.tell(edit self, event: Event) {
+  @story.push(event)
+  match event {
+    :deed(deed) => _ = @room.perform(deed)
+    :steps(count) => for _ in 0..count { @room.step() }
+    :empty_hand => @room.empty_hand()
+  }
+}
+
+fn Storyteller.retell(edit self, events: Size) {
+  kept = replace(edit @story, [])
+  @room = @first
+  for event in kept[..events] { @tell(event) }
+}
+
+fn Storyteller.go_on(edit self) {
+  if @is_still { @bookmarks[@bookmarks.size - 1].tries += 1 }
+  @is_still = false
+}
+
+fn Storyteller.attempt(edit self, deed: Deed) {
+  (events, effort) = (@story.size, copy @room.diary.effort)
+  @tell(:deed(deed))
+  if @room.diary.effort == effort {
+    if @is_still { @retell(events) }
+    return
+  }
+
+  entry = @room.diary.entries[@room.diary.entries.size - 1].second
+  if @bookmarks.all(mark => mark.entry != entry) { @bookmarks.push(Bookmark { entry, events }) }
+  @go_on()
+}
+
+fn Storyteller.go_back(edit self, mark: Bookmark) {
+  @bookmarks.retain(other => other.entry <= mark.entry)
+  @retell(mark.events)
+  @tell(:empty_hand)
+  @is_still = true
+}
+
+// Swapping the crowd's cloth for one across the pen soon makes an entry, so that comes up most.
+fn draw_deeds(edit rng: Rng, room: World) -> List<Deed> {
+  anywhere = pen.random_place(edit rng, -8)
+  on_crowd = room.census().crowd?.middle else on_b
+  match rng.below(10) {
+    0..=3 => [:lift(on_crowd), :move_hand(over_fence), :let_go, :drape(pen.size - on_crowd)]
+    4 => [:lift(on_crowd), :move_hand(anywhere)]
+    5 => [:slide(anywhere), :move_hand(on_a)]
+    6 => [:move_hand(anywhere)]
+    7 => [:let_go]
+    8 => [:join(anywhere), :crumb(anywhere)]
+    else => [:drip(anywhere)]
+  }
+}
+
+test "however often she goes back, the room is the one that the deeds she kept would give" {
+  set_time_limit(4m)
+  var rng = random.new(each(1..=8)), sitting = untouched_until(63)
+  var teller = Storyteller { first: sitting.room, room: sitting.room }
+  for _ in 0..40 {
+    match rng.below(8) {
+      0 if not teller.bookmarks.is_empty() => {
+        mark = copy teller.bookmarks[rng.below(teller.bookmarks.size)]
+        sitting.go_back(mark.entry)
+        teller.go_back(mark)
+      }
+      1 => {
+        sitting.just_watch()
+        teller.go_on()
+      }
+      2 | 3 | 4 => {
+        steps = rng.below(70 * world.steps_per_second)
+        sitting.run_steps(steps)
+        if not teller.is_still { teller.tell(:steps(steps)) }
+      }
+      else => for deed in draw_deeds(edit rng, sitting.room) {
+        _ = sitting.perform(deed)
+        teller.attempt(deed)
+      }
+    }
+
+    expect are_alike(sitting.room, teller.room)
+    expect (sitting.ready_for() is not none) == teller.is_still
+    expect sitting.tries().map((entry, listed) => (entry, listed.size))
+      == teller.bookmarks.map(mark => (mark.entry, mark.tries))
+  }
 }
