@@ -56,6 +56,17 @@ h1.paper { display: block; align-content: center; padding: 6px 18px; font-size: 
 h1 em { color: var(--primary-text); }
 .switches { display: flex; gap: 2px; padding: 7px; }
 
+/* ## Notices */
+
+/* They keep to the edge of the stage that the toasts don't, and only a button takes a press. */
+.notices { grid-area: stage; place-self: start center; position: relative; display: flex; flex-wrap: wrap; justify-content: center; align-items: center; gap: 4px 6px; }
+.notice { display: flex; align-items: center; gap: 10px; margin: 0; padding: 4px 12px; border-radius: 12px; font-size: 0.85rem; white-space: nowrap; background: var(--paper); box-shadow: 2px 4px 10px #2a140a55; }
+.notice button { margin-right: -8px; pointer-events: auto; }
+
+/* The keyboard's hand goes over a notice, and under the panels. */
+.keyed-hand { z-index: 1; }
+.paper { z-index: 2; }
+
 /* ## The tools */
 
 .tool-bar { grid-area: tools; justify-self: center; display: flex; align-items: center; gap: 14px; padding: 8px 16px 8px 8px; }
@@ -78,7 +89,12 @@ dialog header { display: flex; justify-content: space-between; align-items: cent
   main { grid-template: "top" auto "stage" minmax(0, 1fr) "tools" auto / minmax(0, 1fr); padding: 6px; }
   aside.paper, .switches span { display: none; }
   .opens-notebook { display: inline-flex; }
+
+  /* It alone keeps its words, so it can't be taken for Start again. */
+  .switches button.try-again { width: 48px; padding: 0; font-size: 0.8rem; line-height: 1; white-space: normal; }
+  .try-again svg { display: none; }
   .toasts { --toasts-inset: 64px 8px auto auto; }
+  .notices { align-self: end; flex-wrap: wrap-reverse; }
 }
 
 @media (max-width: 720px) {
@@ -91,12 +107,19 @@ dialog header { display: flex; justify-content: space-between; align-items: cent
   .hint { height: 2.6em; text-align: center; }
 }
 
+@media (max-width: 350px) {
+  h1.paper { display: none; }
+  .top-bar { justify-content: center; }
+}
+
 /* A phone that's held sideways has no height to spare, so the bars stand beside the pen. */
 @media (max-height: 520px) and (orientation: landscape) {
   main { grid-template: "tools stage top" minmax(0, 1fr) / auto minmax(0, 1fr) auto; align-items: center; }
   .stage { align-self: stretch; }
   h1.paper, .hint { display: none; }
   .tools, .switches { flex-direction: column; }
+  .switches { align-items: center; }
+  .toasts { --toasts-inset: 8px 80px auto auto; }
   .tool-bar { padding: 7px; }
   .tools button { height: 46px; }
 }

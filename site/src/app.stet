@@ -6,6 +6,7 @@ import ./page/bars { ToolBar, TopBar }
 import ./page/hand
 import ./page/keys
 import ./page/notebook { Notebook }
+import ./page/notices { Notices }
 import ./page/play
 import ./page/tags { Tags }
 
@@ -35,6 +36,7 @@ view Page() {
         <p class="paper">"This page needs a browser with WebGPU."</p>
       }
     </div>
+    <Notices/>
     <aside class="paper" aria-label="Notebook"><Notebook/></aside>
     <ToolBar/>
     if @is_reading {

@@ -20,6 +20,9 @@ pub view TopBar(on.open_notebook) {
         is_on={play.is_hurrying}
         on.toggle={play.toggle_hurry()}
       />
+      <button class="try-again" disabled={play.latest_start is none} on.click={try_again()}>
+        <Icon name={icons.flask_conical}/>"Try again"
+      </button>
       <button class="ghost" aria-label="Start again" on.click={ask_to_start_again()}>
         <Icon name={icons.rotate_ccw}/><span>"Start again"</span>
       </button>
@@ -44,6 +47,10 @@ action ask_to_start_again() {
     is_destructive: true,
   )
   if is_sure { hand.start_again() }
+}
+
+pub fn try_again() {
+  if play.latest_start is some(entry) { hand.go_back(entry) }
 }
 
 view Switch(label: Str, icon: Drawing, is_on: Bool, on.toggle) {

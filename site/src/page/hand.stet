@@ -54,6 +54,11 @@ pub fn start_again() {
   play.start_again()
 }
 
+pub fn go_back(entry: Size) {
+  (@holder, @waiting) = (none, none)
+  play.go_back(entry)
+}
+
 fn tap(at: Vec2) {
   match @tool {
     :join => attempt(:join(at))

@@ -2,12 +2,13 @@
 import shading { Vec2, vec2 }
 import widgets/dialog
 import widgets/shortcuts { Command, Listener }
+import ./bars
 import ./hand { Tool }
 import ./play
 
 const zoom_step = 1.5
 
-type Order = choose(Tool) | nudge(Vec2) | use_tool | zoom(F64) | peek | hurry | help
+type Order = choose(Tool) | nudge(Vec2) | use_tool | zoom(F64) | peek | hurry | try_again | help
 
 live commands = Tool.all.map(tool => Command {
   id: Order.choose(tool),
@@ -24,6 +25,7 @@ live commands = Tool.all.map(tool => Command {
     Command { id: Order.zoom(1.0 / zoom_step), label: "Stand back", keys: "-" },
     Command { id: Order.peek, label: "See through", keys: "s" },
     Command { id: Order.hurry, label: "Hurry", keys: "h" },
+    Command { id: Order.try_again, label: "Try again", keys: "t" },
     Command { id: Order.help, label: "Show these keys", keys: "?" },
   ]
 
@@ -44,6 +46,7 @@ pub fn press(event: KeyEvent) {
     :zoom(growth) => hand.zoom(growth)
     :peek => play.toggle_peek()
     :hurry => play.toggle_hurry()
+    :try_again => bars.try_again()
     :help => @shows_help = true
   }
 }

@@ -78,7 +78,7 @@ test "+ looks closer, and - stands back" {
 // All that a key can change, and nothing that the woodlice do.
 fn controls(room: Visit) -> List<Text> {
   wait(300ms)
-  room.tab.texts(css(".hint, dialog h2")) + [
+  room.tab.texts(css(".hint, .notice, dialog h2")) + [
     "{room.tab.count(css(".switches [aria-pressed=true]"))}",
     "{(tags_apart(room) / 10.0).round()}",
     room.tab.attribute(css(".keyed-hand"), "style") else "",
@@ -87,12 +87,15 @@ fn controls(room: Visit) -> List<Text> {
 
 test "every key in the list does something when it's typed as it's shown" {
   set_time_limit(16m)
-  room = open_room(1200, 700)
+  room = open_room(1200, 700, seed: 14)
+
+  // So the drip below begins a try, for T to go back from.
+  room.let_crowd_choose()
   room.tab.press("?")
   listed = room.tab.texts(css("dialog dd"))
   room.tab.click("Close")
   room.tab.press("left")
-  expect listed.size >= 17
+  expect listed.size >= 18
   for cap in listed {
     // The hint counts the drops, so it shows that this tool was used.
     if cap == "X" { room.tab.click("Drip") }

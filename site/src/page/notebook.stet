@@ -126,10 +126,17 @@ view Amount(label: Str, microliters: Int) {
   <strong>"{microliters.with_commas()} µL"</strong>
 }
 
+// The second of the latest entry, when it was last looked at.
+var latest_seen: Size = 0
+
 // A small screen keeps the notebook shut, so each new entry is announced as well.
 task announce_entries {
   restart on play.report.entries.first()?.second
 
+  before = replace(edit @latest_seen, play.report.entries.first()?.second else 0)
   entry = play.report.entries.first() else return
+
+  // Going back makes an earlier entry the latest, and that's no news.
+  if entry.second <= before { return }
   toasts.show("{entry.headline()} {entry.story()}", kind: :success, duration: 8s)
 }

@@ -32,6 +32,9 @@ var hover: Vec2? = none
 var watched_id: LouseId? = none
 pub live watched = @sitting.room.lice.first_where(louse => louse.id == @watched_id)
 
+pub live latest_start = @sitting.latest_start()
+pub live ready_for = @sitting.ready_for()
+
 // An address with ?seed=7 always begins with the same woodlice in the same places.
 fn first_seed() -> Int {
   address = Window.address()
@@ -48,6 +51,14 @@ pub fn start_again() {
   update_report()
   @watched_id = none
 }
+
+// The report can't wait, since it may tell of cloths and entries that are no more.
+pub fn go_back(entry: Size) {
+  @sitting.go_back(entry)
+  update_report()
+}
+
+pub fn just_watch() { @sitting.just_watch() }
 
 pub fn toggle_hurry() { @is_hurrying = not @is_hurrying }
 

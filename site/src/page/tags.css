@@ -1,4 +1,4 @@
-.tags { position: fixed; inset: 0; overflow: hidden; }
+.tags { position: absolute; inset: 0; overflow: hidden; }
 
 .tag {
   position: absolute;

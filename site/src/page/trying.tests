@@ -5,14 +5,16 @@ import ./looking { Visit, open_room }
 
 with test_tabs
 
+const on_a = vec2(41, 50)
 const on_b = vec2(119, 50)
 
 // A hurried room with seed 14, at 103 s. Each frame from here on is a fifth of a second.
 fn open_at_103() -> Visit {
   room = open_room(1200, 700, seed: 14)
+  wait(150ms)
   room.tab.set_frame_rate(20)
   room.tab.click("Hurry")
-  wait(25.75s)
+  wait(25.7s)
   room
 }
 
@@ -30,7 +32,7 @@ fn listed(room: Visit) -> List<Text> {
   room.tab.texts(css(".tries li"))
 }
 
-test "an entry lists its try, which gets a star once it has moved the crowd" {
+test "an entry lists its try, which gets a star once it has moved the crowd, and keeps it" {
   set_time_limit(16m)
   room = open_at_103()
   expect room.tab.count(css(".tries")) == 0
@@ -45,4 +47,99 @@ test "an entry lists its try, which gets a star once it has moved the crowd" {
     "The crowd moved from B to A. It took 1 lift, over 1 min 40 s.",
     "The crowd chose cloth B. It took 1 min 3 s, with no help.",
   ]
+
+  // Each time that the crowd moves is announced, and the entry that she goes back to isn't.
+  moved = "The crowd moved from B to A. It took 1 lift, over 1 min 40 s."
+  expect room.tab.has_text(css(".toast"), moved)
+  room.tab.press("t")
+  expect room.tab.count(css("dialog")) == 0 and room.tab.count(css(".entry")) == 1
+  expect not room.tab.has_text(css(".toast"), "The crowd chose")
+  lift_b_for(room, 20s)
+  hurry_for(79s)
+  expect room.tab.count(css(".toast")) == 0
+  hurry_for(1s)
+  expect listed(room)[1] == "Try 2: 1 lift, held 20 s. Moved in 1 min 40 s."
+  expect room.tab.has_text(css(".toast"), moved)
+  expect room.tab.count(css(".star")) == 1 and room.tab.count(css("li:first-child > .star")) == 1
+}
+
+fn figures(room: Visit) -> List<Text> {
+  room.tab.texts(css(".notice strong, .hour, .counts strong, .task, .tries li"))
+}
+
+test "T goes back to the start, where the room stands still until a deed or Just watch" {
+  set_time_limit(16m)
+  room = open_at_103()
+  room.tab.press("t")
+  expect room.tab.is_disabled("Try again") and room.tab.count(css(".notice")) == 0
+  lift_b_for(room, 15s)
+  hurry_for(285s)
+  expect room.tab.texts(css(".tries li")) == ["Try 1: 1 lift, held 15 s. Still going."]
+  room.tab.press("t")
+  at_start: List<Text> = [
+    "Ready for try 2.",
+    "Afternoon",
+    "1",
+    "58",
+    "13",
+    "Now, how little does it take to make the whole crowd move?",
+    "Try 1: 1 lift, held 15 s. Not moved after 5 min 0 s.",
+    "2,903 µL",
+    "49 µL",
+    "1,073 µL",
+    "3,128 µL",
+    "7,153 µL",
+  ]
+
+  expect figures(room) == at_start
+  wait(10s)
+  for key in ["h", "h", "+", "-", "t"] { room.tab.press(key) }
+  room.tap("Join", vec2(80, 30))
+  room.tap("Watch", on_b)
+  wait(1s)
+  expect figures(room) == at_start
+
+  // The tool, the switches and the watched woodlouse stay.
+  room.tab.click("Just watch")
+  expect room.tab.count(css(".notice")) == 0
+  hurry_for(10s)
+  room.tab.click("Try again")
+  expect listed(room)[1] == "Try 2: nothing. Not moved after 10 s."
+  expect room.tab.is_visible("Ready for try 3.") and room.tab.is_visible(css(".portrait"))
+  expect room.tab.count(css("[aria-pressed=true]", text: "Watch")) == 1
+  expect room.tab.attribute("Hurry", "aria-pressed") == "true"
+
+  for _ in 0..3 { room.tap("Drip", on_a) }
+  expect listed(room)[2] == "Try 3: 3 drops. Still going." and room.tab.count(css(".notice")) == 0
+  expect room.tab.has_text(css(".hint"), " 21 drops left.") and figures(room).has("7,903 µL")
+  room.tab.press("t")
+  expect room.tab.has_text(css(".hint"), " 24 drops left.") and figures(room).has("7,153 µL")
+}
+
+test "going back empties the hand, whether the mouse, a finger or the keys were holding" {
+  set_time_limit(16m)
+  room = open_room(1200, 700, seed: 14, has_touch: true)
+  room.let_crowd_choose()
+
+  // The mouse has B over the fence, and lets go with a tool that a tap would use.
+  room.drag(on_b, vec2(163, 50))
+  for key in ["6", "t"] { room.tab.press(key) }
+  room.point_at(vec2(100, 50))
+  room.tab.pointer_up()
+  expect listed(room).size == 1 and room.tab.is_visible("Ready for try 2.")
+
+  // A finger is still waiting to take hold.
+  room.tab.press("2")
+  shown = room.viewport.to_window(on_b)
+  room.tab.finger_down(css("canvas"), F64(shown.x), F64(shown.y))
+  room.tab.press("t")
+  wait(500ms)
+  room.tab.finger_up()
+  expect room.tab.is_visible("Ready for try 2.")
+
+  // The keys are holding A, so the last X would only let go if the hand were still full.
+  for _ in 0..10 { room.tab.press("left") }
+  for key in ["x", "t", "6", "x"] { room.tab.press(key) }
+  expect listed(room)[1..] == ["Try 2: 1 lift. Not moved after 0 s.", "Try 3: 1 drop. Still going."]
+  expect room.tab.texts(css(".crowds .letter")) == ["A", "B"]
 }
