@@ -16,6 +16,13 @@ claim before play.start_again() { dialog.confirm returned true }
 view Page() {
   var is_reading = false
 
+  // On a small screen the notebook would hide the room that's waiting for her.
+  action try_again(entry: Size) {
+    skip if running
+
+    if await bars.ask_to_go_back(entry) { @is_reading = false }
+  }
+
   <main class="light" on.keydown={keys.press(event)}>
     <canvas
       role="img"
@@ -37,12 +44,12 @@ view Page() {
       }
     </div>
     <Notices/>
-    <aside class="paper" aria-label="Notebook"><Notebook/></aside>
+    <aside class="paper" aria-label="Notebook"><Notebook on.try_again={try_again(value)}/></aside>
     <ToolBar/>
     if @is_reading {
       <dialog.Sheet side={:bottom} aria-label="Notebook" on.close={@is_reading = false}>
         <header><h2>"Notebook"</h2><button on.click={@is_reading = false}>"Close"</button></header>
-        <Notebook/>
+        <Notebook on.try_again={try_again(value)}/>
       </dialog.Sheet>
     }
     <keys.Help/>

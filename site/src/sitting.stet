@@ -91,6 +91,10 @@ pub fn Sitting.tries(self) -> Map<Size, List<Try>> {
 // The second of the last entry that has a start.
 pub fn Sitting.latest_start(self) -> Size? { @starts.last()?.entry }
 
+pub fn Sitting.has_tries_after(self, entry: Size) -> Bool {
+  @starts.any(start => start.entry > entry)
+}
+
 // An entry that has no start has nowhere to go back to.
 pub fn Sitting.go_back(edit self, entry: Size) {
   found = @starts.find_where(start => start.entry == entry) else return

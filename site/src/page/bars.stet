@@ -49,8 +49,26 @@ action ask_to_start_again() {
   if is_sure { hand.start_again() }
 }
 
-pub fn try_again() {
-  if play.latest_start is some(entry) { hand.go_back(entry) }
+pub action try_again() {
+  skip if running
+
+  if play.latest_start is some(entry) { _ = await ask_to_go_back(entry) }
+}
+
+// It only asks if there's something to lose. Returns false if she keeps playing.
+pub fn ask_to_go_back(entry: Size) -> Bool {
+  if play.sitting.has_tries_after(entry) {
+    is_sure = await dialog.confirm(
+      "Go back? This clears the later tries.",
+      accept: "Go back",
+      decline: "Keep playing",
+      is_destructive: true,
+    )
+    if not is_sure { return false }
+  }
+
+  hand.go_back(entry)
+  true
 }
 
 view Switch(label: Str, icon: Drawing, is_on: Bool, on.toggle) {

@@ -29,6 +29,7 @@ polyline { fill: none; stroke-width: 2.2; stroke-linejoin: round; vector-effect:
 /* Tries need more room than the diary has to spare, so the notebook grows and scrolls. */
 .diary:has(.tries) { flex: 1 0 auto; max-height: 26rem; }
 .tries li { position: relative; margin-top: 4px; padding-left: 18px; font-size: 0.8rem; }
+.tries + button { margin: 5px 0 0 18px; }
 .tries b { font-weight: 600; }
 .star :global(svg) { position: absolute; top: 1px; left: 0; width: 14px; height: 14px; color: #946200; fill: #f2b827; }
 .task { margin: 0; font-style: italic; line-height: 1.35; color: var(--primary-text); }

@@ -24,13 +24,14 @@ pub view Letter(id: ClothId) {
   <b class="letter" style.background-color={ink(id)}>{cloth.letter(id)}</b>
 }
 
-pub view Notebook() {
+// `on.try_again` is sent the second of the entry to go back to.
+pub view Notebook(on.try_again: Size) {
   <div class="notebook">
     <p class="preface">
       "Woodlice dry out easily. Each rests longer where it's dark and damp, and where others touch its sides. None of them knows where the shelters are."
     </p>
     <Crowds report={play.report}/>
-    <Diary report={play.report}/>
+    <Diary report={play.report} on.try_again={on.try_again(value)}/>
     <Waters tally={play.report.water}/>
     <small class="keys-hint">"Press ? for the keys."</small>
   </div>
@@ -63,7 +64,7 @@ view Crowds(report: Report) {
   </section>
 }
 
-view Diary(report: Report) {
+view Diary(report: Report, on.try_again: Size) {
   <section class="diary">
     <h2>"Diary"</h2>
     <p class="task">
@@ -79,7 +80,16 @@ view Diary(report: Report) {
       for entry in report.entries {
         <li>
           <p class="entry"><strong>{entry.headline()}</strong>" {entry.story()}"</p>
-          if report.tries.get(entry.second) is some(listed) { <Tries listed={listed}/> }
+          if report.tries.get(entry.second) is some(listed) {
+            <Tries listed={listed}/>
+            <button
+              class="small"
+              aria-label="Try again after: {entry.headline()}"
+              on.click={on.try_again(entry.second)}
+            >
+              <Icon name={icons.flask_conical}/>"Try again"
+            </button>
+          }
         </li>
       }
     </ol>

@@ -143,3 +143,65 @@ test "going back empties the hand, whether the mouse, a finger or the keys were 
   expect listed(room)[1..] == ["Try 2: 1 lift. Not moved after 0 s.", "Try 3: 1 drop. Still going."]
   expect room.tab.texts(css(".crowds .letter")) == ["A", "B"]
 }
+
+// ## An entry's own button
+
+const after_first = "Try again after: The crowd chose cloth B."
+const after_second = "Try again after: The crowd moved from the old B to B."
+
+fn swap_b_for_a_scrap(room: Visit) {
+  room.put_away(on_b)
+  room.tap("Drape", vec2(80, 75))
+  hurry_for(31s)
+}
+
+test "going back asks first if later entries have tries, and Start again clears them all" {
+  set_time_limit(16m)
+  room = open_at_103()
+  expect room.tab.count(css(".diary button")) == 0
+  swap_b_for_a_scrap(room)
+  expect room.tab.count(css(".entry")) == 2 and room.tab.count(css(".diary button")) == 1
+  room.tap("Drip", on_a)
+  first_try = "Try 1: 1 lift and 1 scrap, 1 cloth put away. Moved in 30 s."
+  expect listed(room) == ["Try 1: 1 drop. Still going.", first_try]
+
+  // The world goes on behind the question, and T does nothing there.
+  room.tab.click(after_first)
+  expect room.tab.has_text(css("dialog"), "Go back? This clears the later tries.")
+  expect room.tab.texts(css(".confirm-buttons button")) == ["Keep playing", "Go back"]
+  expect room.tab.is_focused("Keep playing")
+  room.tab.press("t")
+  hurry_for(1s)
+  room.tab.click("Keep playing")
+  room.tab.click(after_second)
+  expect room.tab.count(css("dialog")) == 0 and room.tab.is_visible("Ready for try 2.")
+  expect listed(room) == ["Try 1: 1 drop. Not moved after 2 s.", first_try]
+
+  before = figures(room)
+  room.tab.click(after_first)
+  room.tab.press("escape")
+  room.tab.press("t")
+  expect room.tab.count(css("dialog")) == 0 and figures(room) == before
+
+  room.tab.click(after_first)
+  room.tab.click("Go back")
+  expect room.tab.count(css(".entry")) == 1 and room.tab.texts(css(".tries li")) == [first_try]
+  expect room.tab.texts(css(".tag")) == ["A 1", "B 58"] and room.tab.is_visible("Ready for try 2.")
+
+  room.tab.click("Start again")
+  room.tab.click("Clear it all")
+  water = room.tab.texts(css(".waters strong"))
+  expect listed(room) == [] and room.tab.texts(css(".waters strong")) != water
+  expect room.tab.is_disabled("Try again") and room.tab.count(css(".notice")) == 0
+}
+
+test "going back from a phone's notebook shuts it" {
+  set_time_limit(16m)
+  room = open_room(390, 800, seed: 14)
+  room.let_crowd_choose()
+  room.tap("Drip", on_a)
+  wait(300ms)
+  room.tab.click("Open the notebook")
+  room.tab.click(after_first)
+  expect room.tab.count(css("dialog")) == 0 and room.tab.is_visible("Ready for try 2.")
+}
