@@ -2,11 +2,10 @@
 import icons { Icon }
 import widgets/toasts
 import ../room/cloth
-import ../room/diary
 import ../room/tries { Try }
 import ../rules/water { ClothId, Tally }
 import ./play
-import ./report { Report }
+import ./report { Report, chart_width }
 
 // Each cloth has an ink for its tag and for its line on the chart.
 table ink(id: ClothId) -> Literal {
@@ -40,17 +39,7 @@ pub view Notebook(on.try_again: Size) {
 view Crowds(report: Report) {
   <section class="crowds">
     <h2>"Who's where" <small class="hour">{report.hour.label}</small></h2>
-    <svg
-      class="chart"
-      viewBox="0 0 {diary.most_samples} {water.most_lice}"
-      preserveAspectRatio="none"
-      role="img"
-      aria-label="The number of woodlice under each cloth, over the last five minutes"
-    >
-      for shelter in report.shelters {
-        <polyline points={report.chart_points(shelter.piece)} stroke={ink(shelter.piece.id)}/>
-      }
-    </svg>
+    <Chart report={report}/>
     <ul class="counts">
       for shelter in report.shelters {
         <li>
@@ -62,6 +51,41 @@ view Crowds(report: Report) {
       <li><span>"Out in the open"</span><strong>"{report.outside}"</strong></li>
     </ul>
   </section>
+}
+
+// The drawing is stretched to fit, so its labels and marks are laid over it.
+view Chart(report: Report) {
+  <figure>
+    <div class="plot">
+      <svg
+        class="chart"
+        viewBox="-1 0 {chart_width} {water.most_lice}"
+        preserveAspectRatio="none"
+        role="img"
+        aria-label="The number of woodlice under each cloth, over the last five minutes"
+      >
+        for shelter in report.shelters {
+          <polyline points={report.chart_points(shelter.piece)} stroke={ink(shelter.piece.id)}/>
+        }
+      </svg>
+      <div aria-hidden="true">
+        for count in [0, water.most_lice / 2, water.most_lice] {
+          <small class="count" style.bottom="{count * 100 / water.most_lice}%">"{count}"</small>
+        }
+        for minute in report.chart_minutes() {
+          <small class="minute" style.left="{report.across(minute * 60).round_to(1)}%">
+            "{minute} min"
+          </small>
+        }
+        for second in report.marks {
+          <i class="mark" style.left="{report.across(second).round_to(1)}%"></i>
+        }
+      </div>
+    </div>
+    <figcaption aria-hidden="true">
+      if not report.marks.is_empty() { <small><i class="mark"></i>"You did something"</small> }
+    </figcaption>
+  </figure>
 }
 
 view Diary(report: Report, on.try_again: Size) {

@@ -17,6 +17,8 @@ pub data Report {
   shelters: List<Shelter>,
   outside: Size,
   samples: List<Census>,
+  charted_from: Size,
+  marks: List<Size>,
   water: Tally,
   drops_left: Size,
   entries: List<Entry>,
@@ -43,12 +45,31 @@ pub fn Report.of(world: World, take tries: Map<Size, List<Try>>) -> Report {
     shelters,
     outside: counted.outside,
     samples: world.diary.samples,
+    charted_from: world.diary.charted_from,
+    marks: world.diary.marks,
     water: world.water.tally(),
     drops_left: world.dropper.drops_left,
     entries: world.diary.entries.reversed(),
     tries,
     effort: world.diary.effort,
   }
+}
+
+// ## The chart
+
+// It runs from one sample before the first to one after the last, so that every mark has a place.
+pub const chart_width = diary.most_samples + 1
+const chart_seconds = chart_width * diary.sample_seconds
+
+// How far across the chart a second is, in percent.
+pub fn Report.across(self, second: Int) -> F64 {
+  F64(second - @charted_from) * 100.0 / chart_seconds
+}
+
+// The whole minutes of the room's time that are on the chart.
+pub fn Report.chart_minutes(self) -> List<Int> {
+  (first, last) = (@charted_from.ceil_div(60), (@charted_from + chart_seconds) / 60)
+  List.filled_by(last - first + 1, k => first + k)
 }
 
 // The chart's line for one cloth. It's a unit across for each sample and a unit up for each

@@ -9,3 +9,13 @@ test "the chart's lines rise with the count under each cloth" {
   report = Report { ..Report.of(World.new(1), Map()), samples }
   expect (report.chart_points(left), report.chart_points(right)) == ("0,72 1,20", "0,62 1,69")
 }
+
+test "the chart's minutes are the room's, and scroll with it" {
+  at_first = Report.of(World.new(1), Map())
+  expect at_first.chart_minutes() == [0, 1, 2, 3, 4, 5]
+  expect (at_first.across(0), at_first.across(303)) == (0.0, 100.0)
+
+  later = Report { ..at_first, charted_from: 63 }
+  expect later.chart_minutes() == [2, 3, 4, 5, 6]
+  expect (later.across(63), later.across(366)) == (0.0, 100.0)
+}

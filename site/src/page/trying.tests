@@ -205,3 +205,33 @@ test "going back from a phone's notebook shuts it" {
   room.tab.click(after_first)
   expect room.tab.count(css("dialog")) == 0 and room.tab.is_visible("Ready for try 2.")
 }
+
+// ## The chart
+
+fn middles(room: Visit, selector: Str) -> List<F64> {
+  room.tab.bounding_boxes(css(selector)).map(box => box.x + box.width / 2.0)
+}
+
+test "the chart marks a try's deeds, and going back takes them off it" {
+  set_time_limit(16m)
+  room = open_at_103()
+  expect room.tab.texts(css(".count")) == ["0", "36", "72"]
+  expect room.tab.texts(css(".minute")) == ["0 min", "1 min", "2 min", "3 min", "4 min", "5 min"]
+  for _ in 0..2 {
+    expect room.tab.count(css(".mark")) == 0
+    swap_b_for_a_scrap(room)
+    expect room.tab.texts(css(".entry"))[0]
+      == "The crowd moved from the old B to B. It took 1 lift and 1 scrap, over 30 s."
+    expect room.tab.has_text(css(".crowds .counts"), "Polka dots")
+
+    // The mark is at 103 s, and the lines run from 3 s to 132 s.
+    (minutes, marks) = (middles(room, ".minute"), middles(room, ".plot .mark"))
+    second = (minutes[2] - minutes[1]) / 60.0
+    expect marks.size == 1 and (marks[0] - minutes[0] - second * 103.0).abs() < 0.5
+    line = room.tab.bounding_box(css("polyline:first-of-type"))
+    expect (line.x + line.width / 2.0 - minutes[0] - second * 67.5).abs() < 0.5
+
+    room.tab.press("t")
+    expect not room.tab.has_text(css(".crowds .counts"), "Polka dots")
+  }
+}

@@ -6,7 +6,7 @@ import ./cloth { Cloth, Piece, Pose }
 import ./deeds { Deed }
 
 // The chart has a sample every few seconds, for the last five minutes.
-const sample_seconds = 3
+pub const sample_seconds = 3
 pub const most_samples = 100
 const most_entries = 50
 
@@ -39,8 +39,12 @@ data Hold { is_lifting: Bool, hand: Vec2, is_counted: Bool = true }
 // lay at that entry, or when it became the crowd's, if that was later.
 data Home { cloth: Piece, pose: Pose, middle: Vec2 }
 
+// The chart begins at the second `charted_from`, which is one sample before its first. `marks` are
+// the seconds since then in which a deed was counted.
 pub type Diary {
   pub readonly samples: List<Census> = [],
+  pub readonly charted_from: Size = 0,
+  pub readonly marks: List<Size> = [],
   pub readonly entries: List<Entry> = [],
   pub readonly effort: Effort = Effort {},
   home: Home? = none,
@@ -76,6 +80,7 @@ pub fn Diary.note(edit self, deed: Deed, second: Size) {
   }
 
   @effort.began = @effort.began else second
+  if @marks.last() != second { @marks.push(second) }
 }
 
 fn Diary.count_hold(edit self, is_lifting: Bool, hand: Vec2) {
@@ -117,7 +122,11 @@ pub fn Diary.observe(edit self, counted: Census, cloths: [Cloth], second: Size) 
     or (counted.crowd is not none and @home?.cloth == counted.crowd?.cloth)
 
   if second % sample_seconds == 0 { @samples.push(counted) }
-  if @samples.size > most_samples { _ = @samples.remove(0) }
+  if @samples.size > most_samples {
+    _ = @samples.remove(0)
+    @charted_from += sample_seconds
+    @marks = @marks.filter(mark => mark >= @charted_from)
+  }
 
   crowd = counted.crowd else return
   roof = cloths.first_where(other => other.piece() == crowd.cloth)

@@ -135,3 +135,27 @@ test "the chart keeps only the latest samples" {
 
   expect (diary.samples.first()?.outside, diary.samples.last()?.outside) == (some(303), some(600))
 }
+
+test "a second in which a deed was counted has one mark, until it scrolls off the chart" {
+  var diary = Diary()
+  deeds = [
+    (1, Deed.drip(somewhere)),
+    (3, :lift(somewhere)),
+    (3, :crumb(somewhere)),
+    (5, :move_hand(vec2(50, 50))),
+    (7, :let_go),
+    (9, :join(somewhere)),
+  ]
+
+  for (second, deed) in deeds { diary.note(deed, second) }
+  for second in 1..=306 {
+    diary.observe(Census { under: Map(), outside: 0, crowd: none }, twins, second)
+    (from, marks): (Size, List<Size>) = match second {
+      0..=302 => (0, [1, 3, 9])
+      303..=305 => (3, [3, 9])
+      else => (6, [9])
+    }
+
+    expect (diary.charted_from, diary.marks) == (from, marks)
+  }
+}
