@@ -1,5 +1,5 @@
 import ./page/report { Report }
-import ./room/cloth { Cloth }
+import ./room/cloth { Cloth, Piece }
 import ./rules/mind { Activity }
 
 fn World.run_for(edit self, seconds: Size) {
@@ -403,7 +403,19 @@ test "a crowd moves from the cloth that took the place of its own" {
 fn World.charted(self, id: ClothId) -> List<Int> {
   report = Report.of(self, Map())
   shelter = report.shelters.first_where(shelter => shelter.piece.id == id) else return []
-  report.chart_points(shelter.piece).words().list().map(point => {
+  line_of(report, shelter.piece)
+}
+
+// The same for each cloth that has been put away, by its serial number.
+fn World.dashed(self) -> List<(Int, List<Int>)> {
+  report = Report.of(self, Map())
+  report.put_away()
+    .sorted_by(piece => piece.serial)
+    .map(piece => (Int(piece.serial), line_of(report, piece)))
+}
+
+fn line_of(report: Report, piece: Piece) -> List<Int> {
+  report.chart_points(piece).words().list().map(point => {
     72 - (point.cut(',').1?.to_int() else panic("{point} isn't a point"))
   })
 }
@@ -419,6 +431,24 @@ test "a scrap's line on the chart shows nobody for the time before it was draped
   world.run_for(6)
   expect world.charted(b)[..gingham.size] == List.filled(gingham.size, 0)
   expect world.charted(a)[..spare.size] == spare
+}
+
+test "a cloth that's put away keeps its line, which falls to nobody and then scrolls off" {
+  set_time_limit(2m)
+  var world = under_b()
+  gingham = world.charted(b)
+  expect world.dashed() == []
+  world.put_away(b)
+  world.carry_out([:drape(vec2(80, 75))])
+  expect world.dashed() == [(1, gingham)]
+  world.run_for(30)
+  expect world.dashed() == [(1, gingham + [0])]
+
+  // It was last counted at 102 s, and the chart keeps a hundred counts.
+  world.run_for(401 - 133)
+  expect world.dashed() == [(1, gingham[gingham.size - 1..] + [0])]
+  world.run_for(1)
+  expect world.dashed() == []
 }
 
 // ## The notebook, against an onlooker who never loses track of a cloth
@@ -460,6 +490,8 @@ data Onlooker {
   helped: List<Bool> = [],
   // For each sample, the number of the cloth that each sheltered woodlouse was under.
   roofs: List<List<Int>> = [],
+  // For each sample, the numbers of all the cloths.
+  present: List<List<Int>> = [],
 }
 
 fn Onlooker.attempt(edit self, deed: Deed) -> ignorable Bool {
@@ -507,6 +539,7 @@ fn Onlooker.take_turn(edit self, turn: Turn) {
 
   @skip_to_next_sample()
   @write_diary()
+  @present.push(@world.fort.cloths.map(cloth => @numbers[cloth.id]))
   @roofs.push(@world.lice.filter_map(louse => {
     roof = try @world.fort.cloths.first_where(cloth => cloth.is_down() and cloth.is_over(louse.at))
     @numbers[roof.id]
@@ -571,6 +604,20 @@ fn Onlooker.write_diary(edit self) {
   (@home, @has_helped) = (now, false)
 }
 
+// The onlooker's numbers start at 1, and serial numbers at 0.
+fn Onlooker.lines_of_the_departed(self) -> List<(Int, List<Int>)> {
+  var lines = List<(Int, List<Int>)>()
+  for number in 1..=(@numbers.max() else 0) {
+    last = @present.find_last_where(numbers => numbers.has(number)) else continue
+    if last == @present.size - 1 { continue }
+    lines.push(
+      (number - 1, @roofs[..last + 2].map(roofs => Int(roofs.count(roof => roof == number))))
+    )
+  }
+
+  lines
+}
+
 fn draw_turn(edit rng: Rng) -> Turn {
   (place, other) = (Place.all[rng.below(4)], Place.all[rng.below(4)])
   match rng.below(12) {
@@ -599,5 +646,7 @@ test "whatever is done with the cloths, the notebook says what an onlooker saw" 
         onlooker.roofs.map(roofs => Int(roofs.count(roof => roof == onlooker.numbers[cloth.id])))
       expect onlooker.world.charted(cloth.id) == seen
     }
+
+    expect onlooker.world.dashed() == onlooker.lines_of_the_departed()
   }
 }

@@ -25,6 +25,8 @@ figcaption i { display: inline-block; margin-right: 4px; }
 }
 
 polyline { fill: none; stroke-width: 2.2; stroke-linejoin: round; vector-effect: non-scaling-stroke; }
+.put-away { stroke-dasharray: 4 3; }
+.dashes { width: 16px; vertical-align: middle; border-top: 2px dashed; }
 
 .counts li { display: flex; align-items: center; gap: 7px; margin: 0; padding: 1.5px 0; }
 .counts span { flex: 1; }

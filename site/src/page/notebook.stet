@@ -55,6 +55,8 @@ view Crowds(report: Report) {
 
 // The drawing is stretched to fit, so its labels and marks are laid over it.
 view Chart(report: Report) {
+  put_away = report.put_away()
+
   <figure>
     <div class="plot">
       <svg
@@ -66,6 +68,9 @@ view Chart(report: Report) {
       >
         for shelter in report.shelters {
           <polyline points={report.chart_points(shelter.piece)} stroke={ink(shelter.piece.id)}/>
+        }
+        for piece in put_away key piece {
+          <polyline class="put-away" points={report.chart_points(piece)} stroke={ink(piece.id)}/>
         }
       </svg>
       <div aria-hidden="true">
@@ -84,6 +89,7 @@ view Chart(report: Report) {
     </div>
     <figcaption aria-hidden="true">
       if not report.marks.is_empty() { <small><i class="mark"></i>"You did something"</small> }
+      if not put_away.is_empty() { <small><i class="dashes"></i>"Put away"</small> }
     </figcaption>
   </figure>
 }

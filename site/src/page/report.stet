@@ -72,8 +72,26 @@ pub fn Report.chart_minutes(self) -> List<Int> {
   List.filled_by(last - first + 1, k => first + k)
 }
 
+// The cloths that have been put away, but are still on the chart.
+pub fn Report.put_away(self) -> List<Piece> {
+  var charted = Set<Piece>()
+  for sample in @samples {
+    for piece, _ in sample.under { _ = charted.add(piece) }
+  }
+
+  charted.keys().filter(piece => not @has_cloth(piece))
+}
+
+fn Report.has_cloth(self, piece: Piece) -> Bool { @shelters.any(shelter => shelter.piece == piece) }
+
 // The chart's line for one cloth. It's a unit across for each sample and a unit up for each
-// woodlouse.
+// woodlouse. If the cloth has been put away, it ends at the first sample without it.
 pub fn Report.chart_points(self, piece: Piece) -> Text {
-  List.filled_by(@samples.size, k => "{k},{water.most_lice - @samples[k].lodgers(piece)}").join(" ")
+  var size = @samples.size
+  if not @has_cloth(piece)
+      and @samples.find_last_where(sample => sample.under.has(piece)) is some(last) {
+    size = min(last + 2, size)
+  }
+
+  List.filled_by(size, k => "{k},{water.most_lice - @samples[k].lodgers(piece)}").join(" ")
 }

@@ -212,17 +212,30 @@ fn middles(room: Visit, selector: Str) -> List<F64> {
   room.tab.bounding_boxes(css(selector)).map(box => box.x + box.width / 2.0)
 }
 
-test "the chart marks a try's deeds, and going back takes them off it" {
+// The counts along a line.
+fn chart_line(room: Visit, selector: Str) -> List<Int> {
+  points = room.tab.attribute(css(selector), "points") else ""
+  points.words().list().filter_map(point => 72 - try point.cut(',').1?.to_int())
+}
+
+test "the chart has a try's marks and put-away cloths, until she goes back" {
   set_time_limit(16m)
   room = open_at_103()
   expect room.tab.texts(css(".count")) == ["0", "36", "72"]
   expect room.tab.texts(css(".minute")) == ["0 min", "1 min", "2 min", "3 min", "4 min", "5 min"]
   for _ in 0..2 {
     expect room.tab.count(css(".mark")) == 0
+    expect room.tab.count(css("polyline")) == 2 and room.tab.count(css(".put-away")) == 0
+    gingham = chart_line(room, "polyline:nth-of-type(2)")
     swap_b_for_a_scrap(room)
     expect room.tab.texts(css(".entry"))[0]
       == "The crowd moved from the old B to B. It took 1 lift and 1 scrap, over 30 s."
     expect room.tab.has_text(css(".crowds .counts"), "Polka dots")
+
+    // The old B's line falls from its crowd to nobody, and the new one's rises from nobody.
+    dots = chart_line(room, "polyline:nth-of-type(2)")
+    expect gingham[33] > 50 and chart_line(room, ".put-away") == gingham + [0]
+    expect dots[..34].all(count => count == 0) and dots[43] > 30
 
     // The mark is at 103 s, and the lines run from 3 s to 132 s.
     (minutes, marks) = (middles(room, ".minute"), middles(room, ".plot .mark"))

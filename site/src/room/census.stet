@@ -10,7 +10,8 @@ const most_stragglers = 8
 
 pub data Crowd { cloth: Piece, middle: Vec2 }
 
-// A woodlouse under several cloths is counted under the lowest.
+// `under` has every cloth, even an empty one. A woodlouse under several is counted under the
+// lowest.
 pub data Census { under: Map<Piece, Size>, outside: Size, crowd: Crowd? }
 
 // Nobody was under a cloth that hadn't been draped yet.
@@ -22,6 +23,7 @@ pub fn Census.of(lice: [Louse], cloths: [Cloth]) -> Census {
   }
 
   var under = Map<Piece, Size>(), outside: Size = 0
+  for cloth in cloths { under[cloth.piece()] = 0 }
   for louse in lice {
     if roof_over(louse, cloths) is some(piece) {
       under.get_or_insert(piece, 0) += 1
