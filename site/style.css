@@ -54,7 +54,7 @@ button.ghost[aria-pressed=true] { color: white; background: var(--primary); }
 .top-bar { grid-area: top; display: flex; justify-content: space-between; gap: 8px; }
 h1.paper { display: block; align-content: center; padding: 6px 18px; font-size: 1.3rem; white-space: nowrap; }
 h1 em { color: var(--primary-text); }
-.switches { display: flex; gap: 2px; padding: 7px; }
+.switches { display: flex; gap: 4px; padding: 7px; }
 
 /* ## Notices */
 
@@ -100,11 +100,16 @@ dialog header { display: flex; justify-content: space-between; align-items: cent
 @media (max-width: 720px) {
   h1.paper { padding: 6px 12px; font-size: 0.95rem; line-height: 1.1; }
   h1 em { display: block; }
-  .switches { gap: 0; padding: 6px; }
+  .switches { padding: 6px; }
   .switches button { width: 38px; padding: 0; }
   .tool-bar { flex-direction: column; gap: 4px; padding: 8px; }
   .tools button { width: 48px; }
   .hint { height: 2.6em; text-align: center; }
+}
+
+/* However many tries the notebook lists, its Close button stays below a toast. */
+@media (orientation: portrait) {
+  dialog:has(.notebook) { max-height: calc(100dvh - 128px); }
 }
 
 @media (max-width: 350px) {

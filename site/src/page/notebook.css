@@ -6,10 +6,11 @@ small { font: 0.75rem var(--font-sans); color: #7a6250; }
 ul, ol { margin: 0; padding: 0; list-style: none; }
 
 figure { margin: 0 0 6px; }
-.plot { position: relative; margin: 10px 8px 17px 18px; }
+.plot { position: relative; margin: 10px 8px 19px 18px; }
 .count, .minute { position: absolute; font-size: 0.65rem; line-height: 1; white-space: nowrap; }
 .count { right: calc(100% + 4px); translate: 0 50%; }
-.minute { top: 100%; padding-top: 5px; translate: -50% 0; background: linear-gradient(#7a6250 0 0) top / 1px 3px no-repeat; }
+.minute { top: calc(100% + 6px); translate: -50% 0; }
+.minute::before { content: ""; position: absolute; top: -6px; left: 50%; height: 4px; border-left: 1px solid; }
 .mark { width: 7px; height: 7px; background: var(--ink); clip-path: polygon(0 0, 100% 0, 50% 100%); }
 .plot .mark { position: absolute; top: -7px; translate: -50% 0; }
 figcaption { display: flex; gap: 12px; }

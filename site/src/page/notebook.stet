@@ -5,7 +5,7 @@ import ../room/cloth
 import ../room/tries { Try }
 import ../rules/water { ClothId, Tally }
 import ./play
-import ./report { Report, chart_width }
+import ./report { Report, chart_width, keep_times_whole }
 
 // Each cloth has an ink for its tag and for its line on the chart.
 table ink(id: ClothId) -> Literal {
@@ -109,7 +109,7 @@ view Diary(report: Report, on.try_again: Size) {
     <ol>
       for entry in report.entries {
         <li>
-          <p class="entry"><strong>{entry.headline()}</strong>" {entry.story()}"</p>
+          <p class="entry"><strong>{entry.headline()}</strong>" {keep_times_whole(entry.story())}"</p>
           if report.tries.get(entry.second) is some(listed) {
             <Tries listed={listed}/>
             <button
@@ -136,7 +136,7 @@ view Tries(listed: [Try]) {
           </span>
         }
         <b>"Try {k + 1}:"</b>
-        " {attempt.words()}"
+        " {keep_times_whole(attempt.words())}"
       </li>
     }
   </ol>
@@ -178,5 +178,5 @@ task announce_entries {
 
   // Going back makes an earlier entry the latest, and that's no news.
   if entry.second <= before { return }
-  toasts.show("{entry.headline()} {entry.story()}", kind: :success, duration: 8s)
+  toasts.show("{entry.headline()} {keep_times_whole(entry.story())}", kind: :success, duration: 8s)
 }

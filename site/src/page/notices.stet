@@ -9,5 +9,6 @@ pub view Notices() {
         <button class="primary" on.click={play.just_watch()}>"Just watch"</button>
       </p>
     }
+    if play.is_peeking { <p class="notice">"Blue is damp air."</p> }
   </div>
 }

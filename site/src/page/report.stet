@@ -55,6 +55,23 @@ pub fn Report.of(world: World, take tries: Map<Size, List<Try>>) -> Report {
   }
 }
 
+// Gives each time, such as "1 min 3 s", spaces at which no line can break. A toast takes no markup,
+// so a style couldn't do it.
+pub fn keep_times_whole(sentence: Str) -> Text {
+  var kept = "", previous = ""
+  for word in sentence.words() {
+    is_in_time = word is "min" | "s" | "s," | "s." or previous == "min"
+    if not kept.is_empty() {
+      kept.add(if is_in_time { "\u{a0}" } else { " " })
+    }
+
+    kept.add(word)
+    previous = word
+  }
+
+  kept
+}
+
 // ## The chart
 
 // It runs from one sample before the first to one after the last, so that every mark has a place.

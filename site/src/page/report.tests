@@ -19,3 +19,16 @@ test "the chart's minutes are the room's, and scroll with it" {
   expect later.chart_minutes() == [2, 3, 4, 5, 6]
   expect (later.across(63), later.across(366)) == (0.0, 100.0)
 }
+
+test "a line can break anywhere but within a time" {
+  (sentence, kept) = each(
+    ("It took 1 min 3 s, with no help.", "It took 1~min~3~s, with no help."),
+    ("It took 1 slide and 2 scraps, over 30 s.", "It took 1 slide and 2 scraps, over 30~s."),
+    (
+      "1 lift, held 12 min 0 s, shifted 6 body lengths. Moved in 20 min 40 s.",
+      "1 lift, held 12~min~0~s, shifted 6 body lengths. Moved in 20~min~40~s.",
+    ),
+  )
+
+  expect keep_times_whole(sentence).replace("\u{a0}", "~") == kept
+}
