@@ -49,7 +49,7 @@ test "an entry lists its try, which gets a star once it has moved the crowd, and
   ]
 
   // Each time that the crowd moves is announced, and the entry that she goes back to isn't.
-  moved = "The crowd moved from B to A. It took 1 lift, over 1 min 40 s."
+  moved = "The crowd moved from B to A. It took 1 lift, over 1\u{a0}min\u{a0}40\u{a0}s."
   expect room.tab.has_text(css(".toast"), moved)
   room.tab.press("t")
   expect room.tab.count(css("dialog")) == 0 and room.tab.count(css(".entry")) == 1
