@@ -13,6 +13,9 @@ import ./page/tags { Tags }
 // Nothing on the page clears the room unless the child has said yes.
 claim before play.start_again() { dialog.confirm returned true }
 
+// Nor does anything go back past the latest start, which clears tries.
+claim before play.go_back(_) { dialog.confirm returned true }
+
 view Page() {
   var is_reading = false
 

@@ -21,11 +21,48 @@ data Meter { taken_at: Vec2?, steps_held: Size = 0, shift: F32 = 0, cloths_put_a
 type Phase = idle | ready | trying(Meter)
 
 pub type Sitting { pub readonly room: World, starts: List<Start> = [], phase: Phase = :idle }
+  claim @phase is :idle or not @starts.is_empty()
+
+  // So what those four claim holds of all that can happen to the room.
+  claim every method except [perform, step, try_again, go_back] { identical(@room, old @room) }
+
+  // No start or try is ever changed, and only going back past the latest start can lose one.
+  claim every method except [go_back] { keeps(old @starts, @starts) }
+
+spec fn keeps(before: [Start], after: [Start]) -> Bool {
+  before.size <= after.size and every k, start in before {
+    after[k].entry == start.entry
+      and identical(after[k].room, start.room)
+      and start.tries.size <= after[k].tries.size
+      and every n, attempt in start.tries { after[k].tries[n] == attempt }
+  }
+}
 
 pub fn Sitting.new(seed: Int) -> Sitting { Sitting { room: World.new(seed) } }
 
 // Returns the reason if it can't be done.
 pub fn Sitting.perform(edit self, deed: Deed) -> Refusal? {
+  // It does just what it would in a world with no tries, unless the room goes on standing still.
+  spec done = performed(old @room, deed)
+  spec is_counted = done.diary.effort.began is not none
+  spec has_entry = not old @room.diary.entries.is_empty()
+  claim if old @phase is :ready and has_entry and not is_counted {
+    identical(self, old self)
+  } else {
+    identical(@room, done)
+  }
+
+  claim (@phase is :trying(_)) == (old @phase is :trying(_) or (has_entry and is_counted))
+
+  // A start is the room just before the first deed that's counted.
+  claim if old @phase is :idle and has_entry and is_counted {
+    @starts.size == old @starts.size + 1
+      and identical(@starts[@starts.size - 1].room.value, old @room)
+      and @starts[@starts.size - 1].entry == old @room.diary.entries.last()?.second
+  } else {
+    @starts.size == old @starts.size
+  }
+
   // Only a deed that's counted begins a try. It's rehearsed to find out, since even a refused one
   // can use up some luck.
   if @phase is not :trying(_) and @room.diary.entries.last() is some(entry) {
@@ -53,6 +90,12 @@ pub fn Sitting.perform(edit self, deed: Deed) -> Refusal? {
 }
 
 pub fn Sitting.step(edit self) {
+  claim if old @phase is :ready {
+    identical(self, old self)
+  } else {
+    identical(@room, stepped(old @room))
+  }
+
   if @phase is :ready { return }
   @room.step()
   if edit @phase is :trying(meter) {
@@ -61,6 +104,17 @@ pub fn Sitting.step(edit self) {
       @end_try(copy entry.effort, :moved(@seconds_tried()))
     }
   }
+}
+
+// These two are only for the claims above, which can't edit a world.
+fn performed(take room: World, deed: Deed) -> World {
+  _ = room.perform(deed)
+  room
+}
+
+fn stepped(take room: World) -> World {
+  room.step()
+  room
 }
 
 fn Sitting.last_start(self) -> read Start { @starts.last() else panic("a try has no start") }
@@ -91,18 +145,40 @@ pub fn Sitting.tries(self) -> Map<Size, List<Try>> {
 // The second of the last entry that has a start.
 pub fn Sitting.latest_start(self) -> Size? { @starts.last()?.entry }
 
-pub fn Sitting.has_tries_after(self, entry: Size) -> Bool {
-  @starts.any(start => start.entry > entry)
+pub fn Sitting.try_again(edit self) {
+  claim if old @starts.is_empty() {
+    identical(self, old self)
+  } else {
+    @is_back_at((old self).last_start().entry)
+  }
+
+  if @latest_start() is some(entry) { @go_back(entry) }
 }
 
 // An entry that has no start has nowhere to go back to.
 pub fn Sitting.go_back(edit self, entry: Size) {
-  found = @starts.find_where(start => start.entry == entry) else return
+  // The room is that start's, whatever has happened since, and the starts up to it are kept.
+  claim if (old @starts).any(start => start.entry == entry) {
+    @is_back_at(entry)
+      and @starts.size <= old @starts.size
+      and keeps((old @starts)[..@starts.size], @starts)
+  } else {
+    identical(self, old self)
+  }
+
+  found = @starts.find_last_where(start => start.entry == entry) else return
   @end_try(copy @room.diary.effort, :not_moved(@seconds_tried()))
   @starts.truncate(found + 1)
   @room = @starts[found].room.value
   @room.empty_hand()
   @phase = :ready
+}
+
+spec fn Sitting.is_back_at(self, entry: Size) -> Bool {
+  @phase is :ready
+    and @starts.last() is some(start)
+    and start.entry == entry
+    and @room.is_emptied(start.room.value)
 }
 
 // The number of the try that the room is standing still for.

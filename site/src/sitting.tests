@@ -125,8 +125,6 @@ test "a hold that outlasts a try is measured up to its end" {
 
 // ## Going back
 
-fn Sitting.try_again(edit self) { @go_back(@latest_start() else panic("there's no start")) }
-
 fn Sitting.told(self) -> List<Text> {
   @room.diary.entries.map(entry => "{entry.second}: {entry.headline()} {entry.story()}")
 }

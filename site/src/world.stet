@@ -123,8 +123,17 @@ pub fn World.perform(edit self, deed: Deed) -> Refusal? {
 
 // It's no deed, and a cloth that was over the fence floats back into the pen.
 pub fn World.empty_hand(edit self) {
+  claim @is_emptied(old self)
+
   @fort.set_down()
   @diary.note(:let_go, @whole_seconds())
+}
+
+// It's just like `other`, down to the dice, but with nothing in hand.
+pub spec fn World.is_emptied(self, other: World) -> Bool {
+  identical(self, World { ..other, fort: @fort, diary: @diary })
+    and @fort.is_emptied(other.fort)
+    and @diary.is_emptied(other.diary)
 }
 
 // The scraps come out of the basket in turn, and fall at any angle.

@@ -20,7 +20,7 @@ pub view TopBar(on.open_notebook) {
         is_on={play.is_hurrying}
         on.toggle={play.toggle_hurry()}
       />
-      <button class="try-again" disabled={play.latest_start is none} on.click={try_again()}>
+      <button class="try-again" disabled={play.latest_start is none} on.click={hand.try_again()}>
         <Icon name={icons.flask_conical}/>"Try again"
       </button>
       <button class="ghost" aria-label="Start again" on.click={ask_to_start_again()}>
@@ -49,26 +49,21 @@ action ask_to_start_again() {
   if is_sure { hand.start_again() }
 }
 
-pub action try_again() {
-  skip if running
-
-  if play.latest_start is some(entry) { _ = await ask_to_go_back(entry) }
-}
-
-// It only asks if there's something to lose. Returns false if she keeps playing.
+// It only asks if later entries have tries. Returns false if she keeps playing.
 pub fn ask_to_go_back(entry: Size) -> Bool {
-  if play.sitting.has_tries_after(entry) {
-    is_sure = await dialog.confirm(
-      "Go back? This clears the later tries.",
-      accept: "Go back",
-      decline: "Keep playing",
-      is_destructive: true,
-    )
-    if not is_sure { return false }
+  if play.latest_start == entry {
+    hand.try_again()
+    return true
   }
 
-  hand.go_back(entry)
-  true
+  is_sure = await dialog.confirm(
+    "Go back? This clears the later tries.",
+    accept: "Go back",
+    decline: "Keep playing",
+    is_destructive: true,
+  )
+  if is_sure { hand.go_back(entry) }
+  is_sure
 }
 
 view Switch(label: Str, icon: Drawing, is_on: Bool, on.toggle) {

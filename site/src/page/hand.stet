@@ -54,6 +54,12 @@ pub fn start_again() {
   play.start_again()
 }
 
+pub fn try_again() {
+  if play.latest_start is none { return }
+  (@holder, @waiting) = (none, none)
+  play.try_again()
+}
+
 pub fn go_back(entry: Size) {
   (@holder, @waiting) = (none, none)
   play.go_back(entry)

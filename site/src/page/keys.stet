@@ -2,7 +2,6 @@
 import shading { Vec2, vec2 }
 import widgets/dialog
 import widgets/shortcuts { Command, Listener }
-import ./bars
 import ./hand { Tool }
 import ./play
 
@@ -46,7 +45,7 @@ pub fn press(event: KeyEvent) {
     :zoom(growth) => hand.zoom(growth)
     :peek => play.toggle_peek()
     :hurry => play.toggle_hurry()
-    :try_again => bars.try_again()
+    :try_again => hand.try_again()
     :help => @shows_help = true
   }
 }

@@ -109,7 +109,9 @@ view Diary(report: Report, on.try_again: Size) {
     <ol>
       for entry in report.entries {
         <li>
-          <p class="entry"><strong>{entry.headline()}</strong>" {keep_times_whole(entry.story())}"</p>
+          <p class="entry">
+            <strong>{entry.headline()}</strong>" {keep_times_whole(entry.story())}"
+          </p>
           if report.tries.get(entry.second) is some(listed) {
             <Tries listed={listed}/>
             <button

@@ -58,6 +58,11 @@ pub fn go_back(entry: Size) {
   update_report()
 }
 
+pub fn try_again() {
+  @sitting.try_again()
+  update_report()
+}
+
 pub fn just_watch() { @sitting.just_watch() }
 
 pub fn toggle_hurry() { @is_hurrying = not @is_hurrying }

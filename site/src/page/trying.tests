@@ -119,6 +119,12 @@ test "T goes back to the start, where the room stands still until a deed or Just
 test "going back empties the hand, whether the mouse, a finger or the keys were holding" {
   set_time_limit(16m)
   room = open_room(1200, 700, seed: 14, has_touch: true)
+
+  // With no start to go back to, T leaves a cloth in the hand that can put it down.
+  room.point_at(on_a)
+  room.tab.pointer_down()
+  room.tab.press("t")
+  room.tab.pointer_up()
   room.let_crowd_choose()
 
   // The mouse has B over the fence, and lets go with a tool that a tap would use.

@@ -83,6 +83,10 @@ pub fn Diary.note(edit self, deed: Deed, second: Size) {
   if @marks.last() != second { @marks.push(second) }
 }
 
+pub spec fn Diary.is_emptied(self, other: Diary) -> Bool {
+  identical(self, Diary { ..other, hold: none })
+}
+
 fn Diary.count_hold(edit self, is_lifting: Bool, hand: Vec2) {
   @hold = Hold { is_lifting, hand }
   if is_lifting { @effort.lifts += 1 } else { @effort.slides += 1 }

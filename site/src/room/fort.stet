@@ -169,6 +169,10 @@ pub fn Fort.let_go(edit self) -> List<ClothId> {
 // Lets go without putting anything away, wherever the hand is.
 pub fn Fort.set_down(edit self) { @grip = none }
 
+pub spec fn Fort.is_emptied(self, other: Fort) -> Bool {
+  identical(self, Fort { ..other, grip: none })
+}
+
 // The cloths that move with the hand.
 pub fn Fort.held(self) -> List<ClothId> {
   grip = @grip else return []

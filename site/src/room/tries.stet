@@ -54,6 +54,12 @@ fn Try.cost(self) -> (Int, Int, Int, Int) {
 // Whether the try at `k` is the least of those that moved the crowd with its set of tools.
 pub fn has_star(tries: [Try], k: Size) -> Bool {
   require k < tries.size
+  claim result
+    == (tries[k].outcome is :moved(_) and every j, other in tries {
+      not is_rival(other, tries[k])
+        or is_less(tries[k], other)
+        or (j >= k and not is_less(other, tries[k]))
+    })
 
   if tries[k].outcome is not :moved(_) { return false }
   for j, other in tries {
@@ -61,4 +67,32 @@ pub fn has_star(tries: [Try], k: Size) -> Bool {
   }
 
   true
+}
+
+// It moved the crowd with the same set of tools.
+spec fn is_rival(other: Try, of: Try) -> Bool {
+  (a, b) = (other.effort, of.effort)
+  other.outcome is :moved(_)
+    and (a.lifts == 0) == (b.lifts == 0)
+    and (a.slides == 0) == (b.slides == 0)
+    and (a.buttons == 0) == (b.buttons == 0)
+    and (a.scraps == 0) == (b.scraps == 0)
+    and (a.crumbs == 0) == (b.crumbs == 0)
+    and (a.drops == 0) == (b.drops == 0)
+}
+
+spec fn deeds_in(effort: Effort) -> Int {
+  effort.lifts + effort.slides + effort.buttons + effort.scraps + effort.crumbs + effort.drops
+}
+
+spec fn is_less(a: Try, b: Try) -> Bool {
+  if deeds_in(a.effort) != deeds_in(b.effort) { return deeds_in(a.effort) < deeds_in(b.effort) }
+  if a.cloths_put_away != b.cloths_put_away { return a.cloths_put_away < b.cloths_put_away }
+  if a.lengths_shifted != b.lengths_shifted { return a.lengths_shifted < b.lengths_shifted }
+  a.seconds_held < b.seconds_held
+}
+
+pub proof fn no_set_of_tools_has_two_stars(tries: [Try], j: Size, k: Size) {
+  require j < k < tries.size
+  claim not (has_star(tries, j) and has_star(tries, k) and is_rival(tries[j], tries[k]))
 }
