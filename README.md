@@ -18,7 +18,7 @@ It's written in Stet, and needs a browser that has WebGPU.
 ## Its rules
 
 ### The water always adds up
-**Proved.** The water in bodies, cloth, air and puddles always equals the amount supplied, to the picoliter, and no store holds less than none. Once the world has begun, only a drip changes the amount supplied, and by exactly one drop. The notebook's four figures are each within a microliter of what the stores of that kind hold, and add up to its total. A body loses water only by drying, into the air where it lies. It gains water only while it's drinking or parched. It then takes only from the puddle that it's in or from the night air, and is never overfilled.
+**Proved.** The water in bodies, cloth, air and puddles always equals the amount supplied, to the picoliter, and no store holds less than none. Once the world has begun, only a drip changes the amount supplied, and by exactly one drop, though going back returns it to what it was along with the rest of the room. The notebook's four figures are each within a microliter of what the stores of that kind hold, and add up to its total. A body loses water only by drying, into the air where it lies. It gains water only while it's drinking or parched. It then takes only from the puddle that it's in or from the night air, and is never overfilled.
 
 **Only tested.** Where the rest of the water goes: breath dampens a shelter, puddles spread, dry and soak into cloth, dew returns to the coins, and a cloth that's put away leaves its water behind. So is the page's printing of the figures.
 
@@ -37,14 +37,22 @@ Over a whole step of the world, each body dries by just what these rules say, an
 A far cloth can still change a path by chance. Its water dries into the air of the whole room, which one sodden cloth makes at most one percent damper, and comes back as dew on the coins. And a crumb that can't land on it leaves the dice at another roll. Neither says where the cloth is.
 
 ### The notebook never mistakes one cloth for another
-**Proved.** Each cloth that's draped gets a serial number that no cloth had before it, and nothing but draping brings a number onto the floor. The diary never says that the crowd followed a cloth unless the count finds the crowd under the very piece that it had before, and that piece has moved since the last entry, or since it became the crowd's cloth. The crowd's cloth only ever changes to one that it's found under. Each count credits a piece only with woodlice that it lies over, so a piece that hasn't been draped has none. The report that the list and the tags are drawn from gives each piece its own count.
+**Proved.** Each cloth that's draped gets a serial number that no cloth had before it, and nothing but draping brings a number onto the floor. Going back returns the cloths, their numbering, the chart and the diary together, so a scrap from a try that was left is in none of them. The diary never says that the crowd followed a cloth unless the count finds the crowd under the very piece that it had before, and that piece has moved since the last entry, or since it became the crowd's cloth. The crowd's cloth only ever changes to one that it's found under. Each count credits a piece only with woodlice that it lies over, so a piece that hasn't been draped has none. The report that the list and the tags are drawn from gives each piece its own count.
 
 **Only tested.** That a cloth keeps its number, which places it lies over, the measuring of how far its corners have gone, which cloth the count finds the crowd under, and when another becomes the crowd's. So are the words and letters in an entry, "the old B", the chart, and the printing of the list and the tags. The diary and the chart are compared with an onlooker's own record, through random turns of draping, swapping, sliding, lifting and leading the crowd on. That includes whether the crowd had help.
 
-### Start again always asks first
-**Proved.** No button, key or timer can run Start again until a question has been answered yes.
+### Going back leaves no trace
+**Proved.** An entry's start is the very room that the first counted deed found, and nothing changes it afterward. Going back gives that room again, down to the dice, except that nothing is in hand. So it puts no cloth away. Until a deed is counted or you press Just watch, neither time nor any other deed changes it. At all other times, each deed and each step does just what it would in a world that had no tries. A try that has ended is never rewritten, and going back keeps that entry's tries and earlier ones.
 
-**Only tested.** The question's words, that "Keep playing" has the focus and Escape means the same, and that the world goes on behind it while the keys use no tool.
+**Only tested.** Which deeds are counted, when a try ends, its deeds, measures, time and words, and that the page empties the hand, keeps the tool and the switches and announces nothing again. Through random deeds and goings back, the room is compared with one that replays only the deeds that were kept.
+
+### The star goes to the least
+**Proved.** A try has a star just when it moved the crowd and none with the same set of tools did it with less, or with as little and earlier. No set of tools has two stars. Drawing the star is only tested.
+
+### Nothing is cleared without asking
+**Proved.** No button, key or timer can run Start again, or go back past the latest start, until a question has been answered yes. Going back to the latest start loses no try that has ended.
+
+**Only tested.** That the try it ends is listed, the questions' words, that "Keep playing" has the focus and Escape means the same, and that the world goes on behind them while the keys use no tool.
 
 ### Also tested
 - One of the twin cloths wins the crowd, and not always the same one. About one time in twenty, two crowds hold out against each other for five minutes or more.
@@ -53,6 +61,7 @@ A far cloth can still change a path by chance. Its water dries into the air of t
 - A lifted cloth can always be put back or carried off, and a quilt that's let go comes to rest.
 - Every key in the list does something. An arrow or X leaves the hand in sight, through random zooms and drags in three shapes of window.
 - On a phone, a tap uses the tool, a drag or a pinch that holds no cloth moves the view, a cloth stays with the finger that holds it, and an interrupted touch lets go. After two dozen random pinches, the notebook reads just as in a room that nobody touched. The fingers are simulated, so the wait hasn't been tried on a real phone.
+- The chart's labels, marks and dashed lines are where they should be, and no time has a space at which a line can break. In five shapes of window, "Ready for try 2." and "Blue is damp air." are clear of the bars and of a toast.
 - The picture has its floor, fence, woodlice, cloths, buttons, crumbs, coins, puddles, damp and fairy lights in the right places. Nothing about the shaders is proved, and they've only been run on a software GPU.
 
 ## Choices that the brief left open
@@ -70,7 +79,7 @@ A far cloth can still change a path by chance. Its water dries into the air of t
 - An entry's **Try again** goes back to its start, and the one in the top bar, or T, to the latest start. The whole room returns, with its chart, diary and luck. The view, the tool, the switches and the woodlouse that's being watched stay. No entry is announced again.
 - Your hand is emptied, which never puts a cloth away. One that was in hand at the start is set down, and floats back into the pen once the room moves.
 - That entry's tries and earlier ones are kept. If later entries have tries, it asks before it clears them, and the world goes on behind the question. Start again clears them all.
-- The room then stands still until a deed that's counted, or **Just watch**, begins the next try. Until then a refused deed changes nothing, not even the luck, and going back again adds no try. Going back from a phone's notebook shuts it.
+- The room then stands still until a deed that's counted, or **Just watch**, begins the next try. Until then a refused deed changes nothing, not even the luck, and going back again adds no try. Going back from a phone's notebook shuts it. A toast that's already showing runs its time.
 - A try lists its deeds, the room's time spent holding cloths, how far they were shifted, and how many were put away. Each total is rounded once, to the nearest, and left out if that's zero. Its time runs from the start, even if it began with Just watch.
 - A shift is the straight line that the hand went, from taking hold to letting go, at five units to a body length. A quilt is shifted once, but each of its cloths counts as put away. A hold that began before the try is measured from the start, and one that outlasts it up to its end, even if the hand is over the fence by then.
 - Among an entry's tries that moved the crowd with the same set of tools, the least has a star: fewest deeds, then fewest cloths put away, shortest shift and shortest hold, as printed, and then the earliest. Using no tool is a set too.
@@ -78,7 +87,7 @@ A far cloth can still change a path by chance. Its water dries into the air of t
 ## Reading the picture
 - The chart is labeled with counts, and with the room's minutes since it began. It has a mark for each second in which the diary counted a deed, so just letting go makes none.
 - A cloth that's put away keeps its line, dashed, until that scrolls off. The line ends at the first count after the cloth went, which finds nobody.
-- While See through is on, the page says "Blue is damp air."
+- While See through is on, the page says "Blue is damp air." That and "Ready for try 2." lie over the edge of the picture, so they never move the view, and the keyboard's hand is drawn over them.
 - No time is broken across lines, in the notebook or in a toast.
 
 ## Fingers and keys
@@ -99,13 +108,13 @@ A far cloth can still change a path by chance. Its water dries into the air of t
 - A cloth that's held in the air lies over nothing. Where cloths overlap, a woodlouse counts as under the lowest, and a crowd as under the cloth with the highest count. So a crowd that's led onto a lower cloth has "moved", even with its own still on top.
 
 ## The code
-It's all in site/src, and world.stet is the place to start.
+It's all in site/src, and world.stet is the place to start. sitting.stet wraps a world with its starts and tries.
 
 | | |
 |-|-|
 | rules/ | The water, the senses and a woodlouse's mind, in whole numbers |
-| room/ | Bodies, cloths, air, puddles, crumbs and the diary. It all runs on the CPU. turns.stet says all that a tick may do to a woodlouse, and twins.stet has the proofs that compare two |
+| room/ | Bodies, cloths, air, puddles, crumbs, the diary and a try's words. It all runs on the CPU. turns.stet says all that a tick may do to a woodlouse, and twins.stet has the proofs that compare two |
 | draw/ | The shaders. There are no images, and picture.stet has the order of the passes |
 | page/ | The frame loop, the tools and the notebook |
 
-The page uses Stet's look, icons, dialog, toasts, shortcuts and gestures. It leaves out extra/zoomable, which scales markup, since the shaders redraw the floor at each zoom. It leaves out extra/data_table, since the notebook's short lists are legends with nothing to sort or filter, and tooltips, since the chosen tool's hint is always in view where there's room.
+The page uses Stet's look, icons, dialog, toasts, shortcuts and gestures. It leaves out extra/zoomable, which scales markup, since the shaders redraw the floor at each zoom. It leaves out extra/data_table, since the notebook's short lists are legends with nothing to sort or filter, and tooltips, since the chosen tool's hint is always in view where there's room. It leaves out extra/undo too, which steps back one change at a time, since a start is gone back to by its entry, and again and again.
