@@ -22,6 +22,8 @@ type Phase = idle | ready | trying(Meter)
 
 pub type Sitting { pub readonly room: World, starts: List<Start> = [], phase: Phase = :idle }
   claim @phase is :idle or not @starts.is_empty()
+  claim every start in @starts { not start.room.value.diary.entries.is_empty() }
+  claim @phase is not :ready or not @room.diary.entries.is_empty()
 
   // So what those four claim holds of all that can happen to the room.
   claim every method except [perform, step, try_again, go_back] { identical(@room, old @room) }
@@ -46,7 +48,7 @@ pub fn Sitting.perform(edit self, deed: Deed) -> Refusal? {
   spec done = performed(old @room, deed)
   spec is_counted = done.diary.effort.began is not none
   spec has_entry = not old @room.diary.entries.is_empty()
-  claim if old @phase is :ready and has_entry and not is_counted {
+  claim if old @phase is :ready and not is_counted {
     identical(self, old self)
   } else {
     identical(@room, done)
