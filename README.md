@@ -8,6 +8,7 @@ How little does it take to make the whole crowd move? The notebook keeps a diary
 - **Slide** one along the floor, or **Join** cloths with buttons so that they move as one.
 - **Drape** another scrap, drop a **Crumb**, or **Drip** some water.
 - **Watch** one woodlouse. Point at a cloth to see through it, and scroll or pinch to look closer. Press `?` for the keys.
+- **Name** a cloth by pressing its pattern in the notebook, and the diary calls it that from then on.
 
 It's written in Stet, and needs a browser that has WebGPU.
 
@@ -76,13 +77,23 @@ A far cloth can still change a path by chance. Its water dries into the air of t
 
 ## Trying again
 - The first deed that's counted after a diary entry begins that entry's try 1, and the room just before that deed is the entry's start. A try ends at the next entry, or when you go back. What's done before the first entry is no try.
-- An entry's **Try again** goes back to its start, and the one in the top bar, or T, to the latest start. The whole room returns, with its chart, diary and luck. The view, the tool, the switches and the woodlouse that's being watched stay. No entry is announced again.
+- An entry's **Try again** goes back to its start, and the one in the top bar, or T, to the latest start. The whole room returns, with its chart, diary and luck. The view, the tool, the switches, the cloths' names and the woodlouse that's being watched stay. No entry is announced again.
 - Your hand is emptied, which never puts a cloth away. One that was in hand at the start is set down, and floats back into the pen once the room moves.
 - That entry's tries and earlier ones are kept. If later entries have tries, it asks before it clears them, and the world goes on behind the question. Start again clears them all.
 - The room then stands still until a deed that's counted, or **Just watch**, begins the next try. Until then a refused deed changes nothing, not even the luck, and going back again adds no try. Going back from a phone's notebook shuts it. A toast that's already showing runs its time.
 - A try lists its deeds, the room's time spent holding cloths, how far they were shifted, and how many were put away. Each total is rounded once, to the nearest, and left out if that's zero. Its time runs from the start, even if it began with Just watch.
 - A shift is the straight line that the hand went, from taking hold to letting go, at five units to a body length. A quilt is shifted once, but each of its cloths counts as put away. A hold that began before the try is measured from the start, and one that outlasts it up to its end, even if the hand is over the fence by then.
 - Among an entry's tries that moved the crowd with the same set of tools, the least has a star: fewest deeds, then fewest cloths put away, shortest shift and shortest hold, as printed, and then the earliest. Using no tool is a set too.
+- While any try in the diary has a star, the diary says once, "A star marks the least it took with those tools."
+
+## Naming the cloths
+- In "Who's where", a cloth's pattern is a button that opens a box for its name. Enter or leaving the box keeps what's typed, and so does shutting a phone's notebook. Escape doesn't, and shuts only the box. Meanwhile the room goes on, and the keys only type.
+- The box takes at most 12 characters as a reader counts them, so an emoji is one. Spaces at the ends are dropped, the rest is shown as typed, and an empty box takes the name away. Two cloths may have the same name.
+- The list shows the name in place of the pattern. The tag shows it between the letter and the count, and slides sideways to stay between the panels while its hem is there.
+- An entry and its toast use the names that the cloths had when it was written, in place of "cloth B", "B" or "the old B". It keeps those words, even when you go back to it.
+- Naming is no deed. It isn't counted or marked, begins no try, and changes nothing in the room.
+- A name belongs to the cloth and not to its letter. It stays when you go back, even if the cloth had been put away, and so does taking a name away.
+- A cloth begins with no name. That includes a scrap that's draped again after going back, since the one from the try that was left is gone, and its name with it. Start again clears them all.
 
 ## Reading the picture
 - The chart is labeled with counts, and with the room's minutes since it began. It has a mark for each second in which the diary counted a deed, so just letting go makes none.
@@ -103,7 +114,7 @@ A far cloth can still change a path by chance. Its water dries into the air of t
 - When the crowd moves and is under its own cloth still, it has "followed" if that cloth has moved too, and otherwise it has "shuffled along under" it. Under any other cloth, it has "moved from" its own to that one.
 - A cloth has moved if some corner is more than five units from where it lay at the last entry, or when it became the crowd's cloth, if that was later. So one that's turned on the spot may have moved, and one that's taken away and put back hasn't.
 - A lift or a slide that's still going on when an entry is written counts toward the next one too, if the hand moves on. Just letting go doesn't count.
-- A cloth that has been put away is "the old B" if another has its letter when the entry is written, and otherwise plain "B". An entry keeps its words.
+- A cloth that has been put away, and has no name, is "the old B" if another has its letter when the entry is written, and otherwise plain "B". An entry keeps its words.
 - A cloth's line on the chart shows nobody under it for the time before it was draped.
 - A cloth that's held in the air lies over nothing. Where cloths overlap, a woodlouse counts as under the lowest, and a crowd as under the cloth with the highest count. So a crowd that's led onto a lower cloth has "moved", even with its own still on top.
 
