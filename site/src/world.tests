@@ -166,7 +166,7 @@ fn settled(seed: Int) -> (World, Cloth, Cloth) {
   var world = World.new(seed)
   while world.diary.entries.is_empty() { world.run_for(1) }
   world.run_for(40)
-  home = world.diary.entries[0].cloth
+  home = world.diary.entries[0].cloth.id
   (copy world, world.fort.cloths[home], world.fort.cloths[1 - home])
 }
 
@@ -200,7 +200,7 @@ test "soaking the empty cloth and drying the full one tempts the crowd across" {
   _ = world.perform(:let_go)
   world.run_for(120)
   expect world.count_under(spare) > 40 and world.count_under(home) < 10
-  expect world.diary.entries.map(entry => entry.cloth) == [home.id, spare.id]
+  expect world.diary.entries.map(entry => entry.cloth.id) == [home.id, spare.id]
   expect world.diary.entries[1].story().starts_with("It took 1 lift and 1 drop, over ")
 }
 

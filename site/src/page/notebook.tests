@@ -38,7 +38,7 @@ test "the notebook, the tags and the diary follow the crowd into its shelter" {
   room.tab.click("Hurry")
   wait(40s)
   entry = copy twin_after(160s).diary.entries[0]
-  (winner, loser) = (entry.cloth, 1 - entry.cloth)
+  (winner, loser) = (entry.cloth.id, 1 - entry.cloth.id)
   expect room.tab.texts(css(".entry"))
     == ["The crowd chose cloth {["A", "B"][winner]}. {entry.story()}"]
 

@@ -1,9 +1,9 @@
 // The record of where the crowd has settled, and of what it took to make it move.
 import shading { Vec2 }
-import ../rules/water { ClothId }
 import ./census { Census }
 import ./cloth { Cloth, Piece, Pose }
 import ./deeds { Deed }
+import ./names { Names }
 
 // The chart has a sample every few seconds, for the last five minutes.
 pub const sample_seconds = 3
@@ -26,10 +26,10 @@ pub data Effort {
 
 // How the crowd came to be under a cloth. The one that it moved from `is_old` if by then its letter
 // had gone to another.
-pub type Arrival = chose | followed | shuffled | moved(from: ClothId, is_old: Bool)
+pub type Arrival = chose | followed | shuffled | moved(from: Piece, is_old: Bool)
 
 // `second` is when the crowd settled under this cloth.
-pub data Entry { key second: Size, cloth: ClothId, arrival: Arrival, effort: Effort }
+pub data Entry { key second: Size, cloth: Piece, arrival: Arrival, effort: Effort }
 
 // A lift or a slide that's still going on. An entry leaves it uncounted, and `hand` then stays put
 // until the hand has moved on from there, which counts it again.
@@ -99,7 +99,7 @@ pub fn Diary.observe(edit self, counted: Census, cloths: [Cloth], second: Size) 
   // the crowd had.
   claim every entry in @entries {
     (old @entries).has(entry)
-      or (entry.cloth == counted.crowd?.cloth.id
+      or (entry.cloth == counted.crowd?.cloth
         and (entry.arrival is :followed | :shuffled) == (old @home?.cloth == counted.crowd?.cloth))
   }
 
@@ -145,7 +145,7 @@ pub fn Diary.observe(edit self, counted: Census, cloths: [Cloth], second: Size) 
   }
 
   arrival = Arrival.of(@home, roof, cloths)
-  @entries.push(Entry { second, cloth: crowd.cloth.id, arrival, effort: @effort })
+  @entries.push(Entry { second, cloth: crowd.cloth, arrival, effort: @effort })
   if @entries.size > most_entries { _ = @entries.remove(0) }
   @home = Home { cloth: crowd.cloth, pose: roof.pose, middle: crowd.middle }
   @effort = Effort {}
@@ -159,26 +159,33 @@ fn Arrival.of(before: Home?, now: Cloth, cloths: [Cloth]) -> Arrival {
     return if now.has_moved(home.pose, least_lead) { :followed } else { :shuffled }
   }
 
-  :moved(from.id, cloths.any(other => other.id == from.id and other.piece() != from))
+  :moved(from, cloths.any(other => other.id == from.id and other.piece() != from))
 }
 
 // ## In words
 
-pub fn Entry.headline(self) -> Text {
+pub fn Entry.headline(self, names: Names = Names()) -> Text {
   // No other entry reads as if the crowd had followed.
   claim @arrival == :followed
     or result.starts_with("The crowd chose")
     or result.starts_with("The crowd shuffled")
     or result.starts_with("The crowd moved")
 
-  to = cloth.letter(@cloth)
+  roof = called(@cloth, names, "cloth ")
   match @arrival {
-    :chose => "The crowd chose cloth {to}."
-    :followed => "The crowd followed cloth {to}."
-    :shuffled => "The crowd shuffled along under cloth {to}."
-    :moved(from, false) => "The crowd moved from {cloth.letter(from)} to {to}."
-    :moved(from, true) => "The crowd moved from the old {cloth.letter(from)} to {to}."
+    :chose => "The crowd chose {roof}."
+    :followed => "The crowd followed {roof}."
+    :shuffled => "The crowd shuffled along under {roof}."
+    :moved(from, is_old) => {
+      left = called(from, names, if is_old { "the old " } else { "" })
+      "The crowd moved from {left} to {called(@cloth, names, "")}."
+    }
   }
+}
+
+// A name stands in for the letter, and for the words that would lead up to it.
+fn called(piece: Piece, names: Names, lead: Str) -> Text {
+  names.of(piece) else "{lead}{cloth.letter(piece.id)}"
 }
 
 pub fn Entry.story(self) -> Text {

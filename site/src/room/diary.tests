@@ -1,5 +1,6 @@
 import shading { vec2 }
 import ./census { Crowd }
+import ../rules/water { ClothId }
 
 const somewhere = vec2(1, 1)
 
@@ -42,6 +43,24 @@ test "the diary tells what each move took, and starts counting afresh" {
     "The crowd followed cloth B. It took 1 slide, over 2 min 0 s.",
     "The crowd moved from B to A. Nobody asked it to.",
   ]
+}
+
+test "an entry uses a name in place of the letter, and of the words that lead up to it" {
+  (a, old_b, b) = (twins[0].piece(), twins[1].piece(), Piece { id: 1, serial: 2 })
+  (cloth, arrival, words): (Piece, Arrival, Str) = each(
+    (old_b, :chose, "The crowd chose Castle."),
+    (old_b, :followed, "The crowd followed Castle."),
+    (old_b, :shuffled, "The crowd shuffled along under Castle."),
+    (b, :followed, "The crowd followed cloth B."),
+    (a, :moved(old_b, false), "The crowd moved from Castle to The Cave."),
+    (b, :moved(old_b, true), "The crowd moved from Castle to B."),
+    (a, :moved(b, true), "The crowd moved from the old B to The Cave."),
+  )
+
+  var names = Names()
+  names.give(a, "The Cave")
+  names.give(old_b, "Castle")
+  expect Entry { second: 1, cloth, arrival, effort: Effort {} }.headline(names: names) == words
 }
 
 test "a hold that outlasts an entry counts once more, but only if the hand goes on" {

@@ -1,0 +1,17 @@
+const b = Piece { id: 1, serial: 1 }
+
+test "a name loses the spaces at its ends and nothing else, and a blank one is no name" {
+  (typed, kept): (Str, Text?) =
+    each((" The Cave ", "The Cave"), ("\u{a0}a  <b>\u{3000}", "a  <b>"), ("", none), ("   ", none))
+
+  var names = Names()
+  names.give(b, "Castle")
+  names.give(b, typed)
+  expect names.of(b) == kept
+}
+
+test "a name doesn't go with the letter" {
+  var names = Names()
+  names.give(b, "Castle")
+  expect names.of(Piece { id: 1, serial: 2 }) is none
+}
