@@ -1,8 +1,11 @@
-// A child's time with one room, and her tries at moving its crowd. The world knows nothing of them.
+// A child's time with one room, her names for its cloths, and her tries at moving its crowd. The
+// world knows nothing of them.
 import shading { Vec2 }
+import ./room/cloth { Piece }
 import ./room/deeds { Deed, Refusal }
 import ./room/diary { Effort }
 import ./room/fort { Grip }
+import ./room/names { Names }
 import ./room/tries { Outcome, Try }
 import ./world { World }
 
@@ -20,7 +23,14 @@ data Meter { taken_at: Vec2?, steps_held: Size = 0, shift: F32 = 0, cloths_put_a
 // from the last start.
 type Phase = idle | ready | trying(Meter)
 
-pub type Sitting { pub readonly room: World, starts: List<Start> = [], phase: Phase = :idle }
+// `headlines` has each entry's under its second, with the names that the cloths had then.
+pub type Sitting {
+  pub readonly room: World,
+  pub readonly names: Names = Names(),
+  pub readonly headlines: Map<Size, Text> = Map(),
+  starts: List<Start> = [],
+  phase: Phase = :idle,
+}
   claim @phase is :idle or not @starts.is_empty()
   claim every start in @starts { not start.room.value.diary.entries.is_empty() }
   claim @phase is not :ready or not @room.diary.entries.is_empty()
@@ -100,6 +110,10 @@ pub fn Sitting.step(edit self) {
 
   if @phase is :ready { return }
   @room.step()
+  if @room.diary.entries.last() is some(entry) and not @headlines.has(entry.second) {
+    @headlines[entry.second] = entry.headline(names: @names)
+  }
+
   if edit @phase is :trying(meter) {
     if @room.fort.grip is not none { meter.steps_held += 1 }
     if @room.diary.entries.last() is some(entry) and entry.second != @last_start().entry {
@@ -142,6 +156,13 @@ pub fn Sitting.tries(self) -> Map<Size, List<Try>> {
   listed
 }
 
+// ## Naming
+
+// A scrap may have gone with its try while she was typing.
+pub fn Sitting.name_cloth(edit self, piece: Piece, typed: Str) {
+  if @room.fort.has_draped(piece) { @names.give(piece, typed) }
+}
+
 // ## Going back
 
 // The second of the last entry that has a start.
@@ -173,6 +194,8 @@ pub fn Sitting.go_back(edit self, entry: Size) {
   @starts.truncate(found + 1)
   @room = @starts[found].room.value
   @room.empty_hand()
+  @names.forget_undraped(@room.fort)
+  @headlines.retain((second, _) => second <= entry)
   @phase = :ready
 }
 

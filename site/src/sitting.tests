@@ -126,7 +126,7 @@ test "a hold that outlasts a try is measured up to its end" {
 // ## Going back
 
 fn Sitting.told(self) -> List<Text> {
-  @room.diary.entries.map(entry => "{entry.second}: {entry.headline()} {entry.story()}")
+  @room.diary.entries.map(entry => "{entry.second}: {@headlines[entry.second]} {entry.story()}")
 }
 
 // How many are under each cloth, and then out in the open.
@@ -300,6 +300,80 @@ test "a scrap that's refused while the room stands still uses up no luck" {
   start = copy sitting.room
   expect sitting.perform(:drape(on_a)) == Refusal.out_of_cloth
   expect are_alike(sitting.room, start) and sitting.ready_for() == 2
+}
+
+// ## Naming
+
+const a = Piece { id: 0, serial: 0 }
+const b = Piece { id: 1, serial: 1 }
+const put_b_away = [Deed.lift(on_b), :move_hand(over_fence), :let_go]
+
+// The name of each cloth on the floor, by its letter.
+fn Sitting.named(self) -> List<Text> {
+  @room.fort.cloths.sorted_by(cloth => cloth.id).map(cloth => @names.of(cloth.piece()) else "-")
+}
+
+test "the diary speaks of Castle and The Cave, and names stay when she goes back" {
+  set_time_limit(2m)
+  var sitting = untouched_until(30)
+  sitting.name_cloth(b, "Castle")
+  sitting.run_for(73)
+  chose_castle = "63: The crowd chose Castle. It took 1 min 3 s, with no help."
+  expect sitting.told() == [chose_castle] and sitting.counts() == [1, 58, 13]
+
+  sitting.name_cloth(a, " The Cave ")
+  expect sitting.latest_start() is none and are_alike(sitting.room, untouched_until(103).room)
+  sitting.lift_b_for(20)
+  sitting.run_to_next_entry()
+  expect sitting.told()[1]
+    == "203: The crowd moved from Castle to The Cave. It took 1 lift, over 1 min 40 s."
+  expect sitting.listed(0) == ["Try 1: 1 lift, held 20 s. Moved in 1 min 40 s. *"]
+
+  sitting.try_again()
+  expect sitting.named() == ["The Cave", "Castle"]
+  sitting.name_cloth(a, "")
+  expect sitting.ready_for() == 2
+  sitting.carry_out(put_b_away)
+  sitting.run_to_next_entry()
+  expect sitting.told()
+    == [chose_castle, "230: The crowd moved from Castle to A. It took 1 lift, over 2 min 7 s."]
+  sitting.try_again()
+  expect sitting.named() == ["-", "Castle"]
+}
+
+test "a name that's given during a try outlasts it, and is in no earlier entry" {
+  set_time_limit(2m)
+  var sitting = untouched_until(103)
+  for name in ["Den", "Castle"] {
+    sitting.carry_out([:slide(on_b), :move_hand(vec2(119, 80))])
+    sitting.run_for(2)
+    sitting.carry_out([:let_go])
+    sitting.run_for(15)
+    sitting.name_cloth(b, name)
+    sitting.run_to_next_entry()
+    expect sitting.told() == [chosen, "156: The crowd followed {name}. It took 1 slide, over 53 s."]
+    sitting.try_again()
+    expect sitting.room.seconds() == 103 and sitting.named() == ["-", name]
+    expect sitting.told() == [chosen]
+  }
+}
+
+test "a scrap has no name, though it has a named cloth's letter or one from a try that was left" {
+  set_time_limit(2m)
+  var sitting = untouched_until(103)
+  sitting.name_cloth(b, "Castle")
+  scrap = Piece { id: 1, serial: 2 }
+  for _ in 0..2 {
+    sitting.carry_out(put_b_away + [Deed.drape(vec2(80, 75))])
+    expect sitting.named() == ["-", "-"]
+    sitting.run_to_next_entry()
+    expect sitting.headlines[133] == "The crowd moved from Castle to B."
+    sitting.name_cloth(scrap, "Tent")
+    expect sitting.named() == ["-", "Tent"]
+    sitting.try_again()
+    sitting.name_cloth(scrap, "Too late")
+    expect sitting.named() == ["-", "Castle"]
+  }
 }
 
 // ## Against a room that only ever went forward

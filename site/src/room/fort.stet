@@ -49,6 +49,9 @@ pub fn Fort.new() -> Fort { Fort {} }
 
 pub fn Fort.find(self, id: ClothId) -> read Cloth? { @cloths.first_where(cloth => cloth.id == id) }
 
+// It's true even of one that has since been put away.
+pub fn Fort.has_draped(self, piece: Piece) -> Bool { piece.serial < @next_serial }
+
 // Lets a new cloth fall from the height `lift`. Returns false if they're all in use.
 pub fn Fort.drape(edit self, pattern: Pattern, pose: Pose, lift: F32 = 1) -> Bool {
   claim if result {

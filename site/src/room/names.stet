@@ -1,6 +1,7 @@
 // What a child calls her cloths. The woodlice know nothing of it.
 import unicode
 import ./cloth { Piece }
+import ./fort { Fort }
 
 // A cloth that's put away keeps its name, since an entry may still tell of it, and going back may
 // return it.
@@ -14,4 +15,9 @@ pub fn Names.of(self, piece: Piece) -> Text? { @given.get(piece) }
 pub fn Names.give(edit self, piece: Piece, typed: Str) {
   name = unicode.trim(typed)
   if name.is_empty() { @given.swap_remove(piece) } else { @given[piece] = name }
+}
+
+// Going back gives out a lost scrap's serial number again, and the next one mustn't get its name.
+pub fn Names.forget_undraped(edit self, fort: Fort) {
+  @given.retain((piece, _) => fort.has_draped(piece))
 }
