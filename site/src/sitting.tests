@@ -383,13 +383,17 @@ type Event = deed(Deed) | steps(Size) | empty_hand
 // An entry's start is a place in the story, and no room is kept for it.
 data Bookmark { entry: Size, events: Size, tries: Int = 1 }
 
-// `story` has only what led to the room as it is now, so a try that was left isn't in it.
+// `story` has only what led to the room as it is now, so a try that was left isn't in it. Nor
+// is any naming. `names` has one for each serial number, which is blank for none, and `headlines`
+// one for each entry.
 data Storyteller {
   first: World,
   room: World,
   story: List<Event> = [],
   bookmarks: List<Bookmark> = [],
   is_still: Bool = false,
+  names: List<Text> = ["", ""],
+  headlines: List<Text> = [],
 }
 
 fn Storyteller.tell(edit self, event: Event) {
@@ -415,6 +419,11 @@ fn Storyteller.go_on(edit self) {
 fn Storyteller.attempt(edit self, deed: Deed) {
   (events, effort) = (@story.size, copy @room.diary.effort)
   @tell(:deed(deed))
+  if @room.diary.effort.scraps > effort.scraps {
+    @names.truncate(@room.fort.cloths[@room.fort.cloths.size - 1].serial)
+    @names.push("")
+  }
+
   if @room.diary.effort == effort {
     if @is_still { @retell(events) }
     return
@@ -430,6 +439,27 @@ fn Storyteller.go_back(edit self, mark: Bookmark) {
   @retell(mark.events)
   @tell(:empty_hand)
   @is_still = true
+}
+
+// Writes the names into the words that each new entry would have without them.
+fn Storyteller.write_headlines(edit self) {
+  entries = @room.diary.entries
+  @headlines.truncate(min(entries.size, @headlines.size))
+  for entry in entries[@headlines.size..] {
+    var words = entry.headline()
+    (to, name) = (cloth.letter(entry.cloth.id), @names[entry.cloth.serial])
+    if name != "" {
+      words = words.replace("cloth {to}.", "{name}.").replace("to {to}.", "to {name}.")
+    }
+
+    if entry.arrival is :moved(from, _) and @names[from.serial] != "" {
+      words = words
+        .replace("the old ", "")
+        .replace("from {cloth.letter(from.id)} ", "from {@names[from.serial]} ")
+    }
+
+    @headlines.push(words)
+  }
 }
 
 // Swapping the crowd's cloth for one across the pen soon makes an entry, so that comes up most.
@@ -449,9 +479,18 @@ fn draw_deeds(edit rng: Rng, room: World) -> List<Deed> {
 
 test "however often she goes back, the room is the one that the deeds she kept would give" {
   set_time_limit(4m)
-  var rng = random.new(each(1..=8)), sitting = untouched_until(63)
+  seed = each(1..=8)
+  var rng = random.new(seed), whim = random.new(-seed), sitting = untouched_until(63)
   var teller = Storyteller { first: sitting.room, room: sitting.room }
-  for _ in 0..40 {
+  teller.write_headlines()
+  for turn in 0..40 {
+    for piece in sitting.room.fort.cloths.map(cloth => cloth.piece()) {
+      if not whim.chance(0.3) { continue }
+      name = if whim.chance(0.3) { "" } else { "Den {turn}-{piece.serial}" }
+      sitting.name_cloth(piece, name)
+      teller.names[piece.serial] = name
+    }
+
     match rng.below(8) {
       0 if not teller.bookmarks.is_empty() => {
         mark = copy teller.bookmarks[rng.below(teller.bookmarks.size)]
@@ -477,5 +516,12 @@ test "however often she goes back, the room is the one that the deeds she kept w
     expect (sitting.ready_for() is not none) == teller.is_still
     expect sitting.tries().map((entry, listed) => (entry, listed.size))
       == teller.bookmarks.map(mark => (mark.entry, mark.tries))
+
+    teller.write_headlines()
+    expect sitting.room.diary.entries.map(entry => sitting.headlines[entry.second])
+      == teller.headlines
+    for cloth in sitting.room.fort.cloths {
+      expect (sitting.names.of(cloth.piece()) else "") == teller.names[cloth.serial]
+    }
   }
 }
