@@ -82,6 +82,7 @@ aside.paper { grid-area: notes; padding: 16px 18px; overflow-y: auto; }
 dialog { color: var(--ink); background: var(--paper); }
 dialog header { display: flex; justify-content: space-between; align-items: center; }
 .toasts { --toasts-inset: auto 280px 92px auto; }
+.toast { white-space: pre-wrap; }
 
 /* ## Small screens */
 

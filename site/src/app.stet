@@ -5,6 +5,7 @@ import widgets/toasts
 import ./page/bars { ToolBar, TopBar }
 import ./page/hand
 import ./page/keys
+import ./page/naming
 import ./page/notebook { Notebook }
 import ./page/notices { Notices }
 import ./page/play
@@ -19,11 +20,16 @@ claim before play.go_back(_) { dialog.confirm returned true }
 view Page() {
   var is_reading = false
 
+  fn shut_notebook() {
+    naming.keep()
+    @is_reading = false
+  }
+
   // On a small screen the notebook would hide the room that's waiting for her.
   action try_again(entry: Size) {
     skip if running
 
-    if await bars.ask_to_go_back(entry) { @is_reading = false }
+    if await bars.ask_to_go_back(entry) { shut_notebook() }
   }
 
   <main class="light" on.keydown={keys.press(event)}>
@@ -50,8 +56,8 @@ view Page() {
     <aside class="paper" aria-label="Notebook"><Notebook on.try_again={try_again(value)}/></aside>
     <ToolBar/>
     if @is_reading {
-      <dialog.Sheet side={:bottom} aria-label="Notebook" on.close={@is_reading = false}>
-        <header><h2>"Notebook"</h2><button on.click={@is_reading = false}>"Close"</button></header>
+      <dialog.Sheet side={:bottom} aria-label="Notebook" on.close={shut_notebook()}>
+        <header><h2>"Notebook"</h2><button on.click={shut_notebook()}>"Close"</button></header>
         <Notebook on.try_again={try_again(value)}/>
       </dialog.Sheet>
     }

@@ -1,6 +1,6 @@
 // Helpers for the tests that open the page and look at its picture.
 import shading { Vec2, vec2 }
-import test_tabs { BrowserTab, TestColor, css, open_blank_tab, wait }
+import test_tabs { BoundingBox, BrowserTab, TestColor, css, open_blank_tab, wait }
 import ../world { World }
 import ./viewport { Viewport }
 
@@ -92,6 +92,26 @@ pub fn Visit.put_away(self, at: Vec2) {
   @tab.pointer_down()
   @point_at(vec2(163, 50))
   @tab.pointer_up()
+}
+
+// ## The layout
+
+pub fn gap_between(a: BoundingBox, b: BoundingBox) -> F64 {
+  max(
+    max(a.x - b.x - b.width, b.x - a.x - a.width),
+    max(a.y - b.y - b.height, b.y - a.y - a.height),
+  )
+}
+
+// No two of these overlap, and each is wholly in the window.
+pub fn Visit.expect_apart(self, selector: Str) {
+  boxes = @tab.bounding_boxes(css(selector))
+  window = @tab.bounding_box(css("canvas"))
+  for k, box in boxes {
+    expect box.x >= 0.0 and box.x + box.width <= window.width
+    expect box.y >= 0.0 and box.y + box.height <= window.height
+    for other in boxes[..k] { expect gap_between(box, other) >= 0.0 }
+  }
 }
 
 // ## What shows at a place on the floor

@@ -30,14 +30,15 @@ polyline { fill: none; stroke-width: 2.2; stroke-linejoin: round; vector-effect:
 .dashes { width: 16px; vertical-align: middle; border-top: 2px dashed; }
 
 .counts li { display: flex; align-items: center; gap: 7px; margin: 0; padding: 1.5px 0; }
-.counts span { flex: 1; }
+.counts span { flex: 1; min-width: 0; }
+.counts small { white-space: nowrap; }
 .counts strong { font-variant-numeric: tabular-nums; }
 .counts .total { margin-top: 3px; border-top: 1px solid #d8b99a; }
 .counts i { width: 10px; height: 10px; border-radius: 3px; }
 
 .diary { flex: 1 1 8rem; overflow-y: auto; }
 .diary li { margin: 8px 0 0; line-height: 1.35; }
-.entry { margin: 0; }
+.entry { margin: 0; white-space: pre-wrap; }
 
 /* Tries need more room than the diary has to spare, so the notebook grows and scrolls. */
 .diary:has(.tries) { flex: 1 0 auto; max-height: 26rem; }

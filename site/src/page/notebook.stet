@@ -4,6 +4,7 @@ import widgets/toasts
 import ../room/cloth
 import ../room/tries { Try }
 import ../rules/water { ClothId, Tally }
+import ./naming { ClothName }
 import ./play
 import ./report { Report, chart_width, keep_times_whole }
 
@@ -44,7 +45,7 @@ view Crowds(report: Report) {
       for shelter in report.shelters {
         <li>
           <Letter id={shelter.piece.id}/>
-          <span>"{shelter.pattern.label} " <small>"{shelter.wetness}% damp"</small></span>
+          <span><ClothName shelter={shelter}/>" " <small>"{shelter.wetness}% damp"</small></span>
           <strong>"{shelter.lodgers}"</strong>
         </li>
       }
@@ -108,15 +109,16 @@ view Diary(report: Report, on.try_again: Size) {
     </p>
     <ol>
       for entry in report.entries {
+        headline = report.headlines[entry.second]
         <li>
           <p class="entry">
-            <strong>{entry.headline()}</strong>" {keep_times_whole(entry.story())}"
+            <strong>{headline}</strong>" {keep_times_whole(entry.story())}"
           </p>
           if report.tries.get(entry.second) is some(listed) {
             <Tries listed={listed}/>
             <button
               class="small"
-              aria-label="Try again after: {entry.headline()}"
+              aria-label="Try again after: {headline}"
               on.click={on.try_again(entry.second)}
             >
               <Icon name={icons.flask_conical}/>"Try again"
@@ -180,5 +182,6 @@ task announce_entries {
 
   // Going back makes an earlier entry the latest, and that's no news.
   if entry.second <= before { return }
-  toasts.show("{entry.headline()} {keep_times_whole(entry.story())}", kind: :success, duration: 8s)
+  headline = play.report.headlines[entry.second]
+  toasts.show("{headline} {keep_times_whole(entry.story())}", kind: :success, duration: 8s)
 }

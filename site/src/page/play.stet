@@ -7,6 +7,7 @@ import shading { Vec2, vec2 }
 import url
 import extra/gestures
 import ../draw/picture
+import ../room/cloth { Piece }
 import ../room/deeds { Deed, Refusal }
 import ../rules/water { LouseId }
 import ../sitting { Sitting }
@@ -20,7 +21,7 @@ const hurried_speed = 4.0
 
 // The world lives on the CPU, so it's still there if the browser takes its GPU away.
 pub var sitting = Sitting(first_seed())
-pub var report = Report.of(@sitting.room, @sitting.tries())
+pub var report = report_on(@sitting)
 pub var viewport = Viewport()
 pub var has_gpu: Bool? = none
 pub var is_hurrying = false
@@ -42,7 +43,11 @@ fn first_seed() -> Int {
   url.find_param(query, "seed")?.to_int() else Random.below(1_000_000)
 }
 
-fn update_report() { @report = Report.of(@sitting.room, @sitting.tries()) }
+fn report_on(now: Sitting) -> Report {
+  Report.of(now.room, now.tries(), names: now.names, headlines: now.headlines)
+}
+
+fn update_report() { @report = report_on(@sitting) }
 
 pub fn perform(deed: Deed) -> Refusal? { @sitting.perform(deed) }
 
@@ -64,6 +69,11 @@ pub fn try_again() {
 }
 
 pub fn just_watch() { @sitting.just_watch() }
+
+pub fn name_cloth(piece: Piece, typed: Str) {
+  @sitting.name_cloth(piece, typed)
+  update_report()
+}
 
 pub fn toggle_hurry() { @is_hurrying = not @is_hurrying }
 

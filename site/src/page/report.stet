@@ -3,15 +3,22 @@ import ../room/air
 import ../room/census { Census }
 import ../room/cloth { Pattern, Piece }
 import ../room/diary { Effort, Entry }
+import ../room/names { Names }
 import ../room/sky { Hour }
 import ../room/tries { Try }
 import ../rules/senses { Percent }
 import ../rules/water { Tally }
 import ../world { World }
 
-pub data Shelter { key piece: Piece, pattern: Pattern, lodgers: Size, wetness: Percent }
+pub data Shelter {
+  key piece: Piece,
+  pattern: Pattern,
+  name: Text?,
+  lodgers: Size,
+  wetness: Percent,
+}
 
-// The latest entry comes first, and `tries` has an entry's under its second.
+// The latest entry comes first, and `headlines` and `tries` have an entry's under its second.
 pub data Report {
   hour: Hour,
   shelters: List<Shelter>,
@@ -22,11 +29,17 @@ pub data Report {
   water: Tally,
   drops_left: Size,
   entries: List<Entry>,
+  headlines: Map<Size, Text>,
   tries: Map<Size, List<Try>>,
   effort: Effort,
 }
 
-pub fn Report.of(world: World, take tries: Map<Size, List<Try>>) -> Report {
+pub fn Report.of(
+  world: World,
+  take tries: Map<Size, List<Try>>,
+  names: Names = Names(),
+  take headlines: Map<Size, Text> = Map(),
+) -> Report {
   claim result.water == world.water.tally()
   claim every shelter in result.shelters {
     shelter.lodgers == world.census().lodgers(shelter.piece)
@@ -36,6 +49,7 @@ pub fn Report.of(world: World, take tries: Map<Size, List<Try>>) -> Report {
   shelters = world.fort.cloths.sorted_by(cloth => cloth.id).map(cloth => Shelter {
     piece: cloth.piece(),
     pattern: cloth.pattern,
+    name: names.of(cloth.piece()),
     lodgers: counted.lodgers(cloth.piece()),
     wetness: air.wetness(world.water, cloth),
   })
@@ -50,6 +64,7 @@ pub fn Report.of(world: World, take tries: Map<Size, List<Try>>) -> Report {
     water: world.water.tally(),
     drops_left: world.dropper.drops_left,
     entries: world.diary.entries.reversed(),
+    headlines,
     tries,
     effort: world.diary.effort,
   }

@@ -1,7 +1,7 @@
 // Tries and going back, as the page shows them. sitting.tests has the long cases.
 import shading { vec2 }
-import test_tabs { BoundingBox, css, wait }
-import ./looking { Visit, open_room }
+import test_tabs { css, wait }
+import ./looking { Visit, gap_between, open_room }
 
 with test_tabs
 
@@ -257,24 +257,6 @@ test "the chart has a try's marks and put-away cloths, until she goes back" {
 
 // ## On a phone
 
-fn gap_between(a: BoundingBox, b: BoundingBox) -> F64 {
-  max(
-    max(a.x - b.x - b.width, b.x - a.x - a.width),
-    max(a.y - b.y - b.height, b.y - a.y - a.height),
-  )
-}
-
-// No two of these overlap, and each is wholly in the window.
-fn expect_apart(room: Visit, selector: Str) {
-  boxes = room.tab.bounding_boxes(css(selector))
-  window = room.tab.bounding_box(css("canvas"))
-  for k, box in boxes {
-    expect box.x >= 0.0 and box.x + box.width <= window.width
-    expect box.y >= 0.0 and box.y + box.height <= window.height
-    for other in boxes[..k] { expect gap_between(box, other) >= 0.0 }
-  }
-}
-
 test "a phone shows that it's ready and what the blue is, clear of everything else" {
   set_time_limit(16m)
   room = open_room(390, 800, seed: 14, has_touch: true)
@@ -294,18 +276,18 @@ test "a phone shows that it's ready and what the blue is, clear of everything el
     room.tab.resize(width, height)
     wait(100ms)
     expect room.tab.is_visible(css(".toast")) and room.tab.is_visible("Just watch")
-    expect_apart(room, ".notice, .toast, h1, .switches button, .hint")
+    room.expect_apart(".notice, .toast, h1, .switches button, .hint")
   }
 
-  expect_apart(room, ".notice, .tag, .tools button")
+  room.expect_apart(".notice, .tag, .tools button")
 
   // Both the toast and the entry have the first time.
   room.tab.tap("Open the notebook")
   shown = room.tab.screen().replace("\u{a0}", "~")
   expect shown.split_text("1~min~3~s").list().size == 3 and shown.contains("after 0~s.")
   expect room.tab.count(css("dialog :is(.count, .minute)")) == 9
-  expect_apart(room, "dialog :is(.count, .minute, .chart, figcaption)")
-  expect_apart(room, ".toast, dialog header button")
+  room.expect_apart("dialog :is(.count, .minute, .chart, figcaption)")
+  room.expect_apart(".toast, dialog header button")
 
   room.tab.tap("Close")
   room.tab.tap("Just watch")

@@ -3,6 +3,15 @@ import unicode
 import ./cloth { Piece }
 import ./fort { Fort }
 
+const most_characters = 12
+
+// What a box holds before and after its caret, less whatever it has no room for. That comes off
+// what was typed last, which is just before the caret.
+pub fn fit(before: Str, after: Str) -> (Text, Text) {
+  kept = unicode.first_graphemes(after, most_characters)
+  (unicode.first_graphemes(before, most_characters - unicode.grapheme_count(kept)), kept)
+}
+
 // A cloth that's put away keeps its name, since an entry may still tell of it, and going back may
 // return it.
 pub type Names { given: Map<Piece, Text> = Map() }

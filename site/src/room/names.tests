@@ -15,3 +15,19 @@ test "a name doesn't go with the letter" {
   names.give(b, "Castle")
   expect names.of(Piece { id: 1, serial: 2 }) is none
 }
+
+// A bar stands for the caret.
+test "a box holds twelve characters, and has no room for what's typed after that" {
+  (typed, held) = each(
+    ("the 6 sixes?|", "the 6 sixes?|"),
+    ("the 6 sixes?!|", "the 6 sixes?|"),
+    ("the 66| sixes?", "the 6| sixes?"),
+    ("Blanket and pillow| Fort", "Blanket| Fort"),
+    ("|the 6 sixes?!", "|the 6 sixes?"),
+    ("Cafe\u{301} Castle🏰🏰|", "Cafe\u{301} Castle🏰|"),
+  )
+
+  (before, after) = typed.cut('|')
+  (head, tail) = fit(before, after else panic("there is no caret"))
+  expect "{head}|{tail}" == held
+}

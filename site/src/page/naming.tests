@@ -1,0 +1,137 @@
+// Naming cloths on the page. sitting.tests has the same cases, exact to the step.
+import shading { vec2 }
+import test_tabs { css, wait }
+import ./looking { Visit, open_room }
+
+with test_tabs
+
+const on_a = vec2(41, 50)
+const on_b = vec2(119, 50)
+
+const box = css(".name-box")
+
+fn rows(room: Visit) -> List<Text> { room.tab.texts(css(".name")) }
+
+fn press_each(room: Visit, keys: Str) {
+  for key in keys.chars {
+    room.tab.press(if key == ' ' { "space" } else { "{key}" })
+  }
+}
+
+test "the keys open a box and then only type, while the room goes on" {
+  set_time_limit(16m)
+  room = open_room(1200, 700, seed: 14)
+  room.let_crowd_choose()
+  wait(38s)
+  room.tap("Drip", on_a)
+  room.tab.press("2")
+  for _ in 0..12 {
+    if not room.tab.is_focused("Name cloth A: Gingham") { room.tab.press("tab") }
+  }
+
+  room.tab.press("enter")
+  water = room.tab.texts(css(".waters strong"))
+  press_each(room, "the 6 sixes?!")
+  for key in ["left", "up", "down", "right"] { room.tab.press(key) }
+  wait(1s)
+  expect room.tab.value(box) == "the 6 sixes?" and room.tab.texts(css(".waters strong")) != water
+  expect room.tab.texts(css("[aria-pressed=true]")) == ["Lift"]
+  expect room.tab.texts(css(".tries li")) == ["Try 1: 1 drop. Still going."]
+  expect room.tab.count(css("dialog, .notice, .keyed-hand")) == 0
+
+  room.tab.press("escape")
+  expect rows(room) == ["Gingham", "Gingham"] and room.tab.is_focused("Name cloth A: Gingham")
+  room.tab.press("space")
+  press_each(room, "<b>Den</b>")
+  room.tab.click(css(".preface"))
+  expect rows(room) == ["<b>Den</b>", "Gingham"]
+
+  // The keys are the room's again.
+  room.tab.press("t")
+  expect room.tab.is_visible("Ready for try 2.") and rows(room) == ["<b>Den</b>", "Gingham"]
+}
+
+test "each way of leaving the box keeps what she typed, and only Escape doesn't" {
+  set_time_limit(4m)
+  room = open_room(1200, 700, has_touch: true)
+  room.tab.click("Name cloth A: Gingham")
+  press_each(room, "One")
+  room.tab.press("enter")
+  expect rows(room) == ["One", "Gingham"] and room.tab.is_focused("Name cloth A: One")
+
+  // The old name is selected, so typing replaces it.
+  room.tab.press("enter")
+  expect room.tab.value(box) == "One"
+  press_each(room, "Two")
+  room.tab.press("tab")
+  expect rows(room) == ["Two", "Gingham"] and room.tab.is_focused("Name cloth B: Gingham")
+
+  room.tab.press("enter")
+  press_each(room, "Three")
+  room.tab.click("Name cloth A: Two")
+  expect rows(room) == ["Three"] and room.tab.is_focused("Name for cloth A")
+  press_each(room, "Four")
+  room.tab.press("escape")
+  expect rows(room) == ["Two", "Three"]
+
+  room.tab.tap("Name cloth A: Two")
+  press_each(room, "Five")
+  room.tab.finger_down(css("canvas"), 450.0, 150.0)
+  room.tab.finger_move(css("canvas"), 450.0, 250.0)
+  room.tab.finger_up()
+  expect rows(room) == ["Five", "Three"]
+}
+
+test "a full box turns away what's typed in its middle, and keeps the caret there" {
+  set_time_limit(2m)
+  room = open_room(1200, 700)
+  room.tab.click("Name cloth A: Gingham")
+  room.tab.paste(box, "🏰 Castle 123456")
+  expect room.tab.value(box) == "🏰 Castle 123"
+  for key in ["left", "left", "left", "x", "backspace", "y"] { room.tab.press(key) }
+  expect room.tab.value(box) == "🏰 Castley123"
+}
+
+test "on a phone the longest name leaves room for its row's figures, until she starts again" {
+  set_time_limit(4m)
+  room = open_room(390, 800, seed: 14, has_touch: true)
+  room.tab.tap("Open the notebook")
+
+  // Escape shuts just the box, and shutting the notebook keeps the name.
+  room.tab.tap("Name cloth A: Gingham")
+  room.tab.press("escape")
+  room.tab.tap("Name cloth A: Gingham")
+  press_each(room, "Cave")
+  room.tab.fire_event(css("dialog"), "cancel")
+  room.tab.tap("Open the notebook")
+
+  room.tab.tap("Name cloth B: Gingham")
+  press_each(room, "WWWWWWWWWWWW")
+  room.tab.press("shift+enter")
+  expect rows(room) == ["Cave", "WWWWWWWWWWWW"]
+  expect_row_fits(room, "dialog")
+  room.tab.tap("Close")
+
+  room.tab.tap("Start again")
+  room.tab.tap("Clear it all")
+  room.tab.tap("Open the notebook")
+  expect rows(room) == ["Gingham", "Gingham"]
+}
+
+test "the narrow notebook beside the pen has room for the widest names" {
+  set_time_limit(2m)
+  room = open_room(1200, 700)
+  room.tab.click("Name cloth B: Gingham")
+  room.tab.paste(box, each("W", "🏰", "\u{2014}").repeat(12))
+  expect not room.tab.overflows_horizontally(css("aside"))
+  room.tab.press("enter")
+  expect_row_fits(room, "aside")
+}
+
+// B's letter, name, damp and count are all in the notebook, and none lies over another.
+fn expect_row_fits(room: Visit, notebook: Str) {
+  parts = "{notebook} .crowds li:nth-child(2) :is(.letter, .name, small, strong)"
+  expect room.tab.texts(css(parts)).size == 4
+  room.expect_apart(parts)
+  expect not room.tab.overflows_horizontally(css("html, {notebook}, {notebook} .crowds li > span"))
+}
