@@ -45,6 +45,7 @@ test "the keys open a box and then only type, while the room goes on" {
   press_each(room, "<b>Den</b>")
   room.tab.click(css(".preface"))
   expect rows(room) == ["<b>Den</b>", "Gingham"]
+  expect room.tab.texts(css(".tag bdi")) == ["<b>Den</b>"]
 
   // The keys are the room's again.
   room.tab.press("t")
@@ -92,7 +93,7 @@ test "a full box turns away what's typed in its middle, and keeps the caret ther
   expect room.tab.value(box) == "🏰 Castley123"
 }
 
-test "on a phone the longest name leaves room for its row's figures, until she starts again" {
+test "on a phone the longest name fits its row and its tag, until she starts again" {
   set_time_limit(4m)
   room = open_room(390, 800, seed: 14, has_touch: true)
   room.tab.tap("Open the notebook")
@@ -111,6 +112,8 @@ test "on a phone the longest name leaves room for its row's figures, until she s
   expect rows(room) == ["Cave", "WWWWWWWWWWWW"]
   expect_row_fits(room, "dialog")
   room.tab.tap("Close")
+  expect room.tab.texts(css(".tag bdi")) == ["Cave", "WWWWWWWWWWWW"]
+  room.expect_apart(".tag")
 
   room.tab.tap("Start again")
   room.tab.tap("Clear it all")

@@ -16,6 +16,11 @@
   box-shadow: 1px 2px 4px #2a140a66;
 }
 
+.tag bdi { font-weight: 400; white-space: pre; }
+
+/* A name makes a tag wide, so it slides along its pin to stay on the stage, but never off the pin. */
+.tag:has(bdi) { translate: clamp(-100%, clamp(-1 * var(--to-left), -50%, var(--to-right) - 100%), 0%) -75%; }
+
 .portrait {
   position: absolute;
   translate: -50% 0;

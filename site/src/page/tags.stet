@@ -17,7 +17,7 @@ pub view Tags() {
   </div>
 }
 
-// The notebook has the same count for a screen reader.
+// The notebook has the same name and count for a screen reader.
 view ClothTag(shelter: Shelter) {
   cloth =
     play.sitting.room.fort.cloths.first_where(cloth => cloth.piece() == shelter.piece) else return
@@ -25,14 +25,19 @@ view ClothTag(shelter: Shelter) {
   if not cloth.is_down() { return }
 
   hem = play.viewport.to_window(drapes.shown_at(cloth, vec2(0, -cloth.pattern.half_size().y)))
+  (to_left, to_right) = play.viewport.room_beside(hem)
 
   <span
     class="tag"
     aria-hidden="true"
     style.left="{hem.x.round_to(1)}px"
     style.top="{hem.y.round_to(1)}px"
+    style.--to-left="{to_left.round_to(1)}px"
+    style.--to-right="{to_right.round_to(1)}px"
   >
-    <Letter id={shelter.piece.id}/>"{shelter.lodgers}"
+    <Letter id={shelter.piece.id}/>
+    if shelter.name is some(name) { <bdi>{name}</bdi> }
+    "{shelter.lodgers}"
   </span>
 }
 

@@ -51,3 +51,27 @@ test "a scrap's tag never shows the count of the cloth whose letter it was given
   wait(250ms)
   expect room.tab.texts(css(".tag")).any(tag => tag.starts_with("B "))
 }
+
+test "a named cloth's tag stays between the panels, until the view leaves its hem behind" {
+  set_time_limit(4m)
+  room = open_room(1200, 700)
+  stage = room.tab.bounding_box(css(".stage"))
+  for (letter, from, to) in [
+    ("A", vec2(41, 50), vec2(2, 50)), ("B", vec2(119, 50), vec2(158, 50)),
+  ] {
+    room.tab.click("Name cloth {letter}: Gingham")
+    room.tab.type(css(".name-box"), "WWWWWWWWWWWW")
+    room.tab.click("Slide")
+    room.drag(from, to)
+    room.tab.pointer_up()
+  }
+
+  wait(500ms)
+  [left, right] = room.tab.bounding_boxes(css(".tag")) else panic("there aren't two tags")
+  expect left.x >= stage.x - 0.5 and right.x + right.width <= stage.x + stage.width + 0.5
+
+  for _ in 0..3 { room.tab.press("+") }
+  wait(50ms)
+  [gone, _] = room.tab.bounding_boxes(css(".tag")) else panic("there aren't two tags")
+  expect gone.x + gone.width < 0.0
+}

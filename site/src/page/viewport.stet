@@ -47,6 +47,12 @@ pub fn Viewport.to_window(self, on_floor: Vec2) -> Vec2 {
   @stage_middle + (if @is_turned() { vec2(-offset.y, offset.x) } else { offset })
 }
 
+// How far it is from a place in the window to the stage's left side, and to its right.
+pub fn Viewport.room_beside(self, in_window: Vec2) -> (F32, F32) {
+  from_middle = in_window.x - @stage_middle.x
+  (@stage_size.x / 2 + from_middle, @stage_size.x / 2 - from_middle)
+}
+
 pub fn Viewport.camera(self) -> Camera2d {
   size = @upright(@window) / @scale()
   Camera2d { top_left: @to_floor(@window / 2) - size / 2, size }
