@@ -18,6 +18,70 @@ fn press_each(room: Visit, keys: Str) {
   }
 }
 
+fn name(room: Visit, button: Str, typed: Str) {
+  room.tab.click(button)
+  room.tab.type(box, typed)
+  room.tab.press("enter")
+}
+
+fn hurry_for(room_time: Duration) { wait(room_time / 4) }
+
+fn star_sentences(room: Visit) -> Int {
+  room.tab.screen().split_text("A star marks the least it took with those tools.").list().size - 1
+}
+
+test "the page speaks of Castle and The Cave, and says what a star is once a try has one" {
+  set_time_limit(16m)
+  room = open_room(1200, 700, seed: 14)
+  wait(150ms)
+  room.tab.set_frame_rate(20)
+  room.tab.click("Hurry")
+  hurry_for(29.8s)
+  name(room, "Name cloth B: Gingham", "Castle")
+  count = room.tab.texts(css(".crowds strong"))[1]
+  expect rows(room) == ["Gingham", "Castle"]
+  expect room.tab.texts(css(".tag"))[1] == "B Castle {count}"
+  hurry_for(34s)
+  chose = "The crowd chose Castle. It took 1 min 3 s, with no help."
+  expect room.tab.texts(css(".entry")) == [chose]
+  expect room.tab.has_text(css(".toast"), chose.replace("1 min 3 s", "1\u{a0}min\u{a0}3\u{a0}s"))
+  hurry_for(39s)
+
+  name(room, "Name cloth A: Gingham", " The Cave ")
+  expect room.tab.texts(css(".crowds strong")) == ["1", "58", "13"]
+  expect room.tab.count(css(".mark")) == 0 and room.tab.is_disabled("Try again")
+  room.point_at(on_b)
+  room.tab.pointer_down()
+  hurry_for(20s)
+  room.tab.pointer_up()
+  hurry_for(79s)
+  expect star_sentences(room) == 0 and room.tab.count(css(".star")) == 0
+  hurry_for(2s)
+  expect room.tab.texts(css(".entry"))
+    == ["The crowd moved from Castle to The Cave. It took 1 lift, over 1 min 40 s.", chose]
+  expect room.tab.texts(css(".tries li:has(.star)"))
+    == ["Try 1: 1 lift, held 20 s. Moved in 1 min 40 s."]
+  expect star_sentences(room) == 1
+
+  room.tab.press("t")
+  expect rows(room) == ["The Cave", "Castle"]
+  name(room, "Name cloth A: The Cave", "")
+  expect rows(room) == ["Gingham", "Castle"] and room.tab.is_visible("Ready for try 2.")
+  room.put_away(on_b)
+  hurry_for(128s)
+  expect room.tab.texts(css(".entry"))
+    == ["The crowd moved from Castle to A. It took 1 lift, over 2 min 7 s.", chose]
+  room.tab.press("t")
+  expect room.tab.texts(css(".tag")) == ["A 1", "B Castle 58"]
+
+  name(room, "Name cloth B: Castle", "Den")
+  expect room.tab.texts(css(".entry")) == [chose]
+  expect room.tab.is_visible("Try again after: The crowd chose Castle.")
+  room.tab.click("Start again")
+  room.tab.click("Clear it all")
+  expect star_sentences(room) == 0
+}
+
 test "the keys open a box and then only type, while the room goes on" {
   set_time_limit(16m)
   room = open_room(1200, 700, seed: 14)

@@ -46,6 +46,7 @@ polyline { fill: none; stroke-width: 2.2; stroke-linejoin: round; vector-effect:
 .tries + button { margin: 5px 0 0 18px; }
 .tries b { font-weight: 600; }
 .star :global(svg) { position: absolute; top: 1px; left: 0; width: 14px; height: 14px; color: #946200; fill: #f2b827; }
+.legend { margin: 4px 0 0; line-height: 1.2; }
 .task { margin: 0; font-style: italic; line-height: 1.35; color: var(--primary-text); }
 
 .bar { display: flex; gap: 1px; height: 12px; margin-bottom: 6px; border-radius: 6px; overflow: hidden; }

@@ -107,6 +107,9 @@ view Diary(report: Report, on.try_again: Size) {
         "You've tried {report.effort.words()} so far."
       }
     </p>
+    if report.has_star() {
+      <p class="legend"><small>"A star marks the least it took with those tools."</small></p>
+    }
     <ol>
       for entry in report.entries {
         headline = report.headlines[entry.second]

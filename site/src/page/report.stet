@@ -70,6 +70,18 @@ pub fn Report.of(
   }
 }
 
+// Whether any try that's listed under an entry has a star.
+pub fn Report.has_star(self) -> Bool {
+  for entry in @entries {
+    listed = @tries.get(entry.second) else continue
+    for k in 0..listed.size {
+      if tries.has_star(listed, k) { return true }
+    }
+  }
+
+  false
+}
+
 // Gives each time, such as "1 min 3 s", spaces at which no line can break. A toast takes no markup,
 // so a style couldn't do it.
 pub fn keep_times_whole(sentence: Str) -> Text {

@@ -32,3 +32,24 @@ test "a line can break anywhere but within a time" {
 
   expect keep_times_whole(sentence).replace("\u{a0}", "~") == kept
 }
+
+test "a star is spoken of only while a try that the diary lists has one" {
+  (second, outcome, is_starred): (Size, tries.Outcome, Bool) = each(
+    (63, :moved(100), true),
+    (63, :not_moved(100), false),
+    (63, :going, false),
+    (9, :moved(100), false),
+  )
+
+  entries = [203, 63].map(at => Entry {
+    second: at,
+    cloth: Piece { id: 0, serial: 0 },
+    arrival: :shuffled,
+    effort: Effort {},
+  })
+
+  var report = Report { ..Report.of(World.new(1), Map()), entries }
+  report.tries[second] =
+    [tries.Outcome.not_moved(5), outcome].map(end => Try { effort: Effort {}, outcome: end })
+  expect report.has_star() == is_starred
+}
