@@ -1,6 +1,7 @@
 // A child's time with one room, her names for its cloths, and her tries at moving its crowd. The
 // world knows nothing of them.
 import shading { Vec2 }
+import unicode
 import ./room/cloth { Piece }
 import ./room/deeds { Deed, Refusal }
 import ./room/diary { Effort }
@@ -41,6 +42,21 @@ pub type Sitting {
   // No start or try is ever changed, and only going back past the latest start can lose one.
   claim every method except [go_back] { keeps(old @starts, @starts) }
 
+  // No name lies in wait for a cloth that's still to come.
+  claim every piece: Piece { @room.fort.has_draped(piece) or @names.of(piece) is none }
+
+  // Only she changes the name of a cloth that the room has had.
+  claim every method except [name_cloth] {
+    every piece: Piece {
+      not @room.fort.has_draped(piece) or @names.of(piece) == old @names.of(piece)
+    }
+  }
+
+  // An entry keeps its words, and only going back can lose it.
+  claim every method except [try_again, go_back] {
+    every second, words in old @headlines { @headlines.get(second) == words }
+  }
+
 spec fn keeps(before: [Start], after: [Start]) -> Bool {
   before.size <= after.size and every k, start in before {
     after[k].entry == start.entry
@@ -73,6 +89,11 @@ pub fn Sitting.perform(edit self, deed: Deed) -> Refusal? {
       and @starts[@starts.size - 1].entry == old @room.diary.entries.last()?.second
   } else {
     @starts.size == old @starts.size
+  }
+
+  // A cloth begins with no name.
+  claim every piece: Piece {
+    (old @room.fort).has_draped(piece) or @names.of(piece) is none
   }
 
   // Only a deed that's counted begins a try. It's rehearsed to find out, since even a refused one
@@ -160,7 +181,41 @@ pub fn Sitting.tries(self) -> Map<Size, List<Try>> {
 
 // A scrap may have gone with its try while she was typing.
 pub fn Sitting.name_cloth(edit self, piece: Piece, typed: Str) {
+  claim identical(self, Sitting { ..old self, names: @names })
+  claim if @room.fort.has_draped(piece) { (@names.of(piece) else "") == unicode.trim(typed) }
+  claim every other: Piece { other == piece or @names.of(other) == old @names.of(other) }
+
   if @room.fort.has_draped(piece) { @names.give(piece, typed) }
+}
+
+// Take two sittings that differ only in their names, and in the words that those were put into.
+// Whatever happens to both, they go on having the same room, starts and tries.
+pub proof fn names_change_nothing_else(one: Sitting, other: Sitting, event: Happening) {
+  require are_alike_but_for_names(one, other)
+  claim if undergone(one, event) returns one_after and undergone(other, event) returns other_after {
+    are_alike_but_for_names(one_after, other_after)
+  }
+}
+
+spec fn are_alike_but_for_names(one: Sitting, other: Sitting) -> Bool {
+  identical(one.room, other.room)
+    and identical(one.starts, other.starts)
+    and identical(one.phase, other.phase)
+}
+
+// These two are only for that proof.
+pub type Happening = perform(Deed) | step | just_watch | try_again | go_back(entry: Size)
+
+fn undergone(take sitting: Sitting, event: Happening) -> Sitting {
+  match event {
+    :perform(deed) => _ = sitting.perform(deed)
+    :step => sitting.step()
+    :just_watch => sitting.just_watch()
+    :try_again => sitting.try_again()
+    :go_back(entry) => sitting.go_back(entry)
+  }
+
+  sitting
 }
 
 // ## Going back
@@ -173,6 +228,10 @@ pub fn Sitting.try_again(edit self) {
     identical(self, old self)
   } else {
     @is_back_at((old self).last_start().entry)
+  }
+
+  claim every second, words in old @headlines {
+    (@latest_start() is some(entry) and second > entry) or @headlines.get(second) == words
   }
 
   if @latest_start() is some(entry) { @go_back(entry) }
@@ -188,6 +247,8 @@ pub fn Sitting.go_back(edit self, entry: Size) {
   } else {
     identical(self, old self)
   }
+
+  claim every second, words in old @headlines { second > entry or @headlines.get(second) == words }
 
   found = @starts.find_last_where(start => start.entry == entry) else return
   @end_try(copy @room.diary.effort, :not_moved(@seconds_tried()))

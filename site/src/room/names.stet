@@ -22,11 +22,18 @@ pub fn Names.of(self, piece: Piece) -> Text? { @given.get(piece) }
 
 // If she typed nothing but spaces, it takes the name away.
 pub fn Names.give(edit self, piece: Piece, typed: Str) {
+  claim (@of(piece) else "") == unicode.trim(typed) and @of(piece) != ""
+  claim every other: Piece { other == piece or @of(other) == old @of(other) }
+
   name = unicode.trim(typed)
   if name.is_empty() { @given.swap_remove(piece) } else { @given[piece] = name }
 }
 
 // Going back gives out a lost scrap's serial number again, and the next one mustn't get its name.
 pub fn Names.forget_undraped(edit self, fort: Fort) {
+  claim every piece: Piece {
+    if fort.has_draped(piece) { @of(piece) == old @of(piece) } else { @of(piece) is none }
+  }
+
   @given.retain((piece, _) => fort.has_draped(piece))
 }
