@@ -26,6 +26,13 @@ task keep_at_a_press {
   keep()
 }
 
+// A cloth that's in hand can be put away while she types, and the box goes with its row.
+task keep_as_its_row_goes {
+  run while @draft is some(draft) and not play.report.has_cloth(draft.piece)
+
+  keep()
+}
+
 fn type_in(typed: Str, caret: Int) {
   edit open = @draft else return
   (before, after) = names.fit(typed[..caret], typed[caret..])

@@ -147,6 +147,22 @@ test "each way of leaving the box keeps what she typed, and only Escape doesn't"
   expect rows(room) == ["Five", "Three"]
 }
 
+test "what she was typing for a cloth that's put away doesn't wait around for another" {
+  set_time_limit(2m)
+  room = open_room(1200, 700)
+  room.drag(on_b, vec2(163, 50))
+  room.tab.press_in("Name cloth B: Gingham", "enter")
+  press_each(room, "Den")
+  room.tab.pointer_up()
+  wait(300ms)
+  expect rows(room) == ["Gingham"] and room.tab.count(box) == 0
+
+  room.tab.press_in("Start again", "enter")
+  room.tab.press_in("Clear it all", "enter")
+  room.tab.click(css(".preface"))
+  expect rows(room) == ["Gingham", "Gingham"]
+}
+
 test "a full box turns away what's typed in its middle, and keeps the caret there" {
   set_time_limit(2m)
   room = open_room(1200, 700)

@@ -38,7 +38,7 @@ polyline { fill: none; stroke-width: 2.2; stroke-linejoin: round; vector-effect:
 
 .diary { flex: 1 1 8rem; overflow-y: auto; }
 .diary li { margin: 8px 0 0; line-height: 1.35; }
-.entry { margin: 0; white-space: pre-wrap; }
+.entry { margin: 0; white-space: pre-wrap; overflow-wrap: anywhere; }
 
 /* Tries need more room than the diary has to spare, so the notebook grows and scrolls. */
 .diary:has(.tries) { flex: 1 0 auto; max-height: 26rem; }
