@@ -48,7 +48,12 @@ A far cloth can still change a path by chance. Its water dries into the air of t
 **Only tested.** Which deeds are counted, when a try ends, its deeds, measures, time and words, and that the page empties the hand, keeps the tool and the switches and announces nothing again. Through random deeds and goings back, the room is compared with one that replays only the deeds that were kept.
 
 ### The star goes to the least
-**Proved.** A try has a star just when it moved the crowd and none with the same set of tools did it with less, or with as little and earlier. No set of tools has two stars. Drawing the star is only tested.
+**Proved.** A try has a star just when it moved the crowd and none with the same set of tools did it with less, or with as little and earlier. No set of tools has two stars. Drawing the star, and the sentence that explains it, are only tested.
+
+### A name is only a name
+**Proved.** Naming a cloth changes its name and nothing else. Two sittings that differ only in their names go on having the very same room, starts and tries, through any deed, step or going back. So names change nothing that the woodlice do, and no measure or star. Nothing but naming changes the name of a cloth that the room has had, not even going back, and a cloth that's still to be draped has none. An entry's headline, once it's written, stays the same for as long as the entry does.
+
+**Only tested.** That each entry gets a headline with the right names in it, the box with its keys and its twelve characters, that Start again clears the names, and their printing in the list, the tags and the toast. Through random deeds, namings and goings back, the names and headlines are compared with an onlooker's own list. The box has only been tried in Chromium, and not with a phone's own keyboard.
 
 ### Nothing is cleared without asking
 **Proved.** No button, key or timer can run Start again, or go back past the latest start, until a question has been answered yes. Going back to the latest start loses no try that has ended.
@@ -119,12 +124,12 @@ A far cloth can still change a path by chance. Its water dries into the air of t
 - A cloth that's held in the air lies over nothing. Where cloths overlap, a woodlouse counts as under the lowest, and a crowd as under the cloth with the highest count. So a crowd that's led onto a lower cloth has "moved", even with its own still on top.
 
 ## The code
-It's all in site/src, and world.stet is the place to start. sitting.stet wraps a world with its starts and tries.
+It's all in site/src, and world.stet is the place to start. sitting.stet wraps a world with its names, starts and tries.
 
 | | |
 |-|-|
 | rules/ | The water, the senses and a woodlouse's mind, in whole numbers |
-| room/ | Bodies, cloths, air, puddles, crumbs, the diary and a try's words. It all runs on the CPU. turns.stet says all that a tick may do to a woodlouse, and twins.stet has the proofs that compare two |
+| room/ | Bodies, cloths, air, puddles, crumbs, the diary, the cloths' names and a try's words. It all runs on the CPU. turns.stet says all that a tick may do to a woodlouse, and twins.stet has the proofs that compare two |
 | draw/ | The shaders. There are no images, and picture.stet has the order of the passes |
 | page/ | The frame loop, the tools and the notebook |
 
