@@ -126,7 +126,9 @@ pub fn Report.put_away(self) -> List<Piece> {
   charted.keys().filter(piece => not @has_cloth(piece))
 }
 
-pub fn Report.has_cloth(self, piece: Piece) -> Bool { @shelters.any(shelter => shelter.piece == piece) }
+pub fn Report.has_cloth(self, piece: Piece) -> Bool {
+  @shelters.any(shelter => shelter.piece == piece)
+}
 
 // The chart's line for one cloth. It's a unit across for each sample and a unit up for each
 // woodlouse. If the cloth has been put away, it ends at the first sample without it.
