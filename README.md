@@ -38,27 +38,35 @@ Over a whole step of the world, each body dries by just what these rules say, an
 A far cloth can still change a path by chance. Its water dries into the air of the whole room, which one sodden cloth makes at most one percent damper, and comes back as dew on the coins. And a crumb that can't land on it leaves the dice at another roll. Neither says where the cloth is.
 
 ### The notebook never mistakes one cloth for another
-**Proved.** Each cloth that's draped gets a serial number that no cloth had before it, and nothing but draping brings a number onto the floor. Going back returns the cloths, their numbering, the chart and the diary together, so a scrap from a try that was left is in none of them. The diary never says that the crowd followed a cloth unless the count finds the crowd under the very piece that it had before, and that piece has moved since the last entry, or since it became the crowd's cloth. The crowd's cloth only ever changes to one that it's found under. Each count credits a piece only with woodlice that it lies over, so a piece that hasn't been draped has none. The report that the list and the tags are drawn from gives each piece its own count.
+**Proved.** The notebook knows each cloth by a hidden number, and a scrap that's draped gets a new one, even if it takes an old letter. Going back returns the cloths, their numbers, the chart and the diary together, so none of them has a scrap from a try that you left. Each count, including those for the list and the tags, credits a cloth only with woodlice that it lies over.
+
+The crowd's cloth only ever changes to one that the crowd is found under. The diary records "followed" only if the crowd is under that very cloth still, and the cloth has moved since the last entry, or since it became the crowd's.
 
 **Only tested.** That a cloth keeps its number, which places it lies over, the measuring of how far its corners have gone, which cloth the count finds the crowd under, and when another becomes the crowd's. So are the words and letters in an entry, "the old B", the chart, and the printing of the list and the tags. The diary and the chart are compared with an onlooker's own record, through random turns of draping, swapping, sliding, lifting and leading the crowd on. That includes whether the crowd had help.
 
-### Going back leaves no trace
-**Proved.** An entry's start is the very room that the first counted deed found, and nothing changes it afterward. Going back gives that room again, down to the dice, except that nothing is in hand. So it puts no cloth away. Until a deed is counted or you press Just watch, neither time nor any other deed changes it. At all other times, each deed and each step does just what it would in a world that had no tries. A try that has ended is never rewritten, and going back keeps that entry's tries and earlier ones.
+Two cloths that you give the same name read alike in the diary, as in "moved from Castle to Castle".
 
-**Only tested.** Which deeds are counted, when a try ends, its deeds, measures, time and words, and that the page empties the hand, keeps the tool and the switches and announces nothing again. Through random deeds and goings back, the room is compared with one that replays only the deeds that were kept.
+### Going back leaves no trace
+**Proved.** An entry's start is the room just as it was before the first counted deed after that entry, and it never changes. Going back gives that room again, down to the dice, except that nothing is in hand, and it puts no cloth away. The room then stays as it is until a deed is counted or you press Just watch. Apart from that wait, keeping tries makes no difference to what happens in the room. A try that has ended is never rewritten, and going back to an entry keeps its tries and earlier ones.
+
+**Only tested.** Which deeds are counted, when a try ends, its deeds, measures, time and words, its listing under the right entry, and that the page empties the hand, keeps the tool and the switches and announces nothing again. Through random deeds and goings back, the room is compared with one that replays only the deeds that were kept.
 
 ### The star goes to the least
-**Proved.** A try has a star just when it moved the crowd and none with the same set of tools did it with less, or with as little and earlier. No set of tools has two stars. Drawing the star, and the sentence that explains it, are only tested.
+**Proved.** Among one entry's tries that moved the crowd with the same set of tools, just one has a star. It's the one that took the least, or the earliest if there's a tie. No other try has one. "Trying again", below, says what counts as less.
+
+**Only tested.** The measures that are compared, drawing the star, and the sentence that explains it.
 
 ### A name is only a name
-**Proved.** Naming a cloth changes its name and nothing else. Two sittings that differ only in their names go on having the very same room, starts and tries, through any deed, step or going back. So names change nothing that the woodlice do, and no measure or star. Nothing but naming changes the name of a cloth that the room has had, not even going back, and a cloth that's still to be draped has none. An entry's headline, once it's written, stays the same for as long as the entry does.
+**Proved.** Naming a cloth changes its name and nothing else. Whatever you do afterward, the room and the tries go just as they would with other names or with none, so no woodlouse, measure or star is affected. A cloth begins with no name, and only you can change it. Going back keeps the name of every cloth that had been draped by that start. A scrap that was draped later is gone, and so is its name. An entry's headline never changes once it's written.
 
 **Only tested.** That each entry gets a headline with the right names in it, the box with its keys and its twelve characters, that Start again clears the names, and their printing in the list, the tags and the toast. Through random deeds, namings and goings back, the names and headlines are compared with an onlooker's own list. The box has only been tried in Chromium, and not with a phone's own keyboard.
 
-### Nothing is cleared without asking
+### Start again and Try again never clear a try without asking
 **Proved.** No button, key or timer can run Start again, or go back past the latest start, until a question has been answered yes. Going back to the latest start loses no try that has ended.
 
 **Only tested.** That the try it ends is listed, the questions' words, that "Keep playing" has the focus and Escape means the same, and that the world goes on behind them while the keys use no tool.
+
+**Some things do go without a question.** Going back to the latest start undoes all that has happened since, including entries, scraps and those scraps' names. The diary shows only its latest 50 entries, with their tries. And nothing is saved, so a reload clears everything.
 
 ### Also tested
 - One of the twin cloths wins the crowd, and not always the same one. About one time in twenty, two crowds hold out against each other for five minutes or more.
