@@ -20,3 +20,5 @@ I read the rules, the page and the claims, and played the page in Chromium by mo
 3. **Should the diary tell apart cloths that have the same name?** With seed 14 at 103 s, name B "Castle", put it away, drape a scrap at (80, 75) and name that "Castle" too. The diary says "The crowd moved from Castle to Castle." Name B "A" and lift it for 20 s instead, and it says "The crowd moved from A to A."
 4. **Should the diary keep more than 50 entries?** At the 51st, the first goes without a word, along with its tries, its star and its Try again. Sliding the crowd's cloth to and fro got there in 48 minutes of the room's time, or 12 with Hurry.
 5. **Should a reload lose everything?** The room, the diary, the tries and the names all go, since nothing is saved.
+
+**The gate failed once after this review,** with no code changed. "a full box turns away what's typed in its middle…" in naming.tests stopped with "waited 30000 ms for load", as it opened the page. The cause wasn't found. The whole gate then passed on a clean clone, and so did 40 more runs of that test. Opening the page also passed on a fifth of one core, so a slow machine alone doesn't seem to explain it. The test is unchanged.
