@@ -22,3 +22,29 @@ I read the rules, the page and the claims, and played the page in Chromium by mo
 5. **Should a reload lose everything?** The room, the diary, the tries and the names all go, since nothing is saved.
 
 **The gate failed once after this review,** with no code changed. "a full box turns away what's typed in its middle…" in naming.tests stopped with "waited 30000 ms for load", as it opened the page. The cause wasn't found. The whole gate then passed on a clean clone, and so did 40 more runs of that test. Opening the page also passed on a fifth of one core, so a slow machine alone doesn't seem to explain it. The test is unchanged.
+
+## 2027-01-09, a second look, at aa55acf
+I looked where the review above didn't, and mostly at whether the diary is right about the crowd. I compared its entries with my own measure of where the sleepers lay, in 160 rooms of 20 minutes with random lifts, slides and scraps, and in over a thousand layouts of the cloths with seed 14. In Chromium I tried Watch, the zoom keys, 19 sizes of window, dark mode, 12 odd seeds, repeated refusals, a double click on Just watch, keys behind the list of keys and the notebook, Caps Lock, the number pad and French keys. Nothing panicked. I had no real phone or GPU. The code hasn't changed since the two bugs above were found, so they're still open.
+
+### Bugs
+**1. The diary misses a move, or tells it minutes late, when the crowd lies across two cloths.** It happened in only a few of the layouts, all with cloths that overlap, as they must to be joined.
+- *Input.* With seed 14 at 103 s, take A by its middle with Slide, move the hand at once to (80, 5), and let go after 2 s. Do the same with B, to (95, 45), and wait.
+- *Right answer.* An entry by 220 s, so that the try reads "Moved in 1 min 57 s." or less. By then 51 sleepers lie in one heap under the two cloths, and only 7 rest elsewhere. Its middle is near (93, 28), almost seven body lengths from (124, 43), where they chose B. README.md says that a crowd has settled when half rest together and no more than eight elsewhere, and has moved at some five body lengths.
+- *What it did.* At 220 s the try was "Still going." The entry came at 568 s, and the try read "Moved in 7 min 45 s." A child who goes back before then is told "Not moved", and gets no star.
+- *Another input.* Slide A to (110, 55) and B to (80, 55) in the same way. At 971 s, 58 of the 59 sleepers lie in one heap around (92, 56), seven body lengths from where they were. The try was "Still going.", and there was no entry by 1,007 s, when I stopped.
+
+**2. The card of a watched woodlouse is cut off near the bottom fence.** This one and the next are small.
+- *Input.* With seed 1 at 1200 by 700, choose Watch at once and click Gorse, at (134, 94).
+- *Right answer.* The whole card shows, since it's how she follows his day.
+- *What it did.* The tool bar hid its Hunger meter. At 844 by 390, the lower half of the card was below the window.
+
+**3. "Look closer" takes away what she's looking at, once the view has been dragged.**
+- *Input.* With seed 14 at 1200 by 700, press + twice. With Watch, drag from pixel (900, 150) to (420, 330), which brings B's top hem to the middle of the view. Press + twice more, without using an arrow or X.
+- *Right answer.* The middle of the view grows and stays in sight.
+- *What it did.* What was in the middle went behind the notebook. B's tag went from pixel (385, 285) to (871, 7), behind the top bar.
+
+### For the owner to decide
+1. **Should a slide there and back count as no shift?** README.md says that a shift is the straight line from taking hold to letting go, so the star can go to the try that did far more. Off the page, with seed 14 at 103 s, sliding B to (119, 80) gave "1 slide, held 2 s, shifted 6 body lengths." On another try I dragged B to (60, 50) over 1 s, held it for 10 s and dragged it back over 1 s, which is 24 body lengths. That read "1 slide, held 12 s. Moved in 1 min 9 s.", and took the star.
+2. **Should a shift go on growing after the fence has stopped the cloth?** Sliding B toward (190, 50) moves it four body lengths, and reads "shifted 14 body lengths". Sliding it to (119, 100) or to (119, 110) leaves it in the very same place, and reads 10 or 12.
+3. **Should the same refusal show three times over?** At 390 by 800, three taps on bare floor with Join stack three copies of one toast. For a few seconds they cover much of cloth A, and the notebook's Close button if that's opened.
+4. **Should the tools fit the smallest windows?** At 320 by 568, Slide and Watch each lose 14 of their 48 pixels off the sides. At 740 by 280, as on a phone held sideways with the browser's bars showing, each loses 27 of its 46, and Watch loses its label.
