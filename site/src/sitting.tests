@@ -32,6 +32,15 @@ fn Sitting.lift_b_for(edit self, seconds: Size) {
   @carry_out([:let_go])
 }
 
+// Takes a cloth by its middle, moves the hand at once, and lets go after two seconds.
+fn Sitting.slide(edit self, from: Vec2, to: Vec2) {
+  @carry_out([:slide(from), :move_hand(to)])
+  @run_for(2)
+  @carry_out([:let_go])
+}
+
+fn Sitting.run_until(edit self, second: Size) { @run_for(second - @room.whole_seconds()) }
+
 // With this seed the crowd chooses B at 63 s.
 fn untouched_until(second: Size) -> Sitting {
   var sitting = Sitting(14)
@@ -121,6 +130,29 @@ test "a hold that outlasts a try is measured up to its end" {
   expect sitting.room.fort.cloths.size == 1 and sitting.listed(1) == []
   expect sitting.listed(0)
     == ["Try 1: 1 lift, held {time}, shifted 9 body lengths. Moved in {time}. *"]
+}
+
+// ## A crowd that lies across two cloths
+
+test "a crowd that gathers under two cloths has moved as soon as it has settled there" {
+  set_time_limit(2m)
+  var sitting = untouched_until(103)
+  sitting.slide(on_a, vec2(80, 5))
+  sitting.slide(on_b, vec2(95, 45))
+  sitting.run_until(220)
+  expect sitting.room.diary.entries.size == 2
+  expect sitting.tries()[63][0].outcome is :moved(0..=117)
+}
+
+test "a heap that creeps along under two cloths has moved once all of it has gone far enough" {
+  set_time_limit(4m)
+  var sitting = untouched_until(103)
+  sitting.slide(on_a, vec2(110, 55))
+  sitting.slide(on_b, vec2(80, 55))
+  sitting.run_until(230)
+  expect sitting.room.diary.entries.size == 1
+  sitting.run_until(980)
+  expect sitting.room.diary.entries.size == 2
 }
 
 // ## Going back
