@@ -70,6 +70,7 @@ Two cloths that you give the same name read alike in the diary, as in "moved fro
 
 ### Also tested
 - One of the twin cloths wins the crowd, and not always the same one. About one time in twenty, two crowds hold out against each other for five minutes or more.
+- A heap is one crowd, and lies where its sleepers do, for random heaps under random scraps, with stragglers and walkers under a far cloth.
 - A quick peek doesn't move a settled crowd. Taking its cloth away does, and so does airing it while wetting the other.
 - Every woodlouse eats and drinks in the course of two days, and stays in the pen.
 - A lifted cloth can always be put back or carried off, and a quilt that's let go comes to rest.
@@ -86,7 +87,12 @@ Two cloths that you give the same name read alike in the diary, as in "moved fro
 - A quick drag can twist a quilt so that its buttons don't all close. It may wriggle in the hand, but lies still two seconds after it's let go.
 - A lifted cloth gives no shelter. Two layers are darker than one.
 - The woodlice feel the window's light and the shadows of its bars. The leaves' shadows, the fairy lights and the see-through lens are only for the viewer.
-- A crowd has settled when half of the woodlice rest together, some of them under a cloth, and no more than eight rest elsewhere. It has moved when it settles some five body lengths or more from where it last did.
+
+## Where the crowd is
+- **The heap is all the sleepers within 28 units of their median place,** whatever cloths are over them. That's some five body lengths, and the median place has half of the sleepers to its left and half above it.
+- Of the cloths over the heap, the crowd is under the one with the highest count. Its middle is the average place of all who sleep under that cloth, and of those in the heap who sleep under another. A heap with no cloth over it is no crowd.
+- A crowd has settled when half of the woodlice rest within 28 units of its middle, and no more than eight rest elsewhere. It has moved when it settles 28 units or more from where it last did.
+- **That rule has a limit,** since it goes by distance and not by who touches whom. A heap that's strung out over much more than eleven body lengths, as it could be along a quilt, hasn't settled until it draws together. And two huddles that are close enough count as one heap, even with bare floor between them.
 
 ## Trying again
 - The first deed that's counted after a diary entry begins that entry's try 1, and the room just before that deed is the entry's start. A try ends at the next entry, or when you go back. What's done before the first entry is no try.
@@ -129,7 +135,7 @@ Two cloths that you give the same name read alike in the diary, as in "moved fro
 - A lift or a slide that's still going on when an entry is written counts toward the next one too, if the hand moves on. Just letting go doesn't count.
 - A cloth that has been put away, and has no name, is "the old B" if another has its letter when the entry is written, and otherwise plain "B". An entry keeps its words.
 - A cloth's line on the chart shows nobody under it for the time before it was draped.
-- A cloth that's held in the air lies over nothing. Where cloths overlap, a woodlouse counts as under the lowest, and a crowd as under the cloth with the highest count. So a crowd that's led onto a lower cloth has "moved", even with its own still on top.
+- A cloth that's held in the air lies over nothing. Where cloths overlap, a woodlouse counts as under the lowest, and the crowd's cloth goes by those counts. So a crowd that's led onto a lower cloth has "moved", even with its own still on top.
 
 ## The code
 It's all in site/src, and world.stet is the place to start. sitting.stet wraps a world with its names, starts and tries.

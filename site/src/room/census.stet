@@ -1,5 +1,5 @@
 // A count of who is under which cloth. The woodlice know nothing of it.
-import shading { Vec2 }
+import shading { Vec2, vec2 }
 import ./cloth { Cloth, Piece }
 import ./louse { Louse }
 
@@ -32,9 +32,7 @@ pub fn Census.of(lice: [Louse], cloths: [Cloth]) -> Census {
     }
   }
 
-  busiest = cloths.map(cloth => cloth.piece()).max_by(piece => under.get(piece) else 0)
-  crowd = if busiest is some(piece) { crowd_under(piece, lice, cloths) } else { none }
-  Census { under, outside, crowd }
+  Census { under, outside, crowd: settled_crowd(lice, cloths, under) }
 }
 
 fn roof_over(louse: Louse, cloths: [Cloth]) -> Piece? {
@@ -48,14 +46,36 @@ fn roof_over(louse: Louse, cloths: [Cloth]) -> Piece? {
   cloths.first_where(cloth => cloth.lies_over(louse.at))?.piece()
 }
 
-fn crowd_under(piece: Piece, lice: [Louse], cloths: [Cloth]) -> Crowd? {
+fn settled_crowd(lice: [Louse], cloths: [Cloth], under: Map<Piece, Size>) -> Crowd? {
   resting = lice.filter(louse => louse.activity == :resting)
-  lodgers = resting.filter(louse => roof_over(louse, cloths) == piece)
-  if lodgers.is_empty() { return none }
+  heart = try median_place(resting)
+  roofs =
+    resting.filter(louse => is_near(louse, heart)).filter_map(louse => roof_over(louse, cloths))
+  busiest = try cloths
+    .map(cloth => cloth.piece())
+    .filter(piece => roofs.has(piece))
+    .max_by(piece => under[piece])
+
+  // All who sleep under the crowd's own cloth count, and so does the heap under any other.
+  lodgers = resting.filter(louse => {
+    roof_over(louse, cloths) is some(roof) and (roof == busiest or is_near(louse, heart))
+  })
 
   var middle = Vec2.zero()
   for louse in lodgers { middle += louse.at / F32(lodgers.size) }
-  gathered = resting.count(louse => (louse.at - middle).length() < crowd_radius)
+  gathered = resting.count(louse => is_near(louse, middle))
   if gathered * 2 < lice.size or resting.size - gathered > most_stragglers { return none }
-  Crowd { cloth: piece, middle }
+  Crowd { cloth: busiest, middle }
 }
+
+// The heap is the sleepers that are near this place. It takes no notice of the cloths, and unlike
+// an average, a few stragglers can't drag it out of the heap.
+fn median_place(lice: [Louse]) -> Vec2? {
+  vec2(try median(lice.map(louse => louse.at.x)), try median(lice.map(louse => louse.at.y)))
+}
+
+fn median(numbers: [F32]) -> F32? {
+  numbers.sorted_by(number => number.ordered_bits()).get(numbers.size / 2)
+}
+
+fn is_near(louse: Louse, place: Vec2) -> Bool { (louse.at - place).length() < crowd_radius }
