@@ -112,11 +112,39 @@ test "every key in the list does something when it's typed as it's shown" {
   }
 }
 
-// ## Keeping the hand in sight
+// ## Holding a key down
 
 fn press_times(room: Visit, key: Str, times: Int) {
   for _ in 0..times { room.tab.press(key) }
 }
+
+test "a held X is one lift, and the cloth is in hand until X is pressed again" {
+  set_time_limit(8m)
+  room = open_room(1200, 700, seed: 14)
+  room.let_crowd_choose()
+  press_times(room, "right", 10)
+  room.hold_key("x", each(30, 31))
+  wait(1s)
+  expect room.tab.texts(css(".task")) == ["You've tried 1 lift so far."]
+  expect room.tab.texts(css(".tag .letter")) == ["A"]
+  room.tab.press("x")
+  wait(1s)
+  expect room.tab.texts(css(".tag .letter")) == ["A", "B"]
+}
+
+test "a held X is one drop or one scrap, and a held H or S flips its switch once" {
+  set_time_limit(4m)
+  repeats = each(30, 31)
+  room = open_room(1200, 700, seed: 14)
+  press_times(room, "right", 10)
+  for key in ["h", "s", "4", "x", "6", "x"] { room.hold_key(key, repeats) }
+  wait(300ms)
+  expect room.tab.has_text(css(".hint"), " 23 drops left.")
+  expect room.tab.texts(css(".crowds .letter")) == ["A", "B", "C"]
+  expect room.tab.texts(css(".switches [aria-pressed=true]")) == ["See through", "Hurry"]
+}
+
+// ## Keeping the hand in sight
 
 fn pixels(style: Str, side: Str) -> F32 {
   style.cut_text(side).1?.cut('p').0.to_f32() else panic("{style} isn't a place")

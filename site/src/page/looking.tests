@@ -94,6 +94,15 @@ pub fn Visit.put_away(self, at: Vec2) {
   @tab.pointer_up()
 }
 
+// ## The keys
+
+// Keeps a key down while the keyboard repeats it, and then releases it.
+pub fn Visit.hold_key(self, key: Str, repeats: Int) {
+  @tab.key_down(key)
+  for _ in 0..repeats { @tab.key_repeat(key) }
+  @tab.key_up(key)
+}
+
 // ## The layout
 
 pub fn gap_between(a: BoundingBox, b: BoundingBox) -> F64 {
