@@ -37,6 +37,12 @@ var listener = Listener()
 var shows_help = false
 
 pub fn press(event: KeyEvent) {
+  // However long a key is held, it uses the tool, flips a switch or goes back only once.
+  claim hand.use_tool.calls.size <= (if event.repeat { 0 } else { 1 })
+  claim if event.repeat {
+    play.toggle_peek never called and play.toggle_hurry never called and hand.try_again never called
+  }
+
   order = @listener.press(event, @heard) else return
   match order {
     :choose(tool) => hand.choose(tool)

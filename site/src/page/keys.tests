@@ -85,6 +85,16 @@ fn controls(room: Visit) -> List<Text> {
   ]
 }
 
+fn key_of(cap: Str) -> Text {
+  match cap {
+    "←" => "left"
+    "→" => "right"
+    "↑" => "up"
+    "↓" => "down"
+    else => cap.lower_ascii()
+  }
+}
+
 test "every key in the list does something when it's typed as it's shown" {
   set_time_limit(16m)
   room = open_room(1200, 700, seed: 14)
@@ -100,14 +110,7 @@ test "every key in the list does something when it's typed as it's shown" {
     // The hint counts the drops, so it shows that this tool was used.
     if cap == "X" { room.tab.click("Drip") }
     before = controls(room)
-    room.tab.press(match cap {
-      "←" => "left"
-      "→" => "right"
-      "↑" => "up"
-      "↓" => "down"
-      else => cap.lower_ascii()
-    })
-
+    room.tab.press(key_of(cap))
     expect (cap, controls(room)) != (cap, before)
   }
 }
@@ -142,6 +145,58 @@ test "a held X is one drop or one scrap, and a held H or S flips its switch once
   expect room.tab.has_text(css(".hint"), " 23 drops left.")
   expect room.tab.texts(css(".crowds .letter")) == ["A", "B", "C"]
   expect room.tab.texts(css(".switches [aria-pressed=true]")) == ["See through", "Hurry"]
+}
+
+test "of all the keys in the list, only the arrows, + and - repeat, and none acts on release" {
+  set_time_limit(16m)
+  room = open_room(1200, 700)
+  room.tab.set_frame_rate(10)
+  room.tab.press("?")
+  listed = room.tab.texts(css("dialog dd"))
+  room.tab.click("Close")
+  room.tab.press("left")
+  expect listed.size >= 18
+  for cap in listed {
+    if cap == "X" { room.tab.click("Drip") }
+    room.tab.key_down(key_of(cap))
+    var before = controls(room)
+    for _ in 0..2 {
+      room.tab.key_repeat(key_of(cap))
+      after = controls(room)
+      expect (cap, after != before) == (cap, cap is "←" | "→" | "↑" | "↓" | "+" | "-")
+      before = after
+    }
+
+    room.tab.key_up(key_of(cap))
+    expect (cap, controls(room)) == (cap, before)
+  }
+}
+
+test "a held Enter, Space, Tab or Escape is one press too, but typing a name repeats" {
+  set_time_limit(4m)
+  room = open_room(390, 800)
+  room.tab.focus("See through")
+  room.hold_key("enter", 3)
+  room.hold_key("tab", 3)
+  room.hold_key("space", 3)
+  expect room.tab.is_focused("Hurry") and room.tab.count(css(".switches [aria-pressed=true]")) == 2
+
+  room.tab.click("Open the notebook")
+  room.tab.focus("Name cloth A: Gingham")
+  room.hold_key("enter", 3)
+  room.hold_key("x", 4)
+  room.hold_key("backspace", 1)
+  room.hold_key("enter", 3)
+  expect room.tab.is_focused("Name cloth A: xxx")
+
+  // The Escape that shuts the box doesn't go on to shut the notebook.
+  room.tab.press("enter")
+  room.hold_key("escape", 3)
+  expect room.tab.count(css("dialog")) == 1 and room.tab.is_focused("Name cloth A: xxx")
+  room.hold_key("tab", 2)
+  expect room.tab.is_focused("Name cloth B: Gingham")
+  room.hold_key("escape", 3)
+  expect room.tab.count(css("dialog")) == 0
 }
 
 // ## Keeping the hand in sight
