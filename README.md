@@ -68,6 +68,11 @@ Two cloths that you give the same name read alike in the diary, as in "moved fro
 
 **Some things do go without a question.** Going back to the latest start undoes all that has happened since, including entries, scraps and those scraps' names. The diary shows only its latest 50 entries, with their tries. And nothing is saved, so a reload clears everything.
 
+### A held key is one press
+**Proved.** A press of a key uses the tool at most once, and its repeats never use it, flip a switch or go back.
+
+**Only tested.** That using the tool once is one deed, that releasing a key does nothing, and which keys do repeat. Every key in the list is held down, and so are Enter, Space, Tab and Escape.
+
 ### Also tested
 - One of the twin cloths wins the crowd, and not always the same one. About one time in twenty, two crowds hold out against each other for five minutes or more.
 - A heap is one crowd, and lies where its sleepers do, for random heaps under random scraps, with stragglers and walkers under a far cloth.
@@ -124,6 +129,8 @@ Two cloths that you give the same name read alike in the diary, as in "moved fro
 - With Lift or Slide, a finger that lands on a cloth waits for a quarter of a second of real time, or until it's dragged or leaves, and then takes hold where it landed. If a second finger lands anywhere on the picture during that wait, the two are a pinch. A touch that's interrupted during the wait does nothing. A mouse, a pen and the keys take hold at once.
 - **That rule has a limit,** since nothing can tell for sure what a first finger means. If the second lands after the wait, or the first has already been dragged, the first holds the cloth and the second does nothing. So a slow pinch still lifts or slides a cloth, and can carry it over the fence.
 - A pinch changes only the view. So if the keys are holding a cloth, a finger doesn't make them let go until it taps or takes hold.
+- A key that's held down is one press, and releasing it does nothing. So a cloth that X took stays in hand until X is pressed again. Only the arrows, + and - repeat, and so does typing in a name's box.
+- The browser keeps a few ways of its own. Space presses a button once, as it's released, and the keys that scroll go on scrolling. Tab also repeats between a question's two buttons, since the page hears no key there.
 - After an arrow key or X, the middle of the keyboard's hand is between the panels. The view keeps its zoom, and moves only when the hand would touch the edge of that space or be beyond it.
 - A click or a touch on the picture hides that hand, unless it's keeping a cloth, and it then starts again from the middle of the view. One that the wheel has only left out of sight keeps its place, and the next arrow or X brings the view back to it.
 

@@ -56,7 +56,12 @@ view Page() {
     <aside class="paper" aria-label="Notebook"><Notebook on.try_again={try_again(value)}/></aside>
     <ToolBar/>
     if @is_reading {
-      <dialog.Sheet side={:bottom} aria-label="Notebook" on.close={shut_notebook()}>
+      <dialog.Sheet
+        side={:bottom}
+        aria-label="Notebook"
+        on.close={shut_notebook()}
+        on.keydown={keys.curb_repeat(event)}
+      >
         <header><h2>"Notebook"</h2><button on.click={shut_notebook()}>"Close"</button></header>
         <Notebook on.try_again={try_again(value)}/>
       </dialog.Sheet>

@@ -43,7 +43,9 @@ pub fn press(event: KeyEvent) {
     play.toggle_peek never called and play.toggle_hurry never called and hand.try_again never called
   }
 
+  curb_repeat(event)
   order = @listener.press(event, @heard) else return
+  if event.repeat and order is not :nudge(_) | :zoom(_) { return }
   match order {
     :choose(tool) => hand.choose(tool)
     :nudge(direction) => hand.nudge(direction)
@@ -56,9 +58,15 @@ pub fn press(event: KeyEvent) {
   }
 }
 
+// The browser acts on these two itself, and would at every repeat. A dialog has to call this too,
+// since no key leaves one.
+pub fn curb_repeat(event: KeyEvent) {
+  if event.repeat and event.key is "Escape" | "Tab" { event.prevent_default() }
+}
+
 pub view Help() {
   if @shows_help {
-    <dialog.Dialog aria-label="Keys" on.close={@shows_help = false}>
+    <dialog.Dialog aria-label="Keys" on.close={@shows_help = false} on.keydown={curb_repeat(event)}>
       <header><h2>"Keys"</h2><button on.click={@shows_help = false}>"Close"</button></header>
       <shortcuts.Sheet commands={@commands}/>
     </dialog.Dialog>

@@ -51,6 +51,8 @@ pub view ClothName(shelter: Shelter) {
   }
 
   fn press(event: KeyEvent) {
+    // The Enter that opened the box may still be down.
+    if event.repeat { return }
     match event.key {
       "Enter" => keep()
       "Escape" => @draft = none
