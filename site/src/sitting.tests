@@ -132,6 +132,48 @@ test "a hold that outlasts a try is measured up to its end" {
     == ["Try 1: 1 lift, held {time}, shifted 9 body lengths. Moved in {time}. *"]
 }
 
+// ## Shifts
+
+test "a slide there and back is as long as its way out, and doesn't take a shorter one's star" {
+  set_time_limit(2m)
+  var sitting = untouched_until(103)
+  sitting.slide(on_b, vec2(119, 80))
+  sitting.run_to_next_entry()
+  sitting.try_again()
+
+  sitting.carry_out([:slide(on_b)])
+  for (from, to, pause) in [(on_b, vec2(60, 50), 10), (vec2(60, 50), on_b, 0)] {
+    for k in 1..=60 {
+      sitting.carry_out([:move_hand(from.mix(to, F32(k) / 60))])
+      sitting.step()
+    }
+
+    sitting.run_for(pause)
+  }
+
+  sitting.carry_out([:let_go])
+  sitting.run_until(172)
+  expect sitting.listed(0) == [
+    "Try 1: 1 slide, held 2 s, shifted 6 body lengths. Moved in 53 s. *",
+    "Try 2: 1 slide, held 12 s, shifted 12 body lengths. Moved in 1 min 9 s.",
+  ]
+}
+
+test "a shift stops growing when the fence stops the cloth" {
+  set_time_limit(2m)
+  var sitting = untouched_until(103)
+  for to in [vec2(190, 50), vec2(119, 100), vec2(119, 110)] {
+    sitting.slide(on_b, to)
+    sitting.try_again()
+  }
+
+  expect sitting.listed(0) == [
+    "Try 1: 1 slide, held 2 s, shifted 4 body lengths. Not moved after 2 s.",
+    "Try 2: 1 slide, held 2 s, shifted 6 body lengths. Not moved after 2 s.",
+    "Try 3: 1 slide, held 2 s, shifted 6 body lengths. Not moved after 2 s.",
+  ]
+}
+
 // ## A crowd that lies across two cloths
 
 test "a crowd that gathers under two cloths has moved as soon as it has settled there" {
