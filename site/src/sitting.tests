@@ -174,6 +174,64 @@ test "a shift stops growing when the fence stops the cloth" {
   ]
 }
 
+// An onlooker's record of one hold: every place where the spot that she's holding has been.
+data Trail { places: List<Vec2>, is_put_away: Bool = false }
+
+fn Trail.shift(self) -> F32 {
+  var farthest: F32 = 0
+  for place in @places { farthest = max(farthest, (place - @places[0]).length()) }
+  if @is_put_away { 0 } else { farthest }
+}
+
+fn Sitting.pinched(self) -> Vec2? {
+  stitch = (try @room.fort.grip).stitch
+  (try @room.fort.find(stitch.cloth)).pose.to_floor(stitch.on_cloth)
+}
+
+fn draw_handling(edit rng: Rng, room: World) -> Deed {
+  anywhere = pen.random_place(edit rng, -20)
+  on_cloth = (rng.choice(room.fort.cloths)?.pose.at else on_a) + (anywhere - pen.center) * 0.15
+  match rng.below(12) {
+    0 | 1 => :slide(on_cloth)
+    2 => :lift(on_cloth)
+    3 => :let_go
+    4 => :drape(on_cloth)
+    5 => :join(on_cloth)
+    else => :move_hand(anywhere)
+  }
+}
+
+// The first hold began before the try, and its cloth is still on its way as the try begins.
+test "a try's shift is how far its cloths went, and only putting one away lessens it" (seed: Int) {
+  set_time_limit(4m)
+  var rng = random.new(seed), sitting = untouched_until(62)
+  sitting.carry_out([:lift(on_a)])
+  sitting.run_steps(59)
+  sitting.carry_out([:move_hand(vec2(41, 10))])
+  sitting.run_steps(2)
+  sitting.carry_out([:crumb(on_a)])
+  var trails: List<Trail> = [Trail { places: [sitting.pinched() else panic("nothing is held")] }]
+  var shown = 0
+  for _ in 0..60 {
+    (deed, cloths) = (draw_handling(edit rng, sitting.room), sitting.room.fort.cloths.size)
+    if sitting.perform(deed) is none and deed is :lift(_) | :slide(_) {
+      trails.push(Trail { places: [sitting.pinched() else panic("nothing is held")] })
+    }
+
+    edit trail = trails[trails.size - 1]
+    is_put_away = sitting.room.fort.cloths.size < cloths
+    if is_put_away { trail.is_put_away = true }
+    for _ in 0..rng.below(12) {
+      sitting.step()
+      if sitting.pinched() is some(place) { trail.places.push(place) }
+    }
+
+    before = replace(edit shown, sitting.tries()[63][0].lengths_shifted)
+    expect (F32(shown) - trails.sum(held => held.shift()) / 5).abs() < 0.501
+    expect shown >= before or is_put_away
+  }
+}
+
 // ## A crowd that lies across two cloths
 
 test "a crowd that gathers under two cloths has moved as soon as it has settled there" {
