@@ -54,7 +54,7 @@ Two cloths that you give the same name read alike in the diary, as in "moved fro
 ### The star goes to the least
 **Proved.** Among one entry's tries that moved the crowd with the same set of tools, just one has a star. It's the one that took the least, or the earliest if there's a tie. No other try has one. "Trying again", below, says what counts as less.
 
-**Only tested.** The measures that are compared, drawing the star, and the sentence that explains it.
+**Only tested.** The measures that are compared, drawing the star, and the sentence that explains it. Through random lifts, slides and quilts, a try's shift is compared with an onlooker's record of where the cloths went.
 
 ### A name is only a name
 **Proved.** Naming a cloth changes its name and nothing else. Whatever you do afterward, the room and the tries go just as they would with other names or with none, so no woodlouse, measure or star is affected. A cloth begins with no name, and only you can change it. Going back keeps the name of every cloth that had been draped by that start. A scrap that was draped later is gone, and so is its name. An entry's headline never changes once it's written.
@@ -106,7 +106,8 @@ Two cloths that you give the same name read alike in the diary, as in "moved fro
 - That entry's tries and earlier ones are kept. If later entries have tries, it asks before it clears them, and the world goes on behind the question. Start again clears them all.
 - The room then stands still until a deed that's counted, or **Just watch**, begins the next try. Until then a refused deed changes nothing, not even the luck, and going back again adds no try. Going back from a phone's notebook shuts it. A toast that's already showing runs its time.
 - A try lists its deeds, the room's time spent holding cloths, how far they were shifted, and how many were put away. Each total is rounded once, to the nearest, and left out if that's zero. Its time runs from the start, even if it began with Just watch.
-- A shift is the straight line that the hand went, from taking hold to letting go, at five units to a body length. A quilt is shifted once, but each of its cloths counts as put away. A hold that began before the try is measured from the start, and one that outlasts it up to its end, even if the hand is over the fence by then.
+- A hold's shift is the farthest that the spot you're holding on the cloth gets from where it was when you took hold, at five units to a body length. So bringing a cloth back doesn't lessen it, and it stops growing when the fence stops the cloth. A try's holds add up, but one that puts its cloth away counts no shift. A quilt is shifted once, but each of its cloths counts as put away.
+- A hold that began before the try is measured from where that spot was at the start, and one that outlasts it up to its end, even if the hand is over the fence by then.
 - Among an entry's tries that moved the crowd with the same set of tools, the least has a star: fewest deeds, then fewest cloths put away, shortest shift and shortest hold, as printed, and then the earliest. Using no tool is a set too.
 - While any try in the diary has a star, the diary says once, "A star marks the least it took with those tools."
 

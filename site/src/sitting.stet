@@ -5,7 +5,6 @@ import unicode
 import ./room/cloth { Piece }
 import ./room/deeds { Deed, Refusal }
 import ./room/diary { Effort }
-import ./room/fort { Grip }
 import ./room/names { Names }
 import ./room/tries { Outcome, Try }
 import ./world { World }
@@ -16,9 +15,15 @@ const body_length: F32 = 5
 // ended. An entry goes by its second.
 data Start { entry: Size, room: Frozen<World>, tries: List<Try> = [] }
 
-// A running try's measures, before they're rounded. `shift` is for the holds that have ended, and
-// the one that's going on is measured from `taken_at`.
-data Meter { taken_at: Vec2?, steps_held: Size = 0, shift: F32 = 0, cloths_put_away: Size = 0 }
+// A running try's measures, before they're rounded. `shift` is for the holds that have ended. For
+// the one that's going on, `farthest` is how far the held spot has ever been from `taken_at`.
+data Meter {
+  taken_at: Vec2?,
+  farthest: F32 = 0,
+  steps_held: Size = 0,
+  shift: F32 = 0,
+  cloths_put_away: Size = 0,
+}
 
 // While it's `ready` for a try, the room stands still. That try, or one that's running, is always
 // from the last start.
@@ -106,17 +111,17 @@ pub fn Sitting.perform(edit self, deed: Deed) -> Refusal? {
         @starts.push(Start { entry: entry.second, room: Frozen.of(@room) })
       }
 
-      @phase = :trying(Meter { taken_at: @room.fort.grip?.hand })
+      @phase = :trying(Meter { taken_at: @room.fort.held_spot() })
     } else if @phase is :ready {
       return refusal
     }
   }
 
-  (grip, cloths) = (@room.fort.grip, @room.fort.cloths.size)
+  cloths = @room.fort.cloths.size
   if @room.perform(deed) is some(refusal) { return refusal }
   if deed is :lift(_) | :slide(_) | :let_go and edit @phase is :trying(meter) {
-    meter.end_hold(grip, cloths - @room.fort.cloths.size)
-    meter.taken_at = @room.fort.grip?.hand
+    meter.end_hold(cloths - @room.fort.cloths.size)
+    meter.taken_at = @room.fort.held_spot()
   }
 
   none
@@ -136,7 +141,7 @@ pub fn Sitting.step(edit self) {
   }
 
   if edit @phase is :trying(meter) {
-    if @room.fort.grip is not none { meter.steps_held += 1 }
+    if @room.fort.held_spot() is some(spot) { meter.follow(spot) }
     if @room.diary.entries.last() is some(entry) and entry.second != @last_start().entry {
       @end_try(copy entry.effort, :moved(@seconds_tried()))
     }
@@ -162,7 +167,7 @@ fn Sitting.seconds_tried(self) -> Int {
 
 fn Sitting.end_try(edit self, effort: Effort, outcome: Outcome) {
   :trying(meter) = @phase else return
-  @starts[@starts.size - 1].tries.push(meter.reading(@room.fort.grip, effort, outcome))
+  @starts[@starts.size - 1].tries.push(meter.reading(effort, outcome))
   @phase = :idle
 }
 
@@ -170,7 +175,7 @@ fn Sitting.end_try(edit self, effort: Effort, outcome: Outcome) {
 pub fn Sitting.tries(self) -> Map<Size, List<Try>> {
   var listed = Map.of(@starts, start => (start.entry, start.tries))
   if @phase is :trying(meter) {
-    running = meter.reading(@room.fort.grip, @room.diary.effort, :going)
+    running = meter.reading(@room.diary.effort, :going)
     listed.get_or_insert(@last_start().entry, []).push(running)
   }
 
@@ -278,21 +283,25 @@ pub fn Sitting.just_watch(edit self) {
 
 // ## Measuring
 
-fn Meter.carried(self, grip: Grip?) -> F32 {
-  if grip is some(held) and @taken_at is some(from) { (held.hand - from).length() } else { 0 }
+// A step has passed, and left the held spot here.
+fn Meter.follow(edit self, spot: Vec2) {
+  from = @taken_at else panic("a hold has no beginning")
+  @steps_held += 1
+  @farthest = max(@farthest, (spot - from).length())
 }
 
-fn Meter.end_hold(edit self, grip: Grip?, cloths_put_away: Size) {
+fn Meter.end_hold(edit self, cloths_put_away: Size) {
   @cloths_put_away += cloths_put_away
-  if cloths_put_away == 0 { @shift += @carried(grip) }
+  if cloths_put_away == 0 { @shift += @farthest }
+  @farthest = 0
 }
 
-fn Meter.reading(self, grip: Grip?, effort: Effort, outcome: Outcome) -> Try {
-  lengths = ((@shift + @carried(grip)) / body_length).round()
+fn Meter.reading(self, effort: Effort, outcome: Outcome) -> Try {
+  lengths = ((@shift + @farthest) / body_length).round()
   Try {
     effort,
     seconds_held: (@steps_held + world.steps_per_second / 2) / world.steps_per_second,
-    lengths_shifted: lengths.to_int() else panic("the hand has been nowhere"),
+    lengths_shifted: lengths.to_int() else panic("the cloth has been nowhere"),
     cloths_put_away: @cloths_put_away,
     outcome,
   }

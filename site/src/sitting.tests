@@ -74,7 +74,7 @@ test "the first deed that's counted after an entry begins a try, and the next en
   expect sitting.listed(0).size == 1 and sitting.listed(1) == ["Try 1: 1 drop. Still going."]
 }
 
-test "holds and shifts are added up before they're rounded, and a shift is a straight line" {
+test "holds and shifts are added up before they're rounded" {
   set_time_limit(2m)
   var sitting = untouched_until(63)
   sitting.carry_out([:slide(on_a), :move_hand(vec2(41, 70)), :move_hand(vec2(43.4, 50))])
@@ -83,7 +83,8 @@ test "holds and shifts are added up before they're rounded, and a shift is a str
   sitting.run_for(1)
   expect sitting.listed(0) == ["Try 1: 1 slide. Still going."]
 
-  sitting.carry_out([:lift(on_b), :move_hand(vec2(119, 50.2))])
+  // In one step the cloth goes some two fifths of the way to the hand.
+  sitting.carry_out([:lift(on_b), :move_hand(vec2(119, 50.5))])
   sitting.step()
   words = "Try 1: 1 lift and 1 slide, held 1 s, shifted 1 body length. Still going."
   expect sitting.listed(0) == [words]

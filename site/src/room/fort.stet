@@ -182,6 +182,9 @@ pub fn Fort.held(self) -> List<ClothId> {
   @quilt_of(grip.stitch.cloth)
 }
 
+// Where the spot that she's holding on the cloth is. It trails the hand, and the fence can stop it.
+pub fn Fort.held_spot(self) -> Vec2? { @grip.map(grip => @place_of(grip.stitch)) }
+
 // ## Moving
 
 // The hand, the buttons and the fence each have their way in turn, until they've come to terms.
@@ -213,7 +216,7 @@ pub fn Fort.step(edit self, seconds: F32) {
     }
   }
 
-  pinch = @grip.map(grip => @place_of(grip.stitch))
+  pinch = @held_spot()
   for edit cloth in @cloths {
     if pinch is some(at) and held.has(cloth.id) { cloth.pinch = at }
     cloth.step(lifted.has(cloth.id), seconds)
