@@ -509,6 +509,45 @@ test "a scrap has no name, though it has a named cloth's letter or one from a tr
   }
 }
 
+test "a crowd that moves from one Castle to another says which is which" {
+  set_time_limit(2m)
+  var sitting = untouched_until(103)
+  sitting.name_cloth(b, "Castle")
+  sitting.carry_out(put_b_away + [Deed.drape(vec2(80, 75))])
+  sitting.name_cloth(Piece { id: 1, serial: 2 }, "Castle")
+  sitting.run_to_next_entry()
+  expect sitting.headlines[133] == "The crowd moved from Castle (the old B) to Castle (B)."
+}
+
+test "a name has its letter after it if the other twin has that name, or has it for a letter" {
+  set_time_limit(2m)
+  (name_of_a, name_of_b, headline) = each(
+    ("Den", "Den", "The crowd moved from Den (B) to Den (A)."),
+    ("", "A", "The crowd moved from A (B) to A."),
+    ("The Cave", "Castle", "The crowd moved from Castle to The Cave."),
+  )
+
+  var sitting = untouched_until(103)
+  sitting.name_cloth(a, name_of_a)
+  sitting.name_cloth(b, name_of_b)
+  sitting.lift_b_for(20)
+  sitting.run_to_next_entry()
+  expect sitting.headlines[203] == headline
+}
+
+test "a cloth that isn't in an entry counts if it's in the room, and not once it's put away" {
+  set_time_limit(2m)
+  var sitting = untouched_until(30)
+  for piece in [a, b] { sitting.name_cloth(piece, "Den") }
+  var alone = copy sitting
+  sitting.run_to_next_entry()
+  expect sitting.headlines[63] == "The crowd chose Den (B)."
+
+  alone.carry_out([:lift(on_a), :move_hand(over_fence), :let_go])
+  alone.run_to_next_entry()
+  expect alone.headlines.values() == ["The crowd chose Den."]
+}
+
 // ## Against a room that only ever went forward
 
 type Event = deed(Deed) | steps(Size) | empty_hand
