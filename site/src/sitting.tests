@@ -548,6 +548,41 @@ test "a cloth that isn't in an entry counts if it's in the room, and not once it
   expect alone.headlines.values() == ["The crowd chose Den."]
 }
 
+// Names that can be mistaken for one another or for a letter, some that can't, and none.
+const tricky_names: List<Text> = ["", "Den", "den", "A", "B", "C", "the old B"]
+
+test "whatever the cloths are named, a reader can tell which an entry means" {
+  set_time_limit(2m)
+  var start = untouched_until(103)
+  start.carry_out(put_b_away + [Deed.drape(vec2(80, 75))])
+  start.run_steps(30 * world.steps_per_second - 1)
+  (pieces, letters) = ([b, Piece { id: 1, serial: 2 }, a], ["the old B", "B", "A"])
+  count = tricky_names.size
+  for choice in 0..count * count * count {
+    given =
+      [choice % count, choice / count % count, choice / count / count].map(k => tricky_names[k])
+    var sitting = copy start
+    for k, piece in pieces { sitting.name_cloth(piece, given[k]) }
+    sitting.step()
+    said = sitting.headlines[133].replace("The crowd moved from ", "").replace(".", "")
+    [from, to] = said.split_text(" to ").list() else panic("{said} isn't a move")
+    expect from != to
+
+    // A name stands alone just when it could mean no other cloth.
+    for k, words in [from, to] {
+      meanings = [0, 1, 2].count(other => {
+        other == k or given[other] == given[k] or letters[other] == given[k]
+      })
+
+      expect words == match (given[k], meanings) {
+        ("", _) => "{letters[k]}"
+        (name, 1) => "{name}"
+        (name, _) => "{name} ({letters[k]})"
+      }
+    }
+  }
+}
+
 // ## Against a room that only ever went forward
 
 type Event = deed(Deed) | steps(Size) | empty_hand
@@ -613,21 +648,36 @@ fn Storyteller.go_back(edit self, mark: Bookmark) {
   @is_still = true
 }
 
+// `letters` has one for each cloth in the room or the entry, by its serial number.
+fn Storyteller.called(self, serial: Size, letters: Map<Size, Text>) -> Text {
+  name = @names[serial]
+  if name == "" { return letters[serial] }
+  for other, letter in letters {
+    if other != serial and (@names[other] == name or letter == name) {
+      return "{name} ({letters[serial]})"
+    }
+  }
+
+  name
+}
+
 // Writes the names into the words that each new entry would have without them.
 fn Storyteller.write_headlines(edit self) {
   entries = @room.diary.entries
   @headlines.truncate(min(entries.size, @headlines.size))
   for entry in entries[@headlines.size..] {
     var words = entry.headline()
-    (to, name) = (cloth.letter(entry.cloth.id), @names[entry.cloth.serial])
-    if name != "" {
-      words = words.replace("cloth {to}.", "{name}.").replace("to {to}.", "to {name}.")
+    var letters = Map.of(@room.fort.cloths, other => (other.serial, cloth.letter(other.id)))
+    to = cloth.letter(entry.cloth.id)
+    if entry.arrival is :moved(from, _) {
+      plain = words.replace("The crowd moved from ", "").replace(" to {to}.", "")
+      letters[from.serial] = plain
+      words = "The crowd moved from {@called(from.serial, letters)} to {to}."
     }
 
-    if entry.arrival is :moved(from, _) and @names[from.serial] != "" {
-      words = words
-        .replace("the old ", "")
-        .replace("from {cloth.letter(from.id)} ", "from {@names[from.serial]} ")
+    if @names[entry.cloth.serial] != "" {
+      name = @called(entry.cloth.serial, letters)
+      words = words.replace("to {to}.", "to {name}.").replace("cloth {to}.", "{name}.")
     }
 
     @headlines.push(words)
@@ -658,7 +708,13 @@ test "however often she goes back, the room is the one that the deeds she kept w
   for turn in 0..40 {
     for piece in sitting.room.fort.cloths.map(cloth => cloth.piece()) {
       if not whim.chance(0.3) { continue }
-      name = if whim.chance(0.3) { "" } else { "Den {turn}-{piece.serial}" }
+      name = match whim.below(10) {
+        0 | 1 => ""
+        2 | 3 | 4 => "Den {turn}-{piece.serial}"
+        5 | 6 => cloth.letter(whim.below(2))
+        else => "Den"
+      }
+
       sitting.name_cloth(piece, name)
       teller.names[piece.serial] = name
     }
