@@ -44,7 +44,7 @@ The crowd's cloth only ever changes to one that the crowd is found under. The di
 
 **Only tested.** That a cloth keeps its number, which places it lies over, the measuring of how far its corners have gone, which cloth the count finds the crowd under, and when another becomes the crowd's. So are the words and letters in an entry, "the old B", the chart, and the printing of the list and the tags. The diary and the chart are compared with an onlooker's own record, through random turns of draping, swapping, sliding, lifting and leading the crowd on. That includes whether the crowd had help.
 
-Two cloths that you give the same name read alike in the diary, as in "moved from Castle to Castle".
+**Names that only look alike aren't told apart,** such as "Den" and "den", or a Latin "A" and a Greek one. Nor is a name that copies the diary's own words, such as "cloth B" or "Den (A)". That cloths with the very same name are told apart is only tested, for every way of giving three cloths seven tricky names.
 
 ### Going back leaves no trace
 **Proved.** An entry's start is the room just as it was before the first counted deed after that entry, and it never changes. Going back gives that room again, down to the dice, except that nothing is in hand, and it puts no cloth away. The room then stays as it is until a deed is counted or you press Just watch. Apart from that wait, keeping tries makes no difference to what happens in the room. A try that has ended is never rewritten, and going back to an entry keeps its tries and earlier ones.
@@ -116,6 +116,7 @@ Two cloths that you give the same name read alike in the diary, as in "moved fro
 - The box takes at most 12 characters as a reader counts them, so an emoji is one. Spaces at the ends are dropped, the rest is shown as typed, and an empty box takes the name away. Two cloths may have the same name.
 - The list shows the name in place of the pattern. The tag shows it between the letter and the count, and slides sideways to stay between the panels while its hem is there.
 - An entry and its toast use the names that the cloths had when it was written, in place of "cloth B", "B" or "the old B". It keeps those words, even when you go back to it.
+- There, a name is followed by its cloth's letter in brackets if another cloth, in the room or in that entry, has that very name or has it for a letter. A letter is as it would be with no name, as in "moved from Castle (the old B) to Castle (B)". So "the old B" is that cloth's letter for both purposes.
 - Naming is no deed. It isn't counted or marked, begins no try, and changes nothing in the room.
 - A name belongs to the cloth and not to its letter. It stays when you go back, even if the cloth had been put away, and so does taking a name away.
 - A cloth begins with no name. That includes a scrap that's draped again after going back, since the one from the try that was left is gone, and its name with it. Start again clears them all.

@@ -137,7 +137,7 @@ pub fn Sitting.step(edit self) {
   if @phase is :ready { return }
   @room.step()
   if @room.diary.entries.last() is some(entry) and not @headlines.has(entry.second) {
-    @headlines[entry.second] = entry.headline(names: @names)
+    @headlines[entry.second] = entry.headline(names: @names, cloths: @room.fort.cloths)
   }
 
   if edit @phase is :trying(meter) {

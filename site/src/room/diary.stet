@@ -164,28 +164,39 @@ fn Arrival.of(before: Home?, now: Cloth, cloths: [Cloth]) -> Arrival {
 
 // ## In words
 
-pub fn Entry.headline(self, names: Names = Names()) -> Text {
+// `cloths` are those in the room as it's written.
+pub fn Entry.headline(self, names: Names = Names(), cloths: [Cloth] = []) -> Text {
   // No other entry reads as if the crowd had followed.
   claim @arrival == :followed
     or result.starts_with("The crowd chose")
     or result.starts_with("The crowd shuffled")
     or result.starts_with("The crowd moved")
 
-  roof = called(@cloth, names, "cloth ")
+  name = @name_of(@cloth, names, cloths)
+  roof = name else "cloth {@letter_of(@cloth)}"
   match @arrival {
     :chose => "The crowd chose {roof}."
     :followed => "The crowd followed {roof}."
     :shuffled => "The crowd shuffled along under {roof}."
-    :moved(from, is_old) => {
-      left = called(from, names, if is_old { "the old " } else { "" })
-      "The crowd moved from {left} to {called(@cloth, names, "")}."
+    :moved(from, _) => {
+      left = @name_of(from, names, cloths) else @letter_of(from)
+      "The crowd moved from {left} to {name else @letter_of(@cloth)}."
     }
   }
 }
 
-// A name stands in for the letter, and for the words that would lead up to it.
-fn called(piece: Piece, names: Names, lead: Str) -> Text {
-  names.of(piece) else "{lead}{cloth.letter(piece.id)}"
+fn Entry.letter_of(self, piece: Piece) -> Text {
+  "{if @arrival == :moved(piece, true) { "the old " } else { "" }}{cloth.letter(piece.id)}"
+}
+
+// A name that could mean another cloth, in the room or in this entry, has its letter after it.
+fn Entry.name_of(self, piece: Piece, names: Names, cloths: [Cloth]) -> Text? {
+  name = try names.of(piece)
+  var others = cloths.map(other => other.piece()) + [@cloth]
+  if @arrival is :moved(from, _) { others.push(from) }
+  is_shared =
+    others.any(other => other != piece and (names.of(other) == name or @letter_of(other) == name))
+  if is_shared { "{name} ({@letter_of(piece)})" } else { name }
 }
 
 pub fn Entry.story(self) -> Text {
