@@ -1,5 +1,5 @@
-import test_tabs { css, wait }
-import ./looking { brightness, open_room, twin_after }
+import test_tabs { BoundingBox, css, wait }
+import ./looking { Visit, brightness, gap_between, open_room, twin_after }
 
 with test_tabs
 
@@ -33,6 +33,27 @@ test "a tapped woodlouse gets a ring and a portrait, until a tap finds nobody" {
 
   room.tap("Watch", vec2(-20, 50))
   expect room.tab.count(css(".portrait")) == 0
+}
+
+// The card and its meters are wholly between the panels, and it's beside him but not over him.
+fn expect_whole_card(room: Visit, at: Vec2) {
+  [card, _, _, stage] = room.tab.bounding_boxes(css(".portrait, .portrait meter, .stage"))
+    else panic("there's no card with two meters")
+  expect card.x >= stage.x - 0.5 and card.x + card.width <= stage.x + stage.width + 0.5
+  expect card.y >= stage.y - 0.5 and card.y + card.height <= stage.y + stage.height + 0.5
+
+  shown = room.viewport.to_window(at)
+  him = BoundingBox { x: F64(shown.x), y: F64(shown.y), width: 0.0, height: 0.0 }
+  expect 3.0 < gap_between(card, him) / F64(room.viewport.scale()) < 7.0
+}
+
+test "Gorse's whole card shows, though he's by the bottom fence" {
+  set_time_limit(4m)
+  (width, height) = each((1200, 700), (844, 390), (390, 800))
+  room = open_room(width, height)
+  room.tap("Watch", vec2(134, 94))
+  expect room.tab.texts(css(".portrait strong")) == ["Gorse"]
+  expect_whole_card(room, twin_after(0s).lice[30].at)
 }
 
 test "a scrap's tag never shows the count of the cloth whose letter it was given" {
