@@ -1,4 +1,5 @@
 import test_tabs { BoundingBox, css, wait }
+import ../room/pen
 import ./looking { Visit, brightness, gap_between, open_room, twin_after }
 
 with test_tabs
@@ -54,6 +55,43 @@ test "Gorse's whole card shows, though he's by the bottom fence" {
   room.tap("Watch", vec2(134, 94))
   expect room.tab.texts(css(".portrait strong")) == ["Gorse"]
   expect_whole_card(room, twin_after(0s).lice[30].at)
+}
+
+fn nearest_at_first(place: Vec2) -> Vec2 {
+  nearest = twin_after(0s).lice.min_by(louse => (louse.at - place).length().ordered_bits())
+  nearest?.at else panic("there are no woodlice")
+}
+
+// No time passes, so he stays where he is on the floor.
+test "wherever he is between the panels, at any zoom, so is his whole card" {
+  set_time_limit(16m)
+  (width, height) = each((1200, 700), (844, 390), (390, 800), (740, 280))
+  var room = open_room(width, height)
+  for place in [vec2(0, 0), vec2(160, 0), vec2(0, 100), vec2(160, 100), pen.center] {
+    room.tap("Watch", nearest_at_first(place))
+    expect_whole_card(room, nearest_at_first(place))
+  }
+
+  // She looks closer, and drags the last of them into each corner and across the middle.
+  (at, stage) = (nearest_at_first(pen.center), room.tab.bounding_box(css(".stage")))
+  (corner, size) = (vec2(F32(stage.x), F32(stage.y)), vec2(F32(stage.width), F32(stage.height)))
+  for _ in 0..2 {
+    for _ in 0..2 {
+      room.tab.press("+")
+      middle = room.viewport.to_window(pen.center)
+      room.viewport.follow(middle, middle, 1.5)
+    }
+
+    for share in [vec2(0, 0), vec2(1, 1), vec2(0, 0.75), vec2(1, 0), vec2(0, 1), vec2(0.5, 0.5)] {
+      (from, to) = (room.viewport.to_window(at), corner + 3 + (size - 6) * share)
+      room.point_at(at)
+      room.tab.pointer_down()
+      room.point_at(room.viewport.to_floor(to))
+      room.tab.pointer_up()
+      room.viewport.follow(from, to, 1)
+      expect_whole_card(room, at)
+    }
+  }
 }
 
 test "a scrap's tag never shows the count of the cloth whose letter it was given" {
