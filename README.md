@@ -82,6 +82,7 @@ The crowd's cloth only ever changes to one that the crowd is found under. The di
 - Every key in the list does something. An arrow or X leaves the hand in sight, through random zooms and drags in three shapes of window.
 - On a phone, a tap uses the tool, a drag or a pinch that holds no cloth moves the view, a cloth stays with the finger that holds it, and an interrupted touch lets go. After two dozen random pinches, the notebook reads just as in a room that nobody touched. The fingers are simulated, so the wait hasn't been tried on a real phone.
 - The chart's labels, marks and dashed lines are where they should be, and no time has a space at which a line can break. In five shapes of window, "Ready for try 2." and "Blue is damp air." are clear of the bars and of a toast.
+- A watched woodlouse's card is whole and clear of him in each corner of the pen and of the view, at three zooms in four shapes of window.
 - The picture has its floor, fence, woodlice, cloths, buttons, crumbs, coins, puddles, damp and fairy lights in the right places. Nothing about the shaders is proved, and they've only been run on a software GPU.
 
 ## Choices that the brief left open
@@ -126,6 +127,7 @@ The crowd's cloth only ever changes to one that the crowd is found under. The di
 - A cloth that's put away keeps its line, dashed, until that scrolls off. The line ends at the first count after the cloth went, which finds nobody.
 - While See through is on, the page says "Blue is damp air." That and "Ready for try 2." lie over the edge of the picture, so they never move the view, and the keyboard's hand is drawn over them.
 - No time is broken across lines, in the notebook or in a toast.
+- While a watched woodlouse is between the panels, so is his whole card. It hangs below him, or above him where there's no room below, and slides sideways to fit.
 
 ## Fingers and keys
 - With Lift or Slide, a finger that lands on a cloth waits for a quarter of a second of real time, or until it's dragged or leaves, and then takes hold where it landed. If a second finger lands anywhere on the picture during that wait, the two are a pinch. A touch that's interrupted during the wait does nothing. A mouse, a pen and the keys take hold at once.
@@ -156,4 +158,4 @@ It's all in site/src, and world.stet is the place to start. sitting.stet wraps a
 | draw/ | The shaders. There are no images, and picture.stet has the order of the passes |
 | page/ | The frame loop, the tools and the notebook |
 
-The page uses Stet's look, icons, dialog, toasts, shortcuts and gestures. It leaves out extra/zoomable, which scales markup, since the shaders redraw the floor at each zoom. It leaves out extra/data_table, since the notebook's short lists are legends with nothing to sort or filter, and tooltips, since the chosen tool's hint is always in view where there's room. It leaves out extra/undo too, which steps back one change at a time, since a start is gone back to by its entry, and again and again.
+The page uses Stet's look, icons, dialog, toasts, shortcuts and gestures. It leaves out extra/zoomable, which scales markup, since the shaders redraw the floor at each zoom. It leaves out extra/data_table, since the notebook's short lists are legends with nothing to sort or filter, and tooltips, since the chosen tool's hint is always in view where there's room. It leaves out widgets/floating, which would keep a woodlouse's card in the window but not between the panels. It leaves out extra/undo too, which steps back one change at a time, since a start is gone back to by its entry, and again and again.

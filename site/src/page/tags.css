@@ -21,9 +21,11 @@
 /* A name makes a tag wide, so it slides along its pin to stay on the stage, but never off the pin. */
 .tag:has(bdi) { translate: clamp(-100%, clamp(-1 * var(--to-left), -50%, var(--to-right) - 100%), 0%) -75%; }
 
+/* It hangs a gap away from its woodlouse, and slides as far as it must to stay on the stage. */
 .portrait {
+  --down: min(var(--gap), var(--to-bottom) - 100%);
   position: absolute;
-  translate: -50% 0;
+  translate: clamp(-1 * var(--to-left), -50%, var(--to-right) - 100%) var(--down);
   display: grid;
   grid-template-columns: auto 1fr;
   align-items: center;
@@ -37,6 +39,7 @@
   box-shadow: 1px 2px 6px #2a140a66;
 }
 
+.portrait.above { --down: max(-1 * var(--gap) - 100%, -1 * var(--to-top)); }
 .portrait p { grid-column: span 2; margin: 0; font-size: 0.8rem; }
 .portrait meter { width: 100%; height: 7px; }
 

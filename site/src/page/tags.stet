@@ -41,15 +41,26 @@ view ClothTag(shelter: Shelter) {
   </span>
 }
 
+// In pixels, with two lines of words. A card changes sides by this, and not as its words change.
+const tallest_card: F32 = 80
+
 view LouseTag(louse: Louse) {
   seen = Portrait.of(louse, play.sitting.room.water)
   at = play.viewport.to_window(louse.at)
-  below = at.y + play.viewport.scale() * 6
+  gap = play.viewport.scale() * 6
+  (to_left, to_right) = play.viewport.room_beside(at)
+  (to_top, to_bottom) = play.viewport.room_above_and_below(at)
 
   <div
     class="portrait"
-    style.left="clamp(6rem, {at.x.round_to(1)}px, 100vw - 6rem)"
-    style.top="{below.round_to(1)}px"
+    class.above={to_bottom < min(gap + tallest_card, to_top)}
+    style.left="{at.x.round_to(1)}px"
+    style.top="{at.y.round_to(1)}px"
+    style.--gap="{gap.round_to(1)}px"
+    style.--to-left="{to_left.round_to(1)}px"
+    style.--to-right="{to_right.round_to(1)}px"
+    style.--to-top="{to_top.round_to(1)}px"
+    style.--to-bottom="{to_bottom.round_to(1)}px"
   >
     <p><strong>{seen.name}</strong>" {seen.doing}."</p>
     <span aria-hidden="true">"Water"</span>

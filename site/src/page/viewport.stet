@@ -53,6 +53,12 @@ pub fn Viewport.room_beside(self, in_window: Vec2) -> (F32, F32) {
   (@stage_size.x / 2 + from_middle, @stage_size.x / 2 - from_middle)
 }
 
+// The same for the stage's top, and its bottom.
+pub fn Viewport.room_above_and_below(self, in_window: Vec2) -> (F32, F32) {
+  from_middle = in_window.y - @stage_middle.y
+  (@stage_size.y / 2 + from_middle, @stage_size.y / 2 - from_middle)
+}
+
 pub fn Viewport.camera(self) -> Camera2d {
   size = @upright(@window) / @scale()
   Camera2d { top_left: @to_floor(@window / 2) - size / 2, size }
