@@ -40,9 +40,9 @@ A far cloth can still change a path by chance. Its water dries into the air of t
 ### The notebook never mistakes one cloth for another
 **Proved.** The notebook knows each cloth by a hidden number, and a scrap that's draped gets a new one, even if it takes an old letter. Going back returns the cloths, their numbers, the chart and the diary together, so none of them has a scrap from a try that you left. Each count, including those for the list and the tags, credits a cloth only with woodlice that it lies over.
 
-The crowd's cloth only ever changes to one that the crowd is found under. The diary records "followed" only if the crowd is under that very cloth still, and the cloth has moved since the last entry, or since it became the crowd's.
+A crowd is only ever found under a cloth that some sleeper is under, and the crowd's cloth only ever changes to one that the crowd is found under. The diary records "followed" only if the crowd is under that very cloth still, and the cloth has moved since the last entry, or since it became the crowd's.
 
-**Only tested.** That a cloth keeps its number, which places it lies over, the measuring of how far its corners have gone, which cloth the count finds the crowd under, and when another becomes the crowd's. So are the words and letters in an entry, "the old B", the chart, and the printing of the list and the tags. The diary and the chart are compared with an onlooker's own record, through random turns of draping, swapping, sliding, lifting and leading the crowd on. That includes whether the crowd had help.
+**Only tested.** That a cloth keeps its number, which places it lies over, the measuring of how far its corners have gone, which of those cloths the count finds the crowd under, where the crowd lies, and when another becomes the crowd's. So are the words and letters in an entry, "the old B", the chart, and the printing of the list and the tags. The diary and the chart are compared with an onlooker's own record, through random turns of draping, swapping, sliding, lifting and leading the crowd on. That includes whether the crowd had help.
 
 **Names that only look alike aren't told apart,** such as "Den" and "den", or a Latin "A" and a Greek one. Nor is a name that copies the diary's own words, such as "cloth B" or "Den (A)". That cloths with the very same name are told apart is only tested, for every way of giving three cloths seven tricky names.
 
@@ -54,7 +54,12 @@ The crowd's cloth only ever changes to one that the crowd is found under. The di
 ### The star goes to the least
 **Proved.** Among one entry's tries that moved the crowd with the same set of tools, just one has a star. It's the one that took the least, or the earliest if there's a tie. No other try has one. "Trying again", below, says what counts as less.
 
-**Only tested.** The measures that are compared, drawing the star, and the sentence that explains it. Through random lifts, slides and quilts, a try's shift is compared with an onlooker's record of where the cloths went.
+**Only tested.** The measures that are compared, drawing the star, and the sentence that explains it.
+
+### A shift is one that the cloth made
+**Proved.** While a hold goes on within a try, its shift never shrinks. It only grows to a distance that the held spot has really reached from the hold's starting place, so moving the hand adds nothing until the cloth goes with it.
+
+**Only tested.** Noting that starting place, where the held spot is, that the shift does reach the farthest, and the adding up and rounding. Through random lifts, slides and quilts, a try's shift is compared with an onlooker's record of where the cloths went.
 
 ### A name is only a name
 **Proved.** Naming a cloth changes its name and nothing else. Whatever you do afterward, the room and the tries go just as they would with other names or with none, so no woodlouse, measure or star is affected. A cloth begins with no name, and only you can change it. Going back keeps the name of every cloth that had been draped by that start. A scrap that was draped later is gone, and so is its name. An entry's headline never changes once it's written.
@@ -69,7 +74,7 @@ The crowd's cloth only ever changes to one that the crowd is found under. The di
 **Some things do go without a question.** Going back to the latest start undoes all that has happened since, including entries, scraps and those scraps' names. The diary shows only its latest 50 entries, with their tries. And nothing is saved, so a reload clears everything.
 
 ### A held key is one press
-**Proved.** A press of a key uses the tool at most once, and its repeats never use it, flip a switch or go back.
+**Proved.** A press of one of the listed keys uses the tool at most once, and its repeats never use it, flip a switch or go back.
 
 **Only tested.** That using the tool once is one deed, that releasing a key does nothing, and which keys do repeat. Every key in the list is held down, and so are Enter, Space, Tab and Escape.
 

@@ -96,6 +96,9 @@ pub fn Sitting.perform(edit self, deed: Deed) -> Refusal? {
     @starts.size == old @starts.size
   }
 
+  // Moving the hand is no shift, until the cloth goes with it.
+  claim if deed is :move_hand(_) and old @phase is :trying(_) { identical(@phase, old @phase) }
+
   // A cloth begins with no name.
   claim every piece: Piece {
     (old @room.fort).has_draped(piece) or @names.of(piece) is none
@@ -132,6 +135,16 @@ pub fn Sitting.step(edit self) {
     identical(self, old self)
   } else {
     identical(@room, stepped(old @room))
+  }
+
+  // A hold's shift never shrinks, and only grows to a distance that the held spot has reached.
+  claim if old @phase is :trying(was) and @phase is :trying(now) {
+    identical(now, Meter { ..was, farthest: now.farthest, steps_held: now.steps_held })
+      and (identical(now.farthest, was.farthest)
+        or (now.farthest > was.farthest
+          and @room.fort.held_spot() is some(spot)
+          and was.taken_at is some(from)
+          and identical(now.farthest, (spot - from).length())))
   }
 
   if @phase is :ready { return }
@@ -285,9 +298,9 @@ pub fn Sitting.just_watch(edit self) {
 
 // A step has passed, and left the held spot here.
 fn Meter.follow(edit self, spot: Vec2) {
-  from = @taken_at else panic("a hold has no beginning")
+  distance = (spot - (@taken_at else panic("a hold has no beginning"))).length()
+  if distance > @farthest { @farthest = distance }
   @steps_held += 1
-  @farthest = max(@farthest, (spot - from).length())
 }
 
 fn Meter.end_hold(edit self, cloths_put_away: Size) {

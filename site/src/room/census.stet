@@ -47,6 +47,11 @@ fn roof_over(louse: Louse, cloths: [Cloth]) -> Piece? {
 }
 
 fn settled_crowd(lice: [Louse], cloths: [Cloth], under: Map<Piece, Size>) -> Crowd? {
+  // A crowd is never credited to a cloth that none of its sleepers is under.
+  claim result is not some(crowd) or any louse in lice {
+    louse.activity == :resting and roof_over(louse, cloths) == crowd.cloth
+  }
+
   resting = lice.filter(louse => louse.activity == :resting)
   heart = try median_place(resting)
   roofs =
@@ -55,6 +60,9 @@ fn settled_crowd(lice: [Louse], cloths: [Cloth], under: Map<Piece, Size>) -> Cro
     .map(cloth => cloth.piece())
     .filter(piece => roofs.has(piece))
     .max_by(piece => under[piece])
+
+  prove roofs.has(busiest)
+  prove any louse in resting { roof_over(louse, cloths) == busiest }
 
   // All who sleep under the crowd's own cloth count, and so does the heap under any other.
   lodgers = resting.filter(louse => {
