@@ -82,6 +82,18 @@ test "the page speaks of Castle and The Cave, and says what a star is once a try
   expect star_sentences(room) == 0
 }
 
+test "an entry and its toast say which of two Dens the crowd chose" {
+  set_time_limit(8m)
+  room = open_room(1200, 700, seed: 14)
+  for letter in ["A", "B"] { name(room, "Name cloth {letter}: Gingham", "Den") }
+  room.tab.set_frame_rate(20)
+  room.tab.click("Hurry")
+  hurry_for(65s)
+  expect room.tab.texts(css(".entry strong")) == ["The crowd chose Den (B)."]
+  expect room.tab.has_text(css(".toast"), "The crowd chose Den (B). It took")
+  expect rows(room) == ["Den", "Den"]
+}
+
 test "the keys open a box and then only type, while the room goes on" {
   set_time_limit(16m)
   room = open_room(1200, 700, seed: 14)
