@@ -96,8 +96,10 @@ pub fn Sitting.perform(edit self, deed: Deed) -> Refusal? {
     @starts.size == old @starts.size
   }
 
-  // Moving the hand is no shift, until the cloth goes with it.
-  claim if deed is :move_hand(_) and old @phase is :trying(_) { identical(@phase, old @phase) }
+  // No deed in the course of a hold changes its shift, not even moving the hand.
+  claim if deed is not :lift(_) | :slide(_) | :let_go and old @phase is :trying(_) {
+    identical(@phase, old @phase)
+  }
 
   // A cloth begins with no name.
   claim every piece: Piece {
