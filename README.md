@@ -153,6 +153,12 @@ A crowd is only ever found under a cloth that some sleeper is under, and the cro
 - A cloth's line on the chart shows nobody under it for the time before it was draped.
 - A cloth that's held in the air lies over nothing. Where cloths overlap, a woodlouse counts as under the lowest, and the crowd's cloth goes by those counts. So a crowd that's led onto a lower cloth has "moved", even with its own still on top.
 
+## Known limits
+- Once the view has been dragged, + can push what you're looking at out of sight.
+- A click on the next cloth's button can be lost while a very wide name is being typed.
+- Like refusals stack their toasts.
+- The first and last tools are partly off a window of 320 by 568, or 740 by 280.
+
 ## The code
 It's all in site/src, and world.stet is the place to start. sitting.stet wraps a world with its names, starts and tries.
 
