@@ -1,6 +1,7 @@
 import shading { direction, vec2 }
 import test_tabs { css, open_tab, wait }
 import ./page/looking { Visit, brightness, open_room, twin_after, warmth }
+import ./testing/landmarks { on_a }
 
 with test_tabs
 
@@ -110,7 +111,7 @@ test "by night the floor is blue, the fairy lights are on, and a crowd shows thr
 test "the picture comes back after the GPU is lost, with the cloths where they were left" {
   set_time_limit(3m)
   room = open_room()
-  room.drag(vec2(41, 50), vec2(41, 25))
+  room.drag(on_a, vec2(41, 25))
   room.tab.pointer_up()
   room.point_at(vec2(80, 90))
   room.tab.lose_gpu(missing_for: 1s)

@@ -2,10 +2,7 @@ import random { Rng }
 import shading { vec2 }
 import ./room/pen
 import ./rules/water { Tally }
-
-const on_a = vec2(41, 50)
-const on_b = vec2(119, 50)
-const over_fence = vec2(200, 50)
+import ./testing/landmarks { new_b, on_a, on_b, piece_a, piece_b, putting_away }
 
 fn Sitting.run_steps(edit self, steps: Size) {
   for _ in 0..steps { @step() }
@@ -95,7 +92,7 @@ test "holds and shifts are added up before they're rounded" {
 test "each cloth of a quilt counts as put away, and carrying it off is no shift" {
   set_time_limit(2m)
   var sitting = untouched_until(63)
-  sitting.carry_out([:drape(on_a), :join(on_a), :lift(on_a), :move_hand(over_fence), :let_go])
+  sitting.carry_out([Deed.drape(on_a), :join(on_a)] + putting_away(on_a))
   expect sitting.listed(0)
     == ["Try 1: 1 lift, 1 button and 1 scrap, 2 cloths put away. Still going."]
 }
@@ -325,12 +322,10 @@ test "ten tries on the same crowd" {
 
   // Other ways.
   sitting.try_again()
-  sitting.carry_out([:lift(on_b), :move_hand(over_fence), :let_go])
+  sitting.carry_out(putting_away(on_b))
   sitting.run_to_next_entry()
   sitting.try_again()
-  sitting.carry_out([:slide(on_b), :move_hand(vec2(119, 80))])
-  sitting.run_for(2)
-  sitting.carry_out([:let_go])
+  sitting.slide(on_b, vec2(119, 80))
   sitting.run_to_next_entry()
   expect sitting.room.diary.entries[1].headline() == "The crowd followed cloth B."
   sitting.try_again()
@@ -377,7 +372,7 @@ test "going back brings back a cloth that was put away, and the same scrap from 
   set_time_limit(2m)
   var sitting = untouched_until(103)
   for _ in 0..2 {
-    sitting.carry_out([:lift(on_b), :move_hand(over_fence), :let_go, :drape(vec2(80, 75))])
+    sitting.carry_out(putting_away(on_b) + [Deed.drape(vec2(80, 75))])
     sitting.run_to_next_entry()
     expect sitting.room.fort.find(1)?.pattern == :dots
     expect sitting.told() == [
@@ -437,10 +432,6 @@ test "a scrap that's refused while the room stands still uses up no luck" {
 
 // ## Naming
 
-const a = Piece { id: 0, serial: 0 }
-const b = Piece { id: 1, serial: 1 }
-const put_b_away = [Deed.lift(on_b), :move_hand(over_fence), :let_go]
-
 // The name of each cloth on the floor, by its letter.
 fn Sitting.named(self) -> List<Text> {
   @room.fort.cloths.sorted_by(cloth => cloth.id).map(cloth => @names.of(cloth.piece()) else "-")
@@ -449,12 +440,12 @@ fn Sitting.named(self) -> List<Text> {
 test "the diary speaks of Castle and The Cave, and names stay when she goes back" {
   set_time_limit(2m)
   var sitting = untouched_until(30)
-  sitting.name_cloth(b, "Castle")
+  sitting.name_cloth(piece_b, "Castle")
   sitting.run_for(73)
   chose_castle = "63: The crowd chose Castle. It took 1 min 3 s, with no help."
   expect sitting.told() == [chose_castle] and sitting.counts() == [1, 58, 13]
 
-  sitting.name_cloth(a, " The Cave ")
+  sitting.name_cloth(piece_a, " The Cave ")
   expect sitting.latest_start() is none and are_alike(sitting.room, untouched_until(103).room)
   sitting.lift_b_for(20)
   sitting.run_to_next_entry()
@@ -464,9 +455,9 @@ test "the diary speaks of Castle and The Cave, and names stay when she goes back
 
   sitting.try_again()
   expect sitting.named() == ["The Cave", "Castle"]
-  sitting.name_cloth(a, "")
+  sitting.name_cloth(piece_a, "")
   expect sitting.ready_for() == 2
-  sitting.carry_out(put_b_away)
+  sitting.carry_out(putting_away(on_b))
   sitting.run_to_next_entry()
   expect sitting.told()
     == [chose_castle, "230: The crowd moved from Castle to A. It took 1 lift, over 2 min 7 s."]
@@ -478,11 +469,9 @@ test "a name that's given during a try outlasts it, and is in no earlier entry" 
   set_time_limit(2m)
   var sitting = untouched_until(103)
   for name in ["Den", "Castle"] {
-    sitting.carry_out([:slide(on_b), :move_hand(vec2(119, 80))])
-    sitting.run_for(2)
-    sitting.carry_out([:let_go])
+    sitting.slide(on_b, vec2(119, 80))
     sitting.run_for(15)
-    sitting.name_cloth(b, name)
+    sitting.name_cloth(piece_b, name)
     sitting.run_to_next_entry()
     expect sitting.told() == [chosen, "156: The crowd followed {name}. It took 1 slide, over 53 s."]
     sitting.try_again()
@@ -494,17 +483,16 @@ test "a name that's given during a try outlasts it, and is in no earlier entry" 
 test "a scrap has no name, though it has a named cloth's letter or one from a try that was left" {
   set_time_limit(2m)
   var sitting = untouched_until(103)
-  sitting.name_cloth(b, "Castle")
-  scrap = Piece { id: 1, serial: 2 }
+  sitting.name_cloth(piece_b, "Castle")
   for _ in 0..2 {
-    sitting.carry_out(put_b_away + [Deed.drape(vec2(80, 75))])
+    sitting.carry_out(putting_away(on_b) + [Deed.drape(vec2(80, 75))])
     expect sitting.named() == ["-", "-"]
     sitting.run_to_next_entry()
     expect sitting.headlines[133] == "The crowd moved from Castle to B."
-    sitting.name_cloth(scrap, "Tent")
+    sitting.name_cloth(new_b, "Tent")
     expect sitting.named() == ["-", "Tent"]
     sitting.try_again()
-    sitting.name_cloth(scrap, "Too late")
+    sitting.name_cloth(new_b, "Too late")
     expect sitting.named() == ["-", "Castle"]
   }
 }
@@ -512,9 +500,9 @@ test "a scrap has no name, though it has a named cloth's letter or one from a tr
 test "a crowd that moves from one Castle to another says which is which" {
   set_time_limit(2m)
   var sitting = untouched_until(103)
-  sitting.name_cloth(b, "Castle")
-  sitting.carry_out(put_b_away + [Deed.drape(vec2(80, 75))])
-  sitting.name_cloth(Piece { id: 1, serial: 2 }, "Castle")
+  sitting.name_cloth(piece_b, "Castle")
+  sitting.carry_out(putting_away(on_b) + [Deed.drape(vec2(80, 75))])
+  sitting.name_cloth(new_b, "Castle")
   sitting.run_to_next_entry()
   expect sitting.headlines[133] == "The crowd moved from Castle (the old B) to Castle (B)."
 }
@@ -528,8 +516,8 @@ test "a name has its letter after it if the other twin has that name, or has it 
   )
 
   var sitting = untouched_until(103)
-  sitting.name_cloth(a, name_of_a)
-  sitting.name_cloth(b, name_of_b)
+  sitting.name_cloth(piece_a, name_of_a)
+  sitting.name_cloth(piece_b, name_of_b)
   sitting.lift_b_for(20)
   sitting.run_to_next_entry()
   expect sitting.headlines[203] == headline
@@ -538,12 +526,12 @@ test "a name has its letter after it if the other twin has that name, or has it 
 test "a cloth that isn't in an entry counts if it's in the room, and not once it's put away" {
   set_time_limit(2m)
   var sitting = untouched_until(30)
-  for piece in [a, b] { sitting.name_cloth(piece, "Den") }
+  for piece in [piece_a, piece_b] { sitting.name_cloth(piece, "Den") }
   var alone = copy sitting
   sitting.run_to_next_entry()
   expect sitting.headlines[63] == "The crowd chose Den (B)."
 
-  alone.carry_out([:lift(on_a), :move_hand(over_fence), :let_go])
+  alone.carry_out(putting_away(on_a))
   alone.run_to_next_entry()
   expect alone.headlines.values() == ["The crowd chose Den."]
 }
@@ -554,9 +542,9 @@ const tricky_names: List<Text> = ["", "Den", "den", "A", "B", "C", "the old B"]
 test "whatever the cloths are named, a reader can tell which an entry means" {
   set_time_limit(2m)
   var start = untouched_until(103)
-  start.carry_out(put_b_away + [Deed.drape(vec2(80, 75))])
+  start.carry_out(putting_away(on_b) + [Deed.drape(vec2(80, 75))])
   start.run_steps(30 * world.steps_per_second - 1)
-  (pieces, letters) = ([b, Piece { id: 1, serial: 2 }, a], ["the old B", "B", "A"])
+  (pieces, letters) = ([piece_b, new_b, piece_a], ["the old B", "B", "A"])
   count = tricky_names.size
   for choice in 0..count * count * count {
     given =
@@ -689,7 +677,7 @@ fn draw_deeds(edit rng: Rng, room: World) -> List<Deed> {
   anywhere = pen.random_place(edit rng, -8)
   on_crowd = room.census().crowd?.middle else on_b
   match rng.below(10) {
-    0..=3 => [:lift(on_crowd), :move_hand(over_fence), :let_go, :drape(pen.size - on_crowd)]
+    0..=3 => putting_away(on_crowd) + [Deed.drape(pen.size - on_crowd)]
     4 => [:lift(on_crowd), :move_hand(anywhere)]
     5 => [:slide(anywhere), :move_hand(on_a)]
     6 => [:move_hand(anywhere)]

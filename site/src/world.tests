@@ -1,6 +1,7 @@
 import ./page/report { Report }
 import ./room/cloth { Cloth, Piece }
 import ./rules/mind { Activity }
+import ./testing/landmarks { far_over_fence, on_b, putting_away }
 
 fn World.run_for(edit self, seconds: Size) {
   for _ in 0..seconds * steps_per_second { @step() }
@@ -183,7 +184,7 @@ test "a quick peek doesn't move a settled crowd, but taking its cloth away does"
   peeked.run_for(90)
   expect peeked.count_under(home) > 35
 
-  _ = evicted.perform(:move_hand(vec2(200, 50)))
+  _ = evicted.perform(:move_hand(far_over_fence))
   _ = evicted.perform(:let_go)
   expect evicted.water.held(water.cloth(home.id)) == 0
   evicted.run_for(90)
@@ -287,7 +288,7 @@ fn World.carry_out(edit self, deeds: [Deed]) {
 }
 
 fn World.put_away(edit self, id: ClothId) {
-  @carry_out([:lift(@middle_of(id)), :move_hand(vec2(200, 50)), :let_go])
+  @carry_out(putting_away(@middle_of(id)))
   expect @fort.find(id) is none
 }
 
@@ -303,15 +304,15 @@ fn World.second_headline(edit self) -> Text {
   @diary.entries[1].headline()
 }
 
-const a = 0
-const b = 1
-const c = 2
+const id_a = 0
+const id_b = 1
+const id_c = 2
 
 test "a scrap that's given the letter of the crowd's cloth is another cloth" {
   set_time_limit(2m)
   var world = under_b()
   first = world.told()[0]
-  world.put_away(b)
+  world.put_away(id_b)
   world.carry_out([:drape(vec2(80, 75))])
   _ = world.second_headline()
   expect first.starts_with("The crowd chose cloth B. ")
@@ -322,32 +323,32 @@ test "a scrap that's given the letter of the crowd's cloth is another cloth" {
 test "a cloth that's put away goes by its plain letter while no other has it" {
   set_time_limit(2m)
   var world = under_b()
-  world.put_away(b)
+  world.put_away(id_b)
   expect world.second_headline() == "The crowd moved from B to A."
 
   // The entry keeps its words when the letter is given out again.
   before = world.told()
-  world.carry_out([:drape(vec2(119, 50))])
+  world.carry_out([:drape(on_b)])
   world.run_for(2)
-  expect world.fort.find(b) is not none and world.told() == before
+  expect world.fort.find(id_b) is not none and world.told() == before
 }
 
 test "a scrap that's given the spare cloth's letter doesn't make the crowd's cloth old" {
   set_time_limit(2m)
   var world = under_b()
-  where_a_lay = world.middle_of(a)
-  world.put_away(a)
-  world.put_away(b)
+  where_a_lay = world.middle_of(id_a)
+  world.put_away(id_a)
+  world.put_away(id_b)
   world.carry_out([:drape(where_a_lay)])
-  expect world.fort.cloths.map(cloth => cloth.id) == [a]
+  expect world.fort.cloths.map(cloth => cloth.id) == [id_a]
   expect world.second_headline() == "The crowd moved from B to A."
 }
 
 test "a crowd that stays under a new scrap in its cloth's place hasn't moved" {
   set_time_limit(2m)
   var world = under_b()
-  where_b_lay = world.middle_of(b)
-  world.put_away(b)
+  where_b_lay = world.middle_of(id_b)
+  world.put_away(id_b)
   world.carry_out([:drape(where_b_lay)])
   world.run_for(400)
   expect world.diary.entries.size == 1 and world.diary.effort.words() == "1 lift and 1 scrap"
@@ -359,8 +360,8 @@ fn under_c() -> World {
   world.carry_out([:drape(vec2(80, 75))])
   world.run_for(1)
   middle = (world.census().crowd else panic("the crowd isn't settled")).middle
-  world.put_away(b)
-  world.carry_out([:slide(world.middle_of(c)), :move_hand(middle)])
+  world.put_away(id_b)
+  world.carry_out([:slide(world.middle_of(id_c)), :move_hand(middle)])
   world.run_for(1)
   world.carry_out([:let_go])
   world.run_for(89)
@@ -372,7 +373,7 @@ fn under_c() -> World {
 test "a crowd can follow a cloth that took the place of its own" {
   set_time_limit(2m)
   var world = under_c()
-  from = world.middle_of(c)
+  from = world.middle_of(id_c)
   world.slide_evenly(from, vec2(80, 80) - from, 90)
   world.carry_out([:let_go])
   expect world.second_headline() == "The crowd followed cloth C."
@@ -385,7 +386,7 @@ test "a crowd that shuffles along under a scrap that nobody moved hasn't followe
   expect world.whole_seconds() == 103
   world.carry_out([:drape(vec2(120, 72))])
   world.run_for(4)
-  world.put_away(b)
+  world.put_away(id_b)
   _ = world.second_headline()
   expect world.diary.entries[1].second == 207
   expect world.told()[1]
@@ -395,7 +396,7 @@ test "a crowd that shuffles along under a scrap that nobody moved hasn't followe
 test "a crowd moves from the cloth that took the place of its own" {
   set_time_limit(2m)
   var world = under_c()
-  world.put_away(c)
+  world.put_away(id_c)
   expect world.second_headline() == "The crowd moved from C to A."
 }
 
@@ -423,22 +424,22 @@ fn line_of(report: Report, piece: Piece) -> List<Int> {
 test "a scrap's line on the chart shows nobody for the time before it was draped" {
   set_time_limit(2m)
   var world = under_b()
-  (spare, gingham) = (world.charted(a), world.charted(b))
+  (spare, gingham) = (world.charted(id_a), world.charted(id_b))
   expect spare.any(count => count > 10) and gingham.any(count => count > 40)
 
-  world.put_away(b)
+  world.put_away(id_b)
   world.carry_out([:drape(vec2(30, 85))])
   world.run_for(6)
-  expect world.charted(b)[..gingham.size] == List.filled(gingham.size, 0)
-  expect world.charted(a)[..spare.size] == spare
+  expect world.charted(id_b)[..gingham.size] == List.filled(gingham.size, 0)
+  expect world.charted(id_a)[..spare.size] == spare
 }
 
 test "a cloth that's put away keeps its line, which falls to nobody and then scrolls off" {
   set_time_limit(2m)
   var world = under_b()
-  gingham = world.charted(b)
+  gingham = world.charted(id_b)
   expect world.dashed() == []
-  world.put_away(b)
+  world.put_away(id_b)
   world.carry_out([:drape(vec2(80, 75))])
   expect world.dashed() == [(1, gingham)]
   world.run_for(30)
@@ -512,7 +513,7 @@ fn Onlooker.drape(edit self, place: Place) {
 }
 
 fn Onlooker.put_away(edit self, place: Place) {
-  for deed in [Deed.lift(place.at()), :move_hand(vec2(200, 50)), :let_go] { @attempt(deed) }
+  for deed in putting_away(place.at()) { @attempt(deed) }
 }
 
 fn Onlooker.take_turn(edit self, turn: Turn) {

@@ -1,4 +1,5 @@
 import test_tabs { css }
+import ../testing/landmarks { on_a, on_b }
 import ./looking { open_room, swatch, warmth }
 
 with test_tabs
@@ -6,7 +7,7 @@ with test_tabs
 test "a lifted cloth gathers under the hand, and spreads out again when it's let go" {
   set_time_limit(3m)
   room = open_room()
-  room.drag(vec2(41, 50), vec2(41, 50))
+  room.drag(on_a, on_a)
   room.look()
   expect room.shows_gingham(vec2(41, 54)) and not room.shows_gingham(vec2(26, 38))
 
@@ -20,7 +21,7 @@ test "a cloth that's slid stays flat, and ends up where it's taken" {
   set_time_limit(3m)
   room = open_room()
   room.tab.click("Slide")
-  room.drag(vec2(41, 50), vec2(71, 70))
+  room.drag(on_a, vec2(71, 70))
   room.look()
   expect room.shows_gingham(vec2(58, 58)) and room.shows_gingham(vec2(84, 80))
   expect not room.shows_gingham(vec2(30, 40))
@@ -32,7 +33,7 @@ test "a cloth that's slid stays flat, and ends up where it's taken" {
 test "a cloth that's let go over the notebook is put away" {
   set_time_limit(3m)
   room = open_room(1200, 700)
-  room.drag(vec2(119, 50), vec2(150, 50))
+  room.drag(on_b, vec2(150, 50))
   room.tab.point_at(css("aside"), 60.0, 200.0)
   room.tab.pointer_up()
   room.pass_time(500ms)
@@ -55,11 +56,11 @@ test "cloths that overlap can be buttoned, and then they move as one" {
   set_time_limit(3m)
   advice = "Slide one cloth over another, and then sew where they overlap."
   room = open_room()
-  room.tap("Join", vec2(41, 50))
+  room.tap("Join", on_a)
   expect room.tab.is_visible(advice)
 
   room.tab.click("Slide")
-  room.drag(vec2(41, 50), vec2(90, 50))
+  room.drag(on_a, vec2(90, 50))
   room.tab.pointer_up()
   room.tap("Join", vec2(104, 42))
   room.look()
@@ -68,7 +69,7 @@ test "cloths that overlap can be buttoned, and then they move as one" {
   room.tab.click("Slide")
   room.drag(vec2(90, 50), vec2(30, 50))
   room.look()
-  expect room.shows_gingham(vec2(68, 50)) and not room.shows_gingham(vec2(119, 50))
+  expect room.shows_gingham(vec2(68, 50)) and not room.shows_gingham(on_b)
 }
 
 test "a tap drapes a spotted cloth, drops a crumb or drips a puddle" {

@@ -1,6 +1,7 @@
 // Helpers for the tests that open the page and look at its picture.
 import shading { Vec2, vec2 }
 import test_tabs { BoundingBox, BrowserTab, TestColor, css, open_blank_tab, wait }
+import ../testing/landmarks { just_over_fence }
 import ../world { World }
 import ./viewport { Viewport }
 
@@ -90,7 +91,7 @@ pub fn Visit.put_away(self, at: Vec2) {
   @tab.click("Lift")
   @point_at(at)
   @tab.pointer_down()
-  @point_at(vec2(163, 50))
+  @point_at(just_over_fence)
   @tab.pointer_up()
 }
 

@@ -1,12 +1,9 @@
 // Naming cloths on the page. sitting.tests has the same cases, exact to the step.
-import shading { vec2 }
 import test_tabs { css, wait }
+import ../testing/landmarks { just_over_fence, on_a, on_b }
 import ./looking { Visit, open_room }
 
 with test_tabs
-
-const on_a = vec2(41, 50)
-const on_b = vec2(119, 50)
 
 const box = css(".name-box")
 
@@ -162,7 +159,7 @@ test "each way of leaving the box keeps what she typed, and only Escape doesn't"
 test "what she was typing for a cloth that's put away doesn't wait around for another" {
   set_time_limit(2m)
   room = open_room(1200, 700)
-  room.drag(on_b, vec2(163, 50))
+  room.drag(on_b, just_over_fence)
   room.tab.press_in("Name cloth B: Gingham", "enter")
   press_each(room, "Den")
   room.tab.pointer_up()

@@ -1,5 +1,6 @@
 import shading { vec2 }
 import test_tabs { becomes_true, css, wait }
+import ../testing/landmarks { on_b }
 import ./looking { Visit, open_room, twin_after }
 
 with test_tabs
@@ -80,7 +81,7 @@ test "the diary and the chart tell a new B from the old one" {
   (spare, gingham) = (chart_line(room, 1), chart_line(room, 2))
   expect gingham.any(depth => depth < 32)
 
-  room.put_away(vec2(119, 50))
+  room.put_away(on_b)
   room.tap("Drape", vec2(80, 75))
   expect becomes_true(30s, () => room.tab.count(css(".entry")) == 2)
   expect room.tab.texts(css(".diary strong"))

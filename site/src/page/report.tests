@@ -1,13 +1,14 @@
+import ../testing/landmarks { piece_a, piece_b }
+
 test "the chart's lines rise with the count under each cloth" {
-  (left, right) = (Piece { id: 0, serial: 0 }, Piece { id: 1, serial: 1 })
-  samples = [(0, 10), (52, 3)].map(((a, b)) => Census {
-    under: Map.of([(left, a), (right, b)], count => count),
+  samples = [(0, 10), (52, 3)].map(((under_a, under_b)) => Census {
+    under: Map.of([(piece_a, under_a), (piece_b, under_b)], count => count),
     outside: 0,
     crowd: none,
   })
 
   report = Report { ..Report.of(World.new(1), Map()), samples }
-  expect (report.chart_points(left), report.chart_points(right)) == ("0,72 1,20", "0,62 1,69")
+  expect (report.chart_points(piece_a), report.chart_points(piece_b)) == ("0,72 1,20", "0,62 1,69")
 }
 
 test "the chart's minutes are the room's, and scroll with it" {
@@ -41,12 +42,8 @@ test "a star is spoken of only while a try that the diary lists has one" {
     (9, :moved(100), false),
   )
 
-  entries = [203, 63].map(at => Entry {
-    second: at,
-    cloth: Piece { id: 0, serial: 0 },
-    arrival: :shuffled,
-    effort: Effort {},
-  })
+  entries =
+    [203, 63].map(at => Entry { second: at, cloth: piece_a, arrival: :shuffled, effort: Effort {} })
 
   var report = Report { ..Report.of(World.new(1), Map()), entries }
   report.tries[second] =

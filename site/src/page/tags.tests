@@ -1,5 +1,6 @@
 import test_tabs { BoundingBox, css, wait }
 import ../room/pen
+import ../testing/landmarks { on_a, on_b }
 import ./looking { Visit, brightness, gap_between, open_room, twin_after }
 
 with test_tabs
@@ -102,7 +103,7 @@ test "a scrap's tag never shows the count of the cloth whose letter it was given
   // The counts were last taken at 3 s, and won't be again until this test is over.
   wait(2960ms)
   expect room.tab.texts(css(".tag")).any(tag => tag.starts_with("B ") and tag != "B 0")
-  room.put_away(vec2(119, 50))
+  room.put_away(on_b)
   room.tap("Drape", vec2(80, 20))
   wait(150ms)
   expect room.tab.texts(css(".tag")).all(tag => not tag.starts_with("B "))
@@ -115,9 +116,7 @@ test "a named cloth's tag stays between the panels, until the view leaves its he
   set_time_limit(4m)
   room = open_room(1200, 700)
   stage = room.tab.bounding_box(css(".stage"))
-  for (letter, from, to) in [
-    ("A", vec2(41, 50), vec2(2, 50)), ("B", vec2(119, 50), vec2(158, 50)),
-  ] {
+  for (letter, from, to) in [("A", on_a, vec2(2, 50)), ("B", on_b, vec2(158, 50))] {
     room.tab.click("Name cloth {letter}: Gingham")
     room.tab.type(css(".name-box"), "WWWWWWWWWWWW")
     room.tab.click("Slide")

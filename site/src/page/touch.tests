@@ -4,13 +4,12 @@ import random { Rng }
 import shading { Vec2, direction, vec2 }
 import test_tabs { css, wait }
 import ../room/pen
+import ../testing/landmarks { on_a, on_b }
 import ./hand { Tool }
 import ./looking { Visit, open_room }
 
 with test_tabs
 
-const on_a = vec2(41, 50)
-const on_b = vec2(119, 50)
 const between = vec2(80, 50)
 
 fn open_phone() -> Visit { open_room(390, 800, has_touch: true) }

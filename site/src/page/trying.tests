@@ -1,12 +1,10 @@
 // Tries and going back, as the page shows them. sitting.tests has the long cases.
 import shading { vec2 }
 import test_tabs { css, wait }
+import ../testing/landmarks { just_over_fence, on_a, on_b }
 import ./looking { Visit, gap_between, open_room }
 
 with test_tabs
-
-const on_a = vec2(41, 50)
-const on_b = vec2(119, 50)
 
 // A hurried room with seed 14, at 103 s. Each frame from here on is a fifth of a second.
 fn open_at_103() -> Visit {
@@ -128,7 +126,7 @@ test "going back empties the hand, whether the mouse, a finger or the keys were 
   room.let_crowd_choose()
 
   // The mouse has B over the fence, and lets go with a tool that a tap would use.
-  room.drag(on_b, vec2(163, 50))
+  room.drag(on_b, just_over_fence)
   for key in ["6", "t"] { room.tab.press(key) }
   room.point_at(vec2(100, 50))
   room.tab.pointer_up()

@@ -1,4 +1,5 @@
 import shading { vec2 }
+import ../testing/landmarks { new_b, piece_a, piece_b }
 import ./census { Crowd }
 import ../rules/water { ClothId }
 
@@ -46,20 +47,19 @@ test "the diary tells what each move took, and starts counting afresh" {
 }
 
 test "an entry uses a name in place of the letter, and of the words that lead up to it" {
-  (a, old_b, b) = (twins[0].piece(), twins[1].piece(), Piece { id: 1, serial: 2 })
   (cloth, arrival, words): (Piece, Arrival, Str) = each(
-    (old_b, :chose, "The crowd chose Castle."),
-    (old_b, :followed, "The crowd followed Castle."),
-    (old_b, :shuffled, "The crowd shuffled along under Castle."),
-    (b, :followed, "The crowd followed cloth B."),
-    (a, :moved(old_b, false), "The crowd moved from Castle to The Cave."),
-    (b, :moved(old_b, true), "The crowd moved from Castle to B."),
-    (a, :moved(b, true), "The crowd moved from the old B to The Cave."),
+    (piece_b, :chose, "The crowd chose Castle."),
+    (piece_b, :followed, "The crowd followed Castle."),
+    (piece_b, :shuffled, "The crowd shuffled along under Castle."),
+    (new_b, :followed, "The crowd followed cloth B."),
+    (piece_a, :moved(piece_b, false), "The crowd moved from Castle to The Cave."),
+    (new_b, :moved(piece_b, true), "The crowd moved from Castle to B."),
+    (piece_a, :moved(new_b, true), "The crowd moved from the old B to The Cave."),
   )
 
   var names = Names()
-  names.give(a, "The Cave")
-  names.give(old_b, "Castle")
+  names.give(piece_a, "The Cave")
+  names.give(piece_b, "Castle")
   expect Entry { second: 1, cloth, arrival, effort: Effort {} }.headline(names: names) == words
 }
 

@@ -1,19 +1,19 @@
-const b = Piece { id: 1, serial: 1 }
+import ../testing/landmarks { new_b, piece_b }
 
 test "a name loses the spaces at its ends and nothing else, and a blank one is no name" {
   (typed, kept): (Str, Text?) =
     each((" The Cave ", "The Cave"), ("\u{a0}a  <b>\u{3000}", "a  <b>"), ("", none), ("   ", none))
 
   var names = Names()
-  names.give(b, "Castle")
-  names.give(b, typed)
-  expect names.of(b) == kept
+  names.give(piece_b, "Castle")
+  names.give(piece_b, typed)
+  expect names.of(piece_b) == kept
 }
 
 test "a name doesn't go with the letter" {
   var names = Names()
-  names.give(b, "Castle")
-  expect names.of(Piece { id: 1, serial: 2 }) is none
+  names.give(piece_b, "Castle")
+  expect names.of(new_b) is none
 }
 
 // A bar stands for the caret.
