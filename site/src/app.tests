@@ -1,7 +1,11 @@
 import shading { direction, vec2 }
 import test_tabs { css, open_tab, wait }
-import ./page/looking { Visit, brightness, open_room, twin_after, warmth }
 import ./testing/landmarks { on_a }
+import ./testing/looking {
+  brightness, color_at, look, shows_crumb, shows_gingham, shows_shell, shows_sunny_pine,
+  shows_water, twin_after, warmth,
+}
+import ./testing/visit { Visit, hurry_for, open_room }
 
 with test_tabs
 
@@ -9,35 +13,35 @@ test "the pen has a sunny floor, a window bar's shadow and a fence, in a wide wi
   set_time_limit(3m)
   (width, height) = each((900, 600), (400, 760))
   room = open_room(width, height)
-  room.look()
-  expect room.shows_sunny_pine(vec2(90, 8))
-  expect brightness(room.color_at(vec2(80, 50))) < brightness(room.color_at(vec2(90, 8))) - 40
+  look(room)
+  expect shows_sunny_pine(room, vec2(90, 8))
+  expect brightness(color_at(room, vec2(80, 50))) < brightness(color_at(room, vec2(90, 8))) - 40
 
   // The first block along the top is red, and the third is blue.
-  expect warmth(room.color_at(vec2(3, -2.5))) > 80 and warmth(room.color_at(vec2(32, -2.5))) < -60
+  expect warmth(color_at(room, vec2(3, -2.5))) > 80 and warmth(color_at(room, vec2(32, -2.5))) < -60
 }
 
 test "woodlice are drawn where they are, and move on from there" {
   set_time_limit(3m)
   room = open_room()
-  room.look()
+  look(room)
   twin = twin_after(0s)
 
   // The orange and the spotted ones aren't gray.
   gray = twin.lice.filter(louse => louse.id % 24 is not 7 | 14).map(louse => louse.at)
   places = gray.filter(at => twin.fort.cloths.all(cloth => (cloth.pose.at - at).length() > 32))
   expect places.size > 20
-  expect places.all(at => room.shows_shell(at))
+  expect places.all(at => shows_shell(room, at))
 
   room.pass_time(2s)
-  room.look()
-  expect places.count(at => room.shows_shell(at)) < places.size / 2
+  look(room)
+  expect places.count(at => shows_shell(room, at)) < places.size / 2
 }
 
 test "a woodlouse's body is long in the direction that it's heading" {
   set_time_limit(3m)
   room = open_room()
-  room.look()
+  look(room)
   twin = twin_after(0s)
   loners = twin.lice.filter(louse => {
     louse.id % 24 is not 7 | 14
@@ -48,10 +52,10 @@ test "a woodlouse's body is long in the direction that it's heading" {
   // These points are inside the tail of the shell, and as far again from its middle but to one
   // side.
   at_tail = loners.count(
-    louse => warmth(room.color_at(louse.at - louse.forward() * louse.length * 0.38)) < 50
+    louse => warmth(color_at(room, louse.at - louse.forward() * louse.length * 0.38)) < 50
   )
   at_side = loners.count(louse => {
-    warmth(room.color_at(louse.at + louse.forward().perpendicular() * louse.length * 0.38)) < 50
+    warmth(color_at(room, louse.at + louse.forward().perpendicular() * louse.length * 0.38)) < 50
   })
 
   expect loners.size >= 8 and at_tail * 4 >= loners.size * 3 and at_side * 3 <= loners.size
@@ -60,42 +64,41 @@ test "a woodlouse's body is long in the direction that it's heading" {
 test "two gingham cloths lie on the floor, with a gap between them" {
   set_time_limit(3m)
   room = open_room()
-  room.look()
-  expect [10, 41, 80, 119, 150].map(x => room.shows_gingham(vec2(F32(x), 42)))
+  look(room)
+  expect [10, 41, 80, 119, 150].map(x => shows_gingham(room, vec2(F32(x), 42)))
     == [false, true, false, true, false]
 }
 
 test "a copper coin lies in a cool puddle" {
   set_time_limit(3m)
   room = open_room()
-  room.look()
+  look(room)
   (coin, puddle, dry) = (vec2(74, 12), vec2(78.6, 12), vec2(86, 12))
-  expect room.shows_water(puddle) and not room.shows_water(dry)
-  expect warmth(room.color_at(coin)) > 50
+  expect shows_water(room, puddle) and not shows_water(room, dry)
+  expect warmth(color_at(room, coin)) > 50
 }
 
 test "each crumb is drawn where it lies, with a shadow beside it" {
   set_time_limit(3m)
   room = open_room()
-  room.look()
+  look(room)
   places = twin_after(0s).crumbs.all.map(crumb => crumb.at)
-  expect places.size == 6 and places.all(at => room.shows_crumb(at))
-  expect not room.shows_crumb(vec2(90, 8))
+  expect places.size == 6 and places.all(at => shows_crumb(room, at))
+  expect not shows_crumb(room, vec2(90, 8))
 }
 
 test "by night the floor is blue, the fairy lights are on, and a crowd shows through its cloth" {
   set_time_limit(16m)
   room = open_room()
-  room.tab.set_frame_rate(20)
-  room.tab.click("Hurry")
-  wait(65s)
+  room.hurry()
+  hurry_for(260s)
   room.tab.click("Hurry")
   room.tab.set_frame_rate(60)
   wait(50ms)
-  room.look()
-  expect warmth(room.color_at(vec2(70, 30))) < -20
+  look(room)
+  expect warmth(color_at(room, vec2(70, 30))) < -20
   around_corner = List.filled_by(8, k => vec2(-2.5, -2.5) + direction(F32(k) * 0.785) * 1.1)
-  expect around_corner.any(at => brightness(room.color_at(at)) > 200)
+  expect around_corner.any(at => brightness(color_at(room, at)) > 200)
 
   // The twin cloths have the same print, so only the sleepers can make one the darker.
   twin = twin_after(260s)
@@ -103,9 +106,9 @@ test "by night the floor is blue, the fairy lights are on, and a crowd shows thr
   home = (twin.census().crowd else panic("no crowd has settled")).middle
   to_other = vec2(if home.x < 80 { 78 } else { -78 }, 0)
   under = sleepers.filter(at => (at - home).length() < 14)
-  over_sleepers = under.sum(at => brightness(room.color_at(at)))
+  over_sleepers = under.sum(at => brightness(color_at(room, at)))
   expect under.size > 10
-    and over_sleepers * 10 < under.sum(at => brightness(room.color_at(at + to_other))) * 8
+    and over_sleepers * 10 < under.sum(at => brightness(color_at(room, at + to_other))) * 8
 }
 
 test "the picture comes back after the GPU is lost, with the cloths where they were left" {
@@ -116,8 +119,8 @@ test "the picture comes back after the GPU is lost, with the cloths where they w
   room.point_at(vec2(80, 90))
   room.tab.lose_gpu(missing_for: 1s)
   wait(3s)
-  room.look()
-  expect room.shows_gingham(vec2(41, 15)) and not room.shows_gingham(vec2(41, 60))
+  look(room)
+  expect shows_gingham(room, vec2(41, 15)) and not shows_gingham(room, vec2(41, 60))
 }
 
 test "a browser with no GPU is told what it lacks" {

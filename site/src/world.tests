@@ -1,6 +1,7 @@
 import ./page/report { Report }
 import ./room/cloth { Cloth, Piece }
 import ./rules/mind { Activity }
+import ./testing/charts { counts_along }
 import ./testing/landmarks { far_over_fence, on_b, putting_away }
 
 fn World.run_for(edit self, seconds: Size) {
@@ -404,7 +405,7 @@ test "a crowd moves from the cloth that took the place of its own" {
 fn World.charted(self, id: ClothId) -> List<Int> {
   report = Report.of(self, Map())
   shelter = report.shelters.first_where(shelter => shelter.piece.id == id) else return []
-  line_of(report, shelter.piece)
+  counts_along(report.chart_points(shelter.piece))
 }
 
 // The same for each cloth that has been put away, by its serial number.
@@ -412,13 +413,7 @@ fn World.dashed(self) -> List<(Int, List<Int>)> {
   report = Report.of(self, Map())
   report.put_away()
     .sorted_by(piece => piece.serial)
-    .map(piece => (Int(piece.serial), line_of(report, piece)))
-}
-
-fn line_of(report: Report, piece: Piece) -> List<Int> {
-  report.chart_points(piece).words().list().map(point => {
-    72 - (point.cut(',').1?.to_int() else panic("{point} isn't a point"))
-  })
+    .map(piece => (Int(piece.serial), counts_along(report.chart_points(piece))))
 }
 
 test "a scrap's line on the chart shows nobody for the time before it was draped" {

@@ -1,6 +1,7 @@
 import shading { vec2 }
 import test_tabs { wait }
-import ./looking { open_room, swatch, warmth }
+import ../testing/looking { color_at, look, shows_gingham, swatch, warmth }
+import ../testing/visit { open_room }
 
 test "a lens opens at the pointer, and shuts when the pointer leaves" {
   var gaze = Gaze {}
@@ -19,13 +20,13 @@ test "the pointer sees through one cloth to the blue of its damp, and the switch
   room.tap("Drip", vec2(41, 62))
   room.point_at(left)
   wait(5s)
-  room.look()
-  expect not room.shows_gingham(left) and room.shows_gingham(right)
-  expect swatch(left).count(at => warmth(room.color_at(at)) < -25) >= 4
+  look(room)
+  expect not shows_gingham(room, left) and shows_gingham(room, right)
+  expect swatch(left).count(at => warmth(color_at(room, at)) < -25) >= 4
 
   room.pass_time(0s)
   room.tab.click("See through")
   wait(1s)
-  room.look()
-  expect not room.shows_gingham(left) and not room.shows_gingham(right)
+  look(room)
+  expect not shows_gingham(room, left) and not shows_gingham(room, right)
 }

@@ -2,7 +2,7 @@ import random
 import shading { Vec2, vec2 }
 import test_tabs { BoundingBox, css, wait }
 import ../room/pen
-import ./looking { Visit, open_room }
+import ../testing/visit { Visit, open_room }
 
 with test_tabs
 

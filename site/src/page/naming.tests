@@ -1,7 +1,8 @@
 // Naming cloths on the page. sitting.tests has the same cases, exact to the step.
 import test_tabs { css, wait }
 import ../testing/landmarks { just_over_fence, on_a, on_b }
-import ./looking { Visit, open_room }
+import ../testing/layout { expect_apart }
+import ../testing/visit { Visit, hurry_for, open_room }
 
 with test_tabs
 
@@ -21,8 +22,6 @@ fn name(room: Visit, button: Str, typed: Str) {
   room.tab.press("enter")
 }
 
-fn hurry_for(room_time: Duration) { wait(room_time / 4) }
-
 fn star_sentences(room: Visit) -> Int {
   room.tab.screen().split_text("A star marks the least it took with those tools.").list().size - 1
 }
@@ -31,8 +30,7 @@ test "the page speaks of Castle and The Cave, and says what a star is once a try
   set_time_limit(16m)
   room = open_room(1200, 700, seed: 14)
   wait(150ms)
-  room.tab.set_frame_rate(20)
-  room.tab.click("Hurry")
+  room.hurry()
   hurry_for(29.8s)
   name(room, "Name cloth B: Gingham", "Castle")
   count = room.tab.texts(css(".crowds strong"))[1]
@@ -47,10 +45,7 @@ test "the page speaks of Castle and The Cave, and says what a star is once a try
   name(room, "Name cloth A: Gingham", " The Cave ")
   expect room.tab.texts(css(".crowds strong")) == ["1", "58", "13"]
   expect room.tab.count(css(".mark")) == 0 and room.tab.is_disabled("Try again")
-  room.point_at(on_b)
-  room.tab.pointer_down()
-  hurry_for(20s)
-  room.tab.pointer_up()
+  room.press_for(on_b, 20s)
   hurry_for(79s)
   expect star_sentences(room) == 0 and room.tab.count(css(".star")) == 0
   hurry_for(2s)
@@ -83,8 +78,7 @@ test "an entry and its toast say which of two Dens the crowd chose" {
   set_time_limit(8m)
   room = open_room(1200, 700, seed: 14)
   for letter in ["A", "B"] { name(room, "Name cloth {letter}: Gingham", "Den") }
-  room.tab.set_frame_rate(20)
-  room.tab.click("Hurry")
+  room.hurry()
   hurry_for(65s)
   expect room.tab.texts(css(".entry strong")) == ["The crowd chose Den (B)."]
   expect room.tab.has_text(css(".toast"), "The crowd chose Den (B). It took")
@@ -202,7 +196,7 @@ test "on a phone the longest name fits its row and its tag, until she starts aga
   expect_row_fits(room, "dialog")
   room.tab.tap("Close")
   expect room.tab.texts(css(".tag bdi")) == ["Cave", "WWWWWWWWWWWW"]
-  room.expect_apart(".tag")
+  expect_apart(room, ".tag")
 
   room.tab.tap("Start again")
   room.tab.tap("Clear it all")
@@ -224,6 +218,6 @@ test "the narrow notebook beside the pen has room for the widest names" {
 fn expect_row_fits(room: Visit, notebook: Str) {
   parts = "{notebook} .crowds li:nth-child(2) :is(.letter, .name, small, strong)"
   expect room.tab.texts(css(parts)).size == 4
-  room.expect_apart(parts)
+  expect_apart(room, parts)
   expect not room.tab.overflows_horizontally(css("html, {notebook}, {notebook} .crowds li > span"))
 }

@@ -1,7 +1,9 @@
 import shading { vec2 }
 import test_tabs { becomes_true, css, wait }
+import ../testing/charts { chart_line }
 import ../testing/landmarks { on_b }
-import ./looking { Visit, open_room, twin_after }
+import ../testing/looking { twin_after }
+import ../testing/visit { Visit, hurry_for, open_room }
 
 with test_tabs
 
@@ -34,10 +36,8 @@ test "the notebook, the tags and the diary follow the crowd into its shelter" {
   room = open_room(1200, 700)
   expect room.tab.has_text(css(".task"), "Which cloth will they choose?")
 
-  // Hurrying is four times as fast.
-  room.tab.set_frame_rate(20)
-  room.tab.click("Hurry")
-  wait(40s)
+  room.hurry()
+  hurry_for(160s)
   entry = copy twin_after(160s).diary.entries[0]
   (winner, loser) = (entry.cloth.id, 1 - entry.cloth.id)
   expect room.tab.texts(css(".entry"))
@@ -46,10 +46,7 @@ test "the notebook, the tags and the diary follow the crowd into its shelter" {
   counts = room.tab.texts(css(".crowds strong")).filter_map(text => text.to_int())
   expect counts.size == 3 and counts.sum() == 72 and counts[winner] > 40 and counts[loser] < 10
   expect room.tab.texts(css(".tag")) == ["A {counts[0]}", "B {counts[1]}"]
-
-  // The chart's lines are 72 less the count, so the winner's ends near the top.
-  line = room.tab.attribute(css("polyline:nth-of-type({winner + 1})"), "points") else ""
-  expect (line.cut_last(',').1?.to_int() else 72) < 32
+  expect (chart_line(room, "polyline:nth-of-type({winner + 1})").last() else 0) > 40
   expect room.tab.has_text(css(".task"), "how little does it take")
 
   room.tap("Crumb", vec2(80, 30))
@@ -64,22 +61,18 @@ test "the notebook, the tags and the diary follow the crowd into its shelter" {
   expect room.tab.count(css(".entry")) == 0
 }
 
-// The heights of a line's points, measured down from 72 woodlice.
-fn chart_line(room: Visit, nth: Int) -> List<Int> {
-  points = room.tab.attribute(css("polyline:nth-of-type({nth})"), "points") else ""
-  points.words().list().filter_map(point => point.cut(',').1?.to_int())
-}
+const line_of_a = "polyline:nth-of-type(1)"
+const line_of_b = "polyline:nth-of-type(2)"
 
 test "the diary and the chart tell a new B from the old one" {
   set_time_limit(16m)
   room = open_room(1200, 700, seed: 14)
-  room.tab.set_frame_rate(20)
-  room.tab.click("Hurry")
-  wait(25.75s)
+  room.hurry()
+  hurry_for(103s)
   chosen = "The crowd chose cloth B. It took 1 min 3 s, with no help."
   expect room.tab.texts(css(".entry")) == [chosen]
-  (spare, gingham) = (chart_line(room, 1), chart_line(room, 2))
-  expect gingham.any(depth => depth < 32)
+  (spare, gingham) = (chart_line(room, line_of_a), chart_line(room, line_of_b))
+  expect gingham.any(count => count > 40)
 
   room.put_away(on_b)
   room.tap("Drape", vec2(80, 75))
@@ -88,9 +81,9 @@ test "the diary and the chart tell a new B from the old one" {
     == ["The crowd moved from the old B to B.", "The crowd chose cloth B."]
   expect room.tab.texts(css(".entry"))[1] == chosen
 
-  dots = chart_line(room, 2)
-  expect dots[..gingham.size].all(depth => depth == 72) and dots.any(depth => depth < 42)
-  expect chart_line(room, 1)[..spare.size] == spare
+  dots = chart_line(room, line_of_b)
+  expect dots[..gingham.size].all(count => count == 0) and dots.any(count => count > 30)
+  expect chart_line(room, line_of_a)[..spare.size] == spare
 }
 
 test "a phone opens the notebook with a button" {

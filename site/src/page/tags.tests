@@ -1,7 +1,9 @@
 import test_tabs { BoundingBox, css, wait }
 import ../room/pen
 import ../testing/landmarks { on_a, on_b }
-import ./looking { Visit, brightness, gap_between, open_room, twin_after }
+import ../testing/layout { gap_between }
+import ../testing/looking { brightness, color_at, look, twin_after }
+import ../testing/visit { Visit, open_room }
 
 with test_tabs
 
@@ -28,10 +30,10 @@ test "a tapped woodlouse gets a ring and a portrait, until a tap finds nobody" {
     expect (shown - percent).abs() <= 1
   }
 
-  room.look()
+  look(room)
   at = twin.lice[7].at
   across_ring = List.filled_by(12, k => at + vec2(3.3 + F32(k) * 0.2, 0))
-  expect across_ring.any(point => brightness(room.color_at(point)) > 235)
+  expect across_ring.any(point => brightness(color_at(room, point)) > 235)
 
   room.tap("Watch", vec2(-20, 50))
   expect room.tab.count(css(".portrait")) == 0

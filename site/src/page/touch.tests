@@ -5,8 +5,8 @@ import shading { Vec2, direction, vec2 }
 import test_tabs { css, wait }
 import ../room/pen
 import ../testing/landmarks { on_a, on_b }
+import ../testing/visit { Visit, open_room }
 import ./hand { Tool }
-import ./looking { Visit, open_room }
 
 with test_tabs
 
@@ -323,8 +323,7 @@ fn make_pinch(room: Visit, pinch: Pinch) {
 // try, and the water and the chart would differ if one woodlouse had been startled.
 fn seen_after(pinches: [Pinch], is_touched: Bool) -> List<Text> {
   room = open_room(390, 800, seed: 14, has_touch: true)
-  room.tab.set_frame_rate(20)
-  room.tab.press("h")
+  room.hurry()
   for pinch in pinches {
     room.tab.press(pinch.tool.key)
     if is_touched { make_pinch(room, pinch) } else { wait(pinch.delay + 300ms) }

@@ -1,28 +1,20 @@
 // Tries and going back, as the page shows them. sitting.tests has the long cases.
 import shading { vec2 }
 import test_tabs { css, wait }
+import ../testing/charts { chart_line }
 import ../testing/landmarks { just_over_fence, on_a, on_b }
-import ./looking { Visit, gap_between, open_room }
+import ../testing/layout { expect_apart, gap_between }
+import ../testing/visit { Visit, hurry_for, open_room }
 
 with test_tabs
 
-// A hurried room with seed 14, at 103 s. Each frame from here on is a fifth of a second.
+// A hurried room with seed 14, at 103 s.
 fn open_at_103() -> Visit {
   room = open_room(1200, 700, seed: 14)
   wait(150ms)
-  room.tab.set_frame_rate(20)
-  room.tab.click("Hurry")
-  wait(25.7s)
+  room.hurry()
+  hurry_for(102.8s)
   room
-}
-
-fn hurry_for(room_time: Duration) { wait(room_time / 4) }
-
-fn lift_b_for(room: Visit, room_time: Duration) {
-  room.point_at(on_b)
-  room.tab.pointer_down()
-  hurry_for(room_time)
-  room.tab.pointer_up()
 }
 
 fn listed(room: Visit) -> List<Text> {
@@ -34,7 +26,7 @@ test "an entry lists its try, which gets a star once it has moved the crowd, and
   set_time_limit(16m)
   room = open_at_103()
   expect room.tab.count(css(".tries")) == 0
-  lift_b_for(room, 20s)
+  room.press_for(on_b, 20s)
   expect listed(room) == ["Try 1: 1 lift, held 20 s. Still going."]
   expect room.tab.count(css(".star")) == 0
 
@@ -52,7 +44,7 @@ test "an entry lists its try, which gets a star once it has moved the crowd, and
   room.tab.press("t")
   expect room.tab.count(css("dialog")) == 0 and room.tab.count(css(".entry")) == 1
   expect not room.tab.has_text(css(".toast"), "The crowd chose")
-  lift_b_for(room, 20s)
+  room.press_for(on_b, 20s)
   hurry_for(79s)
   expect room.tab.count(css(".toast")) == 0
   hurry_for(1s)
@@ -70,7 +62,7 @@ test "T goes back to the start, where the room stands still until a deed or Just
   room = open_at_103()
   room.tab.press("t")
   expect room.tab.is_disabled("Try again") and room.tab.count(css(".notice")) == 0
-  lift_b_for(room, 15s)
+  room.press_for(on_b, 15s)
   hurry_for(285s)
   expect room.tab.texts(css(".tries li")) == ["Try 1: 1 lift, held 15 s. Still going."]
   room.tab.press("t")
@@ -216,12 +208,6 @@ fn middles(room: Visit, selector: Str) -> List<F64> {
   room.tab.bounding_boxes(css(selector)).map(box => box.x + box.width / 2.0)
 }
 
-// The counts along a line.
-fn chart_line(room: Visit, selector: Str) -> List<Int> {
-  points = room.tab.attribute(css(selector), "points") else ""
-  points.words().list().filter_map(point => 72 - try point.cut(',').1?.to_int())
-}
-
 test "the chart has a try's marks and put-away cloths, until she goes back" {
   set_time_limit(16m)
   room = open_at_103()
@@ -274,18 +260,18 @@ test "a phone shows that it's ready and what the blue is, clear of everything el
     room.tab.resize(width, height)
     wait(100ms)
     expect room.tab.is_visible(css(".toast")) and room.tab.is_visible("Just watch")
-    room.expect_apart(".notice, .toast, h1, .switches button, .hint")
+    expect_apart(room, ".notice, .toast, h1, .switches button, .hint")
   }
 
-  room.expect_apart(".notice, .tag, .tools button")
+  expect_apart(room, ".notice, .tag, .tools button")
 
   // Both the toast and the entry have the first time.
   room.tab.tap("Open the notebook")
   shown = room.tab.screen().replace("\u{a0}", "~")
   expect shown.split_text("1~min~3~s").list().size == 3 and shown.contains("after 0~s.")
   expect room.tab.count(css("dialog :is(.count, .minute)")) == 9
-  room.expect_apart("dialog :is(.count, .minute, .chart, figcaption)")
-  room.expect_apart(".toast, dialog header button")
+  expect_apart(room, "dialog :is(.count, .minute, .chart, figcaption)")
+  expect_apart(room, ".toast, dialog header button")
 
   room.tab.tap("Close")
   room.tab.tap("Just watch")
