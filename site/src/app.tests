@@ -169,6 +169,17 @@ test "Start again asks first, and only one answer clears anything" {
   expect_kept(room, 0, 24)
 }
 
+test "starting again stops watching a woodlouse, but keeps the tool and the switches" {
+  set_time_limit(4m)
+  room = open_room(1200, 700)
+  room.tap("Watch", vec2(134, 94))
+  expect room.tab.texts(css(".portrait strong")) == ["Gorse"]
+  for button in ["See through", "Hurry", "Start again", "Clear it all"] { room.tab.click(button) }
+  wait(300ms)
+  expect room.tab.count(css(".portrait")) == 0
+  expect room.tab.texts(css("[aria-pressed=true]")) == ["See through", "Hurry", "Watch"]
+}
+
 test "a stray tap doesn't answer the question, or let the keys use a tool behind it" {
   set_time_limit(8m)
   room = open_room(390, 800, has_touch: true)

@@ -97,6 +97,15 @@ test "each cloth of a quilt counts as put away, and carrying it off is no shift"
     == ["Try 1: 1 lift, 1 button and 1 scrap, 2 cloths put away. Still going."]
 }
 
+test "with both cloths put away, everyone is out in the open and no crowd has moved" {
+  set_time_limit(2m)
+  var sitting = untouched_until(103)
+  sitting.carry_out(putting_away(on_a) + putting_away(on_b))
+  sitting.run_until(403)
+  expect sitting.counts() == [72] and sitting.told() == [chosen]
+  expect sitting.listed(0) == ["Try 1: 2 lifts, 2 cloths put away. Still going."]
+}
+
 // A is in the air, and has been over the fence since before the first entry.
 fn holding_a_at_103() -> Sitting {
   var sitting = untouched_until(60)
@@ -172,6 +181,32 @@ test "a shift stops growing when the fence stops the cloth" {
   ]
 }
 
+test "a hold's shift counts until it puts its cloth away, and an earlier hold's still does" {
+  set_time_limit(2m)
+  var sitting = untouched_until(103)
+  sitting.slide(on_b, vec2(119, 80))
+  sitting.carry_out([:lift(vec2(119, 80)), :move_hand(vec2(170, 80))])
+  sitting.run_for(1)
+  so_far = "Try 1: 1 lift and 1 slide, held 3 s"
+  expect sitting.listed(0) == ["{so_far}, shifted 16 body lengths. Still going."]
+  sitting.carry_out([:let_go])
+  expect sitting.listed(0) == ["{so_far}, shifted 6 body lengths, 1 cloth put away. Still going."]
+}
+
+test "a quilt is shifted once, and snipping its button off counts as another button" {
+  set_time_limit(2m)
+  var sitting = untouched_until(103)
+  sitting.carry_out([:drape(on_a)])
+  sitting.run_for(1)
+  sitting.carry_out([:join(on_a)])
+  sitting.slide(on_a, vec2(41, 70))
+  measures = "held 2 s, shifted 4 body lengths. Still going."
+  expect sitting.listed(0) == ["Try 1: 1 slide, 1 button and 1 scrap, {measures}"]
+  sitting.carry_out([:join(vec2(41, 70))])
+  expect sitting.room.fort.buttons.is_empty()
+  expect sitting.listed(0) == ["Try 1: 1 slide, 2 buttons and 1 scrap, {measures}"]
+}
+
 // An onlooker's record of one hold: every place where the spot that she's holding has been.
 data Trail { places: List<Vec2>, is_put_away: Bool = false }
 
@@ -238,8 +273,10 @@ test "a crowd that gathers under two cloths has moved as soon as it has settled 
   sitting.slide(on_a, vec2(80, 5))
   sitting.slide(on_b, vec2(95, 45))
   sitting.run_until(220)
-  expect sitting.room.diary.entries.size == 2
-  expect sitting.tries()[63][0].outcome is :moved(0..=117)
+  expect sitting.told()
+    == [chosen, "169: The crowd shuffled along under cloth A. It took 2 slides, over 1 min 6 s."]
+  expect sitting.listed(0)
+    == ["Try 1: 2 slides, held 4 s, shifted 15 body lengths. Moved in 1 min 6 s. *"]
 }
 
 test "a heap that creeps along under two cloths has moved once all of it has gone far enough" {

@@ -146,6 +146,15 @@ test "the move that made a cloth the crowd's isn't one that they followed" {
   expect told(diary)[1..] == ["The crowd shuffled along under cloth A. Nobody asked it to."]
 }
 
+test "the diary keeps only its latest 50 entries" {
+  var diary = Diary()
+  for second in 1..=51 {
+    diary.observe(if second % 2 == 1 { crowd_at(1, 120) } else { crowd_at(0, 40) }, twins, second)
+  }
+
+  expect diary.entries.map(entry => entry.second) == List.filled_by(50, k => k + 2)
+}
+
 test "the chart keeps only the latest samples" {
   var diary = Diary()
   for second in 1..=600 {
