@@ -4,7 +4,7 @@ import shading { Vec2, vec2 }
 import ./room/air
 import ./room/census { Census }
 import ./room/cloth { Pattern, Pose }
-import ./room/crowd
+import ./room/jostling
 import ./room/crumbs { Crumbs }
 import ./room/deeds { Deed, Refusal }
 import ./room/diary { Diary }
@@ -168,14 +168,14 @@ pub fn World.step(edit self) {
   @fort.step(step_seconds)
   @crumbs.step(step_seconds)
   @dropper.step(step_seconds)
-  crowd.step(edit @lice, step_seconds)
+  jostling.step(edit @lice, step_seconds)
   if @steps % steps_per_tick == 0 { @tick() }
   if @steps % steps_per_second == 0 { @diary.observe(@census(), @fort.cloths, @whole_seconds()) }
 }
 
 // This is only for the claim above, which can't edit a list.
 fn jostled(take lice: List<Louse>) -> List<Louse> {
-  crowd.step(edit lice, step_seconds)
+  jostling.step(edit lice, step_seconds)
   lice
 }
 

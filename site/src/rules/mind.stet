@@ -49,7 +49,7 @@ pub type Activity =
   | parched
 
 pub fn Activity.is_walking(self) -> Bool {
-  // The crowd's claims spare whoever isn't walking, so this is what makes them spare a sleeper.
+  // Jostling's claims spare whoever isn't walking, so this is what makes them spare a sleeper.
   claim if self == :resting { not result }
 
   self is :wandering | :leaving(_) | :foraging | :seeking_water
