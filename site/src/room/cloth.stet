@@ -60,6 +60,18 @@ pub fn Cloth.is_over(self, at: Vec2) -> Bool {
 
 pub fn Cloth.lies_over(self, at: Vec2) -> Bool { @is_down() and @is_over(at) }
 
+// The lowest cloth that lies over a place, which is the one that a woodlouse there counts as under.
+pub fn roof_over(at: Vec2, cloths: [Cloth]) -> Piece? {
+  // A place is only ever credited to a piece that lies over it, and always if there's one.
+  claim if result is some(piece) {
+    any cloth in cloths { cloth.piece() == piece and cloth.lies_over(at) }
+  } else {
+    every cloth in cloths { not cloth.lies_over(at) }
+  }
+
+  cloths.first_where(cloth => cloth.lies_over(at))?.piece()
+}
+
 // Half the size of the upright rectangle that holds it.
 pub fn Cloth.extent(self) -> Vec2 {
   (half, turn) = (@pattern.half_size(), direction(@pose.angle).abs())

@@ -135,7 +135,7 @@ pub fn Diary.observe(edit self, counted: Census, cloths: [Cloth], second: Size) 
   crowd = counted.crowd else return
   roof = cloths.first_where(other => other.piece() == crowd.cloth)
     else panic("the crowd is under a missing cloth")
-  if edit @home is some(home) and (crowd.middle - home.middle).length() < census.crowd_radius {
+  if edit @home is some(home) and not crowd.has_moved_from(home.middle) {
     if home.cloth == crowd.cloth { return }
     if not cloths.any(other => other.piece() == home.cloth and other.lies_over(home.middle)) {
       (home.cloth, home.pose) = (crowd.cloth, roof.pose)

@@ -1,6 +1,6 @@
 import shading { vec2 }
 import ../testing/landmarks { new_b, piece_a, piece_b }
-import ./census { Crowd }
+import ./crowd { Crowd }
 import ../rules/water { ClothId }
 
 const somewhere = vec2(1, 1)
