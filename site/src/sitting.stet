@@ -4,7 +4,7 @@ import shading { Vec2 }
 import unicode
 import ./room/cloth { Piece }
 import ./room/deeds { Deed, Refusal }
-import ./room/diary { Effort }
+import ./room/effort { Effort }
 import ./room/names { Names }
 import ./room/tries { Outcome, Try }
 import ./world { World }
@@ -77,7 +77,7 @@ pub fn Sitting.new(seed: Int) -> Sitting { Sitting { room: World.new(seed) } }
 pub fn Sitting.perform(edit self, deed: Deed) -> Refusal? {
   // It does just what it would in a world with no tries, unless the room goes on standing still.
   spec done = performed(old @room, deed)
-  spec is_counted = done.diary.effort.began is not none
+  spec is_counted = done.diary.counter.effort.began is not none
   spec has_entry = not old @room.diary.entries.is_empty()
   claim if old @phase is :ready and not is_counted {
     identical(self, old self)
@@ -111,7 +111,7 @@ pub fn Sitting.perform(edit self, deed: Deed) -> Refusal? {
   if @phase is not :trying(_) and @room.diary.entries.last() is some(entry) {
     var rehearsal = copy @room
     refusal = rehearsal.perform(deed)
-    if rehearsal.diary.effort.began is not none {
+    if rehearsal.diary.counter.effort.began is not none {
       if @phase is :idle {
         @starts.push(Start { entry: entry.second, room: Frozen.of(@room) })
       }
@@ -190,7 +190,7 @@ fn Sitting.end_try(edit self, effort: Effort, outcome: Outcome) {
 pub fn Sitting.tries(self) -> Map<Size, List<Try>> {
   var listed = Map.of(@starts, start => (start.entry, start.tries))
   if @phase is :trying(meter) {
-    running = meter.reading(@room.diary.effort, :going)
+    running = meter.reading(@room.diary.counter.effort, :going)
     listed.get_or_insert(@last_start().entry, []).push(running)
   }
 
@@ -271,7 +271,7 @@ pub fn Sitting.go_back(edit self, entry: Size) {
   claim every second, words in old @headlines { second > entry or @headlines.get(second) == words }
 
   found = @starts.find_last_where(start => start.entry == entry) else return
-  @end_try(copy @room.diary.effort, :not_moved(@seconds_tried()))
+  @end_try(copy @room.diary.counter.effort, :not_moved(@seconds_tried()))
   @starts.truncate(found + 1)
   @room = @starts[found].room.value
   @room.empty_hand()

@@ -1,5 +1,6 @@
 import random { Rng }
 import shading { vec2 }
+import ./room/diary
 import ./room/pen
 import ./rules/water { Tally }
 import ./testing/landmarks { new_b, on_a, on_b, piece_a, piece_b, putting_away }
@@ -649,14 +650,14 @@ fn Storyteller.go_on(edit self) {
 }
 
 fn Storyteller.attempt(edit self, deed: Deed) {
-  (events, effort) = (@story.size, copy @room.diary.effort)
+  (events, effort) = (@story.size, copy @room.diary.counter.effort)
   @tell(:deed(deed))
-  if @room.diary.effort.scraps > effort.scraps {
+  if @room.diary.counter.effort.scraps > effort.scraps {
     @names.truncate(@room.fort.cloths[@room.fort.cloths.size - 1].serial)
     @names.push("")
   }
 
-  if @room.diary.effort == effort {
+  if @room.diary.counter.effort == effort {
     if @is_still { @retell(events) }
     return
   }

@@ -352,7 +352,8 @@ test "a crowd that stays under a new scrap in its cloth's place hasn't moved" {
   world.put_away(id_b)
   world.carry_out([:drape(where_b_lay)])
   world.run_for(400)
-  expect world.diary.entries.size == 1 and world.diary.effort.words() == "1 lift and 1 scrap"
+  expect world.diary.entries.size == 1
+    and world.diary.counter.effort.words() == "1 lift and 1 scrap"
 }
 
 // B has been put away, and C slid over the crowd, which has stayed where it was.
@@ -367,7 +368,7 @@ fn under_c() -> World {
   world.carry_out([:let_go])
   world.run_for(89)
   expect world.diary.entries.size == 1
-  expect world.diary.effort.words() == "1 lift, 1 slide and 1 scrap"
+  expect world.diary.counter.effort.words() == "1 lift, 1 slide and 1 scrap"
   world
 }
 

@@ -83,13 +83,15 @@ view Chart(report: Report) {
             "{minute} min"
           </small>
         }
-        for second in report.marks {
+        for second in report.chart.marks {
           <i class="mark" style.left="{report.across(second).round_to(1)}%"></i>
         }
       </div>
     </div>
     <figcaption aria-hidden="true">
-      if not report.marks.is_empty() { <small><i class="mark"></i>"You did something"</small> }
+      if not report.chart.marks.is_empty() {
+        <small><i class="mark"></i>"You did something"</small>
+      }
       if not put_away.is_empty() { <small><i class="dashes"></i>"Put away"</small> }
     </figcaption>
   </figure>

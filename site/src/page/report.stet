@@ -1,8 +1,9 @@
 // What the notebook says about the world at one moment.
 import ../room/air
-import ../room/census { Census }
+import ../room/chart { Chart }
 import ../room/cloth { Pattern, Piece }
-import ../room/diary { Effort, Entry }
+import ../room/diary { Entry }
+import ../room/effort { Effort }
 import ../room/names { Names }
 import ../room/sky { Hour }
 import ../room/tries { Try }
@@ -23,9 +24,7 @@ pub data Report {
   hour: Hour,
   shelters: List<Shelter>,
   outside: Size,
-  samples: List<Census>,
-  charted_from: Size,
-  marks: List<Size>,
+  chart: Chart,
   water: Tally,
   drops_left: Size,
   entries: List<Entry>,
@@ -58,15 +57,13 @@ pub fn Report.of(
     hour: world.sky().hour(),
     shelters,
     outside: counted.outside,
-    samples: world.diary.samples,
-    charted_from: world.diary.charted_from,
-    marks: world.diary.marks,
+    chart: world.diary.chart,
     water: world.water.tally(),
     drops_left: world.dropper.drops_left,
     entries: world.diary.entries.reversed(),
     headlines,
     tries,
-    effort: world.diary.effort,
+    effort: world.diary.counter.effort,
   }
 }
 
@@ -102,24 +99,22 @@ pub fn keep_times_whole(sentence: Str) -> Text {
 // ## The chart
 
 // It runs from one sample before the first to one after the last, so that every mark has a place.
-pub const chart_width = diary.most_samples + 1
-const chart_seconds = chart_width * diary.sample_seconds
+pub const chart_width = chart.most_samples + 1
+const chart_seconds = chart_width * chart.sample_seconds
 
 // How far across the chart a second is, in percent.
-pub fn Report.across(self, second: Int) -> F64 {
-  F64(second - @charted_from) * 100.0 / chart_seconds
-}
+pub fn Report.across(self, second: Int) -> F64 { F64(second - @chart.from) * 100.0 / chart_seconds }
 
 // The whole minutes of the room's time that are on the chart.
 pub fn Report.chart_minutes(self) -> List<Int> {
-  (first, last) = (@charted_from.ceil_div(60), (@charted_from + chart_seconds) / 60)
+  (first, last) = (@chart.from.ceil_div(60), (@chart.from + chart_seconds) / 60)
   List.filled_by(last - first + 1, k => first + k)
 }
 
 // The cloths that have been put away, but are still on the chart.
 pub fn Report.put_away(self) -> List<Piece> {
   var charted = Set<Piece>()
-  for sample in @samples {
+  for sample in @chart.samples {
     for piece, _ in sample.under { _ = charted.add(piece) }
   }
 
@@ -133,11 +128,11 @@ pub fn Report.has_cloth(self, piece: Piece) -> Bool {
 // The chart's line for one cloth. It's a unit across for each sample and a unit up for each
 // woodlouse. If the cloth has been put away, it ends at the first sample without it.
 pub fn Report.chart_points(self, piece: Piece) -> Text {
-  var size = @samples.size
+  var size = @chart.samples.size
   if not @has_cloth(piece)
-      and @samples.find_last_where(sample => sample.under.has(piece)) is some(last) {
+      and @chart.samples.find_last_where(sample => sample.under.has(piece)) is some(last) {
     size = min(last + 2, size)
   }
 
-  List.filled_by(size, k => "{k},{water.most_lice - @samples[k].lodgers(piece)}").join(" ")
+  List.filled_by(size, k => "{k},{water.most_lice - @chart.samples[k].lodgers(piece)}").join(" ")
 }

@@ -1,3 +1,4 @@
+import ../room/census { Census }
 import ../testing/landmarks { piece_a, piece_b }
 
 test "the chart's lines rise with the count under each cloth" {
@@ -7,7 +8,7 @@ test "the chart's lines rise with the count under each cloth" {
     crowd: none,
   })
 
-  report = Report { ..Report.of(World.new(1), Map()), samples }
+  report = Report { ..Report.of(World.new(1), Map()), chart: Chart { samples } }
   expect (report.chart_points(piece_a), report.chart_points(piece_b)) == ("0,72 1,20", "0,62 1,69")
 }
 
@@ -16,7 +17,7 @@ test "the chart's minutes are the room's, and scroll with it" {
   expect at_first.chart_minutes() == [0, 1, 2, 3, 4, 5]
   expect (at_first.across(0), at_first.across(303)) == (0.0, 100.0)
 
-  later = Report { ..at_first, charted_from: 63 }
+  later = Report { ..at_first, chart: Chart { from: 63 } }
   expect later.chart_minutes() == [2, 3, 4, 5, 6]
   expect (later.across(63), later.across(366)) == (0.0, 100.0)
 }

@@ -1,28 +1,16 @@
 // The record of where the crowd has settled, and of what it took to make it move.
 import shading { Vec2 }
 import ./census { Census }
+import ./chart { Chart }
 import ./cloth { Cloth, Piece, Pose }
 import ./deeds { Deed }
+import ./effort { Counter, Effort }
 import ./names { Names }
 
-// The chart has a sample every few seconds, for the last five minutes.
-pub const sample_seconds = 3
-pub const most_samples = 100
 const most_entries = 50
 
 // A crowd can only follow a cloth that has had a corner go farther than this.
 const least_lead: F32 = 5
-
-// What has been done since the crowd last settled. `began` is the second of the first deed.
-pub data Effort {
-  began: Size? = none,
-  lifts: Size = 0,
-  slides: Size = 0,
-  buttons: Size = 0,
-  scraps: Size = 0,
-  crumbs: Size = 0,
-  drops: Size = 0,
-}
 
 // How the crowd came to be under a cloth. The one that it moved from `is_old` if by then its letter
 // had gone to another.
@@ -31,24 +19,15 @@ pub type Arrival = chose | followed | shuffled | moved(from: Piece, is_old: Bool
 // `second` is when the crowd settled under this cloth.
 pub data Entry { key second: Size, cloth: Piece, arrival: Arrival, effort: Effort }
 
-// A lift or a slide that's still going on. An entry leaves it uncounted, and `hand` then stays put
-// until the hand has moved on from there, which counts it again.
-data Hold { is_lifting: Bool, hand: Vec2, is_counted: Bool = true }
-
 // The crowd's cloth, and the place where the last entry found the crowd. `pose` is how the cloth
 // lay at that entry, or when it became the crowd's, if that was later.
 data Home { cloth: Piece, pose: Pose, middle: Vec2 }
 
-// The chart begins at the second `charted_from`, which is one sample before its first. `marks` are
-// the seconds since then in which a deed was counted.
 pub type Diary {
-  pub readonly samples: List<Census> = [],
-  pub readonly charted_from: Size = 0,
-  pub readonly marks: List<Size> = [],
   pub readonly entries: List<Entry> = [],
-  pub readonly effort: Effort = Effort {},
+  pub readonly counter: Counter = Counter(),
+  pub readonly chart: Chart = Chart {},
   home: Home? = none,
-  hold: Hold? = none,
 }
   // So what `observe` claims holds of the whole diary.
   claim every method except [observe] { @entries == old @entries and identical(@home, old @home) }
@@ -56,40 +35,11 @@ pub type Diary {
 pub fn Diary.new() -> Diary { Diary {} }
 
 pub fn Diary.note(edit self, deed: Deed, second: Size) {
-  match deed {
-    :lift(at) => @count_hold(true, at)
-    :slide(at) => @count_hold(false, at)
-    :join(_) => @effort.buttons += 1
-    :drape(_) => @effort.scraps += 1
-    :crumb(_) => @effort.crumbs += 1
-    :drip(_) => @effort.drops += 1
-    :move_hand(to) => {
-      hold = @hold else return
-      if hold.is_counted {
-        @hold = Hold { ..hold, hand: to }
-        return
-      }
-
-      if not deeds.is_a_move(hold.hand, to) { return }
-      @count_hold(hold.is_lifting, to)
-    }
-    :let_go => {
-      @hold = none
-      return
-    }
-  }
-
-  @effort.began = @effort.began else second
-  if @marks.last() != second { @marks.push(second) }
+  if @counter.note(deed, second) { @chart.mark(second) }
 }
 
 pub spec fn Diary.is_emptied(self, other: Diary) -> Bool {
-  identical(self, Diary { ..other, hold: none })
-}
-
-fn Diary.count_hold(edit self, is_lifting: Bool, hand: Vec2) {
-  @hold = Hold { is_lifting, hand }
-  if is_lifting { @effort.lifts += 1 } else { @effort.slides += 1 }
+  identical(self, Diary { ..other, counter: @counter }) and @counter.is_emptied(other.counter)
 }
 
 // A move is judged by where the crowd lies, so swapping the cloth over it doesn't count as one. The
@@ -125,13 +75,7 @@ pub fn Diary.observe(edit self, counted: Census, cloths: [Cloth], second: Size) 
   claim @home?.cloth == old @home?.cloth
     or (counted.crowd is not none and @home?.cloth == counted.crowd?.cloth)
 
-  if second % sample_seconds == 0 { @samples.push(counted) }
-  if @samples.size > most_samples {
-    _ = @samples.remove(0)
-    @charted_from += sample_seconds
-    @marks = @marks.filter(mark => mark >= @charted_from)
-  }
-
+  @chart.observe(counted, second)
   crowd = counted.crowd else return
   roof = cloths.first_where(other => other.piece() == crowd.cloth)
     else panic("the crowd is under a missing cloth")
@@ -145,11 +89,9 @@ pub fn Diary.observe(edit self, counted: Census, cloths: [Cloth], second: Size) 
   }
 
   arrival = Arrival.of(@home, roof, cloths)
-  @entries.push(Entry { second, cloth: crowd.cloth, arrival, effort: @effort })
+  @entries.push(Entry { second, cloth: crowd.cloth, arrival, effort: @counter.restart() })
   if @entries.size > most_entries { _ = @entries.remove(0) }
   @home = Home { cloth: crowd.cloth, pose: roof.pose, middle: crowd.middle }
-  @effort = Effort {}
-  if edit @hold is some(hold) { hold.is_counted = false }
 }
 
 fn Arrival.of(before: Home?, now: Cloth, cloths: [Cloth]) -> Arrival {
@@ -209,24 +151,6 @@ pub fn Entry.story(self) -> Text {
   } else {
     "Nobody asked it to."
   }
-}
-
-// Such as "2 lifts, 1 slide and 3 drops".
-pub fn Effort.words(self) -> Text {
-  tallies = [
-    (@lifts, "lift"),
-    (@slides, "slide"),
-    (@buttons, "button"),
-    (@scraps, "scrap"),
-    (@crumbs, "crumb"),
-    (@drops, "drop"),
-  ]
-
-  var parts = tallies
-    .filter(((count, _)) => count > 0)
-    .map(((count, noun)) => count.with_noun(noun, "{noun}s"))
-  last = parts.pop() else return "nothing"
-  if parts.is_empty() { last } else { "{parts.join(", ")} and {last}" }
 }
 
 pub fn minutes(seconds: Int) -> Text {

@@ -74,10 +74,10 @@ test "a hold that outlasts an entry counts once more, but only if the hand goes 
     dropped.note(deed, 80)
   }
 
-  expect dropped.effort == Effort {}
+  expect dropped.counter.effort == Effort {}
 
   for x in 41..=60 { diary.note(:move_hand(vec2(F32(x), 50)), 40 + x) }
-  expect (diary.effort.words(), diary.effort.began) == (words, some(84))
+  expect (diary.counter.effort.words(), diary.counter.effort.began) == (words, some(84))
 }
 
 test "a crowd that shuffles about, or is given another cloth, hasn't moved" {
@@ -161,7 +161,8 @@ test "the chart keeps only the latest samples" {
     diary.observe(Census { ..crowd_at(0, 40), outside: second }, twins, second)
   }
 
-  expect (diary.samples.first()?.outside, diary.samples.last()?.outside) == (some(303), some(600))
+  expect (diary.chart.samples.first()?.outside, diary.chart.samples.last()?.outside)
+    == (some(303), some(600))
 }
 
 test "a second in which a deed was counted has one mark, until it scrolls off the chart" {
@@ -184,6 +185,6 @@ test "a second in which a deed was counted has one mark, until it scrolls off th
       else => (6, [9])
     }
 
-    expect (diary.charted_from, diary.marks) == (from, marks)
+    expect (diary.chart.from, diary.chart.marks) == (from, marks)
   }
 }

@@ -1,5 +1,6 @@
 // One try at moving the crowd, as the notebook prints it, and which tries earn a star.
-import ./diary { Effort }
+import ./diary
+import ./effort { Effort }
 
 // The seconds run from the entry's start.
 pub type Outcome = going | moved(seconds: Int) | not_moved(seconds: Int)
