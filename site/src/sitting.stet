@@ -7,6 +7,7 @@ import ./room/deeds { Deed, Refusal }
 import ./room/effort { Effort }
 import ./room/names { Names }
 import ./room/tries { Outcome, Try }
+import ./room/wording
 import ./world { World }
 
 const body_length: F32 = 5
@@ -152,7 +153,7 @@ pub fn Sitting.step(edit self) {
   if @phase is :ready { return }
   @room.step()
   if @room.diary.entries.last() is some(entry) and not @headlines.has(entry.second) {
-    @headlines[entry.second] = entry.headline(names: @names, cloths: @room.fort.cloths)
+    @headlines[entry.second] = wording.headline(entry, @names, @room.fort.cloths)
   }
 
   if edit @phase is :trying(meter) {

@@ -1,8 +1,8 @@
 import random { Rng }
 import shading { vec2 }
-import ./room/diary
 import ./room/pen
 import ./rules/water { Tally }
+import ./testing/entries { plain_headline }
 import ./testing/landmarks { new_b, on_a, on_b, piece_a, piece_b, putting_away }
 
 fn Sitting.run_steps(edit self, steps: Size) {
@@ -132,7 +132,7 @@ test "a hold that outlasts a try is measured up to its end" {
   var sitting = untouched_until(103)
   sitting.carry_out([:lift(on_b), :move_hand(vec2(164, 50))])
   sitting.run_to_next_entry()
-  time = diary.minutes(sitting.room.diary.entries[1].second - 103)
+  time = wording.minutes(sitting.room.diary.entries[1].second - 103)
   sitting.run_for(5)
   sitting.carry_out([:let_go])
   expect sitting.room.fort.cloths.size == 1 and sitting.listed(1) == []
@@ -294,7 +294,9 @@ test "a heap that creeps along under two cloths has moved once all of it has gon
 // ## Going back
 
 fn Sitting.told(self) -> List<Text> {
-  @room.diary.entries.map(entry => "{entry.second}: {@headlines[entry.second]} {entry.story()}")
+  @room.diary.entries.map(
+    entry => "{entry.second}: {@headlines[entry.second]} {wording.story(entry)}"
+  )
 }
 
 // How many are under each cloth, and then out in the open.
@@ -365,7 +367,7 @@ test "ten tries on the same crowd" {
   sitting.try_again()
   sitting.slide(on_b, vec2(119, 80))
   sitting.run_to_next_entry()
-  expect sitting.room.diary.entries[1].headline() == "The crowd followed cloth B."
+  expect plain_headline(sitting.room.diary.entries[1]) == "The crowd followed cloth B."
   sitting.try_again()
   sitting.carry_out([:drip(on_a), :drip(on_a), :drip(on_a)])
   sitting.run_to_next_entry()
@@ -451,7 +453,7 @@ test "a try's time runs from the start in whole seconds, and an entry's from the
   sitting.run_steps(121)
   sitting.lift_b_for(20)
   sitting.run_to_next_entry()
-  expect sitting.room.diary.entries[1].story() == "It took 1 lift, over 1 min 40 s."
+  expect wording.story(sitting.room.diary.entries[1]) == "It took 1 lift, over 1 min 40 s."
   expect sitting.listed(0)
     == ["Try 1: 1 crumb. Not moved after 1 s.", "Try 2: 1 lift, held 20 s. Moved in 1 min 43 s. *"]
 }
@@ -692,7 +694,7 @@ fn Storyteller.write_headlines(edit self) {
   entries = @room.diary.entries
   @headlines.truncate(min(entries.size, @headlines.size))
   for entry in entries[@headlines.size..] {
-    var words = entry.headline()
+    var words = plain_headline(entry)
     var letters = Map.of(@room.fort.cloths, other => (other.serial, cloth.letter(other.id)))
     to = cloth.letter(entry.cloth.id)
     if entry.arrival is :moved(from, _) {

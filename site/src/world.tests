@@ -1,7 +1,9 @@
 import ./page/report { Report }
 import ./room/cloth { Cloth, Piece }
+import ./room/wording
 import ./rules/mind { Activity }
 import ./testing/charts { counts_along }
+import ./testing/entries { plain_headline, told }
 import ./testing/landmarks { far_over_fence, on_b, putting_away }
 
 fn World.run_for(edit self, seconds: Size) {
@@ -203,7 +205,7 @@ test "soaking the empty cloth and drying the full one tempts the crowd across" {
   world.run_for(120)
   expect world.count_under(spare) > 40 and world.count_under(home) < 10
   expect world.diary.entries.map(entry => entry.cloth.id) == [home.id, spare.id]
-  expect world.diary.entries[1].story().starts_with("It took 1 lift and 1 drop, over ")
+  expect wording.story(world.diary.entries[1]).starts_with("It took 1 lift and 1 drop, over ")
 }
 
 fn World.slide_evenly(edit self, from: Vec2, shift: Vec2, seconds: Size) {
@@ -236,8 +238,8 @@ test "the diary doesn't say that nobody asked a crowd that one long slide has le
   world.carry_out([:let_go])
   world.run_for(60)
   expect world.diary.entries.size == 3
-  expect world.diary.entries[1].story().starts_with("It took 1 lift and 1 slide, over ")
-  expect world.diary.entries[2].story().starts_with("It took 1 slide, over ")
+  expect wording.story(world.diary.entries[1]).starts_with("It took 1 lift and 1 slide, over ")
+  expect wording.story(world.diary.entries[2]).starts_with("It took 1 slide, over ")
 }
 
 type Move = slide | lift | carry | let_go | join | drape | crumb | drip
@@ -293,16 +295,12 @@ fn World.put_away(edit self, id: ClothId) {
   expect @fort.find(id) is none
 }
 
-fn World.told(self) -> List<Text> {
-  @diary.entries.map(entry => "{entry.headline()} {entry.story()}")
-}
-
 fn World.second_headline(edit self) -> Text {
   for _ in 0..400 {
     if @diary.entries.size < 2 { @run_for(1) }
   }
 
-  @diary.entries[1].headline()
+  plain_headline(@diary.entries[1])
 }
 
 const id_a = 0
@@ -312,12 +310,12 @@ const id_c = 2
 test "a scrap that's given the letter of the crowd's cloth is another cloth" {
   set_time_limit(2m)
   var world = under_b()
-  first = world.told()[0]
+  first = told(world.diary)[0]
   world.put_away(id_b)
   world.carry_out([:drape(vec2(80, 75))])
   _ = world.second_headline()
   expect first.starts_with("The crowd chose cloth B. ")
-  expect world.told()
+  expect told(world.diary)
     == [first, "The crowd moved from the old B to B. It took 1 lift and 1 scrap, over 30 s."]
 }
 
@@ -328,10 +326,10 @@ test "a cloth that's put away goes by its plain letter while no other has it" {
   expect world.second_headline() == "The crowd moved from B to A."
 
   // The entry keeps its words when the letter is given out again.
-  before = world.told()
+  before = told(world.diary)
   world.carry_out([:drape(on_b)])
   world.run_for(2)
-  expect world.fort.find(id_b) is not none and world.told() == before
+  expect world.fort.find(id_b) is not none and told(world.diary) == before
 }
 
 test "a scrap that's given the spare cloth's letter doesn't make the crowd's cloth old" {
@@ -379,7 +377,8 @@ test "a crowd can follow a cloth that took the place of its own" {
   world.slide_evenly(from, vec2(80, 80) - from, 90)
   world.carry_out([:let_go])
   expect world.second_headline() == "The crowd followed cloth C."
-  expect world.diary.entries[1].story().starts_with("It took 1 lift, 2 slides and 1 scrap, over ")
+  expect wording.story(world.diary.entries[1])
+    .starts_with("It took 1 lift, 2 slides and 1 scrap, over ")
 }
 
 test "a crowd that shuffles along under a scrap that nobody moved hasn't followed it" {
@@ -391,7 +390,7 @@ test "a crowd that shuffles along under a scrap that nobody moved hasn't followe
   world.put_away(id_b)
   _ = world.second_headline()
   expect world.diary.entries[1].second == 207
-  expect world.told()[1]
+  expect told(world.diary)[1]
     == "The crowd shuffled along under cloth C. It took 1 lift and 1 scrap, over 1 min 44 s."
 }
 
@@ -635,8 +634,8 @@ test "whatever is done with the cloths, the notebook says what an onlooker saw" 
   var onlooker = Onlooker { world: World.new(1) }, rng = random.new(seed)
   for _ in 0..48 {
     onlooker.take_turn(draw_turn(edit rng))
-    expect onlooker.world.diary.entries.map(entry => entry.headline()) == onlooker.headlines
-    expect onlooker.world.diary.entries.map(entry => entry.story().contains(", over "))
+    expect onlooker.world.diary.entries.map(entry => plain_headline(entry)) == onlooker.headlines
+    expect onlooker.world.diary.entries.map(entry => wording.story(entry).contains(", over "))
       == onlooker.helped
     for cloth in onlooker.world.fort.cloths {
       seen =

@@ -3,6 +3,7 @@ import icons { Icon }
 import widgets/toasts
 import ../room/cloth
 import ../room/tries { Try }
+import ../room/wording
 import ../rules/water { ClothId, Tally }
 import ./naming { ClothName }
 import ./play
@@ -117,7 +118,7 @@ view Diary(report: Report, on.try_again: Size) {
         headline = report.headlines[entry.second]
         <li>
           <p class="entry">
-            <strong>{headline}</strong>" {keep_times_whole(entry.story())}"
+            <strong>{headline}</strong>" {keep_times_whole(wording.story(entry))}"
           </p>
           if report.tries.get(entry.second) is some(listed) {
             <Tries listed={listed}/>
@@ -188,5 +189,5 @@ task announce_entries {
   // Going back makes an earlier entry the latest, and that's no news.
   if entry.second <= before { return }
   headline = play.report.headlines[entry.second]
-  toasts.show("{headline} {keep_times_whole(entry.story())}", kind: :success, duration: 8s)
+  toasts.show("{headline} {keep_times_whole(wording.story(entry))}", kind: :success, duration: 8s)
 }

@@ -1,5 +1,6 @@
 import shading { vec2 }
 import test_tabs { becomes_true, css, wait }
+import ../room/wording
 import ../testing/charts { chart_line }
 import ../testing/landmarks { on_b }
 import ../testing/looking { twin_after }
@@ -41,7 +42,7 @@ test "the notebook, the tags and the diary follow the crowd into its shelter" {
   entry = copy twin_after(160s).diary.entries[0]
   (winner, loser) = (entry.cloth.id, 1 - entry.cloth.id)
   expect room.tab.texts(css(".entry"))
-    == ["The crowd chose cloth {["A", "B"][winner]}. {entry.story()}"]
+    == ["The crowd chose cloth {["A", "B"][winner]}. {wording.story(entry)}"]
 
   counts = room.tab.texts(css(".crowds strong")).filter_map(text => text.to_int())
   expect counts.size == 3 and counts.sum() == 72 and counts[winner] > 40 and counts[loser] < 10

@@ -5,7 +5,6 @@ import ./chart { Chart }
 import ./cloth { Cloth, Piece, Pose }
 import ./deeds { Deed }
 import ./effort { Counter, Effort }
-import ./names { Names }
 
 const most_entries = 50
 
@@ -53,7 +52,8 @@ pub fn Diary.observe(edit self, counted: Census, cloths: [Cloth], second: Size) 
         and (entry.arrival is :followed | :shuffled) == (old @home?.cloth == counted.crowd?.cloth))
   }
 
-  // It says "followed" if that piece has moved, and "shuffled" if it hasn't.
+  // It says "followed" if that piece has moved, and "shuffled" if it hasn't. The 5 is README.md's
+  // figure, and is written out so that a slip in `least_lead` can't change this claim too.
   claim every entry in @entries {
     (old @entries).has(entry) or entry.arrival is :chose | :moved(_, _) or any roof in cloths {
       old @home is some(home)
@@ -102,57 +102,4 @@ fn Arrival.of(before: Home?, now: Cloth, cloths: [Cloth]) -> Arrival {
   }
 
   :moved(from, cloths.any(other => other.id == from.id and other.piece() != from))
-}
-
-// ## In words
-
-// `cloths` are those in the room as it's written.
-pub fn Entry.headline(self, names: Names = Names(), cloths: [Cloth] = []) -> Text {
-  // No other entry reads as if the crowd had followed.
-  claim @arrival == :followed
-    or result.starts_with("The crowd chose")
-    or result.starts_with("The crowd shuffled")
-    or result.starts_with("The crowd moved")
-
-  name = @name_of(@cloth, names, cloths)
-  roof = name else "cloth {@letter_of(@cloth)}"
-  match @arrival {
-    :chose => "The crowd chose {roof}."
-    :followed => "The crowd followed {roof}."
-    :shuffled => "The crowd shuffled along under {roof}."
-    :moved(from, _) => {
-      left = @name_of(from, names, cloths) else @letter_of(from)
-      "The crowd moved from {left} to {name else @letter_of(@cloth)}."
-    }
-  }
-}
-
-fn Entry.letter_of(self, piece: Piece) -> Text {
-  "{if @arrival == :moved(piece, true) { "the old " } else { "" }}{cloth.letter(piece.id)}"
-}
-
-// A name that could mean another cloth, in the room or in this entry, has its letter after it.
-fn Entry.name_of(self, piece: Piece, names: Names, cloths: [Cloth]) -> Text? {
-  name = try names.of(piece)
-  var others = cloths.map(other => other.piece()) + [@cloth]
-  if @arrival is :moved(from, _) { others.push(from) }
-  is_shared =
-    others.any(other => other != piece and (names.of(other) == name or @letter_of(other) == name))
-  if is_shared { "{name} ({@letter_of(piece)})" } else { name }
-}
-
-pub fn Entry.story(self) -> Text {
-  if @effort.began is some(began) {
-    return "It took {@effort.words()}, over {minutes(@second - began)}."
-  }
-
-  if @arrival == :chose {
-    "It took {minutes(@second)}, with no help."
-  } else {
-    "Nobody asked it to."
-  }
-}
-
-pub fn minutes(seconds: Int) -> Text {
-  if seconds < 60 { "{seconds} s" } else { "{seconds / 60} min {seconds % 60} s" }
 }

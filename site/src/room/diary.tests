@@ -1,5 +1,5 @@
 import shading { vec2 }
-import ../testing/landmarks { new_b, piece_a, piece_b }
+import ../testing/entries { told }
 import ./crowd { Crowd }
 import ../rules/water { ClothId }
 
@@ -14,10 +14,6 @@ const twins = [gingham(0, 0, 40), gingham(1, 1, 120)]
 fn crowd_at(id: ClothId, x: F32) -> Census {
   crowd = Crowd { cloth: twins[id].piece(), middle: vec2(x, 50) }
   Census { under: Map(), outside: 0, crowd }
-}
-
-fn told(diary: Diary) -> List<Text> {
-  diary.entries.map(entry => "{entry.headline()} {entry.story()}")
 }
 
 test "the diary tells what each move took, and starts counting afresh" {
@@ -44,23 +40,6 @@ test "the diary tells what each move took, and starts counting afresh" {
     "The crowd followed cloth B. It took 1 slide, over 2 min 0 s.",
     "The crowd moved from B to A. Nobody asked it to.",
   ]
-}
-
-test "an entry uses a name in place of the letter, and of the words that lead up to it" {
-  (cloth, arrival, words): (Piece, Arrival, Str) = each(
-    (piece_b, :chose, "The crowd chose Castle."),
-    (piece_b, :followed, "The crowd followed Castle."),
-    (piece_b, :shuffled, "The crowd shuffled along under Castle."),
-    (new_b, :followed, "The crowd followed cloth B."),
-    (piece_a, :moved(piece_b, false), "The crowd moved from Castle to The Cave."),
-    (new_b, :moved(piece_b, true), "The crowd moved from Castle to B."),
-    (piece_a, :moved(new_b, true), "The crowd moved from the old B to The Cave."),
-  )
-
-  var names = Names()
-  names.give(piece_a, "The Cave")
-  names.give(piece_b, "Castle")
-  expect Entry { second: 1, cloth, arrival, effort: Effort {} }.headline(names: names) == words
 }
 
 test "a hold that outlasts an entry counts once more, but only if the hand goes on" {

@@ -1,6 +1,6 @@
 // One try at moving the crowd, as the notebook prints it, and which tries earn a star.
-import ./diary
 import ./effort { Effort }
+import ./wording
 
 // The seconds run from the entry's start.
 pub type Outcome = going | moved(seconds: Int) | not_moved(seconds: Int)
@@ -17,7 +17,7 @@ pub data Try {
 // Such as "1 lift, held 20 s. Moved in 1 min 40 s."
 pub fn Try.words(self) -> Text {
   var parts: List<Text> = [@effort.words()]
-  if @seconds_held > 0 { parts.push("held {diary.minutes(@seconds_held)}") }
+  if @seconds_held > 0 { parts.push("held {wording.minutes(@seconds_held)}") }
   if @lengths_shifted > 0 {
     parts.push("shifted {@lengths_shifted.with_noun("body length", "body lengths")}")
   }
@@ -28,8 +28,8 @@ pub fn Try.words(self) -> Text {
 
   ending = match @outcome {
     :going => "Still going."
-    :moved(seconds) => "Moved in {diary.minutes(seconds)}."
-    :not_moved(seconds) => "Not moved after {diary.minutes(seconds)}."
+    :moved(seconds) => "Moved in {wording.minutes(seconds)}."
+    :not_moved(seconds) => "Not moved after {wording.minutes(seconds)}."
   }
 
   "{parts.join(", ")}. {ending}"
