@@ -1,40 +1,27 @@
 // A child's time with one room, her names for its cloths, and her tries at moving its crowd. The
 // world knows nothing of them.
-import shading { Vec2 }
 import unicode
 import ./room/cloth { Piece }
 import ./room/deeds { Deed, Refusal }
 import ./room/effort { Effort }
 import ./room/names { Names }
 import ./room/tries { Outcome, Try }
-import ./room/wording
+import ./sitting/headlines { Headlines }
+import ./sitting/meter { Meter }
 import ./world { World }
-
-const body_length: F32 = 5
 
 // The room just before the first deed that followed an entry, and the tries from there that have
 // ended. An entry goes by its second.
 data Start { entry: Size, room: Frozen<World>, tries: List<Try> = [] }
 
-// A running try's measures, before they're rounded. `shift` is for the holds that have ended. For
-// the one that's going on, `farthest` is how far the held spot has ever been from `taken_at`.
-data Meter {
-  taken_at: Vec2?,
-  farthest: F32 = 0,
-  steps_held: Size = 0,
-  shift: F32 = 0,
-  cloths_put_away: Size = 0,
-}
-
 // While it's `ready` for a try, the room stands still. That try, or one that's running, is always
 // from the last start.
 type Phase = idle | ready | trying(Meter)
 
-// `headlines` has each entry's under its second, with the names that the cloths had then.
 pub type Sitting {
   pub readonly room: World,
   pub readonly names: Names = Names(),
-  pub readonly headlines: Map<Size, Text> = Map(),
+  pub readonly headlines: Headlines = Headlines(),
   starts: List<Start> = [],
   phase: Phase = :idle,
 }
@@ -60,7 +47,7 @@ pub type Sitting {
 
   // An entry keeps its words, and only going back can lose it.
   claim every method except [try_again, go_back] {
-    every second, words in old @headlines { @headlines.get(second) == words }
+    every second, words in old @headlines.by_second { @headlines.by_second.get(second) == words }
   }
 
 spec fn keeps(before: [Start], after: [Start]) -> Bool {
@@ -117,7 +104,7 @@ pub fn Sitting.perform(edit self, deed: Deed) -> Refusal? {
         @starts.push(Start { entry: entry.second, room: Frozen.of(@room) })
       }
 
-      @phase = :trying(Meter { taken_at: @room.fort.held_spot() })
+      @phase = :trying(Meter(@room.fort))
     } else if @phase is :ready {
       return refusal
     }
@@ -126,8 +113,7 @@ pub fn Sitting.perform(edit self, deed: Deed) -> Refusal? {
   cloths = @room.fort.cloths.size
   if @room.perform(deed) is some(refusal) { return refusal }
   if deed is :lift(_) | :slide(_) | :let_go and edit @phase is :trying(meter) {
-    meter.end_hold(cloths - @room.fort.cloths.size)
-    meter.taken_at = @room.fort.held_spot()
+    meter.change_hold(@room.fort, cloths - @room.fort.cloths.size)
   }
 
   none
@@ -142,22 +128,14 @@ pub fn Sitting.step(edit self) {
 
   // A hold's shift never shrinks, and only grows to a distance that the held spot has reached.
   claim if old @phase is :trying(was) and @phase is :trying(now) {
-    identical(now, Meter { ..was, farthest: now.farthest, steps_held: now.steps_held })
-      and (identical(now.farthest, was.farthest)
-        or (now.farthest > was.farthest
-          and @room.fort.held_spot() is some(spot)
-          and was.taken_at is some(from)
-          and identical(now.farthest, (spot - from).length())))
+    now.follows_from(was, @room.fort.held_spot())
   }
 
   if @phase is :ready { return }
   @room.step()
-  if @room.diary.entries.last() is some(entry) and not @headlines.has(entry.second) {
-    @headlines[entry.second] = wording.headline(entry, @names, @room.fort.cloths)
-  }
-
+  @headlines.catch_up(@room, @names)
   if edit @phase is :trying(meter) {
-    if @room.fort.held_spot() is some(spot) { meter.follow(spot) }
+    meter.step(@room.fort)
     if @room.diary.entries.last() is some(entry) and entry.second != @last_start().entry {
       @end_try(copy entry.effort, :moved(@seconds_tried()))
     }
@@ -251,8 +229,8 @@ pub fn Sitting.try_again(edit self) {
     @is_back_at((old self).last_start().entry)
   }
 
-  claim every second, words in old @headlines {
-    (@latest_start() is some(entry) and second > entry) or @headlines.get(second) == words
+  claim every second, words in old @headlines.by_second {
+    (@latest_start() is some(entry) and second > entry) or @headlines.by_second.get(second) == words
   }
 
   if @latest_start() is some(entry) { @go_back(entry) }
@@ -269,7 +247,9 @@ pub fn Sitting.go_back(edit self, entry: Size) {
     identical(self, old self)
   }
 
-  claim every second, words in old @headlines { second > entry or @headlines.get(second) == words }
+  claim every second, words in old @headlines.by_second {
+    second > entry or @headlines.by_second.get(second) == words
+  }
 
   found = @starts.find_last_where(start => start.entry == entry) else return
   @end_try(copy @room.diary.counter.effort, :not_moved(@seconds_tried()))
@@ -277,7 +257,7 @@ pub fn Sitting.go_back(edit self, entry: Size) {
   @room = @starts[found].room.value
   @room.empty_hand()
   @names.forget_undraped(@room.fort)
-  @headlines.retain((second, _) => second <= entry)
+  @headlines.forget_after(entry)
   @phase = :ready
 }
 
@@ -294,31 +274,5 @@ pub fn Sitting.ready_for(self) -> Int? {
 }
 
 pub fn Sitting.just_watch(edit self) {
-  if @phase is :ready { @phase = :trying(Meter { taken_at: none }) }
-}
-
-// ## Measuring
-
-// A step has passed, and left the held spot here.
-fn Meter.follow(edit self, spot: Vec2) {
-  distance = (spot - (@taken_at else panic("a hold has no beginning"))).length()
-  if distance > @farthest { @farthest = distance }
-  @steps_held += 1
-}
-
-fn Meter.end_hold(edit self, cloths_put_away: Size) {
-  @cloths_put_away += cloths_put_away
-  if cloths_put_away == 0 { @shift += @farthest }
-  @farthest = 0
-}
-
-fn Meter.reading(self, effort: Effort, outcome: Outcome) -> Try {
-  lengths = ((@shift + @farthest) / body_length).round()
-  Try {
-    effort,
-    seconds_held: (@steps_held + world.steps_per_second / 2) / world.steps_per_second,
-    lengths_shifted: lengths.to_int() else panic("the cloth has been nowhere"),
-    cloths_put_away: @cloths_put_away,
-    outcome,
-  }
+  if @phase is :ready { @phase = :trying(Meter(@room.fort)) }
 }

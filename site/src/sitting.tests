@@ -1,6 +1,7 @@
 import random { Rng }
-import shading { vec2 }
+import shading { Vec2, vec2 }
 import ./room/pen
+import ./room/wording
 import ./rules/water { Tally }
 import ./testing/entries { plain_headline }
 import ./testing/landmarks { new_b, on_a, on_b, piece_a, piece_b, putting_away }
@@ -295,7 +296,7 @@ test "a heap that creeps along under two cloths has moved once all of it has gon
 
 fn Sitting.told(self) -> List<Text> {
   @room.diary.entries.map(
-    entry => "{entry.second}: {@headlines[entry.second]} {wording.story(entry)}"
+    entry => "{entry.second}: {@headlines.by_second[entry.second]} {wording.story(entry)}"
   )
 }
 
@@ -528,7 +529,7 @@ test "a scrap has no name, though it has a named cloth's letter or one from a tr
     sitting.carry_out(putting_away(on_b) + [Deed.drape(vec2(80, 75))])
     expect sitting.named() == ["-", "-"]
     sitting.run_to_next_entry()
-    expect sitting.headlines[133] == "The crowd moved from Castle to B."
+    expect sitting.headlines.by_second[133] == "The crowd moved from Castle to B."
     sitting.name_cloth(new_b, "Tent")
     expect sitting.named() == ["-", "Tent"]
     sitting.try_again()
@@ -544,7 +545,8 @@ test "a crowd that moves from one Castle to another says which is which" {
   sitting.carry_out(putting_away(on_b) + [Deed.drape(vec2(80, 75))])
   sitting.name_cloth(new_b, "Castle")
   sitting.run_to_next_entry()
-  expect sitting.headlines[133] == "The crowd moved from Castle (the old B) to Castle (B)."
+  expect sitting.headlines.by_second[133]
+    == "The crowd moved from Castle (the old B) to Castle (B)."
 }
 
 test "a name has its letter after it if the other twin has that name, or has it for a letter" {
@@ -560,7 +562,7 @@ test "a name has its letter after it if the other twin has that name, or has it 
   sitting.name_cloth(piece_b, name_of_b)
   sitting.lift_b_for(20)
   sitting.run_to_next_entry()
-  expect sitting.headlines[203] == headline
+  expect sitting.headlines.by_second[203] == headline
 }
 
 test "a cloth that isn't in an entry counts if it's in the room, and not once it's put away" {
@@ -569,11 +571,11 @@ test "a cloth that isn't in an entry counts if it's in the room, and not once it
   for piece in [piece_a, piece_b] { sitting.name_cloth(piece, "Den") }
   var alone = copy sitting
   sitting.run_to_next_entry()
-  expect sitting.headlines[63] == "The crowd chose Den (B)."
+  expect sitting.headlines.by_second[63] == "The crowd chose Den (B)."
 
   alone.carry_out(putting_away(on_a))
   alone.run_to_next_entry()
-  expect alone.headlines.values() == ["The crowd chose Den."]
+  expect alone.headlines.by_second.values() == ["The crowd chose Den."]
 }
 
 // Names that can be mistaken for one another or for a letter, some that can't, and none.
@@ -592,7 +594,7 @@ test "whatever the cloths are named, a reader can tell which an entry means" {
     var sitting = copy start
     for k, piece in pieces { sitting.name_cloth(piece, given[k]) }
     sitting.step()
-    said = sitting.headlines[133].replace("The crowd moved from ", "").replace(".", "")
+    said = sitting.headlines.by_second[133].replace("The crowd moved from ", "").replace(".", "")
     [from, to] = said.split_text(" to ").list() else panic("{said} isn't a move")
     expect from != to
 
@@ -774,7 +776,7 @@ test "however often she goes back, the room is the one that the deeds she kept w
       == teller.bookmarks.map(mark => (mark.entry, mark.tries))
 
     teller.write_headlines()
-    expect sitting.room.diary.entries.map(entry => sitting.headlines[entry.second])
+    expect sitting.room.diary.entries.map(entry => sitting.headlines.by_second[entry.second])
       == teller.headlines
     for cloth in sitting.room.fort.cloths {
       expect (sitting.names.of(cloth.piece()) else "") == teller.names[cloth.serial]

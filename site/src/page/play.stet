@@ -44,7 +44,7 @@ fn first_seed() -> Int {
 }
 
 fn report_on(now: Sitting) -> Report {
-  Report.of(now.room, now.tries(), names: now.names, headlines: now.headlines)
+  Report.of(now.room, now.tries(), names: now.names, headlines: now.headlines.by_second)
 }
 
 fn update_report() { @report = report_on(@sitting) }
