@@ -1,5 +1,5 @@
-// A child's time with one room, her names for its cloths, and her tries at moving its crowd. The
-// world knows nothing of them.
+// A child's time with one room: where each of her tries started, and going back there. The world
+// knows nothing of that, or of her names for its cloths.
 import unicode
 import ./room/cloth { Piece }
 import ./room/deeds { Deed, Refusal }
@@ -9,6 +9,8 @@ import ./room/tries { Outcome, Try }
 import ./sitting/headlines { Headlines }
 import ./sitting/meter { Meter }
 import ./world { World }
+
+part sitting/proofs
 
 // The room just before the first deed that followed an entry, and the tries from there that have
 // ended. An entry goes by its second.
@@ -38,6 +40,13 @@ pub type Sitting {
   // No name lies in wait for a cloth that's still to come.
   claim every piece: Piece { @room.fort.has_draped(piece) or @names.of(piece) is none }
 
+  // A cloth begins with no name.
+  claim every method {
+    every piece: Piece {
+      (old @room.fort).has_draped(piece) or @names.of(piece) is none
+    }
+  }
+
   // Only she changes the name of a cloth that the room has had.
   claim every method except [name_cloth] {
     every piece: Piece {
@@ -50,36 +59,24 @@ pub type Sitting {
     every second, words in old @headlines.by_second { @headlines.by_second.get(second) == words }
   }
 
-spec fn keeps(before: [Start], after: [Start]) -> Bool {
-  before.size <= after.size and every k, start in before {
-    after[k].entry == start.entry
-      and identical(after[k].room, start.room)
-      and start.tries.size <= after[k].tries.size
-      and every n, attempt in start.tries { after[k].tries[n] == attempt }
-  }
-}
-
 pub fn Sitting.new(seed: Int) -> Sitting { Sitting { room: World.new(seed) } }
 
 // Returns the reason if it can't be done.
 pub fn Sitting.perform(edit self, deed: Deed) -> Refusal? {
   // It does just what it would in a world with no tries, unless the room goes on standing still.
   spec done = performed(old @room, deed)
-  spec is_counted = done.diary.counter.effort.began is not none
-  spec has_entry = not old @room.diary.entries.is_empty()
-  claim if old @phase is :ready and not is_counted {
+  spec is_a_try = is_worth_a_try(old @room, done)
+  claim if old @phase is :ready and not is_a_try {
     identical(self, old self)
   } else {
     identical(@room, done)
   }
 
-  claim (@phase is :trying(_)) == (old @phase is :trying(_) or (has_entry and is_counted))
+  claim (@phase is :trying(_)) == (old @phase is :trying(_) or is_a_try)
 
   // A start is the room just before the first deed that's counted.
-  claim if old @phase is :idle and has_entry and is_counted {
-    @starts.size == old @starts.size + 1
-      and identical(@starts[@starts.size - 1].room.value, old @room)
-      and @starts[@starts.size - 1].entry == old @room.diary.entries.last()?.second
+  claim if old @phase is :idle and is_a_try {
+    @has_added_start(old self)
   } else {
     @starts.size == old @starts.size
   }
@@ -89,25 +86,10 @@ pub fn Sitting.perform(edit self, deed: Deed) -> Refusal? {
     identical(@phase, old @phase)
   }
 
-  // A cloth begins with no name.
-  claim every piece: Piece {
-    (old @room.fort).has_draped(piece) or @names.of(piece) is none
-  }
-
-  // Only a deed that's counted begins a try. It's rehearsed to find out, since even a refused one
-  // can use up some luck.
-  if @phase is not :trying(_) and @room.diary.entries.last() is some(entry) {
-    var rehearsal = copy @room
-    refusal = rehearsal.perform(deed)
-    if rehearsal.diary.counter.effort.began is not none {
-      if @phase is :idle {
-        @starts.push(Start { entry: entry.second, room: Frozen.of(@room) })
-      }
-
-      @phase = :trying(Meter(@room.fort))
-    } else if @phase is :ready {
-      return refusal
-    }
+  if @phase is not :trying(_) and not @room.diary.entries.is_empty() {
+    refusal = rehearse(@room, deed)
+    is_counted = refusal is none and @room.diary.counter.counts(deed)
+    if is_counted { @begin_try() } else if @phase is :ready { return refusal }
   }
 
   cloths = @room.fort.cloths.size
@@ -118,6 +100,9 @@ pub fn Sitting.perform(edit self, deed: Deed) -> Refusal? {
 
   none
 }
+
+// It's tried on a copy of the room, since even a deed that's refused can use up some luck.
+fn rehearse(take room: World, deed: Deed) -> Refusal? { room.perform(deed) }
 
 pub fn Sitting.step(edit self) {
   claim if old @phase is :ready {
@@ -142,15 +127,16 @@ pub fn Sitting.step(edit self) {
   }
 }
 
-// These two are only for the claims above, which can't edit a world.
-fn performed(take room: World, deed: Deed) -> World {
-  _ = room.perform(deed)
-  room
-}
+// ## Tries
 
-fn stepped(take room: World) -> World {
-  room.step()
-  room
+// An entry's first try makes the room as it is now that entry's start.
+fn Sitting.begin_try(edit self) {
+  if @phase is :idle {
+    entry = @room.diary.entries.last() else panic("a try has no entry")
+    @starts.push(Start { entry: entry.second, room: Frozen.of(@room) })
+  }
+
+  @phase = :trying(Meter(@room.fort))
 }
 
 fn Sitting.last_start(self) -> read Start { @starts.last() else panic("a try has no start") }
@@ -185,36 +171,6 @@ pub fn Sitting.name_cloth(edit self, piece: Piece, typed: Str) {
   claim every other: Piece { other == piece or @names.of(other) == old @names.of(other) }
 
   if @room.fort.has_draped(piece) { @names.give(piece, typed) }
-}
-
-// Take two sittings that differ only in their names, and in the words that those were put into.
-// Whatever happens to both, they go on having the same room, starts and tries.
-pub proof fn names_change_nothing_else(one: Sitting, other: Sitting, event: Happening) {
-  require are_alike_but_for_names(one, other)
-  claim if undergone(one, event) returns one_after and undergone(other, event) returns other_after {
-    are_alike_but_for_names(one_after, other_after)
-  }
-}
-
-spec fn are_alike_but_for_names(one: Sitting, other: Sitting) -> Bool {
-  identical(one.room, other.room)
-    and identical(one.starts, other.starts)
-    and identical(one.phase, other.phase)
-}
-
-// These two are only for that proof.
-pub type Happening = perform(Deed) | step | just_watch | try_again | go_back(entry: Size)
-
-fn undergone(take sitting: Sitting, event: Happening) -> Sitting {
-  match event {
-    :perform(deed) => _ = sitting.perform(deed)
-    :step => sitting.step()
-    :just_watch => sitting.just_watch()
-    :try_again => sitting.try_again()
-    :go_back(entry) => sitting.go_back(entry)
-  }
-
-  sitting
 }
 
 // ## Going back
@@ -261,18 +217,11 @@ pub fn Sitting.go_back(edit self, entry: Size) {
   @phase = :ready
 }
 
-spec fn Sitting.is_back_at(self, entry: Size) -> Bool {
-  @phase is :ready
-    and @starts.last() is some(start)
-    and start.entry == entry
-    and @room.is_emptied(start.room.value)
-}
-
 // The number of the try that the room is standing still for.
 pub fn Sitting.ready_for(self) -> Int? {
   if @phase is :ready { @last_start().tries.size + 1 } else { none }
 }
 
 pub fn Sitting.just_watch(edit self) {
-  if @phase is :ready { @phase = :trying(Meter(@room.fort)) }
+  if @phase is :ready { @begin_try() }
 }
