@@ -6,6 +6,7 @@ import ./room/deeds { Deed, Refusal }
 import ./room/effort { Effort }
 import ./room/names { Names }
 import ./room/tries { Outcome, Try }
+import ./room/wording
 import ./sitting/headlines { Headlines }
 import ./sitting/meter { Meter }
 import ./world { World }
@@ -23,7 +24,7 @@ type Phase = idle | ready | trying(Meter)
 pub type Sitting {
   pub readonly room: World,
   pub readonly names: Names = Names(),
-  pub readonly headlines: Headlines = Headlines(),
+  headlines: Headlines = Headlines(),
   starts: List<Start> = [],
   phase: Phase = :idle,
 }
@@ -152,7 +153,7 @@ fn Sitting.end_try(edit self, effort: Effort, outcome: Outcome) {
 }
 
 // The tries of each entry that has a start, by the entry's second. One that's running comes last.
-pub fn Sitting.tries(self) -> Map<Size, List<Try>> {
+fn Sitting.tries(self) -> Map<Size, List<Try>> {
   var listed = Map.of(@starts, start => (start.entry, start.tries))
   if @phase is :trying(meter) {
     running = meter.reading(@room.diary.counter.effort, :going)
@@ -160,6 +161,22 @@ pub fn Sitting.tries(self) -> Map<Size, List<Try>> {
   }
 
   listed
+}
+
+// ## The diary
+
+// All that the notebook says of an entry. One that has tries has a start to go back to.
+pub data ListedEntry { key second: Size, headline: Text, story: Text, tries: List<Try> }
+
+// The latest comes first.
+pub fn Sitting.listed_entries(self) -> List<ListedEntry> {
+  var by_entry = @tries()
+  @room.diary.entries.reversed().map(entry => ListedEntry {
+    second: entry.second,
+    headline: @headlines.by_second[entry.second],
+    story: wording.story(entry),
+    tries: by_entry.swap_remove(entry.second) else [],
+  })
 }
 
 // ## Naming

@@ -1,7 +1,7 @@
 import random { Rng }
 import shading { Vec2, vec2 }
+import ./page/report { Report }
 import ./room/pen
-import ./room/wording
 import ./rules/water { Tally }
 import ./testing/entries { plain_headline }
 import ./testing/landmarks { new_b, on_a, on_b, piece_a, piece_b, putting_away }
@@ -49,7 +49,7 @@ fn untouched_until(second: Size) -> Sitting {
 
 // The list under the nth entry, counting from 0.
 fn Sitting.listed(self, nth: Size) -> List<Text> {
-  listed = @tries().get(@room.diary.entries[nth].second) else return []
+  listed = @listed_entries().reversed()[nth].tries
   List.filled_by(listed.size, k => {
     "Try {k + 1}: {listed[k].words()}{if tries.has_star(listed, k) { " *" } else { "" }}"
   })
@@ -71,6 +71,15 @@ test "the first deed that's counted after an entry begins a try, and the next en
 
   sitting.carry_out([:drip(on_b)])
   expect sitting.listed(0).size == 1 and sitting.listed(1) == ["Try 1: 1 drop. Still going."]
+}
+
+test "an entry that the diary has dropped takes its tries with it, and so their star" {
+  set_time_limit(2m)
+  var sitting = untouched_until(63)
+  moved = Try { effort: Effort {}, outcome: :moved(100) }
+  sitting.starts.push(Start { entry: 9, room: Frozen.of(sitting.room), tries: [moved] })
+  expect sitting.listed_entries().map(entry => (entry.second, entry.tries.size)) == [(63, 0)]
+  expect not Report.of(sitting.room, sitting.names, sitting.listed_entries()).has_star()
 }
 
 test "holds and shifts are added up before they're rounded" {
@@ -295,9 +304,7 @@ test "a heap that creeps along under two cloths has moved once all of it has gon
 // ## Going back
 
 fn Sitting.told(self) -> List<Text> {
-  @room.diary.entries.map(
-    entry => "{entry.second}: {@headlines.by_second[entry.second]} {wording.story(entry)}"
-  )
+  @listed_entries().reversed().map(entry => "{entry.second}: {entry.headline} {entry.story}")
 }
 
 // How many are under each cloth, and then out in the open.
@@ -776,8 +783,7 @@ test "however often she goes back, the room is the one that the deeds she kept w
       == teller.bookmarks.map(mark => (mark.entry, mark.tries))
 
     teller.write_headlines()
-    expect sitting.room.diary.entries.map(entry => sitting.headlines.by_second[entry.second])
-      == teller.headlines
+    expect sitting.listed_entries().reversed().map(entry => entry.headline) == teller.headlines
     for cloth in sitting.room.fort.cloths {
       expect (sitting.names.of(cloth.piece()) else "") == teller.names[cloth.serial]
     }

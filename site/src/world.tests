@@ -1,5 +1,6 @@
 import ./page/report { Report }
 import ./room/cloth { Cloth, Piece }
+import ./room/names { Names }
 import ./room/wording
 import ./rules/mind { Activity }
 import ./testing/charts { counts_along }
@@ -403,14 +404,14 @@ test "a crowd moves from the cloth that took the place of its own" {
 
 // The counts that the chart's line shows for the cloth that has this letter now.
 fn World.charted(self, id: ClothId) -> List<Int> {
-  report = Report.of(self, Map())
+  report = Report.of(self, Names(), [])
   shelter = report.shelters.first_where(shelter => shelter.piece.id == id) else return []
   counts_along(report.chart_points(shelter.piece))
 }
 
 // The same for each cloth that has been put away, by its serial number.
 fn World.dashed(self) -> List<(Int, List<Int>)> {
-  report = Report.of(self, Map())
+  report = Report.of(self, Names(), [])
   report.put_away()
     .sorted_by(piece => piece.serial)
     .map(piece => (Int(piece.serial), counts_along(report.chart_points(piece))))

@@ -3,7 +3,6 @@ import icons { Icon }
 import widgets/toasts
 import ../room/cloth
 import ../room/tries { Try }
-import ../room/wording
 import ../rules/water { ClothId, Tally }
 import ./naming { ClothName }
 import ./play
@@ -115,16 +114,15 @@ view Diary(report: Report, on.try_again: Size) {
     }
     <ol>
       for entry in report.entries {
-        headline = report.headlines[entry.second]
         <li>
           <p class="entry">
-            <strong>{headline}</strong>" {keep_times_whole(wording.story(entry))}"
+            <strong>{entry.headline}</strong>" {keep_times_whole(entry.story)}"
           </p>
-          if report.tries.get(entry.second) is some(listed) {
-            <Tries listed={listed}/>
+          if not entry.tries.is_empty() {
+            <Tries listed={entry.tries}/>
             <button
               class="small"
-              aria-label="Try again after: {headline}"
+              aria-label="Try again after: {entry.headline}"
               on.click={on.try_again(entry.second)}
             >
               <Icon name={icons.flask_conical}/>"Try again"
@@ -188,6 +186,5 @@ task announce_entries {
 
   // Going back makes an earlier entry the latest, and that's no news.
   if entry.second <= before { return }
-  headline = play.report.headlines[entry.second]
-  toasts.show("{headline} {keep_times_whole(wording.story(entry))}", kind: :success, duration: 8s)
+  toasts.show("{entry.headline} {keep_times_whole(entry.story)}", kind: :success, duration: 8s)
 }

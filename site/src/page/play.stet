@@ -43,9 +43,7 @@ fn first_seed() -> Int {
   url.find_param(query, "seed")?.to_int() else Random.below(1_000_000)
 }
 
-fn report_on(now: Sitting) -> Report {
-  Report.of(now.room, now.tries(), names: now.names, headlines: now.headlines.by_second)
-}
+fn report_on(now: Sitting) -> Report { Report.of(now.room, now.names, now.listed_entries()) }
 
 fn update_report() { @report = report_on(@sitting) }
 

@@ -2,13 +2,13 @@
 import ../room/air
 import ../room/chart { Chart }
 import ../room/cloth { Pattern, Piece }
-import ../room/diary { Entry }
 import ../room/effort { Effort }
 import ../room/names { Names }
 import ../room/sky { Hour }
-import ../room/tries { Try }
+import ../room/tries
 import ../rules/senses { Percent }
 import ../rules/water { Tally }
+import ../sitting { ListedEntry }
 import ../world { World }
 
 pub data Shelter {
@@ -19,7 +19,7 @@ pub data Shelter {
   wetness: Percent,
 }
 
-// The latest entry comes first, and `headlines` and `tries` have an entry's under its second.
+// The latest entry comes first.
 pub data Report {
   hour: Hour,
   shelters: List<Shelter>,
@@ -27,18 +27,11 @@ pub data Report {
   chart: Chart,
   water: Tally,
   drops_left: Size,
-  entries: List<Entry>,
-  headlines: Map<Size, Text>,
-  tries: Map<Size, List<Try>>,
+  entries: List<ListedEntry>,
   effort: Effort,
 }
 
-pub fn Report.of(
-  world: World,
-  take tries: Map<Size, List<Try>>,
-  names: Names = Names(),
-  take headlines: Map<Size, Text> = Map(),
-) -> Report {
+pub fn Report.of(world: World, names: Names, take entries: List<ListedEntry>) -> Report {
   claim result.water == world.water.tally()
   claim every shelter in result.shelters {
     shelter.lodgers == world.census().lodgers(shelter.piece)
@@ -60,9 +53,7 @@ pub fn Report.of(
     chart: world.diary.chart,
     water: world.water.tally(),
     drops_left: world.dropper.drops_left,
-    entries: world.diary.entries.reversed(),
-    headlines,
-    tries,
+    entries,
     effort: world.diary.counter.effort,
   }
 }
@@ -70,9 +61,8 @@ pub fn Report.of(
 // Whether any try that's listed under an entry has a star.
 pub fn Report.has_star(self) -> Bool {
   for entry in @entries {
-    listed = @tries.get(entry.second) else continue
-    for k in 0..listed.size {
-      if tries.has_star(listed, k) { return true }
+    for k in 0..entry.tries.size {
+      if tries.has_star(entry.tries, k) { return true }
     }
   }
 

@@ -1,5 +1,8 @@
 import ../room/census { Census }
+import ../room/tries { Try }
 import ../testing/landmarks { piece_a, piece_b }
+
+fn first_report() -> Report { Report.of(World.new(1), Names(), []) }
 
 test "the chart's lines rise with the count under each cloth" {
   samples = [(0, 10), (52, 3)].map(((under_a, under_b)) => Census {
@@ -8,12 +11,12 @@ test "the chart's lines rise with the count under each cloth" {
     crowd: none,
   })
 
-  report = Report { ..Report.of(World.new(1), Map()), chart: Chart { samples } }
+  report = Report { ..first_report(), chart: Chart { samples } }
   expect (report.chart_points(piece_a), report.chart_points(piece_b)) == ("0,72 1,20", "0,62 1,69")
 }
 
 test "the chart's minutes are the room's, and scroll with it" {
-  at_first = Report.of(World.new(1), Map())
+  at_first = first_report()
   expect at_first.chart_minutes() == [0, 1, 2, 3, 4, 5]
   expect (at_first.across(0), at_first.across(303)) == (0.0, 100.0)
 
@@ -36,18 +39,15 @@ test "a line can break anywhere but within a time" {
 }
 
 test "a star is spoken of only while a try that the diary lists has one" {
-  (second, outcome, is_starred): (Size, tries.Outcome, Bool) = each(
-    (63, :moved(100), true),
-    (63, :not_moved(100), false),
-    (63, :going, false),
-    (9, :moved(100), false),
-  )
+  (outcome, is_starred): (tries.Outcome, Bool) =
+    each((:moved(100), true), (:not_moved(100), false), (:going, false))
 
-  entries =
-    [203, 63].map(at => Entry { second: at, cloth: piece_a, arrival: :shuffled, effort: Effort {} })
+  made = [tries.Outcome.not_moved(5), outcome].map(end => Try { effort: Effort {}, outcome: end })
+  latest = ListedEntry { second: 203, headline: "", story: "", tries: [] }
+  report = Report {
+    ..first_report(),
+    entries: [latest, ListedEntry { ..latest, second: 63, tries: made }],
+  }
 
-  var report = Report { ..Report.of(World.new(1), Map()), entries }
-  report.tries[second] =
-    [tries.Outcome.not_moved(5), outcome].map(end => Try { effort: Effort {}, outcome: end })
   expect report.has_star() == is_starred
 }
