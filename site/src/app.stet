@@ -3,6 +3,7 @@ import browser
 import widgets/dialog
 import widgets/toasts
 import ./page/bars { ToolBar, TopBar }
+import ./page/going_back
 import ./page/hand
 import ./page/keys
 import ./page/naming
@@ -26,10 +27,10 @@ view Page() {
   }
 
   // On a small screen the notebook would hide the room that's waiting for her.
-  action try_again(entry: Size) {
+  action go_back(entry: Size) {
     skip if running
 
-    if await bars.ask_to_go_back(entry) { shut_notebook() }
+    if await going_back.ask_to_go_back(entry) { shut_notebook() }
   }
 
   <main class="light" on.keydown={keys.press(event)}>
@@ -53,7 +54,7 @@ view Page() {
       }
     </div>
     <Notices/>
-    <aside class="paper" aria-label="Notebook"><Notebook on.try_again={try_again(value)}/></aside>
+    <aside class="paper" aria-label="Notebook"><Notebook on.go_back={go_back(value)}/></aside>
     <ToolBar/>
     if @is_reading {
       <dialog.Sheet
@@ -63,7 +64,7 @@ view Page() {
         on.keydown={keys.curb_repeat(event)}
       >
         <header><h2>"Notebook"</h2><button on.click={shut_notebook()}>"Close"</button></header>
-        <Notebook on.try_again={try_again(value)}/>
+        <Notebook on.go_back={go_back(value)}/>
       </dialog.Sheet>
     }
     <keys.Help/>

@@ -1,6 +1,6 @@
 // The bar along the top of the page, and the tools along the bottom.
 import icons { Drawing, Icon }
-import widgets/dialog
+import ./going_back
 import ./hand { Tool }
 import ./play
 
@@ -20,10 +20,14 @@ pub view TopBar(on.open_notebook) {
         is_on={play.is_hurrying}
         on.toggle={play.toggle_hurry()}
       />
-      <button class="try-again" disabled={play.latest_start is none} on.click={hand.try_again()}>
+      <button
+        class="try-again"
+        disabled={play.latest_start is none}
+        on.click={going_back.try_again()}
+      >
         <Icon name={icons.flask_conical}/>"Try again"
       </button>
-      <button class="ghost" aria-label="Start again" on.click={ask_to_start_again()}>
+      <button class="ghost" aria-label="Start again" on.click={going_back.ask_to_start_again()}>
         <Icon name={icons.rotate_ccw}/><span>"Start again"</span>
       </button>
       <button
@@ -35,35 +39,6 @@ pub view TopBar(on.open_notebook) {
       </button>
     </div>
   </header>
-}
-
-action ask_to_start_again() {
-  skip if running
-
-  is_sure = await dialog.confirm(
-    "Start again? This clears the cloths and the diary.",
-    accept: "Clear it all",
-    decline: "Keep playing",
-    is_destructive: true,
-  )
-  if is_sure { hand.start_again() }
-}
-
-// It only asks if later entries have tries. Returns false if she keeps playing.
-pub fn ask_to_go_back(entry: Size) -> Bool {
-  if play.latest_start == entry {
-    hand.try_again()
-    return true
-  }
-
-  is_sure = await dialog.confirm(
-    "Go back? This clears the later tries.",
-    accept: "Go back",
-    decline: "Keep playing",
-    is_destructive: true,
-  )
-  if is_sure { hand.go_back(entry) }
-  is_sure
 }
 
 view Switch(label: Str, icon: Drawing, is_on: Bool, on.toggle) {

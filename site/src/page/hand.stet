@@ -48,22 +48,8 @@ fn let_go() {
   _ = play.perform(:let_go)
 }
 
-// Whatever it was holding goes with the old room.
-pub fn start_again() {
-  (@holder, @waiting) = (none, none)
-  play.start_again()
-}
-
-pub fn try_again() {
-  if play.latest_start is none { return }
-  (@holder, @waiting) = (none, none)
-  play.try_again()
-}
-
-pub fn go_back(entry: Size) {
-  (@holder, @waiting) = (none, none)
-  play.go_back(entry)
-}
+// The room is about to be replaced, and whatever it was holding goes with the old one.
+pub fn empty() { (@holder, @waiting) = (none, none) }
 
 fn tap(at: Vec2) {
   match @tool {

@@ -2,6 +2,7 @@
 import shading { Vec2, vec2 }
 import widgets/dialog
 import widgets/shortcuts { Command, Listener }
+import ./going_back
 import ./hand { Tool }
 import ./play
 
@@ -40,7 +41,9 @@ pub fn press(event: KeyEvent) {
   // However long a key is held, it uses the tool, flips a switch or goes back only once.
   claim hand.use_tool.calls.size <= (if event.repeat { 0 } else { 1 })
   claim if event.repeat {
-    play.toggle_peek never called and play.toggle_hurry never called and hand.try_again never called
+    play.toggle_peek never called
+      and play.toggle_hurry never called
+      and going_back.try_again never called
   }
 
   curb_repeat(event)
@@ -53,7 +56,7 @@ pub fn press(event: KeyEvent) {
     :zoom(growth) => hand.zoom(growth)
     :peek => play.toggle_peek()
     :hurry => play.toggle_hurry()
-    :try_again => hand.try_again()
+    :try_again => going_back.try_again()
     :help => @shows_help = true
   }
 }

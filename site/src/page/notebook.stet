@@ -24,14 +24,14 @@ pub view Letter(id: ClothId) {
   <b class="letter" style.background-color={ink(id)}>{cloth.letter(id)}</b>
 }
 
-// `on.try_again` is sent the second of the entry to go back to.
-pub view Notebook(on.try_again: Size) {
+// `on.go_back` is sent the second of the entry to go back to.
+pub view Notebook(on.go_back: Size) {
   <div class="notebook">
     <p class="preface">
       "Woodlice dry out easily. Each rests longer where it's dark and damp, and where others touch its sides. None of them knows where the shelters are."
     </p>
     <Crowds report={play.report}/>
-    <Diary report={play.report} on.try_again={on.try_again(value)}/>
+    <Diary report={play.report} on.go_back={on.go_back(value)}/>
     <Waters tally={play.report.water}/>
     <small class="keys-hint">"Press ? for the keys."</small>
   </div>
@@ -97,7 +97,7 @@ view Chart(report: Report) {
   </figure>
 }
 
-view Diary(report: Report, on.try_again: Size) {
+view Diary(report: Report, on.go_back: Size) {
   <section class="diary">
     <h2>"Diary"</h2>
     <p class="task">
@@ -123,7 +123,7 @@ view Diary(report: Report, on.try_again: Size) {
             <button
               class="small"
               aria-label="Try again after: {entry.headline}"
-              on.click={on.try_again(entry.second)}
+              on.click={on.go_back(entry.second)}
             >
               <Icon name={icons.flask_conical}/>"Try again"
             </button>

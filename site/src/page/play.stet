@@ -55,7 +55,7 @@ pub fn start_again() {
   @watched_id = none
 }
 
-// The report can't wait, since it may tell of cloths and entries that are no more.
+// After these two the report can't wait, since it may tell of cloths and entries that are no more.
 pub fn go_back(entry: Size) {
   @sitting.go_back(entry)
   update_report()
