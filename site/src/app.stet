@@ -4,13 +4,14 @@ import widgets/dialog
 import widgets/toasts
 import ./page/bars { ToolBar, TopBar }
 import ./page/going_back
-import ./page/hand
 import ./page/keys
 import ./page/naming
 import ./page/notebook { Notebook }
 import ./page/notices { Notices }
 import ./page/play
+import ./page/pointer
 import ./page/tags { Tags }
+import ./page/tools
 
 // Nothing on the page clears the room unless the child has said yes.
 claim before play.start_again() { dialog.confirm returned true }
@@ -37,14 +38,14 @@ view Page() {
     <canvas
       role="img"
       aria-label="Woodlice and scraps of patterned cloth, in a pen of toy blocks on a sunny floor."
-      class="tool-{hand.tool.name}"
+      class="tool-{tools.tool.name}"
       on.mount={await play.run(element)}
-      on.pointerdown={hand.press(event)}
-      on.pointermove={hand.move(event)}
-      on.pointerup={hand.release(event)}
-      on.pointercancel={hand.cancel(event)}
+      on.pointerdown={pointer.press(event)}
+      on.pointermove={pointer.move(event)}
+      on.pointerup={pointer.release(event)}
+      on.pointercancel={pointer.cancel(event)}
       on.pointerleave={play.hover_over(none)}
-      on.wheel={hand.turn_wheel(event)}
+      on.wheel={pointer.turn_wheel(event)}
     ></canvas>
     if play.has_gpu == true { <Tags/> }
     <TopBar on.open_notebook={@is_reading = true}/>

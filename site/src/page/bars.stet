@@ -1,8 +1,8 @@
 // The bar along the top of the page, and the tools along the bottom.
 import icons { Drawing, Icon }
 import ./going_back
-import ./hand { Tool }
 import ./play
+import ./tools { Tool }
 
 pub view TopBar(on.open_notebook) {
   <header class="top-bar">
@@ -63,14 +63,14 @@ pub view ToolBar() {
   <footer class="tool-bar paper">
     <div class="tools" role="group" aria-label="Tools">
       for tool in Tool.all {
-        <button class="ghost" aria-pressed={hand.tool == tool} on.click={hand.choose(tool)}>
+        <button class="ghost" aria-pressed={tools.tool == tool} on.click={tools.choose(tool)}>
           <Icon name={icon_of(tool)}/>{tool.label}
         </button>
       }
     </div>
     <p class="hint">
-      {hand.tool.hint}
-      if hand.tool == :drip { " {play.report.drops_left.with_noun("drop", "drops")} left." }
+      {tools.tool.hint}
+      if tools.tool == :drip { " {play.report.drops_left.with_noun("drop", "drops")} left." }
     </p>
   </footer>
 }

@@ -3,11 +3,12 @@
 import widgets/dialog
 import ./hand
 import ./play
+import ./pointer
 
 // It loses no try that has ended, so it doesn't ask.
 pub fn try_again() {
   if play.latest_start is none { return }
-  hand.empty()
+  empty_hand()
   play.try_again()
 }
 
@@ -25,7 +26,7 @@ pub fn ask_to_go_back(entry: Size) -> Bool {
     is_destructive: true,
   )
   if not is_sure { return false }
-  hand.empty()
+  empty_hand()
   play.go_back(entry)
   true
 }
@@ -40,6 +41,12 @@ pub action ask_to_start_again() {
     is_destructive: true,
   )
   if not is_sure { return }
-  hand.empty()
+  empty_hand()
   play.start_again()
+}
+
+// Whatever it was holding, or was about to, goes with the old room.
+fn empty_hand() {
+  hand.forget_hold()
+  pointer.stop_waiting()
 }

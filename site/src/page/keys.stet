@@ -3,8 +3,9 @@ import shading { Vec2, vec2 }
 import widgets/dialog
 import widgets/shortcuts { Command, Listener }
 import ./going_back
-import ./hand { Tool }
+import ./keyed_hand
 import ./play
+import ./tools { Tool }
 
 const zoom_step = 1.5
 
@@ -39,7 +40,7 @@ var shows_help = false
 
 pub fn press(event: KeyEvent) {
   // However long a key is held, it uses the tool, flips a switch or goes back only once.
-  claim hand.use_tool.calls.size <= (if event.repeat { 0 } else { 1 })
+  claim keyed_hand.use_tool.calls.size <= (if event.repeat { 0 } else { 1 })
   claim if event.repeat {
     play.toggle_peek never called
       and play.toggle_hurry never called
@@ -50,10 +51,10 @@ pub fn press(event: KeyEvent) {
   order = @listener.press(event, @heard) else return
   if event.repeat and order is not :nudge(_) | :zoom(_) { return }
   match order {
-    :choose(tool) => hand.choose(tool)
-    :nudge(direction) => hand.nudge(direction)
-    :use_tool => hand.use_tool()
-    :zoom(growth) => hand.zoom(growth)
+    :choose(tool) => tools.choose(tool)
+    :nudge(direction) => keyed_hand.nudge(direction)
+    :use_tool => keyed_hand.use_tool()
+    :zoom(growth) => keyed_hand.zoom(growth)
     :peek => play.toggle_peek()
     :hurry => play.toggle_hurry()
     :try_again => going_back.try_again()

@@ -3,7 +3,7 @@ import icons { Icon }
 import shading { Vec2, vec2 }
 import ../draw/drapes
 import ../room/louse { Louse }
-import ./hand
+import ./keyed_hand
 import ./notebook { Letter }
 import ./play
 import ./portrait { Portrait }
@@ -13,7 +13,7 @@ pub view Tags() {
   <div class="tags">
     for shelter in play.report.shelters { <ClothTag shelter={shelter}/> }
     if play.watched is some(louse) { <LouseTag louse={louse}/> }
-    if hand.keyed_place is some(place) { <KeyedHand at={play.viewport.to_window(place)}/> }
+    if keyed_hand.place is some(place) { <KeyedHand at={play.viewport.to_window(place)}/> }
   </div>
 }
 

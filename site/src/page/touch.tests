@@ -6,7 +6,7 @@ import test_tabs { css, wait }
 import ../room/pen
 import ../testing/landmarks { on_a, on_b }
 import ../testing/visit { Visit, open_room }
-import ./hand { Tool }
+import ./tools { Tool }
 
 with test_tabs
 
