@@ -10,7 +10,7 @@ import ./page/notebook { Notebook }
 import ./page/notices { Notices }
 import ./page/play
 import ./page/pointer
-import ./page/tags { Tags }
+import ./page/pins { Pins }
 import ./page/tools
 
 // Nothing on the page clears the room unless the child has said yes.
@@ -47,7 +47,7 @@ view Page() {
       on.pointerleave={play.hover_over(none)}
       on.wheel={pointer.turn_wheel(event)}
     ></canvas>
-    if play.has_gpu == true { <Tags/> }
+    if play.has_gpu == true { <Pins/> }
     <TopBar on.open_notebook={@is_reading = true}/>
     <div class="stage">
       if play.has_gpu == false {

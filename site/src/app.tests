@@ -173,10 +173,10 @@ test "starting again stops watching a woodlouse, but keeps the tool and the swit
   set_time_limit(4m)
   room = open_room(1200, 700)
   room.tap("Watch", vec2(134, 94))
-  expect room.tab.texts(css(".portrait strong")) == ["Gorse"]
+  expect room.tab.texts(css(".louse-card strong")) == ["Gorse"]
   for button in ["See through", "Hurry", "Start again", "Clear it all"] { room.tab.click(button) }
   wait(300ms)
-  expect room.tab.count(css(".portrait")) == 0
+  expect room.tab.count(css(".louse-card")) == 0
   expect room.tab.texts(css("[aria-pressed=true]")) == ["See through", "Hurry", "Watch"]
 }
 

@@ -95,7 +95,7 @@ test "T goes back to the start, where the room stands still until a deed or Just
   hurry_for(10s)
   room.tab.click("Try again")
   expect listed(room)[1] == "Try 2: nothing. Not moved after 10 s."
-  expect room.tab.is_visible("Ready for try 3.") and room.tab.is_visible(css(".portrait"))
+  expect room.tab.is_visible("Ready for try 3.") and room.tab.is_visible(css(".louse-card"))
   expect room.tab.count(css("[aria-pressed=true]", text: "Watch")) == 1
   expect room.tab.attribute("Hurry", "aria-pressed") == "true"
 

@@ -47,16 +47,13 @@ pub fn Viewport.to_window(self, on_floor: Vec2) -> Vec2 {
   @stage_middle + (if @is_turned() { vec2(-offset.y, offset.x) } else { offset })
 }
 
-// How far it is from a place in the window to the stage's left side, and to its right.
-pub fn Viewport.room_beside(self, in_window: Vec2) -> (F32, F32) {
-  from_middle = in_window.x - @stage_middle.x
-  (@stage_size.x / 2 + from_middle, @stage_size.x / 2 - from_middle)
-}
+// How far a place in the window is from each edge of the stage. It's negative beyond that edge.
+pub data Margins { left: F32, right: F32, top: F32, bottom: F32 }
 
-// The same for the stage's top, and its bottom.
-pub fn Viewport.room_above_and_below(self, in_window: Vec2) -> (F32, F32) {
-  from_middle = in_window.y - @stage_middle.y
-  (@stage_size.y / 2 + from_middle, @stage_size.y / 2 - from_middle)
+pub fn Viewport.margins(self, in_window: Vec2) -> Margins {
+  from_middle = in_window - @stage_middle
+  (before, after) = (@stage_size / 2 + from_middle, @stage_size / 2 - from_middle)
+  Margins { left: before.x, right: after.x, top: before.y, bottom: after.y }
 }
 
 pub fn Viewport.camera(self) -> Camera2d {

@@ -21,6 +21,12 @@ test "a tall stage has the pen's left end at its top" {
   expect (viewport.to_window(vec2(0, 50)) - vec2(190, 103.3)).length() < 0.1
 }
 
+test "a place's margins run to the stage's edges, and not the window's" {
+  viewport = staged(900, 500)
+  expect viewport.margins(vec2(100, 80)) == Margins { left: 100, right: 800, top: 30, bottom: 470 }
+  expect viewport.margins(vec2(950, 10)) == Margins { left: 950, right: -50, top: -40, bottom: 540 }
+}
+
 test "zooming keeps the floor still under the pointer, and zooming out shows the whole pen again" {
   (width, height) = each((F32(900), F32(500)), (F32(380), F32(640)))
   var viewport = staged(width, height)

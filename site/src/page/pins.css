@@ -1,7 +1,7 @@
-.tags { position: absolute; inset: 0; overflow: hidden; }
+.pins { position: absolute; inset: 0; overflow: hidden; }
+.pins > * { position: absolute; }
 
 .tag {
-  position: absolute;
   translate: -50% -75%;
   display: flex;
   align-items: center;
@@ -22,9 +22,8 @@
 .tag:has(bdi) { translate: clamp(-100%, clamp(-1 * var(--to-left), -50%, var(--to-right) - 100%), 0%) -75%; }
 
 /* It hangs a gap away from its woodlouse, and slides as far as it must to stay on the stage. */
-.portrait {
+.louse-card {
   --down: min(var(--gap), var(--to-bottom) - 100%);
-  position: absolute;
   translate: clamp(-1 * var(--to-left), -50%, var(--to-right) - 100%) var(--down);
   display: grid;
   grid-template-columns: auto 1fr;
@@ -39,12 +38,11 @@
   box-shadow: 1px 2px 6px #2a140a66;
 }
 
-.portrait.above { --down: max(-1 * var(--gap) - 100%, -1 * var(--to-top)); }
-.portrait p { grid-column: span 2; margin: 0; font-size: 0.8rem; }
-.portrait meter { width: 100%; height: 7px; }
+.louse-card.above { --down: max(-1 * var(--gap) - 100%, -1 * var(--to-top)); }
+.louse-card p { grid-column: span 2; margin: 0; font-size: 0.8rem; }
+.louse-card meter { width: 100%; height: 7px; }
 
 .keyed-hand {
-  position: absolute;
   translate: -50% -50%;
   display: flex;
   padding: 6px;

@@ -4,7 +4,7 @@ test "every woodlouse has a name of its own" {
   expect Set.of(names.words().list()).size == water.most_lice
 }
 
-test "a portrait gives its company, its water and its hunger" {
+test "a card gives its company, its water and its hunger" {
   var supply = Water()
   supply.pour(water.body(7), 45 * water.microliter)
   louse = Louse {
@@ -17,7 +17,7 @@ test "a portrait gives its company, its water and its hunger" {
     touching: 3,
   }
 
-  expect Portrait.of(louse, supply) == Portrait {
+  expect Card.of(louse, supply) == Card {
     name: "Marmalade",
     doing: "is resting against 3 others",
     water_percent: 75,

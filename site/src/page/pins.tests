@@ -16,15 +16,15 @@ test "each tag is pinned to the top hem of its cloth" {
     and (tag.y + tag.height / 2.0 - F64(hem.y)).abs() < 15.0
 }
 
-test "a tapped woodlouse gets a ring and a portrait, until a tap finds nobody" {
+test "a tapped woodlouse gets a ring and a card, until a tap finds nobody" {
   set_time_limit(2m)
   room = open_room()
   room.tap("Watch", twin_after(0s).lice[7].at)
   wait(1s)
-  expect room.tab.has_text(css(".portrait p"), "Marmalade is ")
+  expect room.tab.has_text(css(".louse-card p"), "Marmalade is ")
 
   twin = twin_after(1s)
-  expected = Portrait.of(twin.lice[7], twin.water)
+  expected = Card.of(twin.lice[7], twin.water)
   for (label, percent) in [("Water", expected.water_percent), ("Hunger", expected.hunger_percent)] {
     shown = room.tab.attribute(css("meter[aria-label={label}]"), "value")?.to_int() else -9
     expect (shown - percent).abs() <= 1
@@ -36,12 +36,12 @@ test "a tapped woodlouse gets a ring and a portrait, until a tap finds nobody" {
   expect across_ring.any(point => brightness(color_at(room, point)) > 235)
 
   room.tap("Watch", vec2(-20, 50))
-  expect room.tab.count(css(".portrait")) == 0
+  expect room.tab.count(css(".louse-card")) == 0
 }
 
 // The card and its meters are wholly between the panels, and it's beside him but not over him.
 fn expect_whole_card(room: Visit, at: Vec2) {
-  [card, _, _, stage] = room.tab.bounding_boxes(css(".portrait, .portrait meter, .stage"))
+  [card, _, _, stage] = room.tab.bounding_boxes(css(".louse-card, .louse-card meter, .stage"))
     else panic("there's no card with two meters")
   expect card.x >= stage.x - 0.5 and card.x + card.width <= stage.x + stage.width + 0.5
   expect card.y >= stage.y - 0.5 and card.y + card.height <= stage.y + stage.height + 0.5
@@ -56,7 +56,7 @@ test "Gorse's whole card shows, though he's by the bottom fence" {
   (width, height) = each((1200, 700), (844, 390), (390, 800))
   room = open_room(width, height)
   room.tap("Watch", vec2(134, 94))
-  expect room.tab.texts(css(".portrait strong")) == ["Gorse"]
+  expect room.tab.texts(css(".louse-card strong")) == ["Gorse"]
   expect_whole_card(room, twin_after(0s).lice[30].at)
 }
 

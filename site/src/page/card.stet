@@ -1,4 +1,4 @@
-// One woodlouse, in words.
+// What a watched woodlouse's card says of him.
 import ../room/louse { Louse }
 import ../rules/mind
 import ../rules/water { Water }
@@ -11,11 +11,11 @@ const names = """
   Heather Freckle Ivy Kale Dab Loam Myrtle Nutmeg Oat Peat Crumpet
   """
 
-pub data Portrait { name: Text, doing: Text, water_percent: Int, hunger_percent: Int }
+pub data Card { name: Text, doing: Text, water_percent: Int, hunger_percent: Int }
 
-pub fn Portrait.of(louse: Louse, supply: Water) -> Portrait {
+pub fn Card.of(louse: Louse, supply: Water) -> Card {
   needs = louse.needs(supply)
-  Portrait {
+  Card {
     name: names.words().list()[louse.id],
     doing: doing(louse),
     water_percent: needs.water * 100 / mind.full_body,
