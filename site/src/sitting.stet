@@ -6,8 +6,7 @@ import ./room/deeds { Deed, Refusal }
 import ./room/effort { Effort }
 import ./room/names { Names }
 import ./room/tries { Outcome, Try }
-import ./room/wording
-import ./sitting/headlines { Headlines }
+import ./sitting/logbook { Logbook, Words }
 import ./sitting/meter { Meter }
 import ./world { World }
 
@@ -24,7 +23,7 @@ type Phase = idle | ready | trying(Meter)
 pub type Sitting {
   pub readonly room: World,
   pub readonly names: Names = Names(),
-  headlines: Headlines = Headlines(),
+  logbook: Logbook = Logbook(),
   starts: List<Start> = [],
   phase: Phase = :idle,
 }
@@ -57,7 +56,7 @@ pub type Sitting {
 
   // An entry keeps its words, and only going back can lose it.
   claim every method except [try_again, go_back] {
-    every second, words in old @headlines.by_second { @headlines.by_second.get(second) == words }
+    every second, words in old @logbook.by_second { @logbook.by_second.get(second) == words }
   }
 
 pub fn Sitting.new(seed: Int) -> Sitting { Sitting { room: World.new(seed) } }
@@ -119,7 +118,7 @@ pub fn Sitting.step(edit self) {
 
   if @phase is :ready { return }
   @room.step()
-  @headlines.catch_up(@room, @names)
+  @logbook.catch_up(@room, @names)
   if edit @phase is :trying(meter) {
     meter.step(@room.fort)
     if @room.diary.entries.last() is some(entry) and entry.second != @last_start().entry {
@@ -171,11 +170,14 @@ pub data ListedEntry { key second: Size, headline: Text, story: Text, tries: Lis
 // The latest comes first.
 pub fn Sitting.listed_entries(self) -> List<ListedEntry> {
   var by_entry = @tries()
-  @room.diary.entries.reversed().map(entry => ListedEntry {
-    second: entry.second,
-    headline: @headlines.by_second[entry.second],
-    story: wording.story(entry),
-    tries: by_entry.swap_remove(entry.second) else [],
+  @room.diary.entries.reversed().map(entry => {
+    Words { headline, story } = @logbook.by_second[entry.second]
+    ListedEntry {
+      second: entry.second,
+      headline,
+      story,
+      tries: by_entry.swap_remove(entry.second) else [],
+    }
   })
 }
 
@@ -202,8 +204,8 @@ pub fn Sitting.try_again(edit self) {
     @is_back_at((old self).last_start().entry)
   }
 
-  claim every second, words in old @headlines.by_second {
-    (@latest_start() is some(entry) and second > entry) or @headlines.by_second.get(second) == words
+  claim every second, words in old @logbook.by_second {
+    (@latest_start() is some(entry) and second > entry) or @logbook.by_second.get(second) == words
   }
 
   if @latest_start() is some(entry) { @go_back(entry) }
@@ -220,8 +222,8 @@ pub fn Sitting.go_back(edit self, entry: Size) {
     identical(self, old self)
   }
 
-  claim every second, words in old @headlines.by_second {
-    second > entry or @headlines.by_second.get(second) == words
+  claim every second, words in old @logbook.by_second {
+    second > entry or @logbook.by_second.get(second) == words
   }
 
   found = @starts.find_last_where(start => start.entry == entry) else return
@@ -230,7 +232,7 @@ pub fn Sitting.go_back(edit self, entry: Size) {
   @room = @starts[found].room.value
   @room.empty_hand()
   @names.forget_undraped(@room.fort)
-  @headlines.forget_after(entry)
+  @logbook.forget_after(entry)
   @phase = :ready
 }
 

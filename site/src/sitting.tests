@@ -2,6 +2,7 @@ import random { Rng }
 import shading { Vec2, vec2 }
 import ./page/report { Report }
 import ./room/pen
+import ./room/wording
 import ./rules/water { Tally }
 import ./testing/entries { plain_headline }
 import ./testing/landmarks { new_b, on_a, on_b, piece_a, piece_b, putting_away }
@@ -307,6 +308,8 @@ fn Sitting.told(self) -> List<Text> {
   @listed_entries().reversed().map(entry => "{entry.second}: {entry.headline} {entry.story}")
 }
 
+fn Sitting.headline_at(self, second: Size) -> Text { @logbook.by_second[second].headline }
+
 // How many are under each cloth, and then out in the open.
 fn Sitting.counts(self) -> List<Size> {
   counted = @room.census()
@@ -536,7 +539,7 @@ test "a scrap has no name, though it has a named cloth's letter or one from a tr
     sitting.carry_out(putting_away(on_b) + [Deed.drape(vec2(80, 75))])
     expect sitting.named() == ["-", "-"]
     sitting.run_to_next_entry()
-    expect sitting.headlines.by_second[133] == "The crowd moved from Castle to B."
+    expect sitting.headline_at(133) == "The crowd moved from Castle to B."
     sitting.name_cloth(new_b, "Tent")
     expect sitting.named() == ["-", "Tent"]
     sitting.try_again()
@@ -552,8 +555,7 @@ test "a crowd that moves from one Castle to another says which is which" {
   sitting.carry_out(putting_away(on_b) + [Deed.drape(vec2(80, 75))])
   sitting.name_cloth(new_b, "Castle")
   sitting.run_to_next_entry()
-  expect sitting.headlines.by_second[133]
-    == "The crowd moved from Castle (the old B) to Castle (B)."
+  expect sitting.headline_at(133) == "The crowd moved from Castle (the old B) to Castle (B)."
 }
 
 test "a name has its letter after it if the other twin has that name, or has it for a letter" {
@@ -569,7 +571,7 @@ test "a name has its letter after it if the other twin has that name, or has it 
   sitting.name_cloth(piece_b, name_of_b)
   sitting.lift_b_for(20)
   sitting.run_to_next_entry()
-  expect sitting.headlines.by_second[203] == headline
+  expect sitting.headline_at(203) == headline
 }
 
 test "a cloth that isn't in an entry counts if it's in the room, and not once it's put away" {
@@ -578,11 +580,11 @@ test "a cloth that isn't in an entry counts if it's in the room, and not once it
   for piece in [piece_a, piece_b] { sitting.name_cloth(piece, "Den") }
   var alone = copy sitting
   sitting.run_to_next_entry()
-  expect sitting.headlines.by_second[63] == "The crowd chose Den (B)."
+  expect sitting.headline_at(63) == "The crowd chose Den (B)."
 
   alone.carry_out(putting_away(on_a))
   alone.run_to_next_entry()
-  expect alone.headlines.by_second.values() == ["The crowd chose Den."]
+  expect alone.listed_entries().map(entry => entry.headline) == ["The crowd chose Den."]
 }
 
 // Names that can be mistaken for one another or for a letter, some that can't, and none.
@@ -601,7 +603,7 @@ test "whatever the cloths are named, a reader can tell which an entry means" {
     var sitting = copy start
     for k, piece in pieces { sitting.name_cloth(piece, given[k]) }
     sitting.step()
-    said = sitting.headlines.by_second[133].replace("The crowd moved from ", "").replace(".", "")
+    said = sitting.headline_at(133).replace("The crowd moved from ", "").replace(".", "")
     [from, to] = said.split_text(" to ").list() else panic("{said} isn't a move")
     expect from != to
 
