@@ -1,6 +1,6 @@
 // Tries and going back, as the page shows them. sitting.tests has the long cases.
 import shading { vec2 }
-import test_tabs { css, wait }
+import test_tabs { becomes_true, css, wait }
 import ../testing/charts { chart_line }
 import ../testing/landmarks { just_over_fence, on_a, on_b }
 import ../testing/layout { expect_apart, gap_between }
@@ -51,6 +51,26 @@ test "an entry lists its try, which gets a star once it has moved the crowd, and
   expect listed(room)[1] == "Try 2: 1 lift, held 20 s. Moved in 1 min 40 s."
   expect room.tab.has_text(css(".toast"), moved)
   expect room.tab.count(css(".star")) == 1 and room.tab.count(css("li:first-child > .star")) == 1
+}
+
+test "README.md's example runs as it's shown" {
+  set_time_limit(16m)
+  room = open_room(1200, 700, seed: 14)
+  room.hurry()
+  wait(16.5s)
+  chosen = "The crowd chose cloth B. It took 1 min 3 s, with no help."
+  expect room.tab.texts(css(".entry")) == [chosen]
+
+  room.drag(on_b, just_over_fence)
+  room.tab.pointer_up()
+  expect becomes_true(1m, () => room.tab.count(css(".entry")) == 2)
+  expect room.tab.texts(css(".entry strong"))[0] == "The crowd moved from B to A."
+  expect room.tab.count(css(".diary > ol > li:last-child .star")) == 1
+
+  room.tab.click("Try again")
+  expect room.tab.is_visible("Ready for try 2.") and room.tab.texts(css(".entry")) == [chosen]
+  expect room.tab.texts(css(".tag .letter")) == ["A", "B"]
+  expect (room.tab.texts(css(".crowds strong"))[1].to_int() else 0) >= 36
 }
 
 fn figures(room: Visit) -> List<Text> {
