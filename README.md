@@ -20,7 +20,7 @@ Point at a cloth to see through it, scroll or pinch to look closer, and press `?
 5. Press **Try again**. B is back with its crowd, and the page says "Ready for try 2." The room stands still until you do something, so see if just holding B up for a while will do.
 
 ## What's proved, and what's only tested
-The compiler proves the three promises in [SPEC.md](SPEC.md): the water always adds up, neighbors never make a woodlouse dry faster or leave sooner, and none can sense a shelter from across the room. It also proves that the notebook never mistakes one cloth for another, that going back restores the room, that the star goes to the least, and that a name changes nothing else. The rules below that are marked **Proved** say just how far each proof goes.
+The compiler proves the three promises in [SPEC.md](SPEC.md): the water always adds up, neighbors never make a woodlouse dry faster or leave sooner, and none can sense a shelter from across the room. It also proves that no cloth is credited with woodlice that aren't under it, that going back restores the room, that the star goes to the least, and that a name changes nothing else. The rules below that are marked **Proved** say just how far each proof goes.
 
 The other rules are only tested. That includes the geometry that the proofs start from, such as who touches whom and which places a cloth lies over, and all that the page prints and draws. Random play is compared with onlookers that keep their own records of the diary, the chart, the shifts and the names, and with a room that replays only the deeds that were kept. The page is tested in Chromium with a software GPU and simulated fingers, and has never been tried on a real GPU or phone.
 
@@ -38,7 +38,7 @@ Distances are in the floor's units. A body length is five, and the pen is 160 by
 - **Proved.** In two rooms that are alike within two patches of it, or about one body length, a woodlouse with the same neighbors and dice dries, decides and steers just the same. Nothing else moves it but its walking and jostling, which depend on the woodlice and the fence alone. A patch tells only of the light and cloth over it, its own air and puddle, and the smell of crumbs, and none is covered unless a cloth lies over it. How far smell and damp carry is only tested.
 - Damp fades within a few body lengths of a hem. A far cloth can still change a path by chance, since a sodden one makes the whole room up to one percent damper and adds to the dew, and a crumb that can't land on it leaves the dice at another roll. None of that says where the cloth is.
 - Bodies touch across a gap of 0.8 units, though two that are nearly parallel can be missed if it's over 0.73. A wanderer that's on another's back walks on until it has floor to lie on, so a crush can put off the start of a rest.
-- Hunger sends them out for crumbs, and thirst to the dew. None dies, but one that dries out curls up until a drip or the night's dew revives it.
+- Hunger sends them out for crumbs, and thirst to the dew. None leaves the pen and none dies, but one that dries out curls up until a drip or the night's dew revives it.
 - A day lasts six minutes, and ends with fairy lights. The woodlice feel the window's light and the shadows of its bars. The leaves' shadows, the fairy lights and the see-through lens are only for the viewer.
 
 ### The cloths
@@ -70,7 +70,7 @@ Distances are in the floor's units. A body length is five, and the pen is 160 by
 - A hold's shift is the farthest that the spot you're holding on the cloth gets from where it was when you took hold. A try's holds add up, but one that puts its cloth away counts no shift. A quilt is shifted once, though each of its cloths counts as put away.
 - **Proved.** While a hold goes on, its shift never shrinks, and only grows to a distance that the held spot has really reached. So it doesn't go on growing when the fence stops the cloth. Finding that spot and where it began, reaching the farthest, and the adding up are only tested.
 - A hold that began before the try is measured from the start, and one that outlasts it up to its end, even if the hand is over the fence by then.
-- **Proved.** Among an entry's tries that moved the crowd with the same set of tools, just one has a star, and no other try does. It has the fewest deeds, then the fewest cloths put away, the shortest shift and the shortest hold, as they're printed, and is then the earliest. Using no tool is a set too.
+- **Proved.** Among an entry's tries that moved the crowd with the same set of tools, just one has a star, and no other try does. It has the fewest deeds, then the fewest cloths put away, the shortest shift and the shortest hold, as they're printed, and is then the earliest. Using no tool is a set too. The measures that it compares are only tested.
 - While any try in the diary has a star, the diary says once what a star means.
 
 ### Going back and starting again
